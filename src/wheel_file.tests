@@ -1,0 +1,69 @@
+import ./samples { even_tensions, file_with, wheel_with }
+
+fn refusal(text: Str) -> Text {
+  _ = parse(text) catch mistake { return "{mistake.line else 0}: {mistake.message}" }
+  "accepted"
+}
+
+fn refusal_of(change: Str) -> Text { refusal(file_with([change])) }
+
+test "a file's numbers arrive in millimetres and newtons" {
+  parsed = wheel_with(["cross 0 2", "spoke_diameter 2.3", "thread_pitch 0.5", "rim_axial 7000"])
+  expect parsed.build == Build {
+    spoke_count: 36,
+    first_side: :right,
+    rim: Rim { radius: 300.0, radial: 150e6, lateral: 120e6, torsion: 50e6, axial: 7e6 },
+    left: Flange { radius: 46.0, offset: 30.0, cross: 0 },
+    right: Flange { radius: 46.0, offset: 26.0, cross: 2 },
+    spoke_diameter: 2.3,
+    thread_pitch: 0.5,
+  }
+
+  expect parsed.limits == Limits { tension: 1400.0, wobble: 0.5, reserve: 50.0 }
+  expect parsed.readings[12] == Reading { tension: 1020.0, wobble: 0.0, hop: 0.0 }
+}
+
+test "the rear wheel carries its share of rider and bike, and all of the luggage" {
+  burden = wheel_with(["rider 80", "bike 20", "rear_share 60", "luggage 40", "bump 3"]).burden
+  expect burden.weight.is_near(981.0, 1e-9) and burden.bump == 3.0
+}
+
+test "wobble and hop are read for each spoke" {
+  parsed = wheel_with(["wobble -0.2{" 0".repeat(35)}", "hop{" 0".repeat(35)} 0.3"])
+  expect parsed.readings[0].wobble == -0.2 and parsed.readings[35].hop == 0.3
+}
+
+test "comments, tabs and a file from Windows are accepted" {
+  text = file_with(["rider 85\t# with a coat"]).replace("\n", "\r\n")
+  expect parse("\u{feff}{text}") == wheel_with([])
+}
+
+test refusal_of {
+  "colour red"         => "1: nothing is called colour"
+  "rider"              => "1: rider takes one number"
+  "rider 80 90"        => "1: rider takes one number"
+  "rider 80\nrider 90" => "2: rider is given twice"
+  "rider 80,5"         => "1: rider: 80,5 isn't a number such as 12 or 0.5"
+  "rider NaN"          => "1: rider: NaN isn't a number such as 12 or 0.5"
+  "rim_diameter 28"    => "1: rim_diameter: 28 is outside 100 to 2000 mm"
+  "tensions -1"        => "1: tensions: -1 is outside 0 to 5000 N"
+  "tensions"           => "1: tensions takes a number for each spoke"
+  "tensions 900 900"   => "1: tensions has 2 numbers for 36 spokes"
+  "wobble 0.1"         => "1: wobble has 1 number for 36 spokes"
+  "spokes 34"          => "1: crossed spokes come in multiples of 4"
+  "spokes 36.5"        => "1: spokes takes a whole number"
+  "cross 1 2 3"        => "1: cross takes one number, or two for left and right"
+  "cross 3 5"          => "1: 36 spokes can cross 4 at most"
+  "cross 0"            => "1: a rear wheel needs crossed spokes on one side at least, to drive it"
+  "first_spoke up"     => "1: first_spoke is left or right"
+}
+
+test "mistakes that involve more than one line" {
+  expect refusal("") == "0: spokes is missing"
+  expect refusal_of("first_spoke left\nfirst_spoke left") == "2: first_spoke is given twice"
+  expect refusal_of(even_tensions(40, 900, 900)) == "1: tensions has 40 numbers for 36 spokes"
+  expect refusal(file_with(["flange_diameter 300", "rim_diameter 300"]))
+    == "1: the hub doesn't fit inside the rim"
+  expect refusal(file_with(["reserve 500", "tension_limit 500"]))
+    == "1: reserve has to be under tension_limit"
+}
