@@ -18,3 +18,38 @@ pub fn wheel_with(changes: [Str]) -> Wheel { wheel_file.parse(file_with(changes)
 pub fn even_tensions(count: Int, left: Int, right: Int) -> Text {
   "tensions{" {right} {left}".repeat(count / 2)}"
 }
+
+// Wheels that differ in every way that the rim's model cares about.
+pub type Kind = town | folding | touring | half_radial
+
+pub fn wheel_of(kind: Kind) -> Wheel {
+  match kind {
+    :town => wheel_with([])
+    :folding => wheel_with([
+      "spokes 20",
+      "cross 2",
+      "rim_diameter 390",
+      "flange_diameter 45",
+      "first_spoke left",
+      even_tensions(20, 1100, 950),
+    ])
+    :touring => wheel_with([
+      "spokes 32",
+      "flange_diameter 45 58",
+      "flange_offset 35 19",
+      "spoke_diameter 1.8",
+      "rim_radial 110",
+      "rim_lateral 90",
+      "rim_torsion 40",
+      even_tensions(32, 600, 1100),
+    ])
+    :half_radial => wheel_with([
+      "spokes 24",
+      "cross 0 2",
+      "rim_radial 600",
+      "rim_axial 10000",
+      "thread_pitch 0.5",
+      even_tensions(24, 950, 1100),
+    ])
+  }
+}

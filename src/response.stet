@@ -1,0 +1,68 @@
+// How a wheel answers a turn of a nipple, or a force on its tyre, while every spoke is taut.
+import ./flex { Flex, Shape }
+import ./wheel { Build, Spoke, pattern_size }
+
+// The tyre spreads the road's force over this much of the rim.
+const contact_length = 100.0
+
+// What tightening one nipple by a quarter turn adds to the reading at each spoke.
+pub data Effect { tensions: List<F64>, wobbles: List<F64>, hops: List<F64> }
+
+pub data Response {
+  quarter_turns: List<Effect>,
+
+  // For each of the first four spokes, the tension that's added by a newton on the tyre, in each
+  // direction and at each angle. The first angle has the road under spoke 0.
+  tyre: List<Shape>,
+}
+
+// The angles are a degree apart at most, and each spoke is at the bottom in one of them.
+pub fn angle_count(spoke_count: Int) -> Int { 360.round_up(spoke_count) }
+
+// Returns none if the rim would buckle at these tensions, or as soon as any one spoke went slack.
+pub fn Response.of(build: Build, tensions: [F64]) -> Response? {
+  flex = try Flex.of(build, tensions)
+  spokes = build.spokes()
+  at_holes = flex.shapes(spokes.size, 0.0)
+  quarter_turns = List.filled_by(spokes.size, turned => {
+    shortening(spokes, at_holes, turned, build.thread_pitch / 4.0)
+  })
+
+  for i, effect in quarter_turns {
+    if not (effect.tensions[i] > 0.0) { return none }
+  }
+
+  // By Maxwell's reciprocity, a force at a point stretches a spoke as far as the same force along
+  // that spoke would move the point.
+  var tyre = flex.shapes(angle_count(spokes.size), contact_length / build.rim.radius)
+  for j, edit shape in tyre {
+    stiffness = spokes[j].stiffness
+    for edit value in shape.radial { value *= stiffness }
+    for edit value in shape.tangential { value *= stiffness }
+    for edit value in shape.lateral { value *= stiffness }
+  }
+
+  Response { quarter_turns, tyre }
+}
+
+fn shortening(spokes: [Spoke], at_holes: [Shape], turned: Int, distance: F64) -> Effect {
+  shape = at_holes[turned % pattern_size]
+  rotation = turned - turned % pattern_size
+  pull = spokes[turned].stiffness * distance
+
+  // A rim that shrinks evenly is still round.
+  shrinkage = shape.radial.sum() / F64(spokes.size)
+  var effect = Effect { tensions: [], wobbles: [], hops: [] }
+  for i, spoke in spokes {
+    hole = (i - rotation).floor_mod(spokes.size)
+    along_spoke = spoke.direction.radial * shape.radial[hole]
+      + spoke.direction.tangential * shape.tangential[hole]
+      + spoke.direction.lateral * shape.lateral[hole]
+    own = if i == turned { pull } else { 0.0 }
+    effect.tensions.push(own - pull * along_spoke * spoke.stiffness)
+    effect.wobbles.push(-pull * shape.lateral[hole])
+    effect.hops.push(-pull * (shape.radial[hole] - shrinkage))
+  }
+
+  effect
+}
