@@ -53,3 +53,12 @@ pub fn wheel_of(kind: Kind) -> Wheel {
     ])
   }
 }
+
+pub fn retensioned(take wheel: Wheel, tension: fn(Int, F64) -> F64) -> Wheel {
+  var changed = wheel
+  for i in 0..changed.readings.size {
+    changed.readings[i].tension = tension(i, changed.readings[i].tension)
+  }
+
+  changed
+}

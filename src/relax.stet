@@ -1,0 +1,134 @@
+// Lets a loaded rim settle on the spokes that can still pull, with one wheel angle in each lane.
+//
+// Each lane starts from the tensions that the load would give if spokes could push. A spoke that
+// can't push lifts its nipple off the rim, and to the rest of the wheel that gap is the same as
+// tightening the nipple until the push is gone. So a sweep visits each spoke, opens or closes its
+// gap to bring its tension to zero, and passes the effect on to all the others. That's projected
+// Gauss-Seidel. Neighbouring angles have the same few slack spokes, so the lanes skip the rest
+// together.
+import ./loads { Load }
+import ./response { Effect, Response }
+import ./wheel { Tension, Wheel, pattern_size }
+
+pub const lane_count = 8
+type Row = [F64; lane_count]
+
+// A rim has settled once no visit would change a tension by this many newtons.
+const tolerance = 1e-4
+
+// A rim that lifts a nipple by this many millimetres is folding, and is past what the model covers.
+const widest_gap = 5.0
+
+// Settling slows down without limit as a rim gets close to folding.
+const most_sweeps = 100_000
+
+// One wheel under one load.
+pub type Lanes {
+  quarter_turns: [Effect],
+  at_rest: List<F64>,
+
+  // What the load adds to each of the first four spokes, for over two whole turns of the wheel, so
+  // that any other spoke can read a row of it from its own starting point.
+  added: List<List<F64>>,
+  pub readonly angle_count: Size,
+
+  // Gaps are in quarter turns.
+  gap_limit: F64,
+  gaps: List<Row>,
+  tensions: List<Row>,
+}
+
+pub fn Lanes.new(wheel: Wheel, response: Response, load: Load) -> Lanes {
+  from response
+
+  angle_count = response.tyre[0].radial.size
+  rows = List.filled(wheel.readings.size, [0.0; lane_count])
+  Lanes {
+    quarter_turns: response.quarter_turns,
+    at_rest: wheel.tensions(),
+    added: response.tyre.map(tyre => {
+      turn = load.added_tension(wheel.burden, tyre)
+      turn + turn + turn[..lane_count]
+    }),
+    angle_count,
+    gap_limit: widest_gap / (wheel.build.thread_pitch / 4.0),
+    gaps: rows,
+    tensions: rows,
+  }
+}
+
+// Settles the wheel at `first_angle` in lane 0, and at the angles after it in the other lanes.
+// Returns false if the rim finds no steady shape at one of them.
+pub simd fn Lanes.settle(edit self, first_angle: Size) -> Bool {
+  require first_angle < @angle_count
+
+  angles_per_spoke = @angle_count / @at_rest.size
+  for i, at_rest in @at_rest {
+    start = @angle_count + first_angle - (i - i % pattern_size) * angles_per_spoke
+    added = @added[i % pattern_size][start..start + lane_count]
+    var row = [0.0; lane_count]
+    for k in 0..lane_count { row[k] = at_rest + added[k] }
+    @tensions[i] = row
+    @gaps[i] = [0.0; lane_count]
+  }
+
+  for _ in 0..most_sweeps {
+    match sweep(@quarter_turns, @gap_limit, edit @gaps, edit @tensions) {
+      :settled => return true
+      :folding => return false
+      :moving => {}
+    }
+  }
+
+  false
+}
+
+type Progress = settled | moving | folding
+
+inline fn sweep(
+  effects: [Effect],
+  gap_limit: F64,
+  edit gaps: [Row],
+  edit tensions: [Row],
+) -> Progress {
+  require gaps.size == effects.size, tensions.size == effects.size
+
+  var progress = Progress.settled
+  for j, effect in effects {
+    stiffness = effect.tensions[j]
+    var gap = gaps[j], step = [0.0; lane_count], moving_lanes = 0, folding_lanes = 0
+
+    // The step is in newtons here, so that a spoke which is skipped costs no division.
+    for k in 0..lane_count {
+      (to_slack, to_closed) = (-tensions[j][k], -gap[k] * stiffness)
+      step[k] = if to_slack > to_closed { to_slack } else { to_closed }
+    }
+
+    for k in 0..lane_count { moving_lanes += Int(step[k].abs() > tolerance) }
+    if moving_lanes == 0 { continue }
+
+    per_newton = 1.0 / stiffness
+    for k in 0..lane_count { step[k] *= per_newton }
+    for k in 0..lane_count { gap[k] += step[k] }
+    for k in 0..lane_count { folding_lanes += Int(not (gap[k] <= gap_limit)) }
+    if folding_lanes > 0 { return :folding }
+
+    gaps[j] = gap
+    progress = :moving
+    added = effect.tensions[..tensions.size]
+    for i in 0..tensions.size {
+      var row = tensions[i]
+      for k in 0..lane_count { row[k] += added[i] * step[k] }
+      tensions[i] = row
+    }
+  }
+
+  progress
+}
+
+// Returns a spoke's tension in one lane, after `settle` has succeeded. That leaves a slack spoke
+// within the tolerance of zero, on either side, so this rounds it to exactly zero.
+pub fn Lanes.tension(self, spoke: Int, lane: Int) -> Tension {
+  tension = @tensions[spoke][lane]
+  if tension.abs() <= tolerance { 0.0 } else { tension }
+}
