@@ -3,13 +3,13 @@ import ./flex { Shape }
 import ./wheel { Burden, Vector }
 
 // The road's force on the tyre, as fractions of the weight on the wheel. The brake is in the hub.
-pub table Load | title: Str      | forward: F64 | rightward: F64 {
-  rolling      | "rolling"       | 0.0          | 0.0
-  pedalling    | "pedalling"     | 0.25         | 0.0
-  braking      | "braking"       | -0.35        | 0.0
-  sway_left    | "swaying left"  | 0.0          | -0.1
-  sway_right   | "swaying right" | 0.0          | 0.1
-  bump         | "a bump"        | 0.0          | 0.0
+pub table Load | title: Str       | forward: F64 | rightward: F64 {
+  rolling      | "rolling"        | 0.0          | 0.0
+  pedalling    | "pedalling"      | 0.25         | 0.0
+  braking      | "braking"        | -0.35        | 0.0
+  sway_left    | "swaying left"   | 0.0          | -0.1
+  sway_right   | "swaying right"  | 0.0          | 0.1
+  bump         | "hitting a bump" | 0.0          | 0.0
 }
 
 // The bottom of the rim moves backward as the wheel rolls, so a forward force is against it.

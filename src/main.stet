@@ -4,6 +4,9 @@
 import cli
 import io
 import system
+import ./report
+import ./response { Response }
+import ./survey { Survey }
 import ./wheel_file
 
 // Loads a measured bicycle wheel at every angle, and suggests which nipples to turn.
@@ -27,7 +30,8 @@ fn main() -> u8 {
     return report_error(2, "{place}{mistake.message}")
   }
 
-  text = "{wheel.build.spoke_count} spokes carry {wheel.burden.weight.to_fixed(0)} N.\n"
+  survey = Response.of(wheel.build, wheel.tensions()).map(response => Survey.of(wheel, response))
+  text = report.findings(wheel, survey)
   io.with_stdout(printer => printer(text)) catch e {
     return report_error(3, "the output is incomplete: {e.text()}")
   }

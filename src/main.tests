@@ -8,8 +8,9 @@ fn with_tool(scene: fn()) {
 
 test "a wheel is read from a file or from standard input" with scenarios {
   with_tool(() => {
-    expect run_command("sound") == CommandResult { stdout: "36 spokes carry 817 N.\n" }
-    expect run_command("", input: file_with([])) == run_command("sound")
+    result = run_command("sound")
+    expect result.exit_code == 0 and result.stdout.starts_with("36 spokes carry 817 N")
+    expect run_command("", input: file_with([])) == result
   })
 }
 

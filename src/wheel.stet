@@ -87,3 +87,13 @@ pub fn Build.spoke(self, index: Int) -> Spoke {
 pub fn Build.spokes(self) -> List<Spoke> { List.filled_by(@spoke_count, index => @spoke(index)) }
 
 pub fn Wheel.tensions(self) -> List<F64> { @readings.map(reading => F64(reading.tension)) }
+
+// Returns how far the rim lies from true at its worst, sideways or up and down.
+pub fn Wheel.runout(self) -> F64 {
+  var worst = 0.0
+  for reading in @readings {
+    worst = max(worst, max(reading.wobble.abs(), reading.hop.abs()))
+  }
+
+  worst
+}

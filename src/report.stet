@@ -1,0 +1,118 @@
+// Puts the findings in a mechanic's words.
+import unicode { Align }
+import ./loads { Load }
+import ./response { angle_count }
+import ./survey { Strain, Survey }
+import ./wheel { Wheel }
+
+const bar_width = 22
+
+// `survey` is none if the rim buckles as it was measured.
+pub fn findings(wheel: Wheel, survey: Survey?) -> Text {
+  some(surveyed) = survey else return paragraph(
+    "By these figures the rim buckles at the measured tensions, or will once a spoke is slack."
+      + " If the wheel is still straight, check the rim's stiffness."
+  )
+
+  count = wheel.build.spoke_count
+  weight = newtons(wheel.burden.weight)
+  heading = "{count} spokes carry {weight}, tried at {angle_count(count)} angles under"
+    + " {Load.all.size} loads.\nTensions are in newtons.\n"
+  [heading, spoke_table(wheel, surveyed), summary(wheel, surveyed)].join("\n")
+}
+
+fn spoke_table(wheel: Wheel, survey: Survey) -> Text {
+  limit = wheel.limits.tension
+  scale = "0{limit.to_fixed(0).pad_start(bar_width - 1)}"
+  var rows: List<List<Text>> = [["spoke", "side", "rest", "low", "high", "swing", "rolling", scale]]
+
+  for i, strain in survey.spokes {
+    at_rest = wheel.readings[i].tension
+    rows.push([
+      "{i + 1}",
+      wheel.build.side(i).name,
+      at_rest.to_fixed(0),
+      strain.overall.low.to_fixed(0),
+      strain.overall.high.to_fixed(0),
+      strain.overall.swing().to_fixed(0),
+      strain.rolling.map(range => range.swing().to_fixed(0)) else "-",
+      bar(strain, at_rest, limit),
+      remarks(wheel, strain).join(", "),
+    ])
+  }
+
+  unicode.format_table(rows, [Align.right, :left, :right, :right, :right, :right, :right])
+}
+
+// Draws the spoke's swing, with a mark where it rests. What's over the limit goes in the last cell.
+fn bar(strain: Strain, at_rest: F64, limit: F64) -> Text {
+  (low, high) = (cell(strain.overall.low, limit), cell(strain.overall.high, limit))
+  mark = cell(at_rest, limit)
+  ".".repeat(low)
+    + "=".repeat(mark - low)
+    + "|"
+    + "=".repeat(high - mark)
+    + ".".repeat(bar_width - 1 - high)
+}
+
+fn cell(tension: F64, limit: F64) -> Int {
+  (tension / limit * F64(bar_width)).floor().to_int_clamped(0, bar_width - 1)
+}
+
+fn remarks(wheel: Wheel, strain: Strain) -> List<Text> {
+  var found = List<Text>()
+  if not strain.slack_under.is_empty() {
+    found.push("SLACK")
+  } else if strain.overall.low < wheel.limits.reserve {
+    found.push("nearly slack")
+  }
+
+  if strain.overall.high > wheel.limits.tension { found.push("too tight") }
+  found
+}
+
+fn summary(wheel: Wheel, survey: Survey) -> Text {
+  var lines = List<Text>()
+  for load in Load.all {
+    var slack = List<Text>()
+    for i, strain in survey.spokes {
+      if strain.slack_under.has(load) { slack.push("{i + 1}") }
+    }
+
+    if survey.folds_under.has(load) {
+      lines.push("The rim folds when {load.title}, so the table leaves that load out.")
+    } else if slack.size == survey.spokes.size {
+      lines.push("Slack when {load.title}: every spoke.")
+    } else if not slack.is_empty() {
+      noun = if slack.size == 1 { "spoke" } else { "spokes" }
+      lines.push("Slack when {load.title}: {noun} {slack.join(", ")}.")
+    }
+  }
+
+  if lines.is_empty() { lines.push("No spoke goes slack.") }
+  lines.push("The rim is {runout(wheel)}.")
+  lines.map(line => paragraph(line)).join("")
+}
+
+fn runout(wheel: Wheel) -> Text {
+  "{wheel.runout().to_fixed(2)} mm out of true, and {wheel.limits.wobble.to_fixed(2)} mm is allowed"
+}
+
+fn newtons(force: F64) -> Text { "{force.to_fixed(0)} N" }
+
+// Breaks the text into lines that fit a terminal.
+fn paragraph(text: Str) -> Text {
+  var lines = "", width = 0
+  for word in text.words() {
+    if width > 0 and width + 1 + word.size >= 80 {
+      lines.add("\n")
+      width = 0
+    }
+
+    piece = if width == 0 { "{word}" } else { " {word}" }
+    lines.add(piece)
+    width += piece.size
+  }
+
+  "{lines}\n"
+}

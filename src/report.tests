@@ -1,0 +1,52 @@
+import ./samples { retensioned, wheel_with }
+import ./response { Response }
+
+fn findings_for(wheel: Wheel) -> Text {
+  response = Response.of(wheel.build, wheel.tensions())
+  findings(wheel, response.map(found => Survey.of(wheel, found)))
+}
+
+fn row(text: Str, spoke: Int) -> Text {
+  line = text.lines().first_where(line => line.trim().starts_with("{spoke}  ")) else panic("no row")
+  line.words().list().join(" ")
+}
+
+test "each spoke has a row with its swing" {
+  text = findings_for(wheel_with([]))
+  expect row(text, 1) == "1 right 1060 484 1156 673 328 .......=========|==..."
+  expect row(text, 36) == "36 left 920 385 1038 653 310 ......========|==....."
+  expect text.ends_with(
+    "No spoke goes slack.\nThe rim is 0.00 mm out of true, and 0.50 mm is allowed.\n"
+  )
+}
+
+test "spokes that are slack, nearly slack or too tight are marked" {
+  wheel = retensioned(wheel_with([]), (i, tension) => match i {
+    0 => 0.0
+    9 => 450.0
+    19 => 560.0
+    28 => 1500.0
+    else => tension
+  })
+
+  text = findings_for(wheel)
+  expect row(text, 10).ends_with("SLACK") and row(text, 20).ends_with("nearly slack")
+  expect row(text, 29).ends_with("=| too tight")
+  expect text.contains("Slack when rolling: spoke 1.\n")
+  expect text.contains("Slack when hitting a bump: spokes 1, 10.\n")
+}
+
+test "a wheel that's overloaded or buckles is described" {
+  expect findings_for(wheel_with(["luggage 100"])).contains("hitting a bump: every spoke.\n")
+  expect findings_for(wheel_with(["luggage 100", "bump 10"])).contains("folds when hitting a bump")
+  expect findings_for(wheel_with(["rim_lateral 5"])).starts_with("By these figures the rim buckles")
+}
+
+test "the worst wobble or hop is reported, whichever way it goes" {
+  wheel = wheel_with(["wobble 0.2{" 0".repeat(35)}", "hop{" 0".repeat(35)} -0.7"])
+  expect findings_for(wheel).contains("0.70 mm out of true")
+}
+
+test "a long sentence is broken between words" {
+  expect paragraph("spoke ".repeat(14)) == "{"spoke ".repeat(12)}spoke\nspoke\n"
+}
