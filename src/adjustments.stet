@@ -1,0 +1,61 @@
+// A list of nipples to turn, and the wheel that a mechanic gets by following it.
+import ./response { Response }
+import ./wheel { Reading, Tension, Wheel }
+
+// Whole quarter turns, which tighten if they're positive.
+pub type Quarters = Int where it != 0
+
+pub data Adjustment { spoke: Size, quarters: Quarters }
+
+// The list goes once around the wheel, so no spoke is on it twice.
+pub spec fn goes_once_around(adjustments: [Adjustment], spoke_count: Int) -> Bool {
+  (every adjustment in adjustments { adjustment.spoke < spoke_count })
+    and every j in 0..adjustments.size {
+      every i in 0..j { adjustments[i].spoke < adjustments[j].spoke }
+    }
+}
+
+// Lists the spokes whose item of `quarters` isn't 0.
+pub fn listed(quarters: [Int]) -> List<Adjustment> {
+  claim goes_once_around(result, quarters.size)
+  claim result.size == quarters.count(turn => turn != 0)
+  claim every adjustment in result { adjustment.quarters == quarters[adjustment.spoke] }
+
+  var adjustments = List<Adjustment>()
+  for spoke, turn in quarters {
+    invariant goes_once_around(adjustments, spoke)
+    invariant adjustments.size == quarters[..spoke].count(each => each != 0)
+    invariant every adjustment in adjustments { adjustment.quarters == quarters[adjustment.spoke] }
+
+    if turn != 0 { adjustments.push(Adjustment { spoke, quarters: turn }) }
+  }
+
+  adjustments
+}
+
+// Returns none if the turns would buckle the rim, or leave a nipple loose on the stand.
+pub fn applied(wheel: Wheel, adjustments: [Adjustment]) -> Wheel? {
+  // A tighter wheel is softer sideways. So the first pass estimates the new tensions, and the
+  // second bends a rim that's as soft as they make it.
+  estimate = try superposed(wheel, adjustments, wheel.tensions())
+  superposed(wheel, adjustments, estimate.tensions())
+}
+
+fn superposed(wheel: Wheel, adjustments: [Adjustment], prestress: [F64]) -> Wheel? {
+  response = try Response.of(wheel.build, prestress)
+  var readings = List<Reading>()
+  for i, before in wheel.readings {
+    var tension = F64(before.tension), wobble = before.wobble, hop = before.hop
+    for adjustment in adjustments {
+      effect = response.quarter_turns[adjustment.spoke]
+      quarters = F64(adjustment.quarters)
+      tension += quarters * effect.tensions[i]
+      wobble += quarters * effect.wobbles[i]
+      hop += quarters * effect.hops[i]
+    }
+
+    readings.push(Reading { tension: try Tension.of(tension), wobble, hop })
+  }
+
+  Wheel { ..wheel, readings }
+}
