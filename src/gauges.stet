@@ -1,0 +1,144 @@
+// Scores a set of turns cheaply enough for a search to try thousands of them.
+//
+// In a sound wheel no spoke goes slack, so every effect simply adds up, and each rule becomes a
+// window that some gauge has to stay in. There's a gauge for the tension, the wobble and the hop at
+// each spoke. A tension's window is what the limits leave after the spoke's swing.
+import ./loads { Load }
+import ./response { Response }
+import ./wheel { Side, Wheel, pattern_size }
+
+const row_size = 16
+type Row = [F32; row_size]
+
+// Gauges are in newtons. At this rate, a quarter turn moves each kind about as far.
+const newtons_per_millimetre = 500.0
+
+// Each gauge's distance from the middle of its window.
+pub type Needles { rows: List<Row> }
+
+pub type Gauges {
+  pub readonly measured: Needles,
+  half_widths: List<Row>,
+  ideals: List<Row>,  // Where the needles would be in a true wheel with even tensions.
+  quarter_turns: List<List<Row>>,
+}
+
+// Both are sums of squares. `excess` is 0 once every needle is in its window.
+pub data Score { excess: F32, unevenness: F32 }
+
+pub Score is Ordered
+
+data Gauge { value: F64, low: F64, high: F64, ideal: F64 }
+
+// Returns the most that any load takes from each of the first four spokes, as a negative number,
+// and the most that any adds, if no spoke goes slack.
+pub fn taut_swings(wheel: Wheel, response: Response) -> List<(F64, F64)> {
+  response.tyre.map(tyre => {
+    var drop = 0.0, rise = 0.0
+    for load in Load.all {
+      for added in load.added_tension(wheel.burden, tyre) {
+        (drop, rise) = (min(drop, added), max(rise, added))
+      }
+    }
+
+    (drop, rise)
+  })
+}
+
+// Each window is narrowed by `margin` newtons at both ends. Returns none if that closes one.
+pub fn Gauges.of(wheel: Wheel, response: Response, margin: F64) -> Gauges? {
+  swings = taut_swings(wheel, response)
+  limits = wheel.limits
+  reach = limits.wobble * newtons_per_millimetre
+  usual = Side.all.map(side => median_tension(wheel, side))
+  var gauges = List<Gauge>()
+  for i, reading in wheel.readings {
+    (drop, rise) = swings[i % pattern_size]
+    gauges.push(Gauge {
+      value: reading.tension,
+      low: limits.reserve - drop,
+      high: limits.tension - rise,
+      ideal: usual[Int(wheel.build.side(i))],
+    })
+
+    for offset in [reading.wobble, reading.hop] {
+      value = offset * newtons_per_millimetre
+      gauges.push(Gauge { value, low: -reach, high: reach, ideal: 0.0 })
+    }
+  }
+
+  if gauges.any(gauge => gauge.half_width() < margin) { return none }
+
+  Gauges {
+    measured: Needles { rows: in_rows(gauges.map(gauge => gauge.value - gauge.middle())) },
+    half_widths: in_rows(gauges.map(gauge => gauge.half_width() - margin)),
+    ideals: in_rows(gauges.map(gauge => gauge.ideal - gauge.middle())),
+    quarter_turns: response.quarter_turns.map(effect => {
+      var steps = List<F64>()
+      for i, tension in effect.tensions {
+        steps.push(tension)
+        steps.push(effect.wobbles[i] * newtons_per_millimetre)
+        steps.push(effect.hops[i] * newtons_per_millimetre)
+      }
+
+      in_rows(steps)
+    }),
+  }
+}
+
+fn Gauge.middle(self) -> F64 { (@low + @high) / 2.0 }
+fn Gauge.half_width(self) -> F64 { (@high - @low) / 2.0 }
+
+fn median_tension(wheel: Wheel, side: Side) -> F64 {
+  var tensions = List<F64>()
+  for i, reading in wheel.readings {
+    if wheel.build.side(i) == side { tensions.push(reading.tension) }
+  }
+
+  tensions.sorted_by(tension => tension)[tensions.size / 2]
+}
+
+// The last row is filled with zeros, which add nothing to a score.
+fn in_rows(values: [F64]) -> List<Row> {
+  var rows = List.filled(values.size.ceil_div(row_size), [F32(0); row_size])
+  for i, value in values { rows[i / row_size][i % row_size] = F32(value) }
+
+  rows
+}
+
+pub fn Gauges.spoke_count(self) -> Size { @quarter_turns.size }
+
+// Tightens a spoke by so many quarter turns.
+pub simd fn Gauges.turn(self, edit needles: Needles, spoke: Int, quarters: Int) {
+  steps = @quarter_turns[spoke]
+  for r, edit row in needles.rows {
+    step = steps[r]
+    for k in 0..row_size { row[k] += F32(quarters) * step[k] }
+  }
+}
+
+// Returns the score that the needles would have after such a turn.
+pub simd fn Gauges.score_after(self, needles: Needles, spoke: Int, quarters: Int) -> Score {
+  steps = @quarter_turns[spoke]
+  var excess = [F32(0); row_size], unevenness = [F32(0); row_size]
+  for r, row in needles.rows {
+    (step, half_width, ideal) = (steps[r], @half_widths[r], @ideals[r])
+    for k in 0..row_size {
+      needle = row[k] + F32(quarters) * step[k]
+      outside = needle.abs() - half_width[k]
+      excess[k] += if outside > 0.0 { outside * outside } else { 0.0 }
+      unevenness[k] += (needle - ideal[k]) * (needle - ideal[k])
+    }
+  }
+
+  Score { excess: total(excess), unevenness: total(unevenness) }
+}
+
+inline fn total(row: Row) -> F32 {
+  var quarter = [F32(0); 4]
+  for k in 0..4 {
+    quarter[k] = (row[k] + row[k + 4]) + (row[k + 8] + row[k + 12])
+  }
+
+  (quarter[0] + quarter[2]) + (quarter[1] + quarter[3])
+}

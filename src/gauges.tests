@@ -1,0 +1,43 @@
+import ./samples { retensioned, wheel_of, wheel_with }
+import ./survey { Survey }
+
+fn gauges_of(wheel: Wheel) -> Gauges? {
+  Gauges.of(wheel, try Response.of(wheel.build, wheel.tensions()), 0.0)
+}
+
+fn measured_score(wheel: Wheel) -> Score? {
+  gauges = try gauges_of(wheel)
+  gauges.score_after(gauges.measured, 0, 0)
+}
+
+test "a tension is outside its window by as much as the survey takes it past a limit" {
+  wheel = retensioned(wheel_with([]), (i, tension) => match i {
+    9 => 570.0
+    28 => 1350.0
+    else => tension
+  })
+
+  spokes = Survey.of(wheel, try Response.of(wheel.build, wheel.tensions())).spokes
+  expected = (50.0 - spokes[9].overall.low).hypot(spokes[28].overall.high - 1400.0)
+  expect F64((try measured_score(wheel)).excess).sqrt().is_near(expected, 0.01)
+}
+
+test "wobble and hop only count beyond what's allowed" {
+  name = each("wobble", "hop")
+  expect measured_score(wheel_with(["{name}{" 0".repeat(35)} -0.5"]))?.excess == 0.0
+  expect measured_score(wheel_with(["{name}{" 0".repeat(35)} -0.6"]))?.excess == 2500.0
+}
+
+test "an even, true wheel scores nothing, and a turn scores the same before it's made as after" {
+  gauges = try gauges_of(wheel_of(:folding))
+  expect gauges.score_after(gauges.measured, 0, 0) == Score { excess: 0.0, unevenness: 0.0 }
+
+  var needles = copy gauges.measured
+  gauges.turn(edit needles, 19, 9)
+  expect gauges.score_after(needles, 0, 0) == gauges.score_after(gauges.measured, 19, 9)
+  expect gauges.score_after(needles, 0, 0).excess > 0.0
+}
+
+test "there's no window if a spoke swings further than the limits allow" {
+  expect gauges_of(wheel_with(["luggage 150"])) is none
+}
