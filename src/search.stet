@@ -1,0 +1,116 @@
+// Looks for a few nipples to turn that bring every gauge into its window.
+//
+// It's a beam search: each round adds one more spoke to the best lists so far, and then fine-tunes
+// their turns. It can miss a list that exists, and what it finds is only a proposal, which the
+// advice module checks.
+import ./gauges { Gauges, Needles, Score }
+
+const beam_width = 48
+
+// `chosen` is sorted, and may include a spoke whose turn has been tuned back to 0.
+data Candidate { chosen: List<Int>, quarters: List<Int>, needles: Needles, score: Score }
+
+// One more spoke for the candidate at `parent`.
+data Extension { parent: Int, spoke: Int, quarters: Int, score: Score }
+
+// Returns the quarter turns for every spoke, of which at most `most` aren't 0. Of the shortest
+// lists that it finds, it returns the one that leaves the wheel most even.
+pub fn shortest(gauges: Gauges, most: Int) -> List<Int>? {
+  var beam: List<Candidate> = [
+    Candidate {
+      chosen: [],
+      quarters: List.filled(gauges.spoke_count(), 0),
+      needles: gauges.measured,
+      score: gauges.score_after(gauges.measured, 0, 0),
+    },
+  ]
+
+  for _ in 0..min(most, gauges.spoke_count()) {
+    beam = next_beam(gauges, beam)
+    if beam[0].score.excess == 0.0 { return beam[0].quarters }
+  }
+
+  none
+}
+
+// Returns the best candidates that have one more spoke, best first.
+fn next_beam(gauges: Gauges, beam: [Candidate]) -> List<Candidate> {
+  var extensions = List<Extension>()
+  for parent, candidate in beam {
+    for spoke in 0..gauges.spoke_count() {
+      if candidate.chosen.has(spoke) { continue }
+      (quarters, score) = best_turn(gauges, candidate.needles, spoke)
+      extensions.push(Extension { parent, spoke, quarters, score })
+    }
+  }
+
+  extensions.sort_by(extension => extension.score)
+  var next = List<Candidate>(), seen = Set<List<Int>>()
+  for extension in extensions {
+    if next.size == beam_width { break }
+    chosen = (beam[extension.parent].chosen + [extension.spoke]).sorted()
+    if seen.has(chosen) { continue }
+    seen.add(chosen)
+
+    var candidate = Candidate { ..beam[extension.parent], chosen, score: extension.score }
+    candidate.turn(gauges, extension.spoke, extension.quarters)
+    while candidate.tune(gauges) {}
+    next.push(candidate)
+  }
+
+  next.sort_by(candidate => candidate.score)
+  next
+}
+
+// Returns the best turn other than 0, even if it makes things worse, since a later spoke may make
+// up for it. The score is convex, so this can stop at the first step that doesn't help.
+fn best_turn(gauges: Gauges, needles: Needles, spoke: Int) -> (Int, Score) {
+  tighter = gauges.score_after(needles, spoke, 1)
+  looser = gauges.score_after(needles, spoke, -1)
+  step = if looser < tighter { -1 } else { 1 }
+  var quarters = step, score = if looser < tighter { looser } else { tighter }
+  loop {
+    further = gauges.score_after(needles, spoke, quarters + step)
+    if not (further < score) { return (quarters, score) }
+    quarters += step
+    score = further
+  }
+}
+
+// The caller sets the score.
+fn Candidate.turn(edit self, gauges: Gauges, spoke: Int, quarters: Int) {
+  @quarters[spoke] += quarters
+  gauges.turn(edit @needles, spoke, quarters)
+}
+
+// Makes the best change of a quarter turn to one or two of the chosen spokes, and returns false if
+// none helps. It takes two at once to tighten a stretch of the rim without pulling it aside.
+fn Candidate.tune(edit self, gauges: Gauges) -> Bool {
+  var best: [(Int, Int); 2]? = none
+  for at, first in @chosen {
+    for first_step in [1, -1] {
+      alone = gauges.score_after(@needles, first, first_step)
+      if alone < @score {
+        @score = alone
+        best = [(first, first_step), (first, 0)]
+      }
+
+      var trial = copy @needles
+      gauges.turn(edit trial, first, first_step)
+      for second in @chosen[at + 1..] {
+        for second_step in [1, -1] {
+          together = gauges.score_after(trial, second, second_step)
+          if together < @score {
+            @score = together
+            best = [(first, first_step), (second, second_step)]
+          }
+        }
+      }
+    }
+  }
+
+  moves = best else return false
+  for (spoke, step) in moves { @turn(gauges, spoke, step) }
+
+  true
+}

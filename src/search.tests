@@ -1,0 +1,79 @@
+import random
+import ./adjustments { Adjustment, applied, listed }
+import ./response { Response }
+import ./samples { retensioned, wheel_of, wheel_with }
+import ./wheel { Wheel }
+
+fn gauges_of(wheel: Wheel) -> Gauges {
+  response = Response.of(wheel.build, wheel.tensions()) else panic("it buckles")
+  Gauges.of(wheel, response, 0.0) else panic("it's overloaded")
+}
+
+fn is_solved(gauges: Gauges, turns: [Adjustment]) -> Bool {
+  var needles = copy gauges.measured
+  for turn in turns { gauges.turn(edit needles, turn.spoke, turn.quarters) }
+
+  gauges.score_after(needles, 0, 0).excess == 0.0
+}
+
+// Tries every list of up to two spokes and eight quarter turns, and returns the shortest size.
+fn exhaustive_size(gauges: Gauges) -> Int? {
+  var found: Int? = none
+  for first in 0..gauges.spoke_count() {
+    for quarters in -8..=8 {
+      var needles = copy gauges.measured
+      gauges.turn(edit needles, first, quarters)
+      if gauges.score_after(needles, 0, 0).excess == 0.0 { return 1 }
+
+      for second in 0..first {
+        for more in -8..=8 {
+          if gauges.score_after(needles, second, more).excess == 0.0 { found = 2 }
+        }
+      }
+    }
+  }
+
+  found
+}
+
+test "nipples that worked loose are turned back by just as much" {
+  wheel = try applied(
+    wheel_of(:town),
+    listed(List.filled_by(36, i => match i {
+      5 => -6
+      22 => -7
+      else => 0
+    })),
+  )
+
+  expect listed(try shortest(gauges_of(wheel), 8))
+    == [Adjustment { spoke: 5, quarters: 6 }, Adjustment { spoke: 22, quarters: 7 }]
+  expect shortest(gauges_of(wheel), 1) is none
+}
+
+test "a spoke that's too tight is loosened" {
+  wheel = retensioned(wheel_with([]), (i, tension) => if i == 28 { 1450.0 } else { tension })
+  [only] = listed(try shortest(gauges_of(wheel), 8)) else panic("one spoke is enough")
+  expect only.spoke == 28 and only.quarters < 0
+}
+
+test "the list is as short as an exhaustive search's" (seed: u32) {
+  set_time_limit(120s)
+  var rng = random.new(seed)
+  (first, second) = (rng.below(20), rng.below(20))
+  wheel = retensioned(wheel_of(:folding), (i, tension) => {
+    if i == first {
+      300.0 + 300.0 * rng.float()
+    } else if i == second {
+      400.0 + 1200.0 * rng.float()
+    } else {
+      tension
+    }
+  })
+
+  gauges = gauges_of(wheel)
+  if is_solved(gauges, []) { return }
+  turns = shortest(gauges, 2).map(quarters => listed(quarters))
+  expect turns?.size == exhaustive_size(gauges)
+  if turns is some(found) { expect is_solved(gauges, found) }
+}
