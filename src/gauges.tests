@@ -17,7 +17,7 @@ test "a tension is outside its window by as much as the survey takes it past a l
     else => tension
   })
 
-  spokes = Survey.of(wheel, try Response.of(wheel.build, wheel.tensions())).spokes
+  spokes = (try Survey.of(wheel)).spokes
   expected = (50.0 - spokes[9].overall.low).hypot(spokes[28].overall.high - 1400.0)
   expect F64((try measured_score(wheel)).excess).sqrt().is_near(expected, 0.01)
 }

@@ -5,7 +5,6 @@ import cli
 import io
 import system
 import ./report
-import ./response { Response }
 import ./survey { Survey }
 import ./wheel_file
 
@@ -30,8 +29,7 @@ fn main() -> u8 {
     return report_error(2, "{place}{mistake.message}")
   }
 
-  survey = Response.of(wheel.build, wheel.tensions()).map(response => Survey.of(wheel, response))
-  text = report.findings(wheel, survey)
+  text = report.findings(wheel, Survey.of(wheel))
   io.with_stdout(printer => printer(text)) catch e {
     return report_error(3, "the output is incomplete: {e.text()}")
   }

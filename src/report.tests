@@ -1,10 +1,6 @@
 import ./samples { retensioned, wheel_with }
-import ./response { Response }
 
-fn findings_for(wheel: Wheel) -> Text {
-  response = Response.of(wheel.build, wheel.tensions())
-  findings(wheel, response.map(found => Survey.of(wheel, found)))
-}
+fn findings_for(wheel: Wheel) -> Text { findings(wheel, Survey.of(wheel)) }
 
 fn row(text: Str, spoke: Int) -> Text {
   line = text.lines().first_where(line => line.trim().starts_with("{spoke}  ")) else panic("no row")

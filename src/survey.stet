@@ -20,7 +20,11 @@ pub data Strain { overall: Range, rolling: Range?, slack_under: List<Load> }
 
 pub data Survey { spokes: List<Strain>, folds_under: List<Load> }
 
-pub fn Survey.of(wheel: Wheel, response: Response) -> Survey {
+// Returns none if the rim buckles at the wheel's own tensions.
+pub fn Survey.of(wheel: Wheel) -> Survey? {
+  claim if result is some(found) { found.spokes.size == wheel.readings.size }
+
+  response = try Response.of(wheel.build, wheel.tensions())
   loads = Load.all
   turns = parallel.map(loads, load => roll(wheel, response, load))
   var survey = Survey {

@@ -1,9 +1,7 @@
 import ./plain { Frame }
 import ./samples { Kind, even_tensions, retensioned, wheel_of, wheel_with }
 
-fn survey_of(wheel: Wheel) -> Survey {
-  Survey.of(wheel, Response.of(wheel.build, wheel.tensions()) else panic("it buckles"))
-}
+fn survey_of(wheel: Wheel) -> Survey { Survey.of(wheel) else panic("it buckles") }
 
 test "a spoke's range is the plain solver's, over a whole turn" {
   set_time_limit(120s)
@@ -27,7 +25,7 @@ test "a survey holds the extremes of every load" {
   response = try Response.of(wheel.build, wheel.tensions())
   turns = Load.all.filter_map(load => roll(wheel, response, load))
   expect turns.size == 6
-  for i, strain in Survey.of(wheel, response).spokes {
+  for i, strain in survey_of(wheel).spokes {
     expect strain.overall.low == turns.map(ranges => ranges[i].low).min()
     expect strain.overall.high == turns.map(ranges => ranges[i].high).max()
     expect strain.rolling == turns[0][i]

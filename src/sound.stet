@@ -1,0 +1,42 @@
+// The check that a wheel has to pass before it's called sound, or suggested.
+import ./survey { Survey }
+import ./wheel { Limits, Wheel }
+
+// A wheel that has passed. Only this module can make one.
+pub type Sound { pub readonly wheel: Wheel, pub readonly survey: Survey }
+  claim keeps_limits(@wheel.limits, @wheel, @survey)
+
+pub spec fn keeps_limits(limits: Limits, wheel: Wheel, survey: Survey) -> Bool {
+  survey.folds_under.is_empty()
+    and survey.spokes.size == wheel.readings.size
+    and (every strain in survey.spokes {
+      strain.overall.low >= limits.reserve and strain.overall.high <= limits.tension
+    })
+    and every reading in wheel.readings {
+      reading.tension <= limits.tension
+        and reading.wobble.abs() <= limits.wobble
+        and reading.hop.abs() <= limits.wobble
+    }
+}
+
+// Surveys the wheel, and returns none unless it keeps all of its limits.
+pub fn Sound.of(wheel: Wheel) -> Sound? {
+  claim if result is some(sound) {
+    identical(sound.wheel, wheel) and identical(Survey.of(wheel), sound.survey)
+  }
+
+  limits = wheel.limits
+  for reading in wheel.readings {
+    is_true = reading.wobble.abs() <= limits.wobble and reading.hop.abs() <= limits.wobble
+    if not (is_true and reading.tension <= limits.tension) { return none }
+  }
+
+  survey = try Survey.of(wheel)
+  if not survey.folds_under.is_empty() { return none }
+  for strain in survey.spokes {
+    range = strain.overall
+    if not (range.low >= limits.reserve and range.high <= limits.tension) { return none }
+  }
+
+  Sound { wheel, survey }
+}
