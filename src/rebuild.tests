@@ -1,0 +1,37 @@
+import ./samples { Kind, wheel_of }
+import ./sound { Sound }
+
+test "the two sides of an even wheel pull the rim sideways equally hard" {
+  even = best_even(wheel_of(each(Kind.all)))
+  var pull = 0.0
+  for i, spoke in even.build.spokes() { pull += even.readings[i].tension * spoke.direction.lateral }
+
+  expect pull.abs() < 1.0
+  expect side_tension(even, :right) > side_tension(even, :left)
+}
+
+type Softness = Int where 1 <= it <= 6
+type Kilograms = Int where 0 <= it <= 250
+type Hundreds = Int where 6 <= it <= 20
+
+test "if any even tension makes a wheel sound, the best one does" (
+  kind: Kind,
+  softness: Softness,
+  weight: Kilograms,
+  limit: Hundreds,
+) {
+  set_time_limit(120s)
+  var wheel = wheel_of(kind)
+  wheel.build.rim.lateral /= F64(softness)
+  wheel.build.rim.torsion /= F64(softness)
+  wheel.burden.weight = 9.81 * F64(weight)
+  wheel.limits.tension = 100.0 * F64(limit)
+
+  if Sound.of(best_even(wheel)) is not none { return }
+  for steps in 1..=10 * limit by 3 { expect room(evenly(wheel, steps)) < 0.0 }
+}
+
+test "a wheel has room exactly when it's sound" {
+  even = evenly(wheel_of(:folding), each(40, 60, 80, 100, 120, 130, 140))
+  expect (room(even) >= 0.0) == (Sound.of(even) is not none)
+}
