@@ -1,0 +1,72 @@
+// Decides what to tell the mechanic. The searches only propose, and `Sound.of` has the last word.
+import ./adjustments { Adjustment, applied, goes_once_around, listed }
+import ./gauges { Gauges }
+import ./rebuild
+import ./response { Response }
+import ./search
+import ./sound { Sound, keeps_limits }
+import ./survey { Survey }
+import ./wheel { Wheel }
+
+// How many newtons the search stays inside each limit, on each try.
+const margins = [1.0, 4.0, 16.0, 64.0]
+
+// `after` is the wheel once all of the adjustments are made.
+pub data Plan { adjustments: List<Adjustment>, after: Sound }
+
+pub type Advice = leave_alone | adjust(Plan) | retension(Sound) | stronger_wheel
+
+// The list is short and names no spoke twice, and following it gives a wheel that keeps its limits.
+spec fn is_safe(plan: Plan, wheel: Wheel, most: Int) -> Bool {
+  plan.adjustments.size <= most
+    and goes_once_around(plan.adjustments, wheel.readings.size)
+    and keeps_limits(wheel.limits, plan.after.wheel, plan.after.survey)
+}
+
+// A list of adjustments has at most `most` spokes on it.
+pub fn advise(wheel: Wheel, most: Int) -> Advice {
+  claim (result is :leave_alone) == (Sound.of(wheel) is not none)
+  claim if result is :adjust(plan) {
+    is_safe(plan, wheel, most)
+      and identical(applied(wheel, plan.adjustments), plan.after.wheel)
+      and identical(Survey.of(plan.after.wheel), plan.after.survey)
+  }
+
+  claim if result is :retension(even) {
+    keeps_limits(wheel.limits, even.wheel, even.survey)
+      and identical(even.wheel.build, wheel.build)
+      and identical(even.wheel.burden, wheel.burden)
+      and identical(Survey.of(even.wheel), even.survey)
+  }
+
+  if Sound.of(wheel) is not none { return :leave_alone }
+  if find_plan(wheel, most) is some(plan) { return :adjust(plan) }
+  if Sound.of(rebuild.best_even(wheel)) is some(even) { return :retension(even) }
+  :stronger_wheel
+}
+
+// The search takes the rim's stiffness as fixed, but its own turns change that a little. So if a
+// proposal fails the check, it tries again with the stiffness that the proposal would give.
+fn find_plan(wheel: Wheel, most: Int) -> Plan? {
+  claim if result is some(plan) {
+    is_safe(plan, wheel, most)
+      and identical(applied(wheel, plan.adjustments), plan.after.wheel)
+      and identical(Survey.of(plan.after.wheel), plan.after.survey)
+  }
+
+  var prestress = wheel.tensions()
+  for margin in margins {
+    gauges = try Gauges.of(wheel, try Response.of(wheel.build, prestress), margin)
+    quarters = try search.shortest(gauges, most)
+    adjustments = listed(quarters)
+    if quarters.size != wheel.readings.size or adjustments.size > most {
+      panic("the search turns at most `most` of this wheel's spokes")
+    }
+
+    adjusted = applied(wheel, adjustments) else continue
+    if Sound.of(adjusted) is some(after) { return Plan { adjustments, after } }
+    prestress = adjusted.tensions()
+  }
+
+  none
+}

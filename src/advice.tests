@@ -1,0 +1,102 @@
+import random
+import ./loads { Load }
+import ./plain { Frame }
+import ./samples { Kind, even_tensions, retensioned, wheel_of, wheel_with }
+
+fn kind_of(advice: Advice) -> Text {
+  match advice {
+    :leave_alone => "leave alone"
+    :adjust(plan) => "adjust {plan.adjustments.size}"
+    :retension(_) => "retension"
+    :stronger_wheel => "stronger wheel"
+  }
+}
+
+fn advice_for(changes: [Str]) -> Text { kind_of(advise(wheel_with(changes), 8)) }
+
+test "each kind of wheel gets its kind of advice" {
+  expect advice_for([]) == "leave alone"
+  expect advice_for(["wobble 0.7{" 0".repeat(35)}"]) == "adjust 1"
+  expect advice_for([even_tensions(36, 400, 460)]) == "retension"
+  expect advice_for([even_tensions(36, 0, 0)]) == "retension"
+  expect advice_for(["luggage 150"]) == "stronger wheel"
+}
+
+test "a rim that buckles as it's measured may do with less tension" {
+  expect advice_for([even_tensions(36, 4000, 4600)]) == "retension"
+  expect advice_for(["rim_lateral 5"]) == "stronger wheel"
+}
+
+test "a list is never longer than was asked for" {
+  wheel = retensioned(wheel_with([]), (i, tension) => if i % 13 == 0 { 500.0 } else { tension })
+  expect kind_of(advise(wheel, 3)) == "adjust 3"
+  expect kind_of(advise(wheel, 2)) == "retension"
+}
+
+// Follows the plan with the plain solver, and loads the result where it is likeliest to fail.
+fn expect_harmless(wheel: Wheel, plan: Plan) {
+  var quarters = List.filled(wheel.readings.size, 0)
+  for adjustment in plan.adjustments {
+    expect quarters[adjustment.spoke] == 0
+    quarters[adjustment.spoke] = adjustment.quarters
+  }
+
+  frame = Frame.of(wheel.build, plan.after.wheel.tensions())
+  readings = frame.turned(wheel, quarters) else panic("it folds on the stand")
+  for reading in readings {
+    expect max(reading.wobble.abs(), reading.hop.abs()) <= wheel.limits.wobble + 0.01
+  }
+
+  tensions = readings.map(reading => F64(reading.tension))
+  loosest = tensions.find_min_by(tension => tension) else panic("there are spokes")
+  tightest = tensions.find_max_by(tension => tension) else panic("there are spokes")
+  for bottom in [loosest, (tightest + 3) % tensions.size, plan.adjustments[0].spoke] {
+    for load in Load.all {
+      turn = F64(bottom) / F64(tensions.size)
+      loaded = frame.loaded(tensions, load.force(wheel.burden), turn) else panic("it folds")
+      expect loaded.all(tension => 0.0 < tension <= wheel.limits.tension + 1.0)
+    }
+  }
+}
+
+// Returns a sound wheel that's lightly loaded, since some kinds are too weak for a station bike.
+fn sound_wheel(kind: Kind) -> Wheel {
+  var wheel = wheel_of(kind)
+  if kind is :touring { wheel.burden.weight = 600.0 }
+  expect Sound.of(wheel) is not none
+  wheel
+}
+
+test "a wheel whose nipples were turned is mended by as few, and unharmed" (kind: Kind, seed: u32) {
+  set_time_limit(120s)
+  var rng = random.new(seed)
+  built = sound_wheel(kind)
+  var quarters = List.filled(built.readings.size, 0)
+  for _ in 0..rng.between(1, 5) { quarters[rng.below(quarters.size)] = rng.between(-5, 3) }
+
+  wheel = applied(built, listed(quarters)) else return
+  advice = advise(wheel, 8)
+  if advice is :leave_alone { return }
+  :adjust(plan) = advice else panic("turning them back would have done")
+  expect plan.adjustments.size <= quarters.count(turn => turn != 0)
+  expect_harmless(wheel, plan)
+}
+
+test "advice on rough measurements does no harm" (kind: Kind, seed: u32) {
+  set_time_limit(120s)
+  var rng = random.new(seed)
+  var wheel = retensioned(sound_wheel(kind), (_, tension) => {
+    if rng.chance(0.08) { 1600.0 * rng.float() } else { tension * (0.9 + 0.15 * rng.float()) }
+  })
+
+  wheel.limits.wobble = 0.2 + rng.float()
+  (bend, lobes) = (rng.float(), F64(rng.between(1, 3)))
+  for i, spoke in wheel.build.spokes() {
+    wheel.readings[i].wobble = bend * (lobes * spoke.angle).sin()
+    wheel.readings[i].hop = 0.2 * rng.float() - 0.1
+  }
+
+  advice = advise(wheel, 4)
+  expect advice is not :stronger_wheel
+  if advice is :adjust(plan) { expect_harmless(wheel, plan) }
+}
