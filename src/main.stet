@@ -1,17 +1,24 @@
-// spokes [FILE]
+// spokes [FILE] [--most N]
 //
 // Reads a measured wheel from the file, or from standard input if there's none, and reports on it.
 import cli
 import io
 import system
+import ./advice
 import ./report
 import ./survey { Survey }
 import ./wheel_file
 
 // Loads a measured bicycle wheel at every angle, and suggests which nipples to turn.
-data Options { file: cli.File? }
+data Options {
+  file: cli.File?,
+  most: ListSize = 8,  // suggest at most N nipples
+}
 
 Options is cli.Cli { file as "FILE" }
+
+// Anything longer isn't a short list, and the wheel is better tensioned from scratch.
+type ListSize = Int where 1 <= it <= 24
 
 // Prints the message on standard error, with any control characters escaped, and returns the code.
 fn report_error(exit_code: u8, message: Str) -> u8 {
@@ -29,8 +36,9 @@ fn main() -> u8 {
     return report_error(2, "{place}{mistake.message}")
   }
 
-  text = report.findings(wheel, Survey.of(wheel))
-  io.with_stdout(printer => printer(text)) catch e {
+  findings = report.findings(wheel, Survey.of(wheel))
+  verdict = report.verdict(wheel, advice.advise(wheel, options.most), options.most)
+  io.with_stdout(printer => printer("{findings}\n{verdict}")) catch e {
     return report_error(3, "the output is incomplete: {e.text()}")
   }
 

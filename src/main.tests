@@ -2,8 +2,64 @@
 import server/scenarios { CommandResult, run_command, start_command }
 import ./samples { file_with }
 
+const comeback: [u8] = embed "../wheels/comeback.wheel"
+const loose: [u8] = embed "../wheels/loose.wheel"
+const passenger: [u8] = embed "../wheels/passenger.wheel"
+
 fn with_tool(scene: fn()) {
-  scenarios.run(main, autostart: false, files: [("sound", file_with([]).bytes)], scene)
+  sound = file_with([])
+  files = [
+    ("sound", sound.bytes),
+    ("comeback", comeback),
+    ("loose", loose),
+    ("passenger", passenger),
+  ]
+
+  scenarios.run(main, autostart: false, files: files, scene)
+}
+
+// Returns what follows the table and its summary.
+fn verdict_of(arguments: Str) -> Text {
+  result = run_command(arguments)
+  expect result.exit_code == 0 and result.stderr == ""
+  result.stdout.split_text("\n\n").list()[3..].join("\n\n")
+}
+
+test "a wheel that keeps coming back gets a short list" with scenarios {
+  with_tool(() => {
+    expect verdict_of("comeback") == """
+      Turn 3 nipples:
+        spoke 8   left   tighten  3 quarter turns  from 380 N to 726 N
+        spoke 22  left   tighten  6 quarter turns  from 300 N to 894 N
+        spoke 31  right  loosen   3 quarter turns  from 1320 N to 1040 N
+
+      Every spoke will then stay between 179 N and 1387 N under all loads.
+      The rim will be 0.27 mm out of true, and 0.50 mm is allowed.
+
+      """
+  })
+}
+
+test "a wheel that no short list mends is to be tensioned again" with scenarios {
+  with_tool(() => {
+    expect verdict_of("loose --most 2") == """
+      No list of up to 2 nipples was found to mend this wheel, but it's strong
+      enough. True it, and bring every spoke to:
+        877 N on the left
+        1010 N on the right
+
+      Every spoke will then stay between 319 N and 1132 N under all loads.
+
+      """
+    expect verdict_of("comeback --most 2") == verdict_of("loose --most 2")
+  })
+}
+
+test "a sound wheel is left alone, and an overloaded one is replaced" with scenarios {
+  with_tool(() => {
+    expect verdict_of("sound") == "The wheel is sound. Leave the nipples alone.\n"
+    expect verdict_of("passenger --most 1").starts_with("A stronger wheel is needed.")
+  })
 }
 
 test "a wheel is read from a file or from standard input" with scenarios {
@@ -22,6 +78,7 @@ test "bad input ends with 2, and says where it is" with scenarios {
       == CommandResult { exit_code: 2, stderr: "spokes: line 2: rider takes one number\n" }
     expect run_command("", input: "")
       == CommandResult { exit_code: 2, stderr: "spokes: spokes is missing\n" }
+    expect run_command("sound --most 0").exit_code == 2
     expect run_command("--help").stdout.contains("usage")
   })
 }

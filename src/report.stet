@@ -1,7 +1,10 @@
 // Puts the findings in a mechanic's words.
 import unicode { Align }
+import ./advice { Advice, Plan }
 import ./loads { Load }
+import ./rebuild { side_tension }
 import ./response { angle_count }
+import ./sound { Sound }
 import ./survey { Strain, Survey }
 import ./wheel { Wheel }
 
@@ -90,8 +93,72 @@ fn summary(wheel: Wheel, survey: Survey) -> Text {
   }
 
   if lines.is_empty() { lines.push("No spoke goes slack.") }
-  lines.push("The rim is {runout(wheel)}.")
+
+  // A file needn't give the wobble, so a perfect rim may only be one that wasn't measured.
+  state = if wheel.runout() == 0.0 { "taken to be true" } else { runout(wheel) }
+  lines.push("The rim is {state}.")
   lines.map(line => paragraph(line)).join("")
+}
+
+// `most` is the longest list that was looked for.
+pub fn verdict(wheel: Wheel, advice: Advice, most: Int) -> Text {
+  match advice {
+    :leave_alone => paragraph("The wheel is sound. Leave the nipples alone.")
+    :adjust(plan) => [instructions(wheel, plan), outcome(plan.after)].join("\n")
+    :retension(even) => {
+      left = newtons(side_tension(even.wheel, :left))
+      right = newtons(side_tension(even.wheel, :right))
+      request =
+        "No list of up to {most.with_noun("nipple", "nipples")} was found to mend this wheel,"
+          + " but it's strong enough. True it, and bring every spoke to:"
+      "{paragraph(request)}  {left} on the left\n  {right} on the right\n\n{tension_span(even)}"
+    }
+    :stronger_wheel => paragraph(
+      "A stronger wheel is needed. Even if it's true and evenly tensioned, this one can't keep its"
+        + " spokes between {newtons(wheel.limits.reserve)} and {newtons(wheel.limits.tension)}"
+        + " under this load. Try a stiffer rim, more spokes or less luggage."
+    )
+  }
+}
+
+fn instructions(wheel: Wheel, plan: Plan) -> Text {
+  rows = plan.adjustments.map(adjustment => {
+    (spoke, quarters) = (adjustment.spoke, adjustment.quarters)
+    row: List<Text> = [
+      "  spoke {spoke + 1}",
+      wheel.build.side(spoke).name,
+      if quarters > 0 { "tighten" } else { "loosen" },
+      quarters.abs().with_noun("quarter turn", "quarter turns"),
+      "from {newtons(wheel.readings[spoke].tension)}"
+        + " to {newtons(plan.after.wheel.readings[spoke].tension)}",
+    ]
+
+    row
+  })
+
+  // A gauge can't say how far a nipple has unwound past slack, so the turns assume that it hasn't.
+  preparation = if wheel.readings.any(reading => reading.tension == 0.0) {
+    paragraph("First tighten each spoke that measured 0 N until it only just pulls.")
+  } else {
+    ""
+  }
+
+  "{preparation}Turn {rows.size.with_noun("nipple", "nipples")}:\n{unicode.format_table(rows, [])}"
+}
+
+fn outcome(after: Sound) -> Text {
+  tension_span(after) + paragraph("The rim will be {runout(after.wheel)}.")
+}
+
+fn tension_span(sound: Sound) -> Text {
+  var low = F64.infinity(), high = 0.0
+  for strain in sound.survey.spokes {
+    (low, high) = (min(low, strain.overall.low), max(high, strain.overall.high))
+  }
+
+  paragraph(
+    "Every spoke will then stay between {newtons(low)} and {newtons(high)} under all loads."
+  )
 }
 
 fn runout(wheel: Wheel) -> Text {

@@ -11,9 +11,7 @@ test "each spoke has a row with its swing" {
   text = findings_for(wheel_with([]))
   expect row(text, 1) == "1 right 1060 484 1156 673 328 .......=========|==..."
   expect row(text, 36) == "36 left 920 385 1038 653 310 ......========|==....."
-  expect text.ends_with(
-    "No spoke goes slack.\nThe rim is 0.00 mm out of true, and 0.50 mm is allowed.\n"
-  )
+  expect text.ends_with("No spoke goes slack.\nThe rim is taken to be true.\n")
 }
 
 test "spokes that are slack, nearly slack or too tight are marked" {
@@ -40,9 +38,18 @@ test "a wheel that's overloaded or buckles is described" {
 
 test "the worst wobble or hop is reported, whichever way it goes" {
   wheel = wheel_with(["wobble 0.2{" 0".repeat(35)}", "hop{" 0".repeat(35)} -0.7"])
-  expect findings_for(wheel).contains("0.70 mm out of true")
+  expect findings_for(wheel).contains("0.70 mm out of true, and 0.50 mm is allowed.")
 }
 
 test "a long sentence is broken between words" {
   expect paragraph("spoke ".repeat(14)) == "{"spoke ".repeat(12)}spoke\nspoke\n"
+}
+
+test "turns are counted from where a slack spoke begins to pull" {
+  wheel =
+    retensioned(wheel_with(["wobble_limit 2"]), (i, tension) => if i == 4 { 0.0 } else { tension })
+  text = verdict(wheel, advice.advise(wheel, 8), 8)
+  expect text.starts_with(
+    "First tighten each spoke that measured 0 N until it only just pulls.\nTurn"
+  )
 }

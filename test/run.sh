@@ -21,7 +21,17 @@ expect_text() {
 wheels=$(dirname "$0")/../wheels
 
 expect_exit 0 "$PROGRAM" "$wheels/sound.wheel"
-expect_text out '36 spokes'
+expect_text out 'The wheel is sound.'
+
+expect_exit 0 "$PROGRAM" "$wheels/comeback.wheel"
+expect_text out 'Slack when hitting a bump: spokes 8, 22.'
+expect_text out 'spoke 22  left   tighten  6 quarter turns  from 300 N to 894 N'
+
+expect_exit 0 "$PROGRAM" "$wheels/loose.wheel"
+expect_text out '1010 N on the right'
+
+expect_exit 0 "$PROGRAM" < "$wheels/passenger.wheel"
+expect_text out 'A stronger wheel is needed.'
 
 expect_exit 2 "$PROGRAM" missing
 expect_text err 'no such file or folder'
