@@ -83,7 +83,7 @@ fn summary(wheel: Wheel, survey: Survey) -> Text {
     }
 
     if survey.folds_under.has(load) {
-      lines.push("The rim folds when {load.title}, so the table leaves that load out.")
+      lines.push("The rim folds or won't settle when {load.title}, so the table leaves that out.")
     } else if slack.size == survey.spokes.size {
       lines.push("Slack when {load.title}: every spoke.")
     } else if not slack.is_empty() {

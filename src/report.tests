@@ -32,7 +32,7 @@ test "spokes that are slack, nearly slack or too tight are marked" {
 
 test "a wheel that's overloaded or buckles is described" {
   expect findings_for(wheel_with(["luggage 100"])).contains("hitting a bump: every spoke.\n")
-  expect findings_for(wheel_with(["luggage 100", "bump 10"])).contains("folds when hitting a bump")
+  expect findings_for(wheel_with(["luggage 100", "bump 10"])).contains("settle when hitting a bump")
   expect findings_for(wheel_with(["rim_lateral 5"])).starts_with("By these figures the rim buckles")
 }
 
