@@ -13,7 +13,7 @@ pub spec fn keeps_limits(limits: Limits, wheel: Wheel, survey: Survey) -> Bool {
       strain.overall.low >= limits.reserve and strain.overall.high <= limits.tension
     })
     and every reading in wheel.readings {
-      reading.tension <= limits.tension
+      limits.reserve <= reading.tension <= limits.tension
         and reading.wobble.abs() <= limits.wobble
         and reading.hop.abs() <= limits.wobble
     }
@@ -25,10 +25,11 @@ pub fn Sound.of(wheel: Wheel) -> Sound? {
     identical(sound.wheel, wheel) and identical(Survey.of(wheel), sound.survey)
   }
 
+  // The stand comes first, since a very loose wheel is the slowest kind to survey.
   limits = wheel.limits
   for reading in wheel.readings {
     is_true = reading.wobble.abs() <= limits.wobble and reading.hop.abs() <= limits.wobble
-    if not (is_true and reading.tension <= limits.tension) { return none }
+    if not (is_true and limits.reserve <= reading.tension <= limits.tension) { return none }
   }
 
   survey = try Survey.of(wheel)
