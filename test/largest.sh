@@ -1,0 +1,36 @@
+#!/bin/sh
+# Runs the largest wheel, with the longest list, through the built program, $PROGRAM.
+set -eu
+
+# Prints a wheel of 144 spokes. Every seventh has the first tension, and the rest have the second.
+wheel() {
+  cat <<END
+spokes 144
+cross 8
+rim_diameter 600
+flange_diameter 92
+flange_offset 45
+rim_radial 300
+rim_lateral 400
+rim_torsion 200
+rim_axial 20000
+tension_limit 1000
+wobble_limit 1
+rider 120
+luggage $3
+END
+  for spoke in $(seq 144); do
+    if [ $((spoke % 7)) = 0 ]; then echo "tensions $1"; else echo "tensions $2"; fi
+  done
+}
+
+expect_advice() {
+  wheel "$1" "$2" "$3" | "$PROGRAM" --most 24 > out
+  [ "$(grep -cE '^ *[0-9]+  (left|right) ' out)" = 144 ] || { cat out; exit 1; }
+  grep -qF "$4" out || { echo "expected '$4', but got:"; tail out; exit 1; }
+}
+
+expect_advice 600 600 30 'The wheel is sound.'
+expect_advice 100 600 30 'Turn 20 nipples:'
+expect_advice 0 0 30 "it's strong"
+expect_advice 0 0 500 'A stronger wheel is needed.'
