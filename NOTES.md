@@ -20,3 +20,18 @@
 5. Following the advice never takes the rim beyond its allowed wobble.
 6. If I'm told that a wheel is sound, or will be, then none of its spokes goes slack.
 7. I'm not told to buy a stronger wheel when even tension would save this one.
+
+## Other rules
+- The limits hold once the whole list is done. The rim may be further out between two of its turns.
+- Measured tensions are taken as they are, even if a gauge's error leaves them out of balance.
+- Wobble that's already in the rim is taken as it is too: more tension doesn't make it grow.
+- A spoke that measures 0 N is taken to be only just slack, so the advice is to take that up first.
+- The two spokes after the valve lean away from it, as they do in any normally laced wheel.
+- A wheel that's over a limit as it's measured gets advice even if no spoke goes slack, and the
+  advice has to bring it inside every limit.
+- The shortest list that's found wins. Among those, it's the one that leaves the wheel most even.
+- An even tension is the one with the most room at both limits, in steps of 10 N on the tight side.
+- A load is left out of the table, and the wheel isn't sound, if it lifts a nipple 5 mm off the rim
+  or the rim is still moving after 100,000 sweeps.
+- A wheel that's radial on both sides is refused, since the model can't drive it.
+- Each number has a wide range, which is there to catch a wrong unit. The message gives the range.
