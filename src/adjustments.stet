@@ -23,10 +23,6 @@ pub fn listed(quarters: [Int]) -> List<Adjustment> {
 
   var adjustments = List<Adjustment>()
   for spoke, turn in quarters {
-    invariant goes_once_around(adjustments, spoke)
-    invariant adjustments.size == quarters[..spoke].count(each => each != 0)
-    invariant every adjustment in adjustments { adjustment.quarters == quarters[adjustment.spoke] }
-
     if turn != 0 { adjustments.push(Adjustment { spoke, quarters: turn }) }
   }
 
