@@ -1,6 +1,6 @@
 import random
 import ./plain { Frame }
-import ./samples { Kind, retensioned, wheel_of, wheel_with }
+import ./samples { Kind, even_tensions, retensioned, wheel_of, wheel_with }
 
 // README.md promises this, in newtons.
 const promised_tolerance = 1.0
@@ -53,4 +53,19 @@ test "a rim that folds under its load doesn't settle, for either solver" {
   expect not lanes.settle(0)
   expect Frame.of(wheel.build, tensions).loaded(tensions, Load.bump.force(wheel.burden), 0.0)
     is none
+}
+
+test "the fewest spokes and the most match the plain solver too" {
+  count = each(8, 12, 144)
+  wheel = wheel_with([
+    "spokes {count}",
+    "cross 1",
+    "rim_radial 600",
+    "rim_lateral 400",
+    "rim_torsion 200",
+    "luggage 60",
+    even_tensions(count, 7800 / count, 9000 / count),
+  ])
+
+  expect compare(wheel, :bump, 88, 2) >= 1
 }
