@@ -100,3 +100,16 @@ test "advice on rough measurements does no harm" (kind: Kind, seed: u32) {
   expect advice is not :stronger_wheel
   if advice is :adjust(plan) { expect_harmless(wheel, plan) }
 }
+
+test "a proposal that the check turns down isn't suggested, and a better one is found" {
+  loose = wheel_with(["wobble_limit 0.9"])
+  wheel = retensioned(loose, (i, tension) => if i % 5 == 0 { 300.0 } else { tension })
+
+  // Its own turns soften the rim, so the first proposal goes past the allowed wobble.
+  gauges = try Gauges.of(wheel, try Response.of(wheel.build, wheel.tensions()), margins[0])
+  proposal = listed(try search.shortest(gauges, 8))
+  expect (try applied(wheel, proposal)).runout() > 0.92
+
+  :adjust(plan) = advise(wheel, 8) else panic("the second try finds a list")
+  expect_harmless(wheel, plan)
+}

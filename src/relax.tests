@@ -69,3 +69,29 @@ test "the fewest spokes and the most match the plain solver too" {
 
   expect compare(wheel, :bump, 88, 2) >= 1
 }
+
+// Nearly all of its spokes are slack under this load, so its rim drifts.
+test "a rim that keeps moving is given up on" {
+  wheel = wheel_with([
+    "spokes 8",
+    "cross 0 1",
+    "tensions 20 21 20 19 19 18 21 22",
+    "rim_diameter 175.637",
+    "flange_diameter 149.695 12.172",
+    "flange_offset 57.145 55.236",
+    "spoke_diameter 4.497",
+    "rim_radial 33.367",
+    "rim_lateral 175.158",
+    "rim_torsion 4.298",
+    "rim_axial 15139.235",
+    "rider 1.223",
+    "luggage 184.89",
+  ])
+
+  response = try Response.of(wheel.build, wheel.tensions())
+  var lanes = Lanes(wheel, response, :sway_right)
+  var first_angle = 0
+  while first_angle < 360 and lanes.settle(first_angle) { first_angle += lane_count }
+
+  expect first_angle < 360
+}
