@@ -1,7 +1,10 @@
 import random
 import ./loads { Load }
-import ./plain { Frame }
+import ./plain { Frame, tensions_after }
 import ./samples { Kind, even_tensions, retensioned, wheel_of, wheel_with }
+import ./wheel_file
+
+const small_and_stiff: [u8] = embed "../test/cases/small_and_stiff.wheel"
 
 fn kind_of(advice: Advice) -> Text {
   match advice {
@@ -31,6 +34,18 @@ test "a list is never longer than was asked for" {
   wheel = retensioned(wheel_with([]), (i, tension) => if i % 13 == 0 { 500.0 } else { tension })
   expect kind_of(advise(wheel, 3)) == "adjust 3"
   expect kind_of(advise(wheel, 2)) == "retension"
+}
+
+// Works down the list with the plain solver, and reads every spoke after each line.
+fn expect_harmless_on_the_way(wheel: Wheel, plan: Plan) {
+  var quarters = List.filled(wheel.readings.size, 0)
+  for adjustment in plan.adjustments {
+    quarters[adjustment.spoke] += adjustment.quarters
+    tensions = tensions_after(wheel, quarters) else panic("it folds on the way")
+    for i, tension in tensions {
+      expect tension <= max(wheel.limits.tension, wheel.readings[i].tension) + 1.0
+    }
+  }
 }
 
 // Follows the plan with the plain solver, and loads the result where it is likeliest to fail.
@@ -112,4 +127,11 @@ test "a proposal that the check turns down isn't suggested, and a better one is 
 
   :adjust(plan) = advise(wheel, 8) else panic("the second try finds a list")
   expect_harmless(wheel, plan)
+}
+
+test "a small, stiff wheel isn't overtightened on the way down its list" {
+  set_time_limit(120s)
+  wheel = wheel_file.parse(small_and_stiff.utf8_lossy())
+  :adjust(plan) = advise(wheel, 8) else panic("eight nipples mend it")
+  expect_harmless_on_the_way(wheel, plan)
 }

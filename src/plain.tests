@@ -187,3 +187,14 @@ pub fn Frame.turned(self, wheel: Wheel, quarters: [Int]) -> List<Reading>? {
     }
   })
 }
+
+// Returns the tensions after those turns, in a frame that's as soft as the turns make it.
+pub fn tensions_after(wheel: Wheel, quarters: [Int]) -> List<F64>? {
+  var tensions = wheel.readings.map(reading => F64(reading.tension))
+  for _ in 0..2 {
+    readings = try Frame.of(wheel.build, tensions).turned(wheel, quarters)
+    tensions = readings.map(reading => F64(reading.tension))
+  }
+
+  tensions
+}
