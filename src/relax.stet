@@ -8,7 +8,7 @@
 // together.
 import ./loads { Load }
 import ./response { Effect, Response }
-import ./wheel { Tension, Wheel, pattern_size }
+import ./wheel { Build, Tension, Wheel, pattern_size }
 
 pub const lane_count = 8
 type Row = [F64; lane_count]
@@ -51,11 +51,13 @@ pub fn Lanes.new(wheel: Wheel, response: Response, load: Load) -> Lanes {
       turn + turn + turn[..lane_count]
     }),
     angle_count,
-    gap_limit: widest_gap / (wheel.build.thread_pitch / 4.0),
+    gap_limit: widest_gap_in_quarters(wheel.build),
     gaps: rows,
     tensions: rows,
   }
 }
+
+fn widest_gap_in_quarters(build: Build) -> F64 { widest_gap / (build.thread_pitch / 4.0) }
 
 // Settles the wheel at `first_angle` in lane 0, and at the angles after it in the other lanes.
 // Returns false if the rim finds no steady shape at one of them.
@@ -72,8 +74,27 @@ pub simd fn Lanes.settle(edit self, first_angle: Size) -> Bool {
     @gaps[i] = [0.0; lane_count]
   }
 
+  sweep_until_settled(@quarter_turns, @gap_limit, edit @gaps, edit @tensions)
+}
+
+// Settles a wheel with no load, which is the same in every lane. `if_pushing` is the tensions that
+// it would have if spokes could push. Returns none if the rim finds no steady shape.
+pub simd fn settle_unloaded(build: Build, effects: [Effect], if_pushing: [F64]) -> List<F64>? {
+  var tensions = if_pushing.map(tension => [tension; lane_count])
+  var gaps = List.filled(tensions.size, [0.0; lane_count])
+  gap_limit = widest_gap_in_quarters(build)
+  if not sweep_until_settled(effects, gap_limit, edit gaps, edit tensions) { return none }
+  tensions.map(row => F64(settled_tension(row[0])))
+}
+
+inline fn sweep_until_settled(
+  effects: [Effect],
+  gap_limit: F64,
+  edit gaps: [Row],
+  edit tensions: [Row],
+) -> Bool {
   for _ in 0..most_sweeps {
-    match sweep(@quarter_turns, @gap_limit, edit @gaps, edit @tensions) {
+    match sweep(effects, gap_limit, edit gaps, edit tensions) {
       :settled => return true
       :folding => return false
       :moving => {}
@@ -126,9 +147,13 @@ inline fn sweep(
   progress
 }
 
-// Returns a spoke's tension in one lane, after `settle` has succeeded. That leaves a slack spoke
-// within the tolerance of zero, on either side, so this rounds it to exactly zero.
+// Returns a spoke's tension in one lane, after `settle` has succeeded.
 pub fn Lanes.tension(self, spoke: Int, lane: Int) -> Tension {
-  tension = @tensions[spoke][lane]
+  settled_tension(@tensions[spoke][lane])
+}
+
+// Settling leaves a slack spoke within the tolerance of zero, on either side, so this rounds it to
+// exactly zero.
+fn settled_tension(tension: F64) -> Tension {
   if tension.abs() <= tolerance { 0.0 } else { tension }
 }

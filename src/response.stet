@@ -23,14 +23,7 @@ pub fn angle_count(spoke_count: Int) -> Int { 360.round_up(spoke_count) }
 pub fn Response.of(build: Build, tensions: [F64]) -> Response? {
   flex = try Flex.of(build, tensions)
   spokes = build.spokes()
-  at_holes = flex.shapes(spokes.size, 0.0)
-  quarter_turns = List.filled_by(spokes.size, turned => {
-    shortening(spokes, at_holes, turned, build.thread_pitch / 4.0)
-  })
-
-  for i, effect in quarter_turns {
-    if not (effect.tensions[i] > 0.0) { return none }
-  }
+  quarter_turns = try turn_effects(build, flex)
 
   // By Maxwell's reciprocity, a force at a point stretches a spoke as far as the same force along
   // that spoke would move the point.
@@ -43,6 +36,22 @@ pub fn Response.of(build: Build, tensions: [F64]) -> Response? {
   }
 
   Response { quarter_turns, tyre }
+}
+
+// Returns what a quarter turn of each nipple does, or none if the rim would buckle as soon as any
+// one spoke went slack.
+pub fn turn_effects(build: Build, flex: Flex) -> List<Effect>? {
+  spokes = build.spokes()
+  at_holes = flex.shapes(spokes.size, 0.0)
+  quarter_turns = List.filled_by(spokes.size, turned => {
+    shortening(spokes, at_holes, turned, build.thread_pitch / 4.0)
+  })
+
+  for i, effect in quarter_turns {
+    if not (effect.tensions[i] > 0.0) { return none }
+  }
+
+  quarter_turns
 }
 
 fn shortening(spokes: [Spoke], at_holes: [Shape], turned: Int, distance: F64) -> Effect {
