@@ -5,6 +5,7 @@ import ./rebuild
 import ./response { Response }
 import ./search
 import ./sound { Sound, keeps_limits }
+import ./stand { is_safe_throughout }
 import ./survey { Survey }
 import ./wheel { Wheel }
 
@@ -16,10 +17,12 @@ pub data Plan { adjustments: List<Adjustment>, after: Sound }
 
 pub type Advice = leave_alone | adjust(Plan) | retension(Sound) | stronger_wheel
 
-// The list is short and names no spoke twice, and following it gives a wheel that keeps its limits.
+// The list is short and names no spoke twice. Following it overtightens no spoke on the way, and
+// gives a wheel that keeps its limits.
 spec fn is_safe(plan: Plan, wheel: Wheel, most: Int) -> Bool {
   plan.adjustments.size <= most
     and goes_once_around(plan.adjustments, wheel.readings.size)
+    and is_safe_throughout(wheel, plan.adjustments)
     and keeps_limits(wheel.limits, plan.after.wheel, plan.after.survey)
 }
 

@@ -50,6 +50,7 @@ fn expect_harmless_on_the_way(wheel: Wheel, plan: Plan) {
 
 // Follows the plan with the plain solver, and loads the result where it is likeliest to fail.
 fn expect_harmless(wheel: Wheel, plan: Plan) {
+  expect_harmless_on_the_way(wheel, plan)
   var quarters = List.filled(wheel.readings.size, 0)
   for adjustment in plan.adjustments {
     expect quarters[adjustment.spoke] == 0
@@ -134,4 +135,31 @@ test "a small, stiff wheel isn't overtightened on the way down its list" {
   wheel = wheel_file.parse(small_and_stiff.utf8_lossy())
   :adjust(plan) = advise(wheel, 8) else panic("eight nipples mend it")
   expect_harmless_on_the_way(wheel, plan)
+}
+
+// Returns a bent wheel whose tight side is close to the limit, with a spoke or two over it or
+// loose.
+fn tight_wheel(kind: Kind, seed: u32) -> Wheel {
+  var rng = random.new(seed)
+  built = wheel_of(kind)
+  var wheel = retensioned(built, (_, tension) => tension * (0.92 + 0.16 * rng.float()))
+  wheel.burden.weight = 500.0
+  wheel.limits.tension = 1220.0 + 100.0 * rng.float()
+  for _ in 0..rng.between(0, 3) {
+    share = if rng.chance(0.6) { 0.95 + 0.2 * rng.float() } else { 0.5 * rng.float() }
+    wheel.readings[rng.below(built.readings.size)].tension = share * wheel.limits.tension
+  }
+
+  (bend, lobes) = (0.4 + 0.5 * rng.float(), F64(rng.between(1, 3)))
+  for i, spoke in built.build.spokes() {
+    wheel.readings[i].wobble = bend * (lobes * spoke.angle).sin()
+  }
+
+  wheel
+}
+
+test "no list overtightens a wheel that's close to its limit" (kind: Kind, seed: u32) {
+  set_time_limit(120s)
+  wheel = tight_wheel(kind, seed)
+  if advise(wheel, 6) is :adjust(plan) { expect_harmless_on_the_way(wheel, plan) }
 }

@@ -8,6 +8,20 @@ import ./wheel { Wheel }
 // `wheel` is as it was measured, and `quarter_turns` are for the stiffness that it had then.
 pub type Stand { pub readonly wheel: Wheel, quarter_turns: List<Effect> }
 
+// With these lines done, no spoke pulls more than both its limit and what it measured.
+pub spec fn is_safe_after(wheel: Wheel, done: [Adjustment]) -> Bool {
+  Stand.of(wheel) is some(stand)
+    and stand.tensions_after(done) is some(tensions)
+    and tensions.size == wheel.readings.size
+    and every i, tension in tensions {
+      tension <= wheel.limits.tension or tension <= wheel.readings[i].tension
+    }
+}
+
+pub spec fn is_safe_throughout(wheel: Wheel, lines: [Adjustment]) -> Bool {
+  every last in 0..lines.size { is_safe_after(wheel, lines[..last + 1]) }
+}
+
 // Returns none if the rim buckles at the measured tensions.
 pub fn Stand.of(wheel: Wheel) -> Stand? {
   flex = try Flex.of(wheel.build, wheel.tensions())
