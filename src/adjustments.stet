@@ -7,7 +7,14 @@ pub type Quarters = Int where it != 0
 
 pub data Adjustment { spoke: Size, quarters: Quarters }
 
-// The list goes once around the wheel, so no spoke is on it twice.
+pub spec fn names_no_spoke_twice(adjustments: [Adjustment], spoke_count: Int) -> Bool {
+  (every adjustment in adjustments { adjustment.spoke < spoke_count })
+    and every j in 0..adjustments.size {
+      every i in 0..j { adjustments[i].spoke != adjustments[j].spoke }
+    }
+}
+
+// The list is in the order of the spokes' numbers, so no spoke is on it twice.
 pub spec fn goes_once_around(adjustments: [Adjustment], spoke_count: Int) -> Bool {
   (every adjustment in adjustments { adjustment.spoke < spoke_count })
     and every j in 0..adjustments.size {

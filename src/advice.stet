@@ -1,11 +1,12 @@
-// Decides what to tell the mechanic. The searches only propose, and `Sound.of` has the last word.
-import ./adjustments { Adjustment, applied, goes_once_around, listed }
+// Decides what to tell the mechanic. The searches only propose. `Stand.order_of_work` has the last
+// word on the way down a list, and `Sound.of` on the finished wheel.
+import ./adjustments { Adjustment, applied, listed, names_no_spoke_twice }
 import ./gauges { Gauges }
 import ./rebuild
 import ./response { Response }
 import ./search
 import ./sound { Sound, keeps_limits }
-import ./stand { is_safe_throughout }
+import ./stand { Stand }
 import ./survey { Survey }
 import ./wheel { Wheel }
 
@@ -21,8 +22,8 @@ pub type Advice = leave_alone | adjust(Plan) | retension(Sound) | stronger_wheel
 // gives a wheel that keeps its limits.
 spec fn is_safe(plan: Plan, wheel: Wheel, most: Int) -> Bool {
   plan.adjustments.size <= most
-    and goes_once_around(plan.adjustments, wheel.readings.size)
-    and is_safe_throughout(wheel, plan.adjustments)
+    and names_no_spoke_twice(plan.adjustments, wheel.readings.size)
+    and (Stand.of(wheel) is some(stand) and stand.is_safe_throughout(plan.adjustments))
     and keeps_limits(wheel.limits, plan.after.wheel, plan.after.survey)
 }
 
@@ -57,17 +58,19 @@ fn find_plan(wheel: Wheel, most: Int) -> Plan? {
       and identical(Survey.of(plan.after.wheel), plan.after.survey)
   }
 
+  stand = try Stand.of(wheel)
   var prestress = wheel.tensions()
   for margin in margins {
     gauges = try Gauges.of(wheel, try Response.of(wheel.build, prestress), margin)
     quarters = try search.shortest(gauges, most)
-    adjustments = listed(quarters)
-    if quarters.size != wheel.readings.size or adjustments.size > most {
+    turns = listed(quarters)
+    if quarters.size != wheel.readings.size or turns.size > most {
       panic("the search turns at most `most` of this wheel's spokes")
     }
 
-    adjusted = applied(wheel, adjustments) else continue
-    if Sound.of(adjusted) is some(after) { return Plan { adjustments, after } }
+    lines = stand.order_of_work(quarters)
+    adjusted = applied(wheel, lines else turns) else continue
+    if Sound.of(adjusted) is some(after) { return Plan { adjustments: try lines, after } }
     prestress = adjusted.tensions()
   }
 

@@ -1,10 +1,7 @@
 import random
 import ./loads { Load }
 import ./plain { Frame, tensions_after }
-import ./samples { Kind, even_tensions, retensioned, wheel_of, wheel_with }
-import ./wheel_file
-
-const small_and_stiff: [u8] = embed "../test/cases/small_and_stiff.wheel"
+import ./samples { Kind, case_wheel, even_tensions, retensioned, wheel_of, wheel_with }
 
 fn kind_of(advice: Advice) -> Text {
   match advice {
@@ -130,11 +127,9 @@ test "a proposal that the check turns down isn't suggested, and a better one is 
   expect_harmless(wheel, plan)
 }
 
-test "a small, stiff wheel isn't overtightened on the way down its list" {
+test "a list that has no safe order isn't suggested" {
   set_time_limit(120s)
-  wheel = wheel_file.parse(small_and_stiff.utf8_lossy())
-  :adjust(plan) = advise(wheel, 8) else panic("eight nipples mend it")
-  expect_harmless_on_the_way(wheel, plan)
+  expect kind_of(advise(case_wheel("small_and_stiff"), 8)) == "retension"
 }
 
 // Returns a bent wheel whose tight side is close to the limit, with a spoke or two over it or

@@ -1,6 +1,6 @@
 // These tests run the real main on a simulated machine.
 import server/scenarios { CommandResult, run_command, start_command }
-import ./samples { file_with }
+import ./samples { case_file, file_with }
 
 const comeback: [u8] = embed "../wheels/comeback.wheel"
 const loose: [u8] = embed "../wheels/loose.wheel"
@@ -37,6 +37,21 @@ test "a wheel that keeps coming back gets a short list" with scenarios {
       The rim will be 0.27 mm out of true, and 0.50 mm is allowed.
 
       """
+  })
+}
+
+test "a list is printed in the order of work" with scenarios {
+  name = each(
+    "tight_first_line",
+    "tight_third_line",
+    "loosening_tightens_others",
+    "over_the_limit",
+    "over_the_limit_and_slack",
+    "already_safe",
+  )
+  with_tool(() => {
+    expect run_command("", input: case_file("{name}.wheel"))
+      == CommandResult { exit_code: 0, stdout: case_file("{name}.out") }
   })
 }
 

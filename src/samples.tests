@@ -3,6 +3,14 @@ import ./wheel { Wheel }
 import ./wheel_file
 
 const sound_file: [u8] = embed "../wheels/sound.wheel"
+const case_files = embed "../test/cases/"
+
+pub fn case_file(name: Str) -> Text {
+  file = case_files.first_where(file => file.0 == name) else panic("it's in test/cases")
+  file.1.utf8_lossy()
+}
+
+pub fn case_wheel(name: Str) -> Wheel { wheel_file.parse(case_file("{name}.wheel")) }
 
 // Returns the sound wheel's file, with these lines in place of any that have the same names.
 pub fn file_with(changes: [Str]) -> Text {

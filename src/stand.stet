@@ -1,5 +1,5 @@
 // A wheel on the truing stand, while a mechanic is part of the way down a list.
-import ./adjustments { Adjustment }
+import ./adjustments { Adjustment, listed, names_no_spoke_twice }
 import ./flex { Flex }
 import ./relax
 import ./response { Effect, turn_effects }
@@ -9,23 +9,57 @@ import ./wheel { Wheel }
 pub type Stand { pub readonly wheel: Wheel, quarter_turns: List<Effect> }
 
 // With these lines done, no spoke pulls more than both its limit and what it measured.
-pub spec fn is_safe_after(wheel: Wheel, done: [Adjustment]) -> Bool {
-  Stand.of(wheel) is some(stand)
-    and stand.tensions_after(done) is some(tensions)
-    and tensions.size == wheel.readings.size
+spec fn Stand.is_safe_after(self, done: [Adjustment]) -> Bool {
+  @tensions_after(done) is some(tensions)
+    and tensions.size == @wheel.readings.size
     and every i, tension in tensions {
-      tension <= wheel.limits.tension or tension <= wheel.readings[i].tension
+      tension <= @wheel.limits.tension or tension <= @wheel.readings[i].tension
     }
 }
 
-pub spec fn is_safe_throughout(wheel: Wheel, lines: [Adjustment]) -> Bool {
-  every last in 0..lines.size { is_safe_after(wheel, lines[..last + 1]) }
+pub spec fn Stand.is_safe_throughout(self, lines: [Adjustment]) -> Bool {
+  every last in 0..lines.size { @is_safe_after(lines[..last + 1]) }
 }
 
 // Returns none if the rim buckles at the measured tensions.
 pub fn Stand.of(wheel: Wheel) -> Stand? {
   flex = try Flex.of(wheel.build, wheel.tensions())
   Stand { wheel, quarter_turns: try turn_effects(wheel.build, flex) }
+}
+
+// Lists these turns in the order of work: each line is the lowest-numbered spoke that's left whose
+// whole turn is safe at that point. Returns none if that gets stuck.
+pub fn Stand.order_of_work(self, quarters: [Int]) -> List<Adjustment>? {
+  claim if result is some(lines) {
+    lines.size == quarters.count(turn => turn != 0)
+      and names_no_spoke_twice(lines, quarters.size)
+      and every line in lines { line.quarters == quarters[line.spoke] }
+  }
+
+  claim if result is some(lines) { @is_safe_throughout(lines) }
+
+  var done = List<Adjustment>(), left = listed(quarters)
+  while not left.is_empty() {
+    next = try left.find_where(line => @is_safe_next(done, line))
+    done.push(left.remove(next))
+  }
+
+  done
+}
+
+fn Stand.is_safe_next(self, done: [Adjustment], line: Adjustment) -> Bool {
+  tensions = @tensions_after(done + [line]) else return false
+  for spoke, tension in tensions {
+    if not (tension <= @ceiling(spoke)) { return false }
+  }
+
+  true
+}
+
+// A spoke that measured over the limit may stay there on the way, but mustn't get any tighter.
+fn Stand.ceiling(self, spoke: Int) -> F64 {
+  (measured, limit) = (F64(@wheel.readings[spoke].tension), @wheel.limits.tension)
+  if measured > limit { measured } else { limit }
 }
 
 // Returns each spoke's tension once these lines are done, or none if they would buckle the rim.

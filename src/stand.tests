@@ -1,7 +1,6 @@
 import random
-import ./adjustments { listed }
 import ./plain
-import ./samples { Kind, wheel_of }
+import ./samples { Kind, case_wheel, retensioned, wheel_of }
 
 // Returns how many spokes the turns leave slack.
 fn compare_with_plain(wheel: Wheel, quarters: [Int]) -> Int {
@@ -30,4 +29,83 @@ test "tensions on the way are the plain solver's" (kind: Kind, seed: u32) {
 
 test "turns that buckle the rim give no tensions" {
   expect (try Stand.of(wheel_of(:town))).tensions_after(listed(List.filled(36, 30))) is none
+}
+
+fn quarters_of(wheel: Wheel, turns: [(Int, Int)]) -> List<Int> {
+  var quarters = List.filled(wheel.readings.size, 0)
+  for (spoke, turn) in turns { quarters[spoke] = turn }
+
+  quarters
+}
+
+fn order_for(wheel: Wheel, turns: [(Int, Int)]) -> List<Int>? {
+  stand = Stand.of(wheel) else panic("the samples don't buckle")
+  (try stand.order_of_work(quarters_of(wheel, turns))).map(line => Int(line.spoke))
+}
+
+// Returns how far the worst spoke is over what it may pull, which is negative if it's under.
+fn worst_excess(wheel: Wheel, tensions: List<F64>?) -> F64 {
+  var worst = -F64.infinity()
+  for i, tension in tensions else panic("it didn't settle") {
+    worst = max(worst, tension - max(wheel.limits.tension, wheel.readings[i].tension))
+  }
+
+  worst
+}
+
+// The rule in README.md, by the plain solver. The two solvers may differ by 1 N, so the program's
+// tensions decide a call that's closer than that.
+fn plain_order(wheel: Wheel, turns: [(Int, Int)]) -> List<Int>? {
+  stand = Stand.of(wheel) else panic("the samples don't buckle")
+  wanted = quarters_of(wheel, turns)
+  spokes = List.filled_by(wanted.size, spoke => Int(spoke))
+  var made = quarters_of(wheel, []), order = List<Int>()
+  while made != wanted {
+    next = try spokes.find_where(spoke => {
+      if made[spoke] == wanted[spoke] { return false }
+      var trial = copy made
+      trial[spoke] = wanted[spoke]
+      excess = worst_excess(wheel, plain.tensions_after(wheel, trial))
+      if excess.abs() > 1.0 { return excess < 0.0 }
+      worst_excess(wheel, stand.tensions_after(listed(trial))) <= 0.0
+    })
+
+    made[next] = wanted[next]
+    order.push(next)
+  }
+
+  order
+}
+
+test "the order of work is the plain solver's" (kind: Kind, seed: u32) {
+  set_time_limit(120s)
+  var rng = random.new(seed)
+  var wheel = wheel_of(kind)
+  count = wheel.readings.size
+  wheel.limits.tension = 1100.0 + 300.0 * rng.float()
+  wheel.readings[rng.below(count)].tension = 1500.0 * rng.float()
+  first = rng.below(count)
+  turns = List.filled_by(4, _ => ((first + rng.below(8)) % count, rng.between(-5, 3)))
+  expect order_for(wheel, turns) == plain_order(wheel, turns)
+}
+
+test "the rule gets stuck on the shortest list for the small, stiff wheel" {
+  set_time_limit(120s)
+  wheel = case_wheel("small_and_stiff")
+  turns = [(4, 3), (7, -3), (14, -4), (16, -2), (18, -3), (24, 3), (30, -1), (34, -4)]
+  expect order_for(wheel, turns) is none and plain_order(wheel, turns) is none
+}
+
+test "a spoke may reach its limit, or what it measured if that's more, and go no further" {
+  var wheel = wheel_of(:town)
+  reached = (try (try Stand.of(wheel)).tensions_after(listed([2])))[0]
+  wheel.limits.tension = reached
+  expect order_for(wheel, [(0, 2)]) == [0]
+  wheel.limits.tension = reached - 0.01
+  expect order_for(wheel, [(0, 2)]) is none
+
+  // Tightening the next spoke on its side eases it a little, and loosening that one tightens it.
+  over = retensioned(wheel_of(:town), (i, tension) => if i == 0 { 1600.0 } else { tension })
+  expect order_for(over, [(2, 1)]) == [2]
+  expect order_for(over, [(2, -1)]) is none
 }
