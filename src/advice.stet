@@ -51,7 +51,10 @@ pub fn advise(wheel: Wheel, most: Int) -> Advice {
 
 // The search takes the rim's stiffness as fixed, but its own turns change that a little. So if a
 // proposal fails the check, it tries again with the stiffness that the proposal would give.
-fn find_plan(wheel: Wheel, most: Int) -> Plan? {
+//
+// At first the search only looks at the finished wheel. If that gives a sound list with no order of
+// work, it starts over with `minds_the_way`, and then only proposes lists that have one.
+fn find_plan(wheel: Wheel, most: Int, minds_the_way: Bool = false) -> Plan? {
   claim if result is some(plan) {
     is_safe(plan, wheel, most)
       and identical(applied(wheel, plan.adjustments), plan.after.wheel)
@@ -59,10 +62,11 @@ fn find_plan(wheel: Wheel, most: Int) -> Plan? {
   }
 
   stand = try Stand.of(wheel)
+  guide = if minds_the_way { some(stand) } else { none }
   var prestress = wheel.tensions()
   for margin in margins {
     gauges = try Gauges.of(wheel, try Response.of(wheel.build, prestress), margin)
-    quarters = try search.shortest(gauges, most)
+    quarters = try search.shortest(gauges, most, guide)
     turns = listed(quarters)
     if quarters.size != wheel.readings.size or turns.size > most {
       panic("the search turns at most `most` of this wheel's spokes")
@@ -70,7 +74,15 @@ fn find_plan(wheel: Wheel, most: Int) -> Plan? {
 
     lines = stand.order_of_work(quarters)
     adjusted = applied(wheel, lines else turns) else continue
-    if Sound.of(adjusted) is some(after) { return Plan { adjustments: try lines, after } }
+    if Sound.of(adjusted) is some(after) {
+      if lines is some(adjustments) { return Plan { adjustments, after } }
+      if minds_the_way {
+        panic("the search only proposes a list that has an order of work")
+      }
+
+      return find_plan(wheel, most, minds_the_way: true)
+    }
+
     prestress = adjusted.tensions()
   }
 

@@ -132,6 +132,20 @@ test "a list that has no safe order isn't suggested" {
   expect kind_of(advise(case_wheel("small_and_stiff"), 8)) == "retension"
 }
 
+test "if the first list gets stuck, a longer one is found, but only within the length asked for" {
+  set_time_limit(120s)
+  (name, stuck_size) =
+    each(("needs_a_third_line", 2), ("needs_steering", 5), ("small_and_stiff", 8))
+  wheel = case_wheel(name)
+  gauges = try Gauges.of(wheel, try Response.of(wheel.build, wheel.tensions()), margins[0])
+  stuck = try search.shortest(gauges, stuck_size)
+  expect Sound.of(try applied(wheel, listed(stuck))) is not none
+  expect kind_of(advise(wheel, stuck_size)) == "retension"
+
+  :adjust(plan) = advise(wheel, stuck_size + 1) else panic("one more nipple is enough")
+  expect_harmless(wheel, plan)
+}
+
 // Returns a bent wheel whose tight side is close to the limit, with a spoke or two over it or
 // loose.
 fn tight_wheel(kind: Kind, seed: u32) -> Wheel {

@@ -134,7 +134,7 @@ pub fn Flex.shapes(self, count: Size, arc: F64) -> List<Shape> {
   shapes
 }
 
-simd fn add_scaled(edit totals: [F64], values: [F64], scale: F64) {
+pub simd fn add_scaled(edit totals: [F64], values: [F64], scale: F64) {
   require totals.size == values.size
 
   for i in 0..totals.size { totals[i] += values[i] * scale }

@@ -79,7 +79,13 @@ pub simd fn Lanes.settle(edit self, first_angle: Size) -> Bool {
 
 // Settles a wheel with no load, which is the same in every lane. `if_pushing` is the tensions that
 // it would have if spokes could push. Returns none if the rim finds no steady shape.
-pub simd fn settle_unloaded(build: Build, effects: [Effect], if_pushing: [F64]) -> List<F64>? {
+pub simd fn settle_unloaded(
+  build: Build,
+  effects: [Effect],
+  take if_pushing: List<F64>,
+) -> List<F64>? {
+  if if_pushing.all(tension => tension >= 0.0) { return if_pushing }
+
   var tensions = if_pushing.map(tension => [tension; lane_count])
   var gaps = List.filled(tensions.size, [0.0; lane_count])
   gap_limit = widest_gap_in_quarters(build)

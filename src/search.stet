@@ -4,18 +4,25 @@
 // their turns. It can miss a list that exists, and what it finds is only a proposal, which the
 // advice module checks.
 import ./gauges { Gauges, Needles, Score }
+import ./stand { Stand }
 
 const beam_width = 48
 
 // `chosen` is sorted, and may include a spoke whose turn has been tuned back to 0.
 data Candidate { chosen: List<Int>, quarters: List<Int>, needles: Needles, score: Score }
 
+// A spoke, and the quarter turns to add to it.
+type Move = (Int, Int)
+
 // One more spoke for the candidate at `parent`.
 data Extension { parent: Int, spoke: Int, quarters: Int, score: Score }
 
 // Returns the quarter turns for every spoke, of which at most `most` aren't 0. Of the shortest
 // lists that it finds, it returns the one that leaves the wheel most even.
-pub fn shortest(gauges: Gauges, most: Int) -> List<Int>? {
+//
+// With a `stand`, the list also has to have an order of work there, and what a candidate would
+// overtighten on the way counts against it.
+pub fn shortest(gauges: Gauges, most: Int, stand: Stand? = none) -> List<Int>? {
   var beam: List<Candidate> = [
     Candidate {
       chosen: [],
@@ -26,15 +33,21 @@ pub fn shortest(gauges: Gauges, most: Int) -> List<Int>? {
   ]
 
   for _ in 0..min(most, gauges.spoke_count()) {
-    beam = next_beam(gauges, beam)
-    if beam[0].score.excess == 0.0 { return beam[0].quarters }
+    beam = next_beam(gauges, stand, beam)
+    for candidate in beam {
+      if candidate.score.excess != 0.0 { break }
+
+      // The score only estimates the way there, and can be wrong in a close call.
+      is_stuck = stand is some(given) and given.order_of_work(candidate.quarters) is none
+      if not is_stuck { return candidate.quarters }
+    }
   }
 
   none
 }
 
 // Returns the best candidates that have one more spoke, best first.
-fn next_beam(gauges: Gauges, beam: [Candidate]) -> List<Candidate> {
+fn next_beam(gauges: Gauges, stand: Stand?, beam: [Candidate]) -> List<Candidate> {
   var extensions = List<Extension>()
   for parent, candidate in beam {
     for spoke in 0..gauges.spoke_count() {
@@ -54,7 +67,8 @@ fn next_beam(gauges: Gauges, beam: [Candidate]) -> List<Candidate> {
 
     var candidate = Candidate { ..beam[extension.parent], chosen, score: extension.score }
     candidate.turn(gauges, extension.spoke, extension.quarters)
-    while candidate.tune(gauges) {}
+    candidate.score = candidate.with_the_way(stand, [], extension.score)
+    while candidate.tune(gauges, stand) {}
     next.push(candidate)
   }
 
@@ -85,13 +99,13 @@ fn Candidate.turn(edit self, gauges: Gauges, spoke: Int, quarters: Int) {
 
 // Makes the best change of a quarter turn to one or two of the chosen spokes, and returns false if
 // none helps. It takes two at once to tighten a stretch of the rim without pulling it aside.
-fn Candidate.tune(edit self, gauges: Gauges) -> Bool {
-  var best: [(Int, Int); 2]? = none
+fn Candidate.tune(edit self, gauges: Gauges, stand: Stand?) -> Bool {
+  var best: [Move; 2]? = none
   for at, first in @chosen {
     for first_step in [1, -1] {
       alone = gauges.score_after(@needles, first, first_step)
-      if alone < @score {
-        @score = alone
+      if @improvement(stand, [(first, first_step)], alone) is some(score) {
+        @score = score
         best = [(first, first_step), (first, 0)]
       }
 
@@ -100,9 +114,10 @@ fn Candidate.tune(edit self, gauges: Gauges) -> Bool {
       for second in @chosen[at + 1..] {
         for second_step in [1, -1] {
           together = gauges.score_after(trial, second, second_step)
-          if together < @score {
-            @score = together
-            best = [(first, first_step), (second, second_step)]
+          both = [(first, first_step), (second, second_step)]
+          if @improvement(stand, both, together) is some(score) {
+            @score = score
+            best = both
           }
         }
       }
@@ -113,4 +128,21 @@ fn Candidate.tune(edit self, gauges: Gauges) -> Bool {
   for (spoke, step) in moves { @turn(gauges, spoke, step) }
 
   true
+}
+
+// Returns the score after these moves, or none if it's no better.
+inline fn Candidate.improvement(self, stand: Stand?, moves: [Move], finished: Score) -> Score? {
+  // The way there can only add to a score, so most moves are ruled out without working it out.
+  if not (finished < @score) { return none }
+  score = @with_the_way(stand, moves, finished)
+  if score < @score { score } else { none }
+}
+
+// Adds the excess on the way to `finished`, which is the finished wheel's score after these moves.
+fn Candidate.with_the_way(self, stand: Stand?, moves: [Move], finished: Score) -> Score {
+  some(given) = stand else return finished
+  var quarters = copy @quarters
+  for (spoke, step) in moves { quarters[spoke] += step }
+
+  Score { ..finished, excess: finished.excess + F32(given.excess_on_the_way(quarters)) }
 }

@@ -77,3 +77,17 @@ test "the list is as short as an exhaustive search's" (seed: u32) {
   expect turns?.size == exhaustive_size(gauges)
   if turns is some(found) { expect is_solved(gauges, found) }
 }
+
+test "a list isn't proposed just because its estimate on the way is safe" {
+  var wheel = wheel_with(["wobble_limit 2"])
+  wheel.readings[5].tension = 400.0
+  gauges = gauges_of(wheel)
+  quarters = try shortest(gauges, 1)
+
+  // Tightening a spoke softens the rim, so the estimate is a little low for its neighbours.
+  reached = try (try Stand.of(wheel)).tensions_after(listed(quarters))
+  wheel.limits.tension = (try reached.max_by(tension => tension)) - 1e-6
+  stand = try Stand.of(wheel)
+  expect stand.excess_on_the_way(quarters) == 0.0 and stand.order_of_work(quarters) is none
+  expect stand.order_of_work(try shortest(gauges, 3, stand)) is not none
+}

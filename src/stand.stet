@@ -1,6 +1,7 @@
 // A wheel on the truing stand, while a mechanic is part of the way down a list.
+import math
 import ./adjustments { Adjustment, listed, names_no_spoke_twice }
-import ./flex { Flex }
+import ./flex { Flex, add_scaled }
 import ./relax
 import ./response { Effect, turn_effects }
 import ./wheel { Wheel }
@@ -56,6 +57,42 @@ fn Stand.is_safe_next(self, done: [Adjustment], line: Adjustment) -> Bool {
   true
 }
 
+// Estimates how far these turns are from having an order of work, cheaply enough to guide a search.
+// It follows the same rule at the measured stiffness, but where that's stuck it goes on with the
+// line that does least harm. Returns the sum of the lines' excesses, which is 0 if it never sticks.
+pub fn Stand.excess_on_the_way(self, quarters: [Int]) -> F64 {
+  ceilings = List.filled_by(@wheel.readings.size, spoke => @ceiling(spoke))
+  var if_pushing = @wheel.tensions(), left = listed(quarters), total = 0.0
+  while not left.is_empty() {
+    var next = 0, least = F64.infinity()
+    for at, line in left {
+      var trial = copy if_pushing
+      add_turn(edit trial, @quarter_turns, line)
+      tensions = relax.settle_unloaded(@wheel.build, @quarter_turns, trial) else continue
+      excess = excess_over(ceilings, tensions)
+      if excess < least { (next, least) = (at, excess) }
+      if least == 0.0 { break }
+    }
+
+    add_turn(edit if_pushing, @quarter_turns, left.remove(next))
+    total += least
+  }
+
+  total
+}
+
+// Like a gauge's, it's a sum of squares of newtons.
+simd fn excess_over(ceilings: [F64], take tensions: List<F64>) -> F64 {
+  require ceilings.size == tensions.size
+
+  var over = tensions
+  for i in 0..over.size {
+    over[i] = if over[i] > ceilings[i] { over[i] - ceilings[i] } else { 0.0 }
+  }
+
+  math.dot(over, over)
+}
+
 // A spoke that measured over the limit may stay there on the way, but mustn't get any tighter.
 fn Stand.ceiling(self, spoke: Int) -> F64 {
   (measured, limit) = (F64(@wheel.readings[spoke].tension), @wheel.limits.tension)
@@ -65,22 +102,18 @@ fn Stand.ceiling(self, spoke: Int) -> F64 {
 // Returns each spoke's tension once these lines are done, or none if they would buckle the rim.
 // It takes two passes, as `adjustments.applied` does, but here a spoke may go slack.
 pub fn Stand.tensions_after(self, done: [Adjustment]) -> List<F64>? {
-  flex = try Flex.of(@wheel.build, try @estimate_after(done))
+  estimate = try settled(@wheel, @quarter_turns, done)
+  flex = try Flex.of(@wheel.build, estimate)
   settled(@wheel, try turn_effects(@wheel.build, flex), done)
-}
-
-// The first pass, which takes the rim to be as stiff as it was when it was measured.
-fn Stand.estimate_after(self, done: [Adjustment]) -> List<F64>? {
-  settled(@wheel, @quarter_turns, done)
 }
 
 fn settled(wheel: Wheel, quarter_turns: [Effect], done: [Adjustment]) -> List<F64>? {
   var if_pushing = wheel.tensions()
-  for adjustment in done {
-    for i, added in quarter_turns[adjustment.spoke].tensions {
-      if_pushing[i] += F64(adjustment.quarters) * added
-    }
-  }
+  for line in done { add_turn(edit if_pushing, quarter_turns, line) }
 
   relax.settle_unloaded(wheel.build, quarter_turns, if_pushing)
+}
+
+fn add_turn(edit tensions: [F64], quarter_turns: [Effect], line: Adjustment) {
+  add_scaled(edit tensions, quarter_turns[line.spoke].tensions, F64(line.quarters))
 }

@@ -109,3 +109,17 @@ test "a spoke may reach its limit, or what it measured if that's more, and go no
   expect order_for(over, [(2, 1)]) == [2]
   expect order_for(over, [(2, -1)]) is none
 }
+
+test "the excess on the way is 0 for turns that have an order, and grows as they get further off" {
+  wheel = wheel_of(:town)
+  stand = try Stand.of(wheel)
+  expect order_for(wheel, [(0, 6), (2, 5)]) is none and order_for(wheel, [(0, 4), (2, 3)]) == [2, 0]
+  expect stand.excess_on_the_way([4, 0, 3]) == 0.0
+  expect 0.0 < stand.excess_on_the_way([6, 0, 5]) < stand.excess_on_the_way([7, 0, 6])
+
+  // It's an estimate at the measured stiffness, so that's what the plain solver is given.
+  readings =
+    try plain.Frame.of(wheel.build, wheel.tensions()).turned(wheel, quarters_of(wheel, [(0, 8)]))
+  expected = readings.sum(reading => max(reading.tension - wheel.limits.tension, 0.0).powi(2))
+  expect stand.excess_on_the_way([8]).sqrt().is_near(expected.sqrt(), 1.0)
+}

@@ -34,3 +34,6 @@ expect_advice 600 600 30 'The wheel is sound.'
 expect_advice 100 600 30 'Turn 20 nipples:'
 expect_advice 0 0 30 "it's strong"
 expect_advice 0 0 500 'A stronger wheel is needed.'
+
+# Loosening any of these twenty tightens another, so the second search runs to its end.
+expect_advice 1050 600 30 "it's strong"
