@@ -24,6 +24,8 @@ pub spec fn Stand.is_safe_throughout(self, lines: [Adjustment]) -> Bool {
 
 // Returns none if the rim buckles at the measured tensions.
 pub fn Stand.of(wheel: Wheel) -> Stand? {
+  claim if result is some(stand) { identical(stand.wheel, wheel) }
+
   flex = try Flex.of(wheel.build, wheel.tensions())
   Stand { wheel, quarter_turns: try turn_effects(wheel.build, flex) }
 }
@@ -41,6 +43,17 @@ pub fn Stand.order_of_work(self, quarters: [Int]) -> List<Adjustment>? {
 
   var done = List<Adjustment>(), left = listed(quarters)
   while not left.is_empty() {
+    invariant done.size + left.size == quarters.count(turn => turn != 0)
+    invariant names_no_spoke_twice(done, quarters.size)
+    invariant names_no_spoke_twice(left, quarters.size)
+    invariant every line in done {
+      every other in left { line.spoke != other.spoke }
+    }
+
+    invariant every line in done { line.quarters == quarters[line.spoke] }
+    invariant every line in left { line.quarters == quarters[line.spoke] }
+    invariant @is_safe_throughout(done)
+
     next = try left.find_where(line => @is_safe_next(done, line))
     done.push(left.remove(next))
   }
@@ -49,6 +62,8 @@ pub fn Stand.order_of_work(self, quarters: [Int]) -> List<Adjustment>? {
 }
 
 fn Stand.is_safe_next(self, done: [Adjustment], line: Adjustment) -> Bool {
+  claim result == @is_safe_after(done + [line])
+
   tensions = @tensions_after(done + [line]) else return false
   for spoke, tension in tensions {
     if not (tension <= @ceiling(spoke)) { return false }
@@ -96,12 +111,14 @@ simd fn excess_over(ceilings: [F64], take tensions: List<F64>) -> F64 {
 // A spoke that measured over the limit may stay there on the way, but mustn't get any tighter.
 fn Stand.ceiling(self, spoke: Int) -> F64 {
   (measured, limit) = (F64(@wheel.readings[spoke].tension), @wheel.limits.tension)
-  if measured > limit { measured } else { limit }
+  if measured <= limit { limit } else { measured }
 }
 
 // Returns each spoke's tension once these lines are done, or none if they would buckle the rim.
 // It takes two passes, as `adjustments.applied` does, but here a spoke may go slack.
 pub fn Stand.tensions_after(self, done: [Adjustment]) -> List<F64>? {
+  claim if result is some(tensions) { tensions.size == @wheel.readings.size }
+
   estimate = try settled(@wheel, @quarter_turns, done)
   flex = try Flex.of(@wheel.build, estimate)
   settled(@wheel, try turn_effects(@wheel.build, flex), done)
