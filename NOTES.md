@@ -1,28 +1,26 @@
 # Notes
 
 ## Open questions
-- **Is the tension limit for a wheel on the stand, or on the road?** The spec doesn't say, so it has
-  to hold for both. A rim maker's figure is for the stand, so entering that errs on the safe side.
-- **What is wobble?** Here it's the furthest that the rim lies from true at any spoke hole, sideways
-  or up and down, with no load. So a rim that's pulled off centre counts too. A mechanic who reads
-  it from one extreme to the other should enter half of that.
-- **What if the wheel is strong enough, but no short list mends it,** as when every spoke is loose?
-  The spec's only other answer is a stronger wheel, which would be untrue. So there's a third
-  answer: tension the whole wheel again, to these figures.
-- **Which loads?** The spec gives only weights. The riding loads in README.md are our estimates for
-  the rear wheel of a town bike, and a mechanic should look them over.
+None.
 
 ## Rules that must always hold
 1. A spoke never pushes: it pulls, or it's slack.
 2. The tensions that I'm shown are the ones that a plain solver finds, within tolerance.
 3. I'm only asked for whole quarter turns, on a short list that names no spoke twice.
-4. Following the advice never takes a spoke over its tension limit.
-5. Following the advice never takes the rim beyond its allowed wobble.
+4. Following the advice never takes a spoke over its tension limit, at any line of a list. A spoke
+   that began over the limit never goes above its measured tension.
+5. Following the advice ends in a sound wheel, so with the rim inside its allowed wobble.
 6. If I'm told that a wheel is sound, or will be, then none of its spokes goes slack.
 7. I'm not told to buy a stronger wheel when even tension would save this one.
 
 ## Other rules
-- The limits hold once the whole list is done. The rim may be further out between two of its turns.
+- A finished wheel keeps the tension limit both on the stand and on the road.
+- Wobble is the furthest that the rim lies from true at any spoke hole, sideways or up and down,
+  with no load. So a rim that's pulled off centre counts too. A mechanic who reads it from one
+  extreme to the other should enter half of that.
+- If a wheel is strong enough but no short list is found, the answer is to tension it all again.
+- A line isn't safe if the rim would buckle or not settle after it, or a nipple would lift 5 mm off
+  the rim, since the model then has no tensions to check.
 - Measured tensions are taken as they are, even if a gauge's error leaves them out of balance.
 - Wobble that's already in the rim is taken as it is too: more tension doesn't make it grow.
 - A spoke that measures 0 N is taken to be only just slack, so the advice is to take that up first.
@@ -30,6 +28,7 @@
 - A wheel that's over a limit as it's measured gets advice even if no spoke goes slack, and the
   advice has to bring it inside every limit.
 - The shortest list that's found wins. Among those, it's the one that leaves the wheel most even.
+  If the order of work gets stuck on it, the same goes for the lists that a second search finds.
 - An even tension is the one with the most room at both limits, in steps of 10 N on the tight side.
 - A load is left out of the table, and the wheel isn't sound, if it lifts a nipple 5 mm off the rim
   or the rim is still moving after 100,000 sweeps.

@@ -30,6 +30,16 @@ The rim will be 0.27 mm out of true, and 0.50 mm is allowed.
 `swing` is from `low` to `high` over all the loads, and `rolling` is the swing in every turn of the
 wheel on a smooth road. The bar draws the swing, with a mark at the tension on the stand.
 
+**Do the lines in order, from the top,** and make each line's whole turn before the next. A line is
+safe if, with it and those above it done, no spoke on the stand pulls more than `tension_limit`. A
+spoke that measured over the limit may stay over it on the way, but never above what it measured.
+Each line is the lowest-numbered remaining spoke that's safe to turn at that point. A list on which
+that rule gets stuck isn't suggested, and another is looked for, which may be longer.
+
+The wobble limit, the reserve and the riding loads apply to the finished wheel alone. On the way,
+the rim may be further out and a spoke may go slack. `from` is the measured tension and `to` is the
+final one, so a spoke may read something else just after its own turn.
+
 The other wheels in wheels/ get the other answers: leave it alone, tension the whole wheel again,
 or get a stronger one. A list has at most 8 nipples, and `--most N` changes that, up to 24. With no
 file, it reads standard input. It exits with 0 for any answer, 2 for bad input and 3 if its output
@@ -71,10 +81,12 @@ The rim is a thin ring that bends, twists and stretches, and that the spokes' te
 sideways. The tyre spreads the road's force over 100 mm of it. The wheel is turned a degree or less
 at a time under six loads: rolling, pedalling (25% of the weight, forward), braking at the hub (35%,
 backward), swaying left and right (10%, sideways), and a bump. Each SIMD lane settles one angle
-under one load (src/relax.stet), and a beam search looks for the turns (src/search.stet).
+under one load (src/relax.stet), and a beam search looks for the turns (src/search.stet). They're put
+in order by settling the unloaded wheel after each line (src/stand.stet).
 
-A wheel of 36 spokes takes about 10 to 30 ms, and one of 144 about half a second at most. Very odd
-parts with no tension in them can take several seconds.
+A wheel of 36 spokes takes about 10 to 30 ms, and one of 144 about half a second at most. If the first
+list gets stuck, looking for another can take a few tenths of a second, or several seconds for 144
+spokes with `--most 24`. Very odd parts can take several seconds too.
 
 ## What's proved, and what isn't
 **Proved:** a list of adjustments is in whole quarter turns, and names no spoke twice.
@@ -85,15 +97,19 @@ parts with no tension in them can take several seconds.
   the limit at every angle and load, and its rim is within the allowed wobble at every spoke. It's
   proved that no advice skips this check, and that a list is checked on the wheel that's predicted
   for that very list.
+- After each line of a list, no spoke's computed tension on the stand is over the limit, or over
+  what it measured if that's more. It's proved that no list skips this check.
 - A list is no longer than was asked for.
 
 **Only tested:**
 - Settled tensions are within 1 N of a plain solver's, and wobble within 0.01 mm, on four kinds of
   wheel with random tensions and turns. That solver builds the rim from straight beams, and shares
-  no code with the program (src/plain.tests). It also follows the advice, to see that it does no
-  harm.
-- The search finds a list if a few nipples were turned, though it can miss one that exists.
+  no code with the program (src/plain.tests). It also follows the advice line by line, to see that
+  it does no harm.
+- Each line is the lowest-numbered safe one, and a list is only called stuck if no line is safe.
+- The search finds a list if a few nipples were turned, and another if the first gets stuck, though
+  it can miss one that exists.
 - A stronger wheel is only called for if no even tension will do.
-- Reading the file and printing the report.
+- Reading the file and printing the report, including that the lines are printed in their order.
 
 Both solvers assume the same physics, and neither has been compared with a real wheel.
