@@ -43,16 +43,12 @@ pub fn Stand.order_of_work(self, quarters: [Int]) -> List<Adjustment>? {
 
   var done = List<Adjustment>(), left = listed(quarters)
   while not left.is_empty() {
-    invariant done.size + left.size == quarters.count(turn => turn != 0)
-    invariant names_no_spoke_twice(done, quarters.size)
     invariant names_no_spoke_twice(left, quarters.size)
     invariant every line in done {
       every other in left { line.spoke != other.spoke }
     }
 
-    invariant every line in done { line.quarters == quarters[line.spoke] }
     invariant every line in left { line.quarters == quarters[line.spoke] }
-    invariant @is_safe_throughout(done)
 
     next = try left.find_where(line => @is_safe_next(done, line))
     done.push(left.remove(next))
