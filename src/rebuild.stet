@@ -6,13 +6,36 @@ import ./wheel { Reading, Side, Wheel }
 // The tighter side's tension is a multiple of this many newtons.
 const tension_step = 10.0
 
+// The looser side is rounded to whole newtons, which makes the room ripple by less than this.
+const ripple = 2.0
+
 // Returns the even wheel that has the most room at both of its limits. It may still be unsound.
 pub fn best_even(wheel: Wheel) -> Wheel {
-  // The room grows with the tension until the limit or a soft rim makes it shrink again, so its
-  // slope says which way the best one is.
-  var low = 1
-  var high = (wheel.limits.tension / tension_step).floor().to_int() else panic("it has a range")
-  while low < high {
+  most_steps = (wheel.limits.tension / tension_step).floor().to_int() else panic("it has a range")
+  start = near_the_peak(wheel, most_steps)
+
+  // That may only be the top of a ripple, so look both ways until the room has clearly fallen.
+  var best = start, most_room = room(evenly(wheel, start))
+  for steps in start + 1..most_steps + 1 {
+    found = room(evenly(wheel, steps))
+    if found < most_room - ripple { break }
+    if found > most_room { (best, most_room) = (steps, found) }
+  }
+
+  for steps in reverse 1..start {
+    found = room(evenly(wheel, steps))
+    if found < most_room - ripple { break }
+    if found >= most_room { (best, most_room) = (steps, found) }
+  }
+
+  evenly(wheel, best)
+}
+
+// The room grows with the tension until the limit or a soft rim makes it shrink again, so its slope
+// says which way the best number of steps is. This gets to within one of where the slope turns.
+fn near_the_peak(wheel: Wheel, most_steps: Int) -> Int {
+  var low = 1, high = most_steps
+  while low + 1 < high {
     middle = (low + high) / 2
     if room(evenly(wheel, middle + 1)) > room(evenly(wheel, middle)) {
       low = middle + 1
@@ -21,7 +44,7 @@ pub fn best_even(wheel: Wheel) -> Wheel {
     }
   }
 
-  evenly(wheel, low)
+  low
 }
 
 // The side whose spokes are steeper is tighter, so that the two pull sideways equally hard.

@@ -1,4 +1,4 @@
-import ./samples { Kind, wheel_of }
+import ./samples { Kind, wheel_of, wheel_with }
 import ./sound { Sound }
 
 test "the two sides of an even wheel pull the rim sideways equally hard" {
@@ -34,4 +34,22 @@ test "if any even tension makes a wheel sound, the best one does" (
 test "a wheel has room exactly when it's sound" {
   even = evenly(wheel_of(:folding), each(40, 60, 80, 100, 120, 130, 140))
   expect (room(even) >= 0.0) == (Sound.of(even) is not none)
+}
+
+// The left side is so slack that a step often rounds to the same tension there.
+test "a ripple in the room isn't taken for its peak" {
+  set_time_limit(120s)
+  wheel = wheel_with([
+    "flange_offset 60 5",
+    "rim_lateral 24",
+    "rim_torsion 10",
+    "tension_limit 1600",
+    "reserve 1",
+    "rider 30",
+    "luggage 0",
+  ])
+
+  expect Sound.of(evenly(wheel, 150)) is not none
+  expect Sound.of(best_even(wheel)) is not none
+  expect side_tension(best_even(wheel), :right) == 1500.0
 }
