@@ -1,7 +1,9 @@
 import random
 import ./loads { Load }
-import ./plain { Frame, tensions_after }
-import ./samples { Kind, case_wheel, even_tensions, retensioned, wheel_of, wheel_with }
+import ./plain { Frame, balanced_tensions, tensions_after }
+import ./samples {
+  Kind, Parts, case_wheel, drawn_wheel, even_tensions, retensioned, wheel_of, wheel_with,
+}
 
 fn kind_of(advice: Advice) -> Text {
   match advice {
@@ -171,4 +173,55 @@ test "no list overtightens a wheel that's close to its limit" (kind: Kind, seed:
   set_time_limit(120s)
   wheel = tight_wheel(kind, seed)
   if advise(wheel, 6) is :adjust(plan) { expect_harmless_on_the_way(wheel, plan) }
+}
+
+// Returns the least and the most that any spoke pulls, if the wheel is even with `tight` newtons on
+// its tighter side. Returns none if the rim buckles or folds.
+fn even_span(wheel: Wheel, tight: F64) -> (F64, F64)? {
+  tensions = balanced_tensions(wheel.build, tight)
+  survey = try Survey.of(retensioned(wheel, (i, _) => tensions[i]))
+  if not survey.folds_under.is_empty() { return none }
+
+  spokes = survey.spokes
+  low = try spokes.map(strain => F64(strain.overall.low)).min()
+  (low, try spokes.map(strain => F64(strain.overall.high)).max())
+}
+
+// Which limits are moved up to what a wheel only just keeps.
+type Squeeze = reserve | limit | both
+
+fn squeezed(take wheel: Wheel, squeeze: Squeeze, low: F64, high: F64) -> Wheel {
+  var close = wheel
+  close.limits.reserve = if squeeze is :limit { 1.0 } else { low - 1e-6 }
+  close.limits.tension = if squeeze is :reserve { 5000.0 } else { high + 1e-6 }
+  close
+}
+
+test "a wheel that one even tension only just saves isn't replaced" {
+  set_time_limit(120s)
+  wheel = wheel_with(["rider 30", "luggage 0", even_tensions(36, 0, 0)])
+  (low, high) = try even_span(wheel, each(350.0, 800.0, 1390.0, 1800.0))
+  expect advise(squeezed(wheel, each(Squeeze.all), low, high), 1) is :retension(_)
+
+  // Less tension would miss the reserve, and more would pass the limit.
+  expect advise(squeezed(wheel, :both, low + 0.01, high), 1) is :stronger_wheel
+  expect advise(squeezed(wheel, :both, low, high - 0.01), 1) is :stronger_wheel
+}
+
+test "no drawn wheel is replaced if an even tension saves it" (
+  parts: Parts,
+  squeeze: Squeeze,
+  seed: u32,
+) {
+  set_time_limit(120s)
+  var rng = random.new(seed)
+  loop {
+    wheel = drawn_wheel(edit rng, parts)
+    (low, high) = even_span(wheel, 10.0 * F64(rng.between(30, 300))) else continue
+    if not (2.0 <= low <= 1000.0 and high < 5000.0) { continue }
+
+    // On a few odd wheels, one nipple is enough to tension all the spokes.
+    expect advise(squeezed(wheel, squeeze, low, high), 1) is :retension(_) | :adjust(_)
+    return
+  }
 }

@@ -1,6 +1,6 @@
 // These tests run the real main on a simulated machine.
 import server/scenarios { CommandResult, run_command, start_command }
-import ./samples { case_file, file_with }
+import ./samples { case_file, even_tensions, file_with }
 
 const comeback: [u8] = embed "../wheels/comeback.wheel"
 const loose: [u8] = embed "../wheels/loose.wheel"
@@ -67,6 +67,18 @@ test "a wheel that no short list mends is to be tensioned again" with scenarios 
 
       """
     expect verdict_of("comeback --most 2") == verdict_of("loose --most 2")
+  })
+}
+
+test "the even tension goes by the file's own limit and reserve" with scenarios {
+  (limit, left, right) = each(
+    ("tension_limit 1000", 694, 800),
+    ("tension_limit 2000", 1154, 1330),
+    ("reserve 400", 1041, 1200),
+  )
+  with_tool(() => {
+    result = run_command("--most 1", input: file_with([limit, even_tensions(36, 400, 460)]))
+    expect result.stdout.contains("to:\n  {left} N on the left\n  {right} N on the right\n")
   })
 }
 

@@ -198,3 +198,10 @@ pub fn tensions_after(wheel: Wheel, quarters: [Int]) -> List<F64>? {
 
   tensions
 }
+
+// Returns the tensions, to the nearest newton, that hold the rim in its plane if the tighter side
+// has `tight`.
+pub fn balanced_tensions(build: Build, tight: F64) -> List<F64> {
+  leans = List.filled_by(build.spoke_count, i => spoke_spring(build, i, 0).0.weights[2].1.abs())
+  leans.map(lean => (tight * min(leans[0], leans[1]) / lean).round())
+}

@@ -1,4 +1,5 @@
-import ./samples { Kind, wheel_of, wheel_with }
+import random
+import ./samples { Kind, Parts, drawn_wheel, wheel_of, wheel_with }
 import ./sound { Sound }
 
 test "the two sides of an even wheel pull the rim sideways equally hard" {
@@ -28,7 +29,7 @@ test "if any even tension makes a wheel sound, the best one does" (
   wheel.limits.tension = 100.0 * F64(limit)
 
   if Sound.of(best_even(wheel)) is not none { return }
-  for steps in 1..=10 * limit by 3 { expect room(evenly(wheel, steps)) < 0.0 }
+  for steps in 1..=10 * limit { expect room(evenly(wheel, steps)) < 0.0 }
 }
 
 test "a wheel has room exactly when it's sound" {
@@ -52,4 +53,16 @@ test "a ripple in the room isn't taken for its peak" {
   expect Sound.of(evenly(wheel, 150)) is not none
   expect Sound.of(best_even(wheel)) is not none
   expect side_tension(best_even(wheel), :right) == 1500.0
+}
+
+test "no step has more room than the best one, if any has room at all" (parts: Parts, seed: u32) {
+  set_time_limit(120s)
+  var rng = random.new(seed)
+  wheel = drawn_wheel(edit rng, parts)
+  best = room(best_even(wheel))
+  for steps in 1..=500 {
+    if 10.0 * F64(steps) > wheel.limits.tension { break }
+    found = room(evenly(wheel, steps))
+    expect found <= best or found < 0.0
+  }
 }

@@ -1,5 +1,6 @@
 // Wheels that the tests share.
-import ./wheel { Wheel }
+import random
+import ./wheel { Build, Burden, Flange, Limits, Reading, Rim, Wheel }
 import ./wheel_file
 
 const sound_file: [u8] = embed "../wheels/sound.wheel"
@@ -69,4 +70,60 @@ pub fn retensioned(take wheel: Wheel, tension: fn(Int, F64) -> F64) -> Wheel {
   }
 
   changed
+}
+
+// Ordinary parts are those that a shop sees, and odd ones are most of what a file may have.
+pub type Parts = ordinary | odd
+
+// Draws from the range for these parts, with each doubling as likely as any other.
+fn Parts.draw(self, edit rng: random.Rng, ordinary: (F64, F64), odd: (F64, F64)) -> F64 {
+  (low, high) = if self is :ordinary { ordinary } else { odd }
+  low * (high / low).pow(rng.float())
+}
+
+fn drawn_flange(edit rng: random.Rng, parts: Parts, cross: Int) -> Flange {
+  Flange {
+    radius: parts.draw(edit rng, (20.0, 50.0), (10.0, 95.0)),
+    offset: parts.draw(edit rng, (20.0, 38.0), (5.0, 200.0)),
+    cross,
+  }
+}
+
+fn drawn_build(edit rng: random.Rng, parts: Parts) -> Build {
+  spoke_count = 4 * if parts is :ordinary { rng.between(5, 10) } else { rng.between(2, 12) }
+  var crosses = [rng.between(0, spoke_count / 8), rng.between(1, spoke_count / 8)]
+  rng.shuffle(edit crosses)
+  Build {
+    spoke_count,
+    first_side: if rng.chance(0.5) { :left } else { :right },
+    rim: Rim {
+      radius: parts.draw(edit rng, (190.0, 310.0), (100.0, 1000.0)),
+      radial: parts.draw(edit rng, (100e6, 600e6), (5e6, 5e9)),
+      lateral: parts.draw(edit rng, (100e6, 250e6), (5e6, 5e9)),
+      torsion: parts.draw(edit rng, (45e6, 120e6), (1e6, 5e9)),
+      axial: parts.draw(edit rng, (6e6, 15e6), (0.5e6, 200e6)),
+    },
+    left: drawn_flange(edit rng, parts, crosses[0]),
+    right: drawn_flange(edit rng, parts, crosses[1]),
+    spoke_diameter: parts.draw(edit rng, (1.5, 2.3), (1.0, 5.0)),
+    thread_pitch: parts.draw(edit rng, (0.4, 0.6), (0.2, 1.0)),
+  }
+}
+
+// Returns a wheel that's true, and has no tension yet.
+pub fn drawn_wheel(edit rng: random.Rng, parts: Parts) -> Wheel {
+  build = drawn_build(edit rng, parts)
+  Wheel {
+    build,
+    readings: List.filled(build.spoke_count, Reading { tension: 0.0, wobble: 0.0, hop: 0.0 }),
+    limits: Limits {
+      tension: parts.draw(edit rng, (1000.0, 1800.0), (600.0, 5000.0)),
+      wobble: parts.draw(edit rng, (0.3, 1.5), (0.05, 10.0)),
+      reserve: parts.draw(edit rng, (10.0, 300.0), (1.0, 500.0)),
+    },
+    burden: Burden {
+      weight: parts.draw(edit rng, (250.0, 900.0), (20.0, 1500.0)),
+      bump: parts.draw(edit rng, (1.2, 2.5), (1.0, 5.0)),
+    },
+  }
 }
