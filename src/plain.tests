@@ -2,7 +2,7 @@
 // the rim from short straight beams, hangs it on the spokes that are taut, solves for every joint's
 // movement, and repeats that until the same spokes are slack twice in a row.
 import math { tau }
-import ./wheel { Build, Reading, Vector, Wheel }
+import ./wheel { Build, Burden, Reading, Vector, Wheel }
 
 const least_joints = 288
 
@@ -76,31 +76,58 @@ fn add_spring(edit matrix: [F64], spring: Spring) {
   }
 }
 
-// Gaussian elimination. Returns none if the frame is unstable.
-fn eliminate(take stiffness: List<F64>, take forces: List<F64>) -> List<F64>? {
-  var matrix = stiffness, values = forces
-  for i in 0..values.size {
+// Gaussian elimination, which leaves the upper triangle. Returns none if the frame is unstable.
+fn eliminate(take stiffness: List<F64>) -> List<F64>? {
+  var matrix = stiffness
+  size = matrix.size / band
+  for i in 0..size {
     if matrix[band * i] <= 0.0 { return none }
-    for d in 1..min(band, values.size - i) {
+    for d in 1..min(band, size - i) {
       ratio = matrix[band * i + d] / matrix[band * i]
       if ratio == 0.0 { continue }
       for e in d..band {
         matrix[band * (i + d) + e - d] -= ratio * matrix[band * i + e]
       }
-
-      values[i + d] -= ratio * values[i]
     }
   }
 
+  matrix
+}
+
+// Returns the movements that these forces cause, from what `eliminate` left.
+fn substitute(upper: [F64], take forces: List<F64>) -> List<F64> {
+  var values = forces
+  for i in 0..values.size {
+    scaled = values[i] / upper[band * i]
+    for d in 1..min(band, values.size - i) { values[i + d] -= upper[band * i + d] * scaled }
+  }
+
   for i in reverse 0..values.size {
-    for d in 1..min(band, values.size - i) { values[i] -= matrix[band * i + d] * values[i + d] }
-    values[i] /= matrix[band * i]
+    for d in 1..min(band, values.size - i) { values[i] -= upper[band * i + d] * values[i + d] }
+    values[i] /= upper[band * i]
   }
 
   values
 }
 
-pub type Frame { joints: Int, radius: F64, rim: List<F64>, spokes: List<Spring> }
+// Hangs the rim on the spokes that are taut, and eliminates that matrix.
+fn hung(rim: [F64], spokes: [Spring], is_taut: [Bool]) -> List<F64>? {
+  var matrix = copy rim
+  for i, spoke in spokes {
+    if is_taut[i] { add_spring(edit matrix, spoke) }
+  }
+
+  eliminate(matrix)
+}
+
+// `all_taut` is kept because every load begins with it, and a whole turn has thousands of loads.
+pub type Frame {
+  joints: Int,
+  radius: F64,
+  rim: List<F64>,
+  spokes: List<Spring>,
+  all_taut: List<F64>?,
+}
 
 // The tensions stiffen the spokes sideways and compress the rim, evenly all the way around.
 pub fn Frame.of(build: Build, tensions: [F64]) -> Frame {
@@ -120,7 +147,8 @@ pub fn Frame.of(build: Build, tensions: [F64]) -> Frame {
     add_spring(edit rim, Spring { stiffness: sideways, weights: [(a + 2, 1.0)] })
   }
 
-  Frame { joints, radius: build.rim.radius, rim, spokes }
+  all_taut = hung(rim, spokes, List.filled(spokes.size, true))
+  Frame { joints, radius: build.rim.radius, rim, spokes, all_taut }
 }
 
 // Returns the tensions and the joints' movements, or none if the rim finds no steady shape.
@@ -129,14 +157,18 @@ pub fn Frame.of(build: Build, tensions: [F64]) -> Frame {
 fn Frame.balance(self, balanced: [F64], held: [F64], loads: [F64]) -> (List<F64>, List<F64>)? {
   var is_taut = List.filled(held.size, true)
   for _ in 0..50 {
-    var matrix = copy @rim, forces = copy loads
+    var forces = copy loads
     for i, spoke in @spokes {
-      if is_taut[i] { add_spring(edit matrix, spoke) }
       pull = if is_taut[i] { held[i] } else { 0.0 }
       for (at, weight) in spoke.weights { forces[at] += (balanced[i] - pull) * weight }
     }
 
-    movements = try eliminate(matrix, forces)
+    movements = if is_taut.has(false) {
+      substitute(try hung(@rim, @spokes, is_taut), forces)
+    } else {
+      substitute(try @all_taut, forces)
+    }
+
     pulls = List.filled_by(held.size, i => {
       held[i] + @spokes[i].stiffness * @spokes[i].stretch(movements)
     })
@@ -166,6 +198,35 @@ pub fn Frame.loaded(self, tensions: [F64], force: Vector, turn: F64) -> List<F64
   }
 
   (try @balance(tensions, tensions, loads)).0
+}
+
+// The least and the most that a spoke pulls.
+pub data Span { low: F64, high: F64 }
+
+// Returns each spoke's span over a whole turn, in so many angles.
+pub fn Frame.rolled(self, tensions: [F64], force: Vector, angles: Int) -> List<Span>? {
+  var spans = List.filled(tensions.size, Span { low: F64.infinity(), high: -F64.infinity() })
+  for angle in 0..angles {
+    for i, tension in try @loaded(tensions, force, F64(angle) / F64(angles)) {
+      spans[i] = Span { low: min(spans[i].low, tension), high: max(spans[i].high, tension) }
+    }
+  }
+
+  spans
+}
+
+// The road's force under each load that README.md lists, in its order.
+pub fn road_forces(burden: Burden) -> List<Vector> {
+  weight = burden.weight
+  rolling = Vector { radial: -weight, tangential: 0.0, lateral: 0.0 }
+  [
+    rolling,
+    Vector { ..rolling, tangential: -0.25 * weight },
+    Vector { ..rolling, tangential: 0.35 * weight },
+    Vector { ..rolling, lateral: -0.1 * weight },
+    Vector { ..rolling, lateral: 0.1 * weight },
+    Vector { ..rolling, radial: -burden.bump * weight },
+  ]
 }
 
 // Returns what the stand would show after tightening each spoke by so many quarter turns.

@@ -1,23 +1,70 @@
-import ./plain { Frame }
-import ./samples { Kind, even_tensions, retensioned, wheel_of, wheel_with }
+import random
+import ./plain { Frame, balanced_tensions, road_forces }
+import ./samples { Kind, drawn_wheel, even_tensions, retensioned, wheel_of, wheel_with }
 
 fn survey_of(wheel: Wheel) -> Survey { Survey.of(wheel) else panic("it buckles") }
 
+// Compares a whole turn with the plain solver's, and returns how many spokes go slack in it.
+fn compare_turn(wheel: Wheel, load: Load) -> Int {
+  tensions = wheel.tensions()
+  force = road_forces(wheel.burden)[Int(load)]
+  spans = Frame.of(wheel.build, tensions).rolled(tensions, force, 360.round_up(tensions.size))
+    else panic("the plain solver didn't settle")
+  response = Response.of(wheel.build, tensions) else panic("it buckles")
+  for i, range in roll(wheel, response, load) else panic("it folds") {
+    expect F64(range.low).is_near(spans[i].low, 1.0)
+    expect F64(range.high).is_near(spans[i].high, 1.0)
+  }
+
+  spans.count(span => span.low == 0.0)
+}
+
+fn with_loose_spokes(wheel: Wheel) -> Wheel {
+  retensioned(wheel, (i, tension) => if i % 7 == 3 { 150.0 } else { tension })
+}
+
 test "a spoke's range is the plain solver's, over a whole turn" {
   set_time_limit(120s)
-  wheel = retensioned(wheel_of(:folding), (i, tension) => if i % 7 == 3 { 150.0 } else { tension })
-  tensions = wheel.tensions()
-  frame = Frame.of(wheel.build, tensions)
-  force = Load.braking.force(wheel.burden)
-  turn = List.filled_by(360, angle => {
-    frame.loaded(tensions, force, F64(angle) / 360.0) else panic("it folds")
+  expect compare_turn(with_loose_spokes(wheel_of(:folding)), :braking) == 3
+}
+
+// 28 spokes have 364 angles, which don't fill the last row of lanes.
+test "every load's ranges are the plain solver's, with a part-filled row" {
+  set_time_limit(120s)
+  wheel = with_loose_spokes(wheel_with(["spokes 28", even_tensions(28, 950, 1100)]))
+
+  // Two of the loose spokes are on each side, and swaying only eases one side.
+  expect compare_turn(wheel, each(Load.all)) >= 2
+}
+
+test "a drawn wheel's ranges are the plain solver's" (load: Load, seed: u32) {
+  set_time_limit(120s)
+  var rng = random.new(seed)
+  wheel = drawn_wheel(edit rng, :ordinary)
+  even = balanced_tensions(wheel.build, 1000.0)
+  rough = retensioned(wheel, (i, _) => {
+    even[i] * if rng.chance(0.05) { 0.3 * rng.float() } else { 0.8 + 0.4 * rng.float() }
   })
 
-  for i, range in try roll(wheel, try Response.of(wheel.build, tensions), :braking) {
-    plain = turn.map(loaded => loaded[i])
-    expect F64(range.low).is_near(try plain.min(), 1.0)
-    expect F64(range.high).is_near(try plain.max(), 1.0)
+  _ = compare_turn(rough, load)
+}
+
+// An even wheel looks the same every four spokes, so an angle that's left out shows as a spoke
+// whose range isn't its twins'. That's far finer than the plain solver's tolerance.
+test "no angle is left out of a turn" {
+  set_time_limit(120s)
+  count = each(28, 36, 44, 52)
+  wheel = wheel_with(["spokes {count}", "cross 2", even_tensions(count, 500, 580)])
+  ranges = try roll(wheel, try Response.of(wheel.build, wheel.tensions()), each(Load.all))
+  for i, range in ranges {
+    expect F64(range.low).is_near(ranges[i % 4].low, 0.001)
+    expect F64(range.high).is_near(ranges[i % 4].high, 0.001)
   }
+}
+
+test "the loads are those that README.md lists" {
+  burden = wheel_with(["bump 3"]).burden
+  expect Load.all.map(load => load.force(burden)) == road_forces(burden)
 }
 
 test "a survey holds the extremes of every load" {
