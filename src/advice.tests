@@ -1,6 +1,6 @@
 import random
-import ./loads { Load }
-import ./plain { Frame, balanced_tensions, tensions_after }
+import ./harm { expect_harmless_list, expect_sound_on_the_road }
+import ./plain { balanced_tensions }
 import ./samples {
   Kind, Parts, case_wheel, drawn_wheel, even_tensions, retensioned, wheel_of, wheel_with,
 }
@@ -35,43 +35,9 @@ test "a list is never longer than was asked for" {
   expect kind_of(advise(wheel, 2)) == "retension"
 }
 
-// Works down the list with the plain solver, and reads every spoke after each line.
-fn expect_harmless_on_the_way(wheel: Wheel, plan: Plan) {
-  var quarters = List.filled(wheel.readings.size, 0)
-  for adjustment in plan.adjustments {
-    quarters[adjustment.spoke] += adjustment.quarters
-    tensions = tensions_after(wheel, quarters) else panic("it folds on the way")
-    for i, tension in tensions {
-      expect tension <= max(wheel.limits.tension, wheel.readings[i].tension) + 1.0
-    }
-  }
-}
-
-// Follows the plan with the plain solver, and loads the result where it is likeliest to fail.
 fn expect_harmless(wheel: Wheel, plan: Plan) {
-  expect_harmless_on_the_way(wheel, plan)
-  var quarters = List.filled(wheel.readings.size, 0)
-  for adjustment in plan.adjustments {
-    expect quarters[adjustment.spoke] == 0
-    quarters[adjustment.spoke] = adjustment.quarters
-  }
-
-  frame = Frame.of(wheel.build, plan.after.wheel.tensions())
-  readings = frame.turned(wheel, quarters) else panic("it folds on the stand")
-  for reading in readings {
-    expect max(reading.wobble.abs(), reading.hop.abs()) <= wheel.limits.wobble + 0.01
-  }
-
-  tensions = readings.map(reading => F64(reading.tension))
-  loosest = tensions.find_min_by(tension => tension) else panic("there are spokes")
-  tightest = tensions.find_max_by(tension => tension) else panic("there are spokes")
-  for bottom in [loosest, (tightest + 3) % tensions.size, plan.adjustments[0].spoke] {
-    for load in Load.all {
-      turn = F64(bottom) / F64(tensions.size)
-      loaded = frame.loaded(tensions, load.force(wheel.burden), turn) else panic("it folds")
-      expect loaded.all(tension => 0.0 < tension <= wheel.limits.tension + 1.0)
-    }
-  }
+  lines = plan.adjustments.map(line => (Int(line.spoke), Int(line.quarters)))
+  _ = expect_harmless_list(wheel, lines)
 }
 
 // Returns a sound wheel that's lightly loaded, since some kinds are too weak for a station bike.
@@ -114,6 +80,24 @@ test "advice on rough measurements does no harm" (kind: Kind, seed: u32) {
   advice = advise(wheel, 4)
   expect advice is not :stronger_wheel
   if advice is :adjust(plan) { expect_harmless(wheel, plan) }
+}
+
+test "a list brings a spoke up to the wheel's own reserve" {
+  set_time_limit(120s)
+  built = wheel_with(["reserve {each(50, 150, 300)}"])
+  wheel = retensioned(built, (i, tension) => if i == 0 { 600.0 } else { tension })
+  :adjust(plan) = advise(wheel, 8) else panic("spoke 1 drops to 24 N on a bump")
+  expect_harmless(wheel, plan)
+  expect advise(Wheel { ..wheel, limits: wheel_with(["reserve 20"]).limits }, 8) is :leave_alone
+}
+
+test "the even tensions are balanced, and sound by the plain solver" {
+  set_time_limit(120s)
+  wheel = retensioned(sound_wheel(each(Kind.all)), (_, _) => 0.0)
+  :retension(even) = advise(wheel, 1) else panic("it was sound")
+  tensions = even.wheel.tensions()
+  expect tensions == balanced_tensions(wheel.build, try tensions.max())
+  _ = expect_sound_on_the_road(wheel, tensions)
 }
 
 test "a proposal that the check turns down isn't suggested, and a better one is found" {
@@ -172,7 +156,7 @@ fn tight_wheel(kind: Kind, seed: u32) -> Wheel {
 test "no list overtightens a wheel that's close to its limit" (kind: Kind, seed: u32) {
   set_time_limit(120s)
   wheel = tight_wheel(kind, seed)
-  if advise(wheel, 6) is :adjust(plan) { expect_harmless_on_the_way(wheel, plan) }
+  if advise(wheel, 6) is :adjust(plan) { expect_harmless(wheel, plan) }
 }
 
 // Returns the least and the most that any spoke pulls, if the wheel is even with `tight` newtons on

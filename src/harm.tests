@@ -1,0 +1,54 @@
+// Follows advice with the plain solver, and expects it to do no harm. Like that solver, this calls
+// none of the program's code.
+import ./plain { Frame, Span, road_forces, tensions_after }
+import ./wheel { Reading, Wheel }
+
+// README.md promises these, in newtons and millimetres.
+const tension_tolerance = 1.0
+const wobble_tolerance = 0.01
+
+// Most of these fall between the angles that the program tries.
+const angle_count = 250
+
+// Rolls the wheel's parts at these tensions through a whole turn under every load, and expects each
+// spoke to keep its limits. Returns the least and the most that any spoke pulls.
+pub fn expect_sound_on_the_road(wheel: Wheel, tensions: [F64]) -> Span {
+  frame = Frame.of(wheel.build, tensions)
+  var spans = tensions.map(tension => Span { low: tension, high: tension })
+  for force in road_forces(wheel.burden) {
+    spans.append(frame.rolled(tensions, force, angle_count) else panic("it folds"))
+  }
+
+  low = spans.map(span => span.low).min() else panic("there are spokes")
+  high = spans.map(span => span.high).max() else panic("there are spokes")
+  expect low > 0.0 and low >= wheel.limits.reserve - tension_tolerance
+  expect high <= wheel.limits.tension + tension_tolerance
+  Span { low, high }
+}
+
+// Works down a list of spokes and their quarter turns, and reads every spoke after each line.
+// Returns what the stand shows at the end.
+fn expect_harmless_on_the_way(wheel: Wheel, lines: [(Int, Int)]) -> List<Reading> {
+  var quarters = List.filled(wheel.readings.size, 0), tensions = List<F64>()
+  for (spoke, turn) in lines {
+    expect quarters[spoke] == 0 and turn != 0
+    quarters[spoke] = turn
+    tensions = tensions_after(wheel, quarters) else panic("it folds on the way")
+    for i, tension in tensions {
+      expect tension <= max(wheel.limits.tension, wheel.readings[i].tension) + tension_tolerance
+    }
+  }
+
+  Frame.of(wheel.build, tensions).turned(wheel, quarters) else panic("it folds on the stand")
+}
+
+// Follows the list, and then rides the wheel. Returns its readings, and its span on the road.
+pub fn expect_harmless_list(wheel: Wheel, lines: [(Int, Int)]) -> (List<Reading>, Span) {
+  readings = expect_harmless_on_the_way(wheel, lines)
+  for reading in readings {
+    expect max(reading.wobble.abs(), reading.hop.abs()) <= wheel.limits.wobble + wobble_tolerance
+  }
+
+  span = expect_sound_on_the_road(wheel, readings.map(reading => F64(reading.tension)))
+  (readings, span)
+}
