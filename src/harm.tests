@@ -29,7 +29,8 @@ pub fn expect_sound_on_the_road(wheel: Wheel, tensions: [F64]) -> Span {
 // Works down a list of spokes and their quarter turns, and reads every spoke after each line.
 // Returns what the stand shows at the end.
 fn expect_harmless_on_the_way(wheel: Wheel, lines: [(Int, Int)]) -> List<Reading> {
-  var quarters = List.filled(wheel.readings.size, 0), tensions = List<F64>()
+  var quarters = List.filled(wheel.readings.size, 0)
+  var tensions = wheel.readings.map(reading => F64(reading.tension))
   for (spoke, turn) in lines {
     expect quarters[spoke] == 0 and turn != 0
     quarters[spoke] = turn

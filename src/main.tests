@@ -1,6 +1,11 @@
 // These tests run the real main on a simulated machine.
+import random
 import server/scenarios { CommandResult, run_command, start_command }
-import ./samples { case_file, even_tensions, file_with }
+import ./harm { expect_harmless_list, expect_sound_on_the_road }
+import ./plain { Frame, Span, balanced_tensions, road_forces }
+import ./printout { Line, Printout, Verdict, file_of }
+import ./samples { case_file, even_tensions, file_with, measured_wheel }
+import ./wheel { Side, Wheel }
 
 const comeback: [u8] = embed "../wheels/comeback.wheel"
 const loose: [u8] = embed "../wheels/loose.wheel"
@@ -115,5 +120,128 @@ test "a reader that goes away ends the tool with 141" with scenarios {
     process = start_command("sound")
     process.close_output()
     expect process.wait_for_exit(1m) == 141
+  })
+}
+
+// Draws a wheel and the longest list to ask for, and runs the command on them.
+fn run_drawn(seed: u32) -> (Wheel, Int, Printout) {
+  var rng = random.new(seed)
+  (wheel, most) = (measured_wheel(edit rng), rng.between(1, 8))
+  result = run_command("--most {most}", input: file_of(wheel))
+  expect result.exit_code == 0 and result.stderr == ""
+  (wheel, most, Printout(result.stdout))
+}
+
+fn side_of(wheel: Wheel, spoke: Int) -> Side { Side.all[(Int(wheel.build.first_side) + spoke) % 2] }
+
+// Returns what the report should say of the advice that has passed the checks.
+fn checked_verdict(wheel: Wheel, most: Int) -> Verdict {
+  match advice.advise(wheel, most) {
+    :leave_alone => :sound
+    :adjust(plan) => :turn(plan.adjustments.map(adjustment => Line {
+      spoke: adjustment.spoke,
+      side: side_of(wheel, adjustment.spoke),
+      quarters: adjustment.quarters,
+      before: wheel.tensions()[adjustment.spoke].round(),
+      after: plan.after.wheel.tensions()[adjustment.spoke].round(),
+    }))
+    :retension(even) => {
+      left = if side_of(wheel, 0) is :left { 0 } else { 1 }
+      :even(left: even.wheel.tensions()[left], right: even.wheel.tensions()[1 - left])
+    }
+    :stronger_wheel => :stronger
+  }
+}
+
+fn expect_checked_verdict(seed: u32) -> Verdict {
+  (wheel, most, printout) = run_drawn(seed)
+  verdict = printout.verdict()
+  expect verdict == checked_verdict(wheel_file.parse(file_of(wheel)), most)
+  verdict
+}
+
+test "what's printed for a drawn wheel is the advice that was checked" (seed: u32) with scenarios {
+  set_time_limit(120s)
+  with_tool(() => { _ = expect_checked_verdict(seed) })
+}
+
+test "the drawn wheels get every verdict, and every kind of line" with scenarios {
+  set_time_limit(120s)
+  with_tool(() => {
+    verdicts = List.filled_by(40, seed => expect_checked_verdict(u32(seed)))
+    expect verdicts.has(:sound) and verdicts.has(:stronger)
+    expect verdicts.any(verdict => verdict is :even(left, right) and left > right)
+    expect verdicts.any(verdict => verdict is :even(left, right) and left < right)
+
+    lists = verdicts.filter_map(verdict => if verdict is :turn(lines) { lines } else { none })
+    expect lists.any(lines => not lines.map(line => line.spoke).is_sorted())
+    expect lists.any(lines => lines.size >= 5)
+    quarters = lists.flat_map(lines => lines.map(line => line.quarters))
+    expect quarters.has(1) and quarters.has(-1) and quarters.any(turn => turn > 4)
+  })
+}
+
+// The solvers may differ by 1 N, and the report rounds to whole newtons.
+const printed_tolerance = 1.5
+
+fn expect_printed_span(printout: Printout, span: Span) {
+  low = printout.number_after("stay between")
+  expect low.is_near(span.low, printed_tolerance)
+  expect printout.number_after("between {low} N and").is_near(span.high, printed_tolerance)
+}
+
+test "a mechanic who does what's printed gets the sound wheel that it promises" (seed: u32)
+    with scenarios {
+  set_time_limit(120s)
+  with_tool(() => {
+    (wheel, most, printout) = run_drawn(seed)
+    match printout.verdict() {
+      :sound => _ = expect_harmless_list(wheel, [])
+      :turn(lines) => {
+        expect 1 <= lines.size <= most
+        (readings, span) =
+          expect_harmless_list(wheel, lines.map(line => (line.spoke, line.quarters)))
+        for line in lines {
+          expect line.after.is_near(readings[line.spoke].tension, printed_tolerance)
+        }
+
+        expect_printed_span(printout, span)
+        runout = readings.map(reading => max(reading.wobble.abs(), reading.hop.abs())).max()
+        expect runout is some(worst) and printout.number_after("rim will be").is_near(worst, 0.015)
+      }
+      :even(left, right) => {
+        tensions = List.filled_by(wheel.readings.size, spoke => {
+          if side_of(wheel, spoke) is :left { left } else { right }
+        })
+
+        expect tensions == balanced_tensions(wheel.build, max(left, right))
+        expect_printed_span(printout, expect_sound_on_the_road(wheel, tensions))
+      }
+      :stronger => {}
+    }
+  })
+}
+
+test "the printed table is the plain solver's" (seed: u32) with scenarios {
+  set_time_limit(120s)
+  with_tool(() => {
+    (wheel, _, printout) = run_drawn(seed)
+    tensions = wheel.tensions()
+    frame = Frame.of(wheel.build, tensions)
+    turns = road_forces(wheel.burden).map(force => {
+      frame.rolled(tensions, force, 360.round_up(tensions.size)) else panic("it folds")
+    })
+
+    rows = printout.rows()
+    expect rows.size == tensions.size
+    for i, row in rows {
+      low = turns.map(spans => spans[i].low).min() else panic("there are loads")
+      high = turns.map(spans => spans[i].high).max() else panic("there are loads")
+      expect row.side == side_of(wheel, i) and row.rest == tensions[i].round()
+      expect row.low.is_near(low, printed_tolerance) and row.high.is_near(high, printed_tolerance)
+
+      // A swing has the error of both its ends.
+      expect row.rolling.is_near(turns[0][i].high - turns[0][i].low, printed_tolerance + 1.0)
+    }
   })
 }

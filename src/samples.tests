@@ -1,5 +1,7 @@
 // Wheels that the tests share.
+import math
 import random
+import ./plain { balanced_tensions }
 import ./wheel { Build, Burden, Flange, Limits, Reading, Rim, Wheel }
 import ./wheel_file
 
@@ -126,4 +128,27 @@ pub fn drawn_wheel(edit rng: random.Rng, parts: Parts) -> Wheel {
       bump: parts.draw(edit rng, (1.2, 2.5), (1.0, 5.0)),
     },
   }
+}
+
+// Returns an ordinary wheel as it may come into the shop: close to its limit or loose all over,
+// bent, and with a few spokes far from the rest.
+pub fn measured_wheel(edit rng: random.Rng) -> Wheel {
+  var wheel = drawn_wheel(edit rng, :ordinary)
+  limit = wheel.limits.tension
+  share = if rng.chance(0.85) { 0.8 + 0.1 * rng.float() } else { 0.4 }
+  even = balanced_tensions(wheel.build, share * limit)
+  (bend, lobes) = (1.5 * wheel.limits.wobble * rng.float(), F64(rng.between(1, 3)))
+  for i, tension in even {
+    wheel.readings[i] = Reading {
+      tension: tension * (0.95 + 0.1 * rng.float()),
+      wobble: bend * (lobes * math.tau * F64(i) / F64(even.size)).sin(),
+      hop: 0.2 * rng.float() - 0.1,
+    }
+  }
+
+  for _ in 0..rng.between(0, 3) {
+    wheel.readings[rng.below(even.size)].tension = limit * (0.1 + rng.float())
+  }
+
+  wheel
 }

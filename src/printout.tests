@@ -1,0 +1,97 @@
+// Writes a wheel's file and reads the report back, as a mechanic would, with none of the program's
+// code.
+import ./wheel { Side, Wheel }
+
+pub fn file_of(wheel: Wheel) -> Text {
+  (build, rim, limits) = (wheel.build, wheel.build.rim, wheel.limits)
+  """
+    spokes {build.spoke_count}
+    cross {build.left.cross} {build.right.cross}
+    first_spoke {build.first_side.name}
+    rim_diameter {2.0 * rim.radius}
+    flange_diameter {2.0 * build.left.radius} {2.0 * build.right.radius}
+    flange_offset {build.left.offset} {build.right.offset}
+    spoke_diameter {build.spoke_diameter}
+    thread_pitch {build.thread_pitch}
+    rim_radial {rim.radial / 1e6}
+    rim_lateral {rim.lateral / 1e6}
+    rim_torsion {rim.torsion / 1e6}
+    rim_axial {rim.axial / 1e3}
+    tension_limit {limits.tension}
+    wobble_limit {limits.wobble}
+    reserve {limits.reserve}
+    rider 0
+    bike 0
+    luggage {wheel.burden.weight / 9.81}
+    bump {wheel.burden.bump}
+    tensions {wheel.readings.map(reading => "{reading.tension}").join(" ")}
+    wobble {wheel.readings.map(reading => "{reading.wobble}").join(" ")}
+    hop {wheel.readings.map(reading => "{reading.hop}").join(" ")}
+    """
+}
+
+// A row of the table.
+pub data Row { side: Side, rest: F64, low: F64, high: F64, rolling: F64 }
+
+// A line of a list. `spoke` counts from 0, and `quarters` tighten if they're positive.
+pub data Line { spoke: Int, side: Side, quarters: Int, before: F64, after: F64 }
+
+pub type Verdict = sound | turn(List<Line>) | even(left: F64, right: F64) | stronger
+
+pub type Printout { text: Text }
+
+pub fn Printout.new(take text: Text) -> Printout { Printout { text } }
+
+fn whole(word: Str) -> Int { word.to_int() else panic("it's a whole number") }
+fn number(word: Str) -> F64 { word.to_float() else panic("it's a number") }
+fn side_named(word: Str) -> Side { Side.from_name(word) else panic("it's a side") }
+
+// Returns the number that follows these words, wherever the lines are broken.
+pub fn Printout.number_after(self, words: Str) -> F64 {
+  flat = @text.words().list().join(" ")
+  rest = flat.cut_text("{words} ").1 else panic("the words aren't there")
+  number(rest.cut(' ').0)
+}
+
+pub fn Printout.rows(self) -> List<Row> {
+  var rows = List<Row>()
+  for line in @text.split_text("\n\n").list()[1].lines()[1..] {
+    words = line.words().list()
+    expect whole(words[0]) == rows.size + 1
+    rows.push(Row {
+      side: side_named(words[1]),
+      rest: number(words[2]),
+      low: number(words[3]),
+      high: number(words[4]),
+      rolling: number(words[6]),
+    })
+  }
+
+  rows
+}
+
+fn line_of(text: Str) -> Line {
+  ["spoke", spoke, side, verb, count, "quarter", _, "from", before, "N", "to", after, "N"] =
+    text.words().list() else panic("it's a line of a list")
+  expect whole(count) > 0 and (verb == "tighten" or verb == "loosen")
+  Line {
+    spoke: whole(spoke) - 1,
+    side: side_named(side),
+    quarters: if verb == "tighten" { whole(count) } else { -whole(count) },
+    before: number(before),
+    after: number(after),
+  }
+}
+
+pub fn Printout.verdict(self) -> Verdict {
+  if @text.contains("The wheel is sound.") { return :sound }
+  if @text.contains("A stronger wheel is needed.") { return :stronger }
+  if @text.contains("N on the left") {
+    expect @text.contains("N on the right")
+    return :even(left: @number_after("every spoke to:"), right: @number_after("N on the left"))
+  }
+
+  lines = @text.lines().filter(line => line.starts_with("  spoke ")).map(line => line_of(line))
+  expect @number_after("Turn") == F64(lines.size)
+  :turn(lines)
+}
