@@ -8,10 +8,12 @@
 // together.
 import ./loads { Load }
 import ./response { Effect, Response }
-import ./wheel { Build, Tension, Wheel, pattern_size }
+import ./wheel { Build, Wheel, pattern_size }
 
 pub const lane_count = 8
-type Row = [F64; lane_count]
+
+// A number for each lane.
+pub type Row = [F64; lane_count]
 
 // A rim has settled once no visit would change a tension by this many newtons.
 const tolerance = 1e-4
@@ -34,15 +36,12 @@ pub type Lanes {
 
   // Gaps are in quarter turns.
   gap_limit: F64,
-  gaps: List<Row>,
-  tensions: List<Row>,
 }
 
 pub fn Lanes.new(wheel: Wheel, response: Response, load: Load) -> Lanes {
   from response
 
   angle_count = response.tyre[0].radial.size
-  rows = List.filled(wheel.readings.size, [0.0; lane_count])
   Lanes {
     quarter_turns: response.quarter_turns,
     at_rest: wheel.tensions(),
@@ -52,29 +51,26 @@ pub fn Lanes.new(wheel: Wheel, response: Response, load: Load) -> Lanes {
     }),
     angle_count,
     gap_limit: widest_gap_in_quarters(wheel.build),
-    gaps: rows,
-    tensions: rows,
   }
 }
 
 fn widest_gap_in_quarters(build: Build) -> F64 { widest_gap / (build.thread_pitch / 4.0) }
 
 // Settles the wheel at `first_angle` in lane 0, and at the angles after it in the other lanes.
-// Returns false if the rim finds no steady shape at one of them.
-pub simd fn Lanes.settle(edit self, first_angle: Size) -> Bool {
+// Returns a row of tensions for each spoke, or none if the rim finds no steady shape in some lane.
+pub simd fn Lanes.settle(self, first_angle: Size) -> List<Row>? {
   require first_angle < @angle_count
 
   angles_per_spoke = @angle_count / @at_rest.size
-  for i, at_rest in @at_rest {
+  if_pushing = List.filled_by(@at_rest.size, i => {
     start = @angle_count + first_angle - (i - i % pattern_size) * angles_per_spoke
     added = @added[i % pattern_size][start..start + lane_count]
     var row = [0.0; lane_count]
-    for k in 0..lane_count { row[k] = at_rest + added[k] }
-    @tensions[i] = row
-    @gaps[i] = [0.0; lane_count]
-  }
+    for k in 0..lane_count { row[k] = @at_rest[i] + added[k] }
+    row
+  })
 
-  sweep_until_settled(@quarter_turns, @gap_limit, edit @gaps, edit @tensions)
+  relaxed(@quarter_turns, @gap_limit, if_pushing)
 }
 
 // Settles a wheel with no load, which is the same in every lane. `if_pushing` is the tensions that
@@ -86,28 +82,21 @@ pub simd fn settle_unloaded(
 ) -> List<F64>? {
   if if_pushing.all(tension => tension >= 0.0) { return if_pushing }
 
-  var tensions = if_pushing.map(tension => [tension; lane_count])
-  var gaps = List.filled(tensions.size, [0.0; lane_count])
-  gap_limit = widest_gap_in_quarters(build)
-  if not sweep_until_settled(effects, gap_limit, edit gaps, edit tensions) { return none }
-  tensions.map(row => F64(settled_tension(row[0])))
+  rows = if_pushing.map(tension => [tension; lane_count])
+  (try relaxed(effects, widest_gap_in_quarters(build), rows)).map(row => row[0])
 }
 
-inline fn sweep_until_settled(
-  effects: [Effect],
-  gap_limit: F64,
-  edit gaps: [Row],
-  edit tensions: [Row],
-) -> Bool {
+inline fn relaxed(effects: [Effect], gap_limit: F64, take if_pushing: List<Row>) -> List<Row>? {
+  var tensions = if_pushing, gaps = List.filled(tensions.size, [0.0; lane_count])
   for _ in 0..most_sweeps {
     match sweep(effects, gap_limit, edit gaps, edit tensions) {
-      :settled => return true
-      :folding => return false
+      :settled => return rounded(tensions)
+      :folding => return none
       :moving => {}
     }
   }
 
-  false
+  none
 }
 
 type Progress = settled | moving | folding
@@ -153,13 +142,15 @@ inline fn sweep(
   progress
 }
 
-// Returns a spoke's tension in one lane, after `settle` has succeeded.
-pub fn Lanes.tension(self, spoke: Int, lane: Int) -> Tension {
-  settled_tension(@tensions[spoke][lane])
-}
-
 // Settling leaves a slack spoke within the tolerance of zero, on either side, so this rounds it to
 // exactly zero.
-fn settled_tension(tension: F64) -> Tension {
-  if tension.abs() <= tolerance { 0.0 } else { tension }
+inline fn rounded(take tensions: List<Row>) -> List<Row> {
+  var rows = tensions
+  for edit row in rows {
+    for k in 0..lane_count {
+      row[k] = if row[k].abs() <= tolerance { 0.0 } else { row[k] }
+    }
+  }
+
+  rows
 }

@@ -10,14 +10,14 @@ const promised_tolerance = 1.0
 fn compare(wheel: Wheel, load: Load, first_angle: Size, lane: Int) -> Int {
   tensions = wheel.tensions()
   response = Response.of(wheel.build, tensions) else panic("the samples don't buckle")
-  var lanes = Lanes(wheel, response, load)
-  expect lanes.settle(first_angle)
+  lanes = Lanes(wheel, response, load)
+  rows = lanes.settle(first_angle) else panic("it didn't settle")
 
   turn = F64(first_angle + lane) / F64(lanes.angle_count)
   plain = Frame.of(wheel.build, tensions).loaded(tensions, load.force(wheel.burden), turn)
     else panic("the plain solver didn't settle")
   for spoke, expected in plain {
-    expect F64(lanes.tension(spoke, lane)).is_near(expected, promised_tolerance)
+    expect rows[spoke][lane].is_near(expected, promised_tolerance)
   }
 
   plain.count(tension => tension == 0.0)
@@ -49,8 +49,8 @@ test "a rim that folds under its load doesn't settle, for either solver" {
   wheel = wheel_with(["rim_lateral 40", "rim_torsion 15", "luggage 300", "bump 3"])
   tensions = wheel.tensions()
   response = try Response.of(wheel.build, tensions)
-  var lanes = Lanes(wheel, response, :bump)
-  expect not lanes.settle(0)
+  lanes = Lanes(wheel, response, :bump)
+  expect lanes.settle(0) is none
   expect Frame.of(wheel.build, tensions).loaded(tensions, Load.bump.force(wheel.burden), 0.0)
     is none
 }
@@ -89,9 +89,9 @@ test "a rim that keeps moving is given up on" {
   ])
 
   response = try Response.of(wheel.build, wheel.tensions())
-  var lanes = Lanes(wheel, response, :sway_right)
+  lanes = Lanes(wheel, response, :sway_right)
   var first_angle = 0
-  while first_angle < 360 and lanes.settle(first_angle) { first_angle += lane_count }
+  while first_angle < 360 and lanes.settle(first_angle) is not none { first_angle += lane_count }
 
   expect first_angle < 360
 }

@@ -53,18 +53,14 @@ pub fn Survey.of(wheel: Wheel) -> Survey? {
 
 // Returns each spoke's range in one turn of the wheel, or none if the rim folds.
 fn roll(wheel: Wheel, response: Response, load: Load) -> List<Range>? {
-  var lanes = Lanes(wheel, response, load)
+  lanes = Lanes(wheel, response, load)
   var ranges = List.filled(wheel.readings.size, Range { low: F64.infinity(), high: 0.0 })
 
   // Any lanes past the last angle start the next turn, and so only repeat the first ones.
   for first_angle in 0..lanes.angle_count by lane_count {
-    if not lanes.settle(first_angle) { return none }
-
+    rows = try lanes.settle(first_angle)
     for spoke, edit range in ranges {
-      for lane in 0..lane_count {
-        tension = lanes.tension(spoke, lane)
-        range.widen(Range { low: tension, high: tension })
-      }
+      for tension in rows[spoke] { range.widen(Range { low: tension, high: tension }) }
     }
   }
 
