@@ -24,6 +24,39 @@ const widest_gap = 5.0
 // Settling slows down without limit as a rim gets close to folding.
 const most_sweeps = 100_000
 
+pub spec fn none_pushes(tensions: [Row]) -> Bool {
+  every row in tensions {
+    every k in 0..lane_count { row[k] >= 0.0 }
+  }
+}
+
+// Within the tolerance, a spoke either pulls with its nipple on the rim, or is slack.
+spec fn is_steady(tension: F64, gap: F64, stiffness: F64) -> Bool {
+  tension >= -tolerance and (tension <= tolerance or gap * stiffness <= tolerance)
+}
+
+spec fn all_steady(effects: [Effect], gaps: [Row], tensions: [Row]) -> Bool {
+  gaps.size == effects.size and tensions.size == effects.size and every j, effect in effects {
+    j < effect.tensions.size
+      and every k in 0..lane_count { is_steady(tensions[j][k], gaps[j][k], effect.tensions[j]) }
+  }
+}
+
+// No spoke is close to slack, and each has a stiffness to work with.
+spec fn all_taut(effects: [Effect], tensions: [Row]) -> Bool {
+  tensions.size == effects.size and every j, effect in effects {
+    j < effect.tensions.size
+      and effect.tensions[j].is_finite()
+      and every k in 0..lane_count { tensions[j][k] > tolerance }
+  }
+}
+
+spec fn all_closed(gaps: [Row]) -> Bool {
+  every row in gaps {
+    every k in 0..lane_count { row[k] == 0.0 }
+  }
+}
+
 // One wheel under one load.
 pub type Lanes {
   quarter_turns: [Effect],
@@ -61,6 +94,8 @@ fn widest_gap_in_quarters(build: Build) -> F64 { widest_gap / (build.thread_pitc
 pub simd fn Lanes.settle(self, first_angle: Size) -> List<Row>? {
   require first_angle < @angle_count
 
+  claim if result is some(rows) { rows.size == @at_rest.size and none_pushes(rows) }
+
   angles_per_spoke = @angle_count / @at_rest.size
   if_pushing = List.filled_by(@at_rest.size, i => {
     start = @angle_count + first_angle - (i - i % pattern_size) * angles_per_spoke
@@ -80,6 +115,10 @@ pub simd fn settle_unloaded(
   effects: [Effect],
   take if_pushing: List<F64>,
 ) -> List<F64>? {
+  claim if result is some(tensions) {
+    every tension in tensions { tension >= 0.0 }
+  }
+
   if if_pushing.all(tension => tension >= 0.0) { return if_pushing }
 
   rows = if_pushing.map(tension => [tension; lane_count])
@@ -87,8 +126,17 @@ pub simd fn settle_unloaded(
 }
 
 inline fn relaxed(effects: [Effect], gap_limit: F64, take if_pushing: List<Row>) -> List<Row>? {
+  claim if result is some(rows) { rows.size == (old if_pushing).size and none_pushes(rows) }
+  claim if all_taut(effects, old if_pushing) {
+    result is some(rows) and identical(rows, old if_pushing)
+  }
+
   var tensions = if_pushing, gaps = List.filled(tensions.size, [0.0; lane_count])
-  for _ in 0..most_sweeps {
+  for sweeps in 0..most_sweeps {
+    invariant if all_taut(effects, old if_pushing) {
+      sweeps == 0 and all_closed(gaps) and identical(tensions, old if_pushing)
+    }
+
     match sweep(effects, gap_limit, edit gaps, edit tensions) {
       :settled => return rounded(tensions)
       :folding => return none
@@ -109,18 +157,41 @@ inline fn sweep(
 ) -> Progress {
   require gaps.size == effects.size, tensions.size == effects.size
 
+  claim if result is :settled { all_steady(effects, gaps, tensions) }
+  claim if all_taut(effects, old tensions) and all_closed(old gaps) {
+    result is :settled and identical(tensions, old tensions)
+  }
+
   var progress = Progress.settled
   for j, effect in effects {
+    invariant if progress is :settled { all_steady(effects[..j], gaps[..j], tensions[..j]) }
+    invariant if all_taut(effects, old tensions) and all_closed(old gaps) {
+      progress is :settled and identical(tensions, old tensions) and all_closed(gaps)
+    }
+
     stiffness = effect.tensions[j]
     var gap = gaps[j], step = [0.0; lane_count], moving_lanes = 0, folding_lanes = 0
 
-    // The step is in newtons here, so that a spoke which is skipped costs no division.
+    // The step is in newtons here, so that a spoke which is skipped costs no division. The
+    // comparisons are written so that a tension that isn't a number never counts as settled.
     for k in 0..lane_count {
-      (to_slack, to_closed) = (-tensions[j][k], -gap[k] * stiffness)
-      step[k] = if to_slack > to_closed { to_slack } else { to_closed }
+      (to_slack, to_closed) = (-tensions[j][k], -(gap[k] * stiffness))
+      step[k] = if to_closed > to_slack { to_closed } else { to_slack }
     }
 
-    for k in 0..lane_count { moving_lanes += Int(step[k].abs() > tolerance) }
+    for k in 0..lane_count { moving_lanes += Int(not (step[k].abs() <= tolerance)) }
+    prove every k in 0..lane_count {
+      if step[k].abs() <= tolerance { is_steady(tensions[j][k], gap[k], stiffness) }
+    }
+
+    prove if moving_lanes == 0 {
+      every k in 0..lane_count { step[k].abs() <= tolerance }
+    }
+
+    prove if all_taut(effects, old tensions) and all_closed(old gaps) {
+      every k in 0..lane_count { step[k] == 0.0 }
+    }
+
     if moving_lanes == 0 { continue }
 
     per_newton = 1.0 / stiffness
@@ -145,6 +216,13 @@ inline fn sweep(
 // Settling leaves a slack spoke within the tolerance of zero, on either side, so this rounds it to
 // exactly zero.
 inline fn rounded(take tensions: List<Row>) -> List<Row> {
+  claim result.size == (old tensions).size
+  claim every i, row in old tensions {
+    every k in 0..lane_count {
+      identical(result[i][k], if row[k].abs() <= tolerance { 0.0 } else { row[k] })
+    }
+  }
+
   var rows = tensions
   for edit row in rows {
     for k in 0..lane_count {

@@ -114,6 +114,9 @@ fn Stand.ceiling(self, spoke: Int) -> F64 {
 // It takes two passes, as `adjustments.applied` does, but here a spoke may go slack.
 pub fn Stand.tensions_after(self, done: [Adjustment]) -> List<F64>? {
   claim if result is some(tensions) { tensions.size == @wheel.readings.size }
+  claim if result is some(tensions) {
+    every tension in tensions { tension >= 0.0 }
+  }
 
   estimate = try settled(@wheel, @quarter_turns, done)
   flex = try Flex.of(@wheel.build, estimate)
