@@ -114,6 +114,8 @@ fn ring_stiffness(rim: Rim, prestress: Prestress, a: Wave, b: Wave) -> F64 {
 pub fn Flex.shapes(self, count: Size, arc: F64) -> List<Shape> {
   require count > 0 and count % 4 == 0
 
+  claim result.size == pattern_size and every shape in result { shape.radial.size == count }
+
   cosines = cosine_table(count)
   flat = List.filled(count, 0.0)
   var shapes = List.filled(pattern_size, Shape { radial: flat, tangential: flat, lateral: flat })

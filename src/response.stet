@@ -21,6 +21,10 @@ pub fn angle_count(spoke_count: Int) -> Int { 360.round_up(spoke_count) }
 
 // Returns none if the rim would buckle at these tensions, or as soon as any one spoke went slack.
 pub fn Response.of(build: Build, tensions: [F64]) -> Response? {
+  claim if result is some(response) {
+    response.tyre.size == pattern_size and every shape in response.tyre { shape.radial.size >= 360 }
+  }
+
   flex = try Flex.of(build, tensions)
   spokes = build.spokes()
   quarter_turns = try turn_effects(build, flex)

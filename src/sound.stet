@@ -1,10 +1,21 @@
 // The check that a wheel has to pass before it's called sound, or suggested.
-import ./survey { Survey }
+import ./loads { Load }
+import ./survey { Survey, rolls_between }
 import ./wheel { Limits, Wheel }
 
 // A wheel that has passed. Only this module can make one.
 pub type Sound { pub readonly wheel: Wheel, pub readonly survey: Survey }
   claim keeps_limits(@wheel.limits, @wheel, @survey)
+  claim is_sound_on_the_road(@wheel)
+
+// Under every load and at every angle, each spoke pulls between its reserve and its limit.
+pub spec fn is_sound_on_the_road(wheel: Wheel) -> Bool {
+  every load: Load {
+    every spoke in 0..wheel.readings.size {
+      rolls_between(wheel, load, spoke, wheel.limits.reserve, wheel.limits.tension)
+    }
+  }
+}
 
 pub spec fn keeps_limits(limits: Limits, wheel: Wheel, survey: Survey) -> Bool {
   survey.folds_under.is_empty()
@@ -23,6 +34,11 @@ pub spec fn keeps_limits(limits: Limits, wheel: Wheel, survey: Survey) -> Bool {
 pub fn Sound.of(wheel: Wheel) -> Sound? {
   claim if result is some(sound) {
     identical(sound.wheel, wheel) and identical(Survey.of(wheel), sound.survey)
+  }
+
+  // Nothing else gets a wheel turned down.
+  claim if Survey.of(wheel) is some(survey) and keeps_limits(wheel.limits, wheel, survey) {
+    result is not none
   }
 
   // The stand comes first, since a very loose wheel is the slowest kind to survey.
