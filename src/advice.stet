@@ -38,10 +38,12 @@ pub fn advise(wheel: Wheel, most: Int) -> Advice {
 
   claim if result is :retension(even) {
     keeps_limits(wheel.limits, even.wheel, even.survey)
-      and identical(even.wheel.build, wheel.build)
-      and identical(even.wheel.burden, wheel.burden)
+      and rebuild.is_rebuilt(even.wheel, wheel)
       and identical(Survey.of(even.wheel), even.survey)
   }
+
+  // A wheel is only given up on if it fails the check as it is, and at its best even tension too.
+  claim if result is :stronger_wheel { Sound.of(rebuild.best_even(wheel)) is none }
 
   if Sound.of(wheel) is not none { return :leave_alone }
   if find_plan(wheel, most) is some(plan) { return :adjust(plan) }
