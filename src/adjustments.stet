@@ -38,6 +38,10 @@ pub fn listed(quarters: [Int]) -> List<Adjustment> {
 
 // Returns none if the turns would buckle the rim, or leave a nipple loose on the stand.
 pub fn applied(wheel: Wheel, adjustments: [Adjustment]) -> Wheel? {
+  claim if result is some(after) {
+    identical(after, Wheel { ..wheel, readings: after.readings })
+  }
+
   // A tighter wheel is softer sideways. So the first pass estimates the new tensions, and the
   // second bends a rim that's as soft as they make it.
   estimate = try superposed(wheel, adjustments, wheel.tensions())

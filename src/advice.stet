@@ -18,12 +18,15 @@ pub data Plan { adjustments: List<Adjustment>, after: Sound }
 
 pub type Advice = leave_alone | adjust(Plan) | retension(Sound) | stronger_wheel
 
-// The list is short and names no spoke twice. Following it overtightens no spoke on the way, and
-// gives a wheel that keeps its limits.
+// The list is short, names no spoke twice and is in the order of work. Following it overtightens no
+// spoke on the way, and gives a wheel with the same parts and load that keeps its limits.
 spec fn is_safe(plan: Plan, wheel: Wheel, most: Int) -> Bool {
   plan.adjustments.size <= most
     and names_no_spoke_twice(plan.adjustments, wheel.readings.size)
-    and (Stand.of(wheel) is some(stand) and stand.is_safe_throughout(plan.adjustments))
+    and (Stand.of(wheel) is some(stand)
+      and stand.is_safe_throughout(plan.adjustments)
+      and stand.is_lowest_first(plan.adjustments))
+    and identical(plan.after.wheel, Wheel { ..wheel, readings: plan.after.wheel.readings })
     and keeps_limits(wheel.limits, plan.after.wheel, plan.after.survey)
 }
 

@@ -1,6 +1,6 @@
 // A wheel on the truing stand, while a mechanic is part of the way down a list.
 import math
-import ./adjustments { Adjustment, listed, names_no_spoke_twice }
+import ./adjustments { Adjustment, goes_once_around, listed, names_no_spoke_twice }
 import ./flex { Flex, add_scaled }
 import ./relax
 import ./response { Effect, turn_effects }
@@ -22,6 +22,17 @@ pub spec fn Stand.is_safe_throughout(self, lines: [Adjustment]) -> Bool {
   every last in 0..lines.size { @is_safe_after(lines[..last + 1]) }
 }
 
+// This line wasn't safe at any point of `before` where a higher-numbered spoke went in its place.
+spec fn Stand.had_to_wait(self, before: [Adjustment], line: Adjustment) -> Bool {
+  every at, other in before {
+    if line.spoke < other.spoke { not @is_safe_after(before[..at] + [line]) }
+  }
+}
+
+pub spec fn Stand.is_lowest_first(self, lines: [Adjustment]) -> Bool {
+  every at, line in lines { @had_to_wait(lines[..at], line) }
+}
+
 // Returns none if the rim buckles at the measured tensions.
 pub fn Stand.of(wheel: Wheel) -> Stand? {
   claim if result is some(stand) { identical(stand.wheel, wheel) }
@@ -40,6 +51,7 @@ pub fn Stand.order_of_work(self, quarters: [Int]) -> List<Adjustment>? {
   }
 
   claim if result is some(lines) { @is_safe_throughout(lines) }
+  claim if result is some(lines) { @is_lowest_first(lines) }
 
   var done = List<Adjustment>(), left = listed(quarters)
   while not left.is_empty() {
@@ -49,6 +61,9 @@ pub fn Stand.order_of_work(self, quarters: [Int]) -> List<Adjustment>? {
     }
 
     invariant every line in left { line.quarters == quarters[line.spoke] }
+    invariant goes_once_around(left, quarters.size)
+    invariant every line in left { @had_to_wait(done, line) }
+    invariant @is_lowest_first(done)
 
     next = try left.find_where(line => @is_safe_next(done, line))
     done.push(left.remove(next))
