@@ -7,6 +7,9 @@ import ./wheel { Limits, Wheel }
 pub type Sound { pub readonly wheel: Wheel, pub readonly survey: Survey }
   claim keeps_limits(@wheel.limits, @wheel, @survey)
   claim is_sound_on_the_road(@wheel)
+  claim every strain in @survey.spokes {
+    strain.overall.low > 0.0 and strain.slack_under.is_empty()
+  }
 
 // Under every load and at every angle, each spoke pulls between its reserve and its limit.
 pub spec fn is_sound_on_the_road(wheel: Wheel) -> Bool {

@@ -48,6 +48,10 @@ pub fn Survey.of(wheel: Wheel) -> Survey? {
   claim if result is some(found) { found.spokes.size == wheel.readings.size }
   claim (result is none) == (Response.of(wheel.build, wheel.tensions()) is none)
 
+  claim if result is some(found) {
+    every strain in found.spokes { strain.slack_under.is_empty() or strain.overall.low == 0.0 }
+  }
+
   // A spoke's range holds all that it goes through, unless the load is named as one that folds.
   claim if result is some(found) {
     every load: Load {

@@ -105,3 +105,10 @@ test "with no weight, nothing swings" {
   survey = survey_of(wheel_with(["rider 0", "bike 0", "luggage 0"]))
   expect survey.spokes.all(strain => strain.overall.swing() == 0.0)
 }
+
+test "a spoke only counts as slack once it has no tension left" {
+  drop = 1060.0 - survey_of(wheel_with([])).spokes[0].overall.low
+  spare = each(-1.0, 1.0)
+  wheel = retensioned(wheel_with([]), (i, tension) => if i == 0 { drop + spare } else { tension })
+  expect survey_of(wheel).spokes[0].slack_under.has(:bump) == (spare < 0.0)
+}

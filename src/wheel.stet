@@ -36,8 +36,9 @@ pub data Build {
 // of true, and `hop` is how far it lies outward.
 pub data Reading { tension: Tension, wobble: F64, hop: F64 }
 
-// `reserve` is the tension that each spoke should keep under every load.
-pub data Limits { tension: F64, wobble: F64, reserve: F64 }
+// `reserve` is the tension that each spoke should keep under every load. With none, a slack spoke
+// would pass for sound.
+pub data Limits { tension: F64, wobble: F64, reserve: F64 } where reserve > 0.0
 
 // `weight` is what rests on this wheel, and a bump multiplies it by `bump`.
 pub data Burden { weight: F64, bump: F64 }

@@ -46,6 +46,7 @@ test refusal_of {
   "rider 80,5"         => "1: rider: 80,5 isn't a number such as 12 or 0.5"
   "rider NaN"          => "1: rider: NaN isn't a number such as 12 or 0.5"
   "rim_diameter 28"    => "1: rim_diameter: 28 is outside 100 to 2000 mm"
+  "reserve 0"          => "1: reserve: 0 is outside 1 to 1000 N"
   "tensions -1"        => "1: tensions: -1 is outside 0 to 5000 N"
   "tensions"           => "1: tensions takes a number for each spoke"
   "tensions 900 900"   => "1: tensions has 2 numbers for 36 spokes"
