@@ -60,6 +60,17 @@ test "a list is printed in the order of work" with scenarios {
   })
 }
 
+test "a list has up to 8 lines, and a longer one that's asked for is printed whole" with scenarios {
+  set_time_limit(120s)
+  file = case_file("small_and_stiff.wheel")
+  with_tool(() => {
+    expect run_command("", input: file).stdout.contains("No list of up to 8 nipples")
+    verdict = Printout(run_command("--most 9", input: file).stdout).verdict()
+    expect verdict is :turn(lines) and lines.size == 9
+    expect verdict == checked_verdict(wheel_file.parse(file), 9)
+  })
+}
+
 test "a wheel that no short list mends is to be tensioned again" with scenarios {
   with_tool(() => {
     expect verdict_of("loose --most 2") == """

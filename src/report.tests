@@ -53,3 +53,14 @@ test "turns are counted from where a slack spoke begins to pull" {
     "First tighten each spoke that measured 0 N until it only just pulls.\nTurn"
   )
 }
+
+test "the report goes by the wheel's own reserve" {
+  wheel = wheel_with(["reserve 400"])
+  text = findings_for(wheel)
+  expect row(text, 36).ends_with("nearly slack") and not row(text, 1).contains("slack")
+  expect verdict(wheel, :stronger_wheel, 8)
+    .words()
+    .list()
+    .join(" ")
+    .contains("between 400 N and 1400 N")
+}

@@ -1,5 +1,5 @@
 import ./plain { Frame }
-import ./samples { Kind, wheel_of }
+import ./samples { Kind, retensioned, wheel_of }
 import ./wheel { Vector }
 
 test "a quarter turn does what the plain solver says" {
@@ -47,6 +47,21 @@ test "the bottom spoke loses about a third of the load, and the top one gains li
   wheel = wheel_of(:town)
   radial = (try Response.of(wheel.build, wheel.tensions())).tyre[0].radial
   expect 0.25 < radial[0] < 0.45 and -0.05 < radial[180] < 0.0
+}
+
+test "a rim that only stands while every spoke is taut has no response" {
+  build = wheel_of(:town).build
+  var tension = 1400.0
+  while Flex.of(build, List.filled(36, tension + 10.0)) is not none { tension += 10.0 }
+
+  tensions = List.filled(36, tension)
+  expect Response.of(build, tensions) is none
+
+  // The plain solver agrees: the rim stands as it is, but not once a spoke is let off.
+  wheel = retensioned(wheel_of(:town), (_, _) => tension)
+  frame = Frame.of(build, tensions)
+  expect frame.turned(wheel, List.filled(36, 0)) is not none
+  expect frame.turned(wheel, List.filled_by(36, i => -200 * Int(i == 0))) is none
 }
 
 test angle_count {

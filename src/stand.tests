@@ -27,6 +27,18 @@ test "tensions on the way are the plain solver's" (kind: Kind, seed: u32) {
   _ = compare_with_plain(wheel, quarters)
 }
 
+test "a line isn't safe if it lifts a nipple 5 mm off the rim" {
+  var wheel = wheel_of(:town)
+  wheel.limits.tension = 2000.0
+
+  // Once the spoke is slack, each quarter turn lifts its nipple by a quarter of the thread's pitch.
+  measured = F64(wheel.readings[4].tension)
+  per_quarter = measured - (try plain.tensions_after(wheel, quarters_of(wheel, [(4, -1)])))[4]
+  to_the_gap = try (measured / per_quarter + 5.0 / (0.454 / 4.0)).round().to_int()
+  expect order_for(wheel, [(4, -to_the_gap + 1)]) == [4]
+  expect order_for(wheel, [(4, -to_the_gap - 1)]) is none
+}
+
 test "turns that buckle the rim give no tensions" {
   expect (try Stand.of(wheel_of(:town))).tensions_after(listed(List.filled(36, 30))) is none
 }
