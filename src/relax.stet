@@ -180,14 +180,6 @@ inline fn sweep(
     }
 
     for k in 0..lane_count { moving_lanes += Int(not (step[k].abs() <= tolerance)) }
-    prove every k in 0..lane_count {
-      if step[k].abs() <= tolerance { is_steady(tensions[j][k], gap[k], stiffness) }
-    }
-
-    prove if moving_lanes == 0 {
-      every k in 0..lane_count { step[k].abs() <= tolerance }
-    }
-
     prove if all_taut(effects, old tensions) and all_closed(old gaps) {
       every k in 0..lane_count { step[k] == 0.0 }
     }

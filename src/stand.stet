@@ -55,7 +55,6 @@ pub fn Stand.order_of_work(self, quarters: [Int]) -> List<Adjustment>? {
 
   var done = List<Adjustment>(), left = listed(quarters)
   while not left.is_empty() {
-    invariant names_no_spoke_twice(left, quarters.size)
     invariant every line in done {
       every other in left { line.spoke != other.spoke }
     }

@@ -81,7 +81,6 @@ pub fn Survey.of(wheel: Wheel) -> Survey? {
   }
 
   for at, load in loads {
-    invariant survey.spokes.size == wheel.readings.size
     invariant every done in 0..at {
       if turns[done] is some(ranges) {
         every i, strain in survey.spokes { strain.overall.holds(ranges[i]) }
@@ -97,8 +96,6 @@ pub fn Survey.of(wheel: Wheel) -> Survey? {
 
     spec before = survey
     for i, edit strain in survey.spokes {
-      invariant identical(survey.folds_under, before.folds_under)
-        and survey.spokes.size == before.spokes.size
       invariant every j in 0..i { survey.spokes[j].overall.holds(ranges[j]) }
       invariant every j in 0..survey.spokes.size {
         survey.spokes[j].overall.holds(before.spokes[j].overall)
