@@ -89,27 +89,50 @@ list gets stuck, looking for another can take a few tenths of a second, or sever
 spokes with `--most 24`. Very odd parts can take several seconds too.
 
 ## What's proved, and what isn't
-**Proved:** a list of adjustments is in whole quarter turns, and names no spoke twice.
+The proofs are about the tensions that the program computes, in runs that give an answer. That those
+tensions are right is only tested.
 
-**Checked on every run:**
-- No spoke's tension is below zero.
-- A wheel is only called sound, or suggested, if its computed tensions stay between the reserve and
-  the limit at every angle and load, and its rim is within the allowed wobble at every spoke. It's
-  proved that no advice skips this check, and that a list is checked on the wheel that's predicted
-  for that very list.
-- After each line of a list, no spoke's computed tension on the stand is over the limit, or over
-  what it measured if that's more. It's proved that no list skips this check.
+**Proved:**
+- No spoke pushes: a settled tension is never below zero, in any lane or after any line of a list.
+- A sweep only finds the rim settled when each spoke either pulls with its nipple on the rim or is
+  slack, to 0.0001 N. If every spoke in a row of lanes is taut, settling leaves it as it is.
+- A spoke's `low` and `high` take in its settled tension at each of 360 angles or more, under every
+  load but those that are named as folding the rim.
+- A list is in whole quarter turns, and names no spoke twice. Each line is the lowest-numbered of
+  the remaining ones that's safe.
+
+**Checked on every run, and proved never to be skipped:**
+- A wheel is only called sound, or suggested, if each spoke stays between the reserve and the limit
+  on the stand and at every angle under every load, and its rim is within the allowed wobble at
+  every spoke. The reserve is above zero, so none of its spokes goes slack.
+- A list is checked on the wheel that's predicted for that very list, and even tensions on a true
+  rim. Both have the measured wheel's parts, load and limits.
+- After each line of a list, no spoke's tension on the stand is over the limit, or over what it
+  measured if that's more.
 - A list is no longer than was asked for.
+- A stronger wheel is only called for if the best even tension that was found fails that first
+  check. The check only fails if the rim buckles, or the readings or the survey show a broken limit
+  or a fold.
+
+**Proved in part:** that no other even tension would do. The search goes by an estimate of the room
+that's left at both limits, in steps of 10 N. It's proved that no step up to the tension limit has
+more room than the one that's chosen, unless the room dips by over 2 N between the two. That there's
+no such dip on a wheel that can be saved, and that the estimate agrees with the check, is only
+tested, on drawn wheels that one step only just saves. A tension between two steps isn't tried.
 
 **Only tested:**
-- Settled tensions are within 1 N of a plain solver's, and wobble within 0.01 mm, on four kinds of
-  wheel with random tensions and turns. That solver builds the rim from straight beams, and shares
-  no code with the program (src/plain.tests). It also follows the advice line by line, to see that
-  it does no harm.
-- Each line is the lowest-numbered safe one, and a list is only called stuck if no line is safe.
+- Settled tensions are within 1 N of a plain solver's, over whole turns under every load, and wobble
+  is within 0.01 mm. The tests use four kinds of wheel, and drawn ones with ordinary parts and 20 to
+  40 spokes. That solver builds the rim from straight beams, and shares no code with the program
+  (src/plain.tests). With very odd parts and few spokes, the two have been seen 2.5 N apart.
+- The kernel's arithmetic, which angle each lane holds, that it only gives up on a rim that folds,
+  and that `low` and `high` are no further apart than they need be.
+- What a turn of a nipple does, and that the two even tensions hold the rim in its plane.
+- A list is only called stuck if no line is safe.
 - The search finds a list if a few nipples were turned, and another if the first gets stuck, though
   it can miss one that exists.
-- A stronger wheel is only called for if no even tension will do.
-- Reading the file and printing the report, including that the lines are printed in their order.
+- Reading the file and printing the report. For drawn wheels, the printed advice is read back and
+  compared with the advice that was checked. The plain solver then does what's printed, line by
+  line, and rides the finished wheel under every load, mostly at angles that the program didn't try.
 
 Both solvers assume the same physics, and neither has been compared with a real wheel.
