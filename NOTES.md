@@ -4,8 +4,8 @@
 - Should rule 7 count an even tension that lies between two steps of 10 N? It doesn't today, so a
   wheel that only 1003 N to 1007 N would save is told to get a stronger one.
 - Does rule 2's tolerance of 1 N have to hold for every wheel that a file can describe? Very odd
-  parts with 20 spokes or fewer can miss it. More waves in the rim's shape would mend that, but would
-  be slower, and move some printed figures.
+  parts with 20 spokes or fewer can miss it. More waves in the rim's shape would mend that, but
+  would be slower, and move some printed figures.
 
 ## Rules that must always hold
 1. A spoke never pushes: it pulls, or it's slack.
