@@ -91,3 +91,14 @@ test "a list isn't proposed just because its estimate on the way is safe" {
   expect stand.excess_on_the_way(quarters) == 0.0 and stand.order_of_work(quarters) is none
   expect stand.order_of_work(try shortest(gauges, 3, stand)) is not none
 }
+
+test "a pair is found even if neither turn looks good alone" {
+  wheel = retensioned(wheel_of(:folding), (i, tension) => match i {
+    0 => 817.0
+    8 => 500.0
+    else => tension
+  })
+
+  expect listed(try shortest(gauges_of(wheel), 2))
+    == [Adjustment { spoke: 6, quarters: -2 }, Adjustment { spoke: 8, quarters: 1 }]
+}
