@@ -1,7 +1,8 @@
 import random
 import ./adjustments { Adjustment, applied, listed }
 import ./response { Response }
-import ./samples { retensioned, wheel_of, wheel_with }
+import ./samples { Kind, retensioned, wheel_of, wheel_with }
+import ./survey { Survey }
 import ./wheel { Wheel }
 
 fn gauges_of(wheel: Wheel) -> Gauges {
@@ -101,4 +102,31 @@ test "a pair is found even if neither turn looks good alone" {
 
   expect listed(try shortest(gauges_of(wheel), 2))
     == [Adjustment { spoke: 6, quarters: -2 }, Adjustment { spoke: 8, quarters: 1 }]
+}
+
+// Returns a rough wheel with a light load, which keeps its limits with only 20 N to spare.
+fn barely_sound(edit rng: random.Rng, kind: Kind) -> Wheel {
+  var wheel = retensioned(wheel_of(kind), (_, tension) => tension * (0.85 + 0.3 * rng.float()))
+  wheel.burden.weight = 500.0
+  survey = Survey.of(wheel) else panic("the samples don't buckle")
+  lows = survey.spokes.map(strain => F64(strain.overall.low))
+  highs = survey.spokes.map(strain => F64(strain.overall.high))
+  wheel.limits.reserve = max((lows.min() else panic("there are spokes")) - 20.0, 1.0)
+  wheel.limits.tension = (highs.max() else panic("there are spokes")) + 20.0
+  wheel
+}
+
+test "if turning two nipples back mends a wheel, a list as short is found" (seed: u32) {
+  set_time_limit(120s)
+  var rng = random.new(seed)
+  built = barely_sound(edit rng, each(Kind.all))
+  for _ in 0..10 {
+    var quarters = List.filled(built.readings.size, 0)
+    for _ in 0..2 { quarters[rng.below(quarters.size)] = rng.between(-4, 4) }
+
+    gauges = gauges_of(applied(built, listed(quarters)) else continue)
+    if not is_solved(gauges, listed(quarters.map(turn => -turn))) { continue }
+    found = shortest(gauges, 2) else panic("turning them back would have done")
+    expect is_solved(gauges, listed(found))
+  }
 }
