@@ -129,8 +129,8 @@ tested, on drawn wheels that one step only just saves. A tension between two ste
   and that `low` and `high` are no further apart than they need be.
 - What a turn of a nipple does, and that the two even tensions hold the rim in its plane.
 - A list is only called stuck if no line is safe.
-- The search finds a list if a few nipples were turned, and another if the first gets stuck, though
-  it can miss one that exists.
+- The search finds a list if a few nipples were turned, and another if the first gets stuck. It
+  tries every pair of nipples with up to two whole turns each, but can miss a longer list.
 - Reading the file and printing the report. For drawn wheels, the printed advice is read back and
   compared with the advice that was checked. The plain solver then does what's printed, line by
   line, and rides the finished wheel under every load, mostly at angles that the program didn't try.

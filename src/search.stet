@@ -8,6 +8,9 @@ import ./stand { Stand }
 
 const beam_width = 48
 
+// Every pair of spokes is tried with up to this many quarter turns on the first.
+const pair_reach = 8
+
 // `chosen` is sorted, and may include a spoke whose turn has been tuned back to 0.
 data Candidate { chosen: List<Int>, quarters: List<Int>, needles: Needles, score: Score }
 
@@ -23,27 +26,61 @@ data Extension { parent: Int, spoke: Int, quarters: Int, score: Score }
 // With a `stand`, the list also has to have an order of work there, and what a candidate would
 // overtighten on the way counts against it.
 pub fn shortest(gauges: Gauges, most: Int, stand: Stand? = none) -> List<Int>? {
-  var beam: List<Candidate> = [
-    Candidate {
-      chosen: [],
-      quarters: List.filled(gauges.spoke_count(), 0),
-      needles: gauges.measured,
-      score: gauges.score_after(gauges.measured, 0, 0),
-    },
-  ]
+  untouched = Candidate {
+    chosen: [],
+    quarters: List.filled(gauges.spoke_count(), 0),
+    needles: gauges.measured,
+    score: gauges.score_after(gauges.measured, 0, 0),
+  }
 
-  for _ in 0..min(most, gauges.spoke_count()) {
+  var beam: List<Candidate> = [untouched]
+  for size in 1..=min(most, gauges.spoke_count()) {
     beam = next_beam(gauges, stand, beam)
-    for candidate in beam {
-      if candidate.score.excess != 0.0 { break }
-
-      // The score only estimates the way there, and can be wrong in a close call.
-      is_stuck = stand is some(given) and given.order_of_work(candidate.quarters) is none
-      if not is_stuck { return candidate.quarters }
+    if first_solved(stand, beam) is some(quarters) { return quarters }
+    if size == 2 and first_solved(stand, solved_pairs(gauges, stand, untouched)) is some(quarters) {
+      return quarters
     }
   }
 
   none
+}
+
+// Returns the turns of the best candidate that will do. They're sorted best first.
+fn first_solved(stand: Stand?, candidates: [Candidate]) -> List<Int>? {
+  for candidate in candidates {
+    if candidate.score.excess != 0.0 { break }
+
+    // The score only estimates the way there, and can be wrong in a close call.
+    is_stuck = stand is some(given) and given.order_of_work(candidate.quarters) is none
+    if not is_stuck { return candidate.quarters }
+  }
+
+  none
+}
+
+// Returns the pairs of spokes that bring every gauge into its window, best first. The beam misses
+// a pair whose turns only help together, and there are few enough pairs to try them all.
+fn solved_pairs(gauges: Gauges, stand: Stand?, untouched: Candidate) -> List<Candidate> {
+  var pairs = List<Candidate>()
+  for first in 0..gauges.spoke_count() {
+    for first_turn in -pair_reach..=pair_reach {
+      if first_turn == 0 { continue }
+
+      var half = copy untouched
+      half.turn(gauges, first, first_turn)
+      for second in first + 1..gauges.spoke_count() {
+        (second_turn, score) = best_turn(gauges, half.needles, second)
+        if score.excess != 0.0 { continue }
+
+        var pair = Candidate { ..half, chosen: [first, second] }
+        pair.turn(gauges, second, second_turn)
+        pair.score = pair.with_the_way(stand, [], score)
+        pairs.push(pair)
+      }
+    }
+  }
+
+  pairs.sorted_by(pair => pair.score)
 }
 
 // Returns the best candidates that have one more spoke, best first.
