@@ -98,6 +98,14 @@ test "the even tension goes by the file's own limit and reserve" with scenarios 
   })
 }
 
+test "a wheel isn't replaced if a tension between two steps of 10 N saves it" with scenarios {
+  with_tool(() => {
+    file = file_with(["tension_limit 1128", "reserve 313", even_tensions(36, 400, 460)])
+    verdict = Printout(run_command("", input: file).stdout).verdict()
+    expect verdict is :even(_, right) and 1004.0 <= right <= 1005.0
+  })
+}
+
 test "a sound wheel is left alone, and an overloaded one is replaced" with scenarios {
   with_tool(() => {
     expect verdict_of("sound") == "The wheel is sound. Leave the nipples alone.\n"
