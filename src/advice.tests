@@ -184,7 +184,7 @@ fn squeezed(take wheel: Wheel, squeeze: Squeeze, low: F64, high: F64) -> Wheel {
 test "a wheel that one even tension only just saves isn't replaced" {
   set_time_limit(120s)
   wheel = wheel_with(["rider 30", "luggage 0", even_tensions(36, 0, 0)])
-  (low, high) = try even_span(wheel, each(350.0, 800.0, 1390.0, 1800.0))
+  (low, high) = try even_span(wheel, each(350.0, 800.0, 1005.0, 1390.0, 1800.0))
   expect advise(squeezed(wheel, each(Squeeze.all), low, high), 1) is :retension(_)
 
   // Less tension would miss the reserve, and more would pass the limit.
@@ -201,7 +201,7 @@ test "no drawn wheel is replaced if an even tension saves it" (
   var rng = random.new(seed)
   loop {
     wheel = drawn_wheel(edit rng, parts)
-    (low, high) = even_span(wheel, 10.0 * F64(rng.between(30, 300))) else continue
+    (low, high) = even_span(wheel, F64(rng.between(300, 3000))) else continue
     if not (2.0 <= low <= 1000.0 and high < 5000.0) { continue }
 
     // On a few odd wheels, one nipple is enough to tension all the spokes.
