@@ -1,8 +1,6 @@
 # Notes
 
 ## Open questions
-- Should rule 7 count an even tension that lies between two steps of 10 N? It doesn't today, so a
-  wheel that only 1003 N to 1007 N would save is told to get a stronger one.
 - Does rule 2's tolerance of 1 N have to hold for every wheel that a file can describe? Very odd
   parts with 20 spokes or fewer can miss it. More waves in the rim's shape would mend that, but
   would be slower, and move some printed figures.
@@ -33,8 +31,9 @@
   advice has to bring it inside every limit.
 - The shortest list that's found wins. Among those, it's the one that leaves the wheel most even.
   If the order of work gets stuck on it, the same goes for the lists that a second search finds.
-- An even tension is the one with the most room at both limits, in steps of 10 N on the tight side.
-  The other side's is rounded to whole newtons, and the lower tension wins a tie.
+- An even tension is the one with the most room at both limits, in steps of 10 N on the tight side,
+  or of 1 N if none of those will do. The other side's is rounded to whole newtons, and the lower
+  tension wins a tie.
 - A load is left out of the table, and the wheel isn't sound, if it lifts a nipple 5 mm off the rim
   or the rim is still moving after 100,000 sweeps.
 - A wheel that's radial on both sides is refused, since the model can't drive it.

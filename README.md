@@ -115,10 +115,11 @@ tensions are right is only tested.
   or a fold.
 
 **Proved in part:** that no other even tension would do. The search goes by an estimate of the room
-that's left at both limits, in steps of 10 N. It's proved that no step up to the tension limit has
-more room than the one that's chosen, unless the room dips by over 2 N between the two. That there's
-no such dip on a wheel that can be saved, and that the estimate agrees with the check, is only
-tested, on drawn wheels that one step only just saves. A tension between two steps isn't tried.
+that's left at both limits, in steps of 10 N, and then of 1 N if the best of those is short by 100 N
+or less. It's proved that no step up to the tension limit has more room than the one that's chosen,
+unless the room dips by over 2 N between the two. That there's no such dip on a wheel that can be
+saved, that steps of 1 N never make up 100 N, and that the estimate agrees with the check, is only
+tested, on drawn wheels that one whole number of newtons only just saves.
 
 **Only tested:**
 - Settled tensions are within 1 N of a plain solver's, over whole turns under every load, and wobble

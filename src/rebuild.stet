@@ -3,8 +3,11 @@ import ./gauges { taut_swings }
 import ./response { Response }
 import ./wheel { Reading, Side, Wheel }
 
-// The tighter side's tension is a multiple of this many newtons.
-const tension_step = 10.0
+// The tighter side's tension is a multiple of this many newtons, if one of those will do.
+const round_step = 10
+
+// No tension between two of those has this many newtons more room than both.
+const most_between_steps = 100.0
 
 // The looser side is rounded to whole newtons, which makes the room ripple by less than this.
 const ripple = 2.0
@@ -22,46 +25,63 @@ pub spec fn is_rebuilt(even: Wheel, wheel: Wheel) -> Bool {
 // Returns the even wheel that has the most room at both of its limits. It may still be unsound.
 pub fn best_even(wheel: Wheel) -> Wheel {
   claim is_rebuilt(result, wheel)
-  claim identical(result, evenly(wheel, best_steps(wheel)))
+  claim identical(result, evenly(wheel, best_tension(wheel)))
 
-  evenly(wheel, best_steps(wheel))
+  evenly(wheel, best_tension(wheel))
 }
 
-spec fn steps_to_the_limit(wheel: Wheel) -> Int {
-  (wheel.limits.tension / 10.0).floor().to_int() else 0
+spec fn steps_to_the_limit(wheel: Wheel, step: Int) -> Int {
+  (wheel.limits.tension / F64(step)).floor().to_int() else 0
 }
 
-fn best_steps(wheel: Wheel) -> Int {
-  // Any tension up to the limit that has more room is on a second peak, past a real dip.
-  claim every steps in 1..steps_to_the_limit(wheel) + 1 {
-    if room_at(wheel, steps) > room_at(wheel, result) {
-      any dip in min(steps, result) + 1..max(steps, result) {
-        room_at(wheel, dip) + ripple < room_at(wheel, result)
+// Any step up to the limit that has more room than `best` is on a second peak, past a real dip.
+spec fn is_peak(wheel: Wheel, step: Int, best: Int) -> Bool {
+  every steps in 1..steps_to_the_limit(wheel, step) + 1 {
+    if room_at(wheel, step, steps) > room_at(wheel, step, best) {
+      any dip in min(steps, best) + 1..max(steps, best) {
+        room_at(wheel, step, dip) + ripple < room_at(wheel, step, best)
       }
     }
   }
+}
 
-  most_steps = (wheel.limits.tension / tension_step).floor().to_int() else panic("it has a range")
-  start = near_the_peak(wheel, most_steps)
+// Returns the tighter side's tension, in newtons.
+fn best_tension(wheel: Wheel) -> Int {
+  // It only stops at the best multiple of 10 N if that has room, or is over 100 N short of it.
+  claim is_peak(wheel, 1, result)
+    or (result % 10 == 0
+      and is_peak(wheel, 10, result / 10)
+      and not (-100.0 <= room_at(wheel, 10, result / 10) < 0.0))
 
-  // That may only be the top of a ripple, so look both ways until the room has clearly fallen.
-  var best = start, most_room = room_at(wheel, start), above = start + 1, below = start - 1
-  while above <= most_steps {
-    invariant start <= best < above and identical(most_room, room_at(wheel, best))
-    invariant every steps in start..above { not (room_at(wheel, steps) > most_room) }
+  steps = best_steps(wheel, round_step, near_the_peak(wheel))
+  is_close = -most_between_steps <= room_at(wheel, round_step, steps) < 0.0
+  if is_close { best_steps(wheel, 1, steps * round_step) } else { steps * round_step }
+}
 
-    found = room_at(wheel, above)
+// `start` may only be the top of a ripple, so this looks both ways until the room has clearly
+// fallen.
+fn best_steps(wheel: Wheel, step: Int, start: Int) -> Int {
+  claim is_peak(wheel, step, result)
+
+  last = last_step(wheel, step)
+  var best = start, most_room = room_at(wheel, step, start), above = start + 1, below = start - 1
+  while above <= last {
+    invariant start <= best < above and identical(most_room, room_at(wheel, step, best))
+    invariant every steps in start..above { not (room_at(wheel, step, steps) > most_room) }
+
+    found = room_at(wheel, step, above)
     if found + ripple < most_room { break }
     if found > most_room { (best, most_room) = (above, found) }
     above += 1
   }
 
   while below >= 1 {
-    invariant below < best < above and below < start and identical(most_room, room_at(wheel, best))
-    invariant every steps in below + 1..above { not (room_at(wheel, steps) > most_room) }
-    invariant above > most_steps or room_at(wheel, above) + ripple < most_room
+    invariant below < best < above and below < start
+    invariant identical(most_room, room_at(wheel, step, best))
+    invariant every steps in below + 1..above { not (room_at(wheel, step, steps) > most_room) }
+    invariant above > last or room_at(wheel, step, above) + ripple < most_room
 
-    found = room_at(wheel, below)
+    found = room_at(wheel, step, below)
     if found + ripple < most_room { break }
     if found >= most_room { (best, most_room) = (below, found) }
     below -= 1
@@ -70,15 +90,19 @@ fn best_steps(wheel: Wheel) -> Int {
   best
 }
 
-fn room_at(wheel: Wheel, steps: Int) -> F64 { room(evenly(wheel, steps)) }
+fn last_step(wheel: Wheel, step: Int) -> Int {
+  (wheel.limits.tension / F64(step)).floor().to_int() else panic("it has a range")
+}
+
+fn room_at(wheel: Wheel, step: Int, steps: Int) -> F64 { room(evenly(wheel, steps * step)) }
 
 // The room grows with the tension until the limit or a soft rim makes it shrink again, so its slope
-// says which way the best number of steps is. This gets to within one of where the slope turns.
-fn near_the_peak(wheel: Wheel, most_steps: Int) -> Int {
-  var low = 1, high = most_steps
+// says which way the best number of round steps is. This gets to within one of where it turns.
+fn near_the_peak(wheel: Wheel) -> Int {
+  var low = 1, high = last_step(wheel, round_step)
   while low + 1 < high {
     middle = (low + high) / 2
-    if room_at(wheel, middle + 1) > room_at(wheel, middle) {
+    if room_at(wheel, round_step, middle + 1) > room_at(wheel, round_step, middle) {
       low = middle + 1
     } else {
       high = middle
@@ -89,11 +113,11 @@ fn near_the_peak(wheel: Wheel, most_steps: Int) -> Int {
 }
 
 // The side whose spokes are steeper is tighter, so that the two pull sideways equally hard.
-fn evenly(wheel: Wheel, steps: Int) -> Wheel {
+fn evenly(wheel: Wheel, tight: Int) -> Wheel {
   leans = [wheel.build.spoke(0), wheel.build.spoke(1)].map(spoke => spoke.direction.lateral.abs())
   least = min(leans[0], leans[1])
   readings = List.filled_by(wheel.readings.size, i => {
-    tension = F64(steps) * tension_step * least / leans[i % 2]
+    tension = F64(tight) * least / leans[i % 2]
     Reading { tension: tension.round(), wobble: 0.0, hop: 0.0 }
   })
 

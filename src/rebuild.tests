@@ -29,11 +29,11 @@ test "if any even tension makes a wheel sound, the best one does" (
   wheel.limits.tension = 100.0 * F64(limit)
 
   if Sound.of(best_even(wheel)) is not none { return }
-  for steps in 1..=10 * limit { expect room(evenly(wheel, steps)) < 0.0 }
+  for steps in 1..=10 * limit { expect room(evenly(wheel, 10 * steps)) < 0.0 }
 }
 
 test "a wheel has room exactly when it's sound" {
-  even = evenly(wheel_of(:folding), each(40, 60, 80, 100, 120, 130, 140))
+  even = evenly(wheel_of(:folding), each(400, 600, 800, 1000, 1200, 1300, 1400))
   expect (room(even) >= 0.0) == (Sound.of(even) is not none)
 }
 
@@ -50,7 +50,7 @@ test "a ripple in the room isn't taken for its peak" {
     "luggage 0",
   ])
 
-  expect Sound.of(evenly(wheel, 150)) is not none
+  expect Sound.of(evenly(wheel, 1500)) is not none
   expect Sound.of(best_even(wheel)) is not none
   expect side_tension(best_even(wheel), :right) == 1500.0
 }
@@ -62,7 +62,7 @@ test "no step has more room than the best one, if any has room at all" (parts: P
   best = room(best_even(wheel))
   for steps in 1..=500 {
     if 10.0 * F64(steps) > wheel.limits.tension { break }
-    found = room(evenly(wheel, steps))
+    found = room(evenly(wheel, 10 * steps))
     expect found <= best or found < 0.0
   }
 }
