@@ -1,6 +1,6 @@
 import random
 import ./harm { expect_harmless_list, expect_sound_on_the_road }
-import ./plain { balanced_tensions }
+import ./plain { balanced_tensions, pulled_runout }
 import ./samples {
   Kind, Parts, case_wheel, drawn_wheel, even_tensions, retensioned, wheel_of, wheel_with,
 }
@@ -98,6 +98,24 @@ test "the even tensions are balanced, and sound by the plain solver" {
   tensions = even.wheel.tensions()
   expect tensions == balanced_tensions(wheel.build, try tensions.max())
   _ = expect_sound_on_the_road(wheel, tensions)
+}
+
+// With so few spokes, the rim bends between them.
+fn slack_twelve_spokes(wobble_limit: F64) -> Wheel {
+  wheel_with([
+    "spokes 12",
+    "cross 1",
+    "rider 30",
+    "luggage 0",
+    "wobble_limit {wobble_limit}",
+    even_tensions(12, 0, 0),
+  ])
+}
+
+test "even tensions don't pull the rim beyond its allowed wobble" {
+  wheel = slack_twelve_spokes(0.2)
+  :retension(even) = advise(wheel, 3) else panic("it has a light load")
+  expect pulled_runout(wheel.build, even.wheel.tensions()) <= 0.21
 }
 
 test "a proposal that the check turns down isn't suggested, and a better one is found" {

@@ -76,12 +76,11 @@ fn add_spring(edit matrix: [F64], spring: Spring) {
   }
 }
 
-// Gaussian elimination, which leaves the upper triangle. Returns none if the frame is unstable.
-fn eliminate(take stiffness: List<F64>) -> List<F64>? {
+// Gaussian elimination, which leaves the upper triangle.
+fn eliminate(take stiffness: List<F64>) -> List<F64> {
   var matrix = stiffness
   size = matrix.size / band
   for i in 0..size {
-    if matrix[band * i] <= 0.0 { return none }
     for d in 1..min(band, size - i) {
       ratio = matrix[band * i + d] / matrix[band * i]
       if ratio == 0.0 { continue }
@@ -110,14 +109,16 @@ fn substitute(upper: [F64], take forces: List<F64>) -> List<F64> {
   values
 }
 
-// Hangs the rim on the spokes that are taut, and eliminates that matrix.
+// Hangs the rim on the spokes that are taut, and eliminates that matrix. Returns none if the frame
+// is unstable.
 fn hung(rim: [F64], spokes: [Spring], is_taut: [Bool]) -> List<F64>? {
   var matrix = copy rim
   for i, spoke in spokes {
     if is_taut[i] { add_spring(edit matrix, spoke) }
   }
 
-  eliminate(matrix)
+  upper = eliminate(matrix)
+  if upper.chunks(band).all(row => row[0] > 0.0) { upper } else { none }
 }
 
 // `all_taut` is kept because every load begins with it, and a whole turn has thousands of loads.
@@ -265,4 +266,25 @@ pub fn tensions_after(wheel: Wheel, quarters: [Int]) -> List<F64>? {
 pub fn balanced_tensions(build: Build, tight: F64) -> List<F64> {
   leans = List.filled_by(build.spoke_count, i => spoke_spring(build, i, 0).0.weights[2].1.abs())
   leans.map(lean => (tight * min(leans[0], leans[1]) / lean).round())
+}
+
+// Returns how far from true these tensions pull a rim that's flat and round without them, once it's
+// centred. The spokes are made so soft that they keep their tensions as the rim moves.
+pub fn pulled_runout(build: Build, tensions: [F64]) -> F64 {
+  frame = Frame.of(Build { ..build, spoke_diameter: 1e-4 }, tensions)
+  var matrix = copy frame.rim, forces = List.filled(freedoms * frame.joints, 0.0)
+  for i, spoke in frame.spokes {
+    add_spring(edit matrix, spoke)
+    for (at, weight) in spoke.weights { forces[at] -= tensions[i] * weight }
+  }
+
+  movements = substitute(eliminate(matrix), forces)
+  var worst = 0.0
+  for axis in [0, 2] {
+    offsets = frame.spokes.map(spoke => movements[spoke.weights[axis].0])
+    mean = offsets.sum() / F64(offsets.size)
+    for offset in offsets { worst = max(worst, (offset - mean).abs()) }
+  }
+
+  worst
 }
