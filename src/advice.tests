@@ -1,5 +1,5 @@
 import random
-import ./harm { expect_harmless_list, expect_sound_on_the_road }
+import ./harm { expect_harmless_list, expect_harmless_tensions, expect_true_enough }
 import ./plain { balanced_tensions, pulled_runout }
 import ./samples {
   Kind, Parts, case_wheel, drawn_wheel, even_tensions, retensioned, wheel_of, wheel_with,
@@ -97,7 +97,7 @@ test "the even tensions are balanced, and sound by the plain solver" {
   :retension(even) = advise(wheel, 1) else panic("it was sound")
   tensions = even.wheel.tensions()
   expect tensions == balanced_tensions(wheel.build, try tensions.max())
-  _ = expect_sound_on_the_road(wheel, tensions)
+  _ = expect_harmless_tensions(wheel, tensions)
 }
 
 // With so few spokes, the rim bends between them.
@@ -116,6 +116,17 @@ test "even tensions don't pull the rim beyond its allowed wobble" {
   wheel = slack_twelve_spokes(0.2)
   :retension(even) = advise(wheel, 3) else panic("it has a light load")
   expect pulled_runout(wheel.build, even.wheel.tensions()) <= 0.21
+}
+
+test "no drawn wheel's even tensions pull its rim too far" (parts: Parts, seed: u32) {
+  set_time_limit(120s)
+  var rng = random.new(seed)
+  loop {
+    wheel = drawn_wheel(edit rng, parts)
+    :retension(even) = advise(wheel, 1) else continue
+    expect_true_enough(wheel, even.wheel.tensions())
+    return
+  }
 }
 
 test "a proposal that the check turns down isn't suggested, and a better one is found" {

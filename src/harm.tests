@@ -1,6 +1,6 @@
 // Follows advice with the plain solver, and expects it to do no harm. Like that solver, this calls
 // none of the program's code.
-import ./plain { Frame, Span, road_forces, tensions_after }
+import ./plain { Frame, Span, pulled_runout, road_forces, tensions_after }
 import ./wheel { Reading, Wheel }
 
 // README.md promises these, in newtons and millimetres.
@@ -12,7 +12,7 @@ const angle_count = 250
 
 // Rolls the wheel's parts at these tensions through a whole turn under every load, and expects each
 // spoke to keep its limits. Returns the least and the most that any spoke pulls.
-pub fn expect_sound_on_the_road(wheel: Wheel, tensions: [F64]) -> Span {
+fn expect_sound_on_the_road(wheel: Wheel, tensions: [F64]) -> Span {
   frame = Frame.of(wheel.build, tensions)
   var spans = tensions.map(tension => Span { low: tension, high: tension })
   for force in road_forces(wheel.burden) {
@@ -52,4 +52,15 @@ pub fn expect_harmless_list(wheel: Wheel, lines: [(Int, Int)]) -> (List<Reading>
 
   span = expect_sound_on_the_road(wheel, readings.map(reading => F64(reading.tension)))
   (readings, span)
+}
+
+// Laces a perfect rim to these tensions, and expects it to stay within the allowed wobble.
+pub fn expect_true_enough(wheel: Wheel, tensions: [F64]) {
+  expect pulled_runout(wheel.build, tensions) <= wheel.limits.wobble + wobble_tolerance
+}
+
+// Tensions the wheel again, and then rides it. Returns its span on the road.
+pub fn expect_harmless_tensions(wheel: Wheel, tensions: [F64]) -> Span {
+  expect_true_enough(wheel, tensions)
+  expect_sound_on_the_road(wheel, tensions)
 }

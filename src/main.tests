@@ -1,7 +1,7 @@
 // These tests run the real main on a simulated machine.
 import random
 import server/scenarios { CommandResult, run_command, start_command }
-import ./harm { expect_harmless_list, expect_sound_on_the_road }
+import ./harm { expect_harmless_list, expect_harmless_tensions }
 import ./plain { Frame, Span, balanced_tensions, road_forces }
 import ./printout { Line, Printout, Verdict, file_of }
 import ./samples { case_file, even_tensions, file_with, measured_wheel }
@@ -234,7 +234,7 @@ test "a mechanic who does what's printed gets the sound wheel that it promises" 
         })
 
         expect tensions == balanced_tensions(wheel.build, max(left, right))
-        expect_printed_span(printout, expect_sound_on_the_road(wheel, tensions))
+        expect_printed_span(printout, expect_harmless_tensions(wheel, tensions))
       }
       :stronger => {}
     }
