@@ -34,6 +34,8 @@
 - An even tension is the one with the most room at both limits, in steps of 10 N on the tight side,
   or of 1 N if none of those will do. The other side's is rounded to whole newtons, and the lower
   tension wins a tie.
+- Even tensions bend even a perfect rim between its spokes, most of all with 16 or fewer. Only those
+  that leave it inside the allowed wobble count, and if none will do, a stronger wheel is needed.
 - A load is left out of the table, and the wheel isn't sound, if it lifts a nipple 5 mm off the rim
   or the rim is still moving after 100,000 sweeps.
 - A wheel that's radial on both sides is refused, since the model can't drive it.

@@ -105,8 +105,8 @@ tensions are right is only tested.
 - A wheel is only called sound, or suggested, if each spoke stays between the reserve and the limit
   on the stand and at every angle under every load, and its rim is within the allowed wobble at
   every spoke. The reserve is above zero, so none of its spokes goes slack.
-- A list is checked on the wheel that's predicted for that very list, and even tensions on a true
-  rim. Both have the measured wheel's parts, load and limits.
+- A list is checked on the wheel that's predicted for that very list, and even tensions on a rim
+  that's true but for what they do to it. Both have the measured wheel's parts, load and limits.
 - After each line of a list, no spoke's tension on the stand is over the limit, or over what it
   measured if that's more.
 - A list is no longer than was asked for.
@@ -128,7 +128,8 @@ tested, on drawn wheels that one whole number of newtons only just saves.
   (src/plain.tests). With very odd parts and few spokes, the two have been seen 2.5 N apart.
 - The kernel's arithmetic, which angle each lane holds, that it only gives up on a rim that folds,
   and that `low` and `high` are no further apart than they need be.
-- What a turn of a nipple does, and that the two even tensions hold the rim in its plane.
+- What a turn of a nipple does, that the two even tensions keep the rim centred, and how far they
+  bend it between the spokes.
 - A list is only called stuck if no line is safe.
 - The search finds a list if a few nipples were turned, and another if the first gets stuck. It
   tries every pair of nipples with up to two whole turns each, but can miss a longer list.

@@ -229,9 +229,14 @@ test "no drawn wheel is replaced if an even tension saves it" (
   set_time_limit(120s)
   var rng = random.new(seed)
   loop {
-    wheel = drawn_wheel(edit rng, parts)
-    (low, high) = even_span(wheel, F64(rng.between(300, 3000))) else continue
+    var wheel = drawn_wheel(edit rng, parts)
+    tight = F64(rng.between(300, 3000))
+    (low, high) = even_span(wheel, tight) else continue
     if not (2.0 <= low <= 1000.0 and high < 5000.0) { continue }
+
+    // The tension only saves the wheel if the rim may go as far as it's pulled.
+    pulled = pulled_runout(wheel.build, balanced_tensions(wheel.build, tight))
+    wheel.limits.wobble = max(wheel.limits.wobble, 1.01 * pulled + 0.01)
 
     // On a few odd wheels, one nipple is enough to tension all the spokes.
     expect advise(squeezed(wheel, squeeze, low, high), 1) is :retension(_) | :adjust(_)

@@ -31,17 +31,22 @@ pub data Shape { radial: List<F64>, tangential: List<F64>, lateral: List<F64> }
 // spread evenly around the rim.
 data Prestress { centring: F64, squeezing: F64 }
 
+fn Prestress.of(build: Build, tensions: [F64]) -> Prestress {
+  var prestress = Prestress { centring: 0.0, squeezing: 0.0 }
+  for i, spoke in build.spokes() {
+    prestress.centring += tensions[i] / spoke.length
+    prestress.squeezing += tensions[i] * spoke.direction.radial / build.rim.radius
+  }
+
+  prestress
+}
+
 // Returns none if the rim would buckle at these tensions.
 pub fn Flex.of(build: Build, tensions: [F64]) -> Flex? {
   require tensions.size == build.spoke_count
 
   spokes = build.spokes()
-  var prestress = Prestress { centring: 0.0, squeezing: 0.0 }
-  for i, spoke in spokes {
-    prestress.centring += tensions[i] / spoke.length
-    prestress.squeezing += tensions[i] * spoke.direction.radial / build.rim.radius
-  }
-
+  prestress = Prestress.of(build, tensions)
   var terms = List<Term>()
   for family in 0..=spokes.size / pattern_size / 2 {
     waves = waves_in_family(family, spokes.size)
@@ -71,11 +76,7 @@ fn waves_in_family(family: Int, spoke_count: Int) -> List<Wave> {
 fn solve_family(waves: [Wave], rim: Rim, spokes: [Spoke], prestress: Prestress) -> List<Term>? {
   // How far each wave stretches each spoke, and how hard that spoke then pulls.
   cosines = cosine_table(spokes.size)
-  stretches = waves.map(wave => {
-    heights = wave.heights(cosines)
-    List.filled_by(spokes.size, i => heights[i] * component(spokes[i].direction, wave.direction))
-  })
-
+  stretches = waves.map(wave => wave.stretches(spokes, cosines))
   pulls = stretches.map(row => List.filled_by(spokes.size, i => row[i] * spokes[i].stiffness))
   stiffness = try cholesky.factor(waves.size, (a, b) => {
     ring_stiffness(rim, prestress, waves[a], waves[b]) + math.dot(pulls[a], stretches[b])
@@ -107,6 +108,44 @@ fn ring_stiffness(rim: Rim, prestress: Prestress, a: Wave, b: Wave) -> F64 {
   stretching = rim.axial * strain_a * strain_b / rim.radius
   bending = rim.radial * curve_a * curve_b / rim.radius.powi(3)
   mean_square * tau * (stretching + bending)
+}
+
+// How far the rim lies from true at each spoke hole.
+pub data Runout { wobbles: List<F64>, hops: List<F64> }
+
+// Returns how far even tensions pull a rim that's flat and round without them, once it's centred.
+// It zigzags between the two flanges, and bulges between spokes that lean together.
+//
+// The tensions are given, so the spokes add no stiffness and each harmonic stands alone. They
+// repeat every four spokes, so only the first family is loaded.
+pub fn pulled_runout(build: Build, tensions: [F64]) -> Runout {
+  (rim, spokes, prestress) = (build.rim, build.spokes(), Prestress.of(build, tensions))
+  cosines = cosine_table(spokes.size)
+  var wobbles = List.filled(spokes.size, 0.0), hops = List.filled(spokes.size, 0.0)
+  for wave in waves_in_family(0, spokes.size) {
+    if wave.harmonic == 0 or wave.direction is :tangential { continue }
+
+    force = -math.dot(tensions, wave.stretches(spokes, cosines))
+    stiffness = ring_stiffness(rim, prestress, wave, wave)
+    if wave.direction is :lateral {
+      add_scaled(edit wobbles, wave.heights(cosines), force / stiffness)
+      continue
+    }
+
+    // The tangential wave is free to follow the radial one, and passes its own force on to it.
+    along = Wave { ..wave, direction: :tangential }
+    tie = ring_stiffness(rim, prestress, wave, along)
+    share = tie / ring_stiffness(rim, prestress, along, along)
+    passed_on = share * math.dot(tensions, along.stretches(spokes, cosines))
+    add_scaled(edit hops, wave.heights(cosines), (force + passed_on) / (stiffness - share * tie))
+  }
+
+  Runout { wobbles: about_the_mean(wobbles), hops: about_the_mean(hops) }
+}
+
+fn about_the_mean(values: [F64]) -> List<F64> {
+  mean = values.sum() / F64(values.size)
+  values.map(value => value - mean)
 }
 
 // Returns the rim's shape for each of the first four spokes, at `count` points. Each point's
@@ -158,6 +197,12 @@ fn Wave.heights(self, cosines: [F64]) -> List<F64> {
   }
 
   heights
+}
+
+// Returns how far the wave stretches each spoke. The cosine table has a point for each.
+fn Wave.stretches(self, spokes: [Spoke], cosines: [F64]) -> List<F64> {
+  heights = @heights(cosines)
+  List.filled_by(spokes.size, i => heights[i] * component(spokes[i].direction, @direction))
 }
 
 fn component(vector: Vector, direction: Direction) -> F64 {

@@ -1,4 +1,5 @@
 // Finds the best that a wheel's parts can do, if they're trued and evenly tensioned from scratch.
+import ./flex { pulled_runout }
 import ./gauges { taut_swings }
 import ./response { Response }
 import ./wheel { Reading, Side, Wheel }
@@ -12,17 +13,20 @@ const most_between_steps = 100.0
 // The looser side is rounded to whole newtons, which makes the room ripple by less than this.
 const ripple = 2.0
 
-// The same parts, limits and load, with a true rim and one tension for each side.
+// The same parts, limits and load, with one tension for each side, and a rim that's only as far out
+// as those tensions pull it.
 pub spec fn is_rebuilt(even: Wheel, wheel: Wheel) -> Bool {
+  pulled = pulled_runout(wheel.build, even.tensions())
   identical(even, Wheel { ..wheel, readings: even.readings })
     and every i, reading in even.readings {
-      reading.wobble == 0.0
-        and reading.hop == 0.0
+      identical(pulled.wobbles.get(i), some(reading.wobble))
+        and identical(pulled.hops.get(i), some(reading.hop))
         and reading.tension == even.readings[i % 2].tension
     }
 }
 
-// Returns the even wheel that has the most room at both of its limits. It may still be unsound.
+// Returns the even wheel that has the most room at both of its limits, of those whose rim is true
+// enough. It may still be unsound.
 pub fn best_even(wheel: Wheel) -> Wheel {
   claim is_rebuilt(result, wheel)
   claim identical(result, evenly(wheel, best_tension(wheel)))
@@ -116,24 +120,33 @@ fn near_the_peak(wheel: Wheel) -> Int {
 fn evenly(wheel: Wheel, tight: Int) -> Wheel {
   leans = [wheel.build.spoke(0), wheel.build.spoke(1)].map(spoke => spoke.direction.lateral.abs())
   least = min(leans[0], leans[1])
-  readings = List.filled_by(wheel.readings.size, i => {
-    tension = F64(tight) * least / leans[i % 2]
-    Reading { tension: tension.round(), wobble: 0.0, hop: 0.0 }
+  tensions = List.filled_by(wheel.readings.size, i => (F64(tight) * least / leans[i % 2]).round())
+  pulled = pulled_runout(wheel.build, tensions)
+  readings = List.filled_by(tensions.size, i => {
+    Reading { tension: tensions[i], wobble: pulled.wobbles[i], hop: pulled.hops[i] }
   })
 
   Wheel { ..wheel, readings }
 }
 
+fn is_pulled_too_far(even: Wheel) -> Bool { even.runout() > even.limits.wobble }
+
+// Returns whether the allowed wobble keeps the spokes from being tensioned up to their limit.
+pub fn is_held_back_by_wobble(wheel: Wheel) -> Bool {
+  is_pulled_too_far(evenly(wheel, last_step(wheel, 1)))
+}
+
 // Returns how many newtons an even wheel's spokes stay inside their limits, which may be negative.
 fn room(even: Wheel) -> F64 {
-  // It's only negative if the rim buckles, or a spoke swings past one of this wheel's own limits.
+  // It's only negative if the rim buckles, or it or a spoke is past one of this wheel's own limits.
   claim if result < 0.0 and Response.of(even.build, even.tensions()) is some(response) {
-    any i, swing in taut_swings(even, response) {
+    even.runout() > even.limits.wobble or any i, swing in taut_swings(even, response) {
       even.readings[i].tension + swing.0 < even.limits.reserve
         or even.limits.tension - even.readings[i].tension < swing.1
     }
   }
 
+  if is_pulled_too_far(even) { return -F64.infinity() }
   response = Response.of(even.build, even.tensions()) else return -F64.infinity()
   var least = F64.infinity()
   for i, (drop, rise) in taut_swings(even, response) {

@@ -1,4 +1,5 @@
 import random
+import ./plain
 import ./samples { Kind, Parts, drawn_wheel, wheel_of, wheel_with }
 import ./sound { Sound }
 
@@ -9,6 +10,12 @@ test "the two sides of an even wheel pull the rim sideways equally hard" {
 
   expect pull.abs() < 1.0
   expect side_tension(even, :right) > side_tension(even, :left)
+}
+
+test "an even wheel's rim is as far out as the plain solver's" (seed: u32) {
+  var rng = random.new(seed)
+  even = evenly(drawn_wheel(edit rng, :ordinary), 1000)
+  expect even.runout().is_near(plain.pulled_runout(even.build, even.tensions()), 0.001)
 }
 
 type Softness = Int where 1 <= it <= 6

@@ -2,7 +2,7 @@
 import unicode { Align }
 import ./advice { Advice, Plan }
 import ./loads { Load }
-import ./rebuild { side_tension }
+import ./rebuild { is_held_back_by_wobble, side_tension }
 import ./response { angle_count }
 import ./sound { Sound }
 import ./survey { Strain, Survey }
@@ -114,10 +114,20 @@ pub fn verdict(wheel: Wheel, advice: Advice, most: Int) -> Text {
       "{paragraph(request)}  {left} on the left\n  {right} on the right\n\n{tension_span(even)}"
     }
     :stronger_wheel => paragraph(
-      "A stronger wheel is needed. Even if it's true and evenly tensioned, this one can't keep its"
-        + " spokes between {newtons(wheel.limits.reserve)} and {newtons(wheel.limits.tension)}"
-        + " under this load. Try a stiffer rim, more spokes or less luggage."
+      "A stronger wheel is needed. {shortfall(wheel)} Try a stiffer rim, more spokes or less"
+        + " luggage."
     )
+  }
+}
+
+fn shortfall(wheel: Wheel) -> Text {
+  limits = wheel.limits
+  spokes = "its spokes between {newtons(limits.reserve)} and {newtons(limits.tension)}"
+  if is_held_back_by_wobble(wheel) {
+    "Even if it's evenly tensioned, this one can't keep both its rim within"
+      + " {limits.wobble.to_fixed(2)} mm of true and {spokes} under this load."
+  } else {
+    "Even if it's true and evenly tensioned, this one can't keep {spokes} under this load."
   }
 }
 

@@ -64,3 +64,15 @@ test "the report goes by the wheel's own reserve" {
     .join(" ")
     .contains("between 400 N and 1400 N")
 }
+
+test "a wheel that's only strong enough at a tension that bends its rim is told so" {
+  parts: List<Str> = ["spokes 12", "cross 1", "rider 30", "luggage 0", "tensions{" 0".repeat(12)}"]
+  wheel = wheel_with(parts + ["wobble_limit 0.05"])
+  expect verdict(wheel, advice.advise(wheel, 1), 1) == """
+    A stronger wheel is needed. Even if it's evenly tensioned, this one can't keep
+    both its rim within 0.05 mm of true and its spokes between 50 N and 1400 N
+    under this load. Try a stiffer rim, more spokes or less luggage.
+
+    """
+  expect verdict(wheel_with(parts), :stronger_wheel, 1).contains("Even if it's true and evenly")
+}
