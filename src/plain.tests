@@ -253,12 +253,14 @@ pub fn Frame.turned(self, wheel: Wheel, quarters: [Int]) -> List<Reading>? {
 // Returns the tensions after those turns, in a frame that's as soft as the turns make it.
 pub fn tensions_after(wheel: Wheel, quarters: [Int]) -> List<F64>? {
   var tensions = wheel.readings.map(reading => F64(reading.tension))
-  for _ in 0..2 {
+  for _ in 0..100 {
     readings = try Frame.of(wheel.build, tensions).turned(wheel, quarters)
+    change = List.filled_by(readings.size, i => (readings[i].tension - tensions[i]).abs()).sum()
     tensions = readings.map(reading => F64(reading.tension))
+    if change < 0.1 { return tensions }
   }
 
-  tensions
+  none
 }
 
 // Returns the tensions, to the nearest newton, that hold the rim in its plane if the tighter side

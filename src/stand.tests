@@ -17,6 +17,10 @@ test "a spoke that's loosened past slack doesn't push" {
   expect compare_with_plain(wheel_of(:town), quarters) == 2
 }
 
+test "turns that change the rim's stiffness a lot give the plain solver's tensions" {
+  expect compare_with_plain(case_wheel("short_spokes"), [0, 0, 0, 0, 0, 21, 0, -15]) == 0
+}
+
 test "tensions on the way are the plain solver's" (kind: Kind, seed: u32) {
   set_time_limit(120s)
   var rng = random.new(seed)
