@@ -1,6 +1,7 @@
 import random
+import ./adjustments { applied }
 import ./plain
-import ./samples { Kind, case_wheel, retensioned, wheel_of }
+import ./samples { Kind, Parts, case_wheel, drawn_wheel, retensioned, wheel_of }
 
 // Returns how many spokes the turns leave slack.
 fn compare_with_plain(wheel: Wheel, quarters: [Int]) -> Int {
@@ -29,6 +30,34 @@ test "tensions on the way are the plain solver's" (kind: Kind, seed: u32) {
   for _ in 0..6 { quarters[rng.below(quarters.size)] = rng.between(-12, 8) }
 
   _ = compare_with_plain(wheel, quarters)
+}
+
+// Expects the same tensions from these lines if the rim is as stiff as `tensions` make it.
+fn expect_in_keeping(wheel: Wheel, lines: [Adjustment], tensions: [F64]) {
+  flex = Flex.of(wheel.build, tensions) else return
+  effects = turn_effects(wheel.build, flex) else return
+  for i, again in settled(wheel, effects, lines) else panic("it settled before") {
+    expect again.is_near(tensions[i], 0.2)
+  }
+}
+
+// This needs no plain solver, so it's finer than that one's tolerance, and holds for odd parts too.
+test "the tensions after any turns agree with the stiffness that they give" (
+  parts: Parts,
+  seed: u32,
+) {
+  set_time_limit(120s)
+  var rng = random.new(seed)
+  drawn = drawn_wheel(edit rng, parts)
+  even = plain.balanced_tensions(drawn.build, 1000.0)
+  wheel = retensioned(drawn, (i, _) => even[i])
+  var quarters = List.filled(wheel.readings.size, 0)
+  for _ in 0..8 { quarters[rng.below(quarters.size)] = rng.between(-8, 12) }
+
+  lines = listed(quarters)
+  stand = Stand.of(wheel) else return
+  if stand.tensions_after(lines) is some(tensions) { expect_in_keeping(wheel, lines, tensions) }
+  if applied(wheel, lines) is some(after) { expect_in_keeping(wheel, lines, after.tensions()) }
 }
 
 test "a line isn't safe if it lifts a nipple 5 mm off the rim" {
