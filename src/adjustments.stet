@@ -1,5 +1,7 @@
 // A list of nipples to turn, and the wheel that a mechanic gets by following it.
-import ./response { Response }
+import ./flex { Flex }
+import ./response { turn_effects }
+import ./stand { Stand }
 import ./wheel { Reading, Tension, Wheel }
 
 // Whole quarter turns, which tighten if they're positive.
@@ -42,19 +44,14 @@ pub fn applied(wheel: Wheel, adjustments: [Adjustment]) -> Wheel? {
     identical(after, Wheel { ..wheel, readings: after.readings })
   }
 
-  // A tighter wheel is softer sideways. So the first pass estimates the new tensions, and the
-  // second bends a rim that's as soft as they make it.
-  estimate = try superposed(wheel, adjustments, wheel.tensions())
-  superposed(wheel, adjustments, estimate.tensions())
-}
-
-fn superposed(wheel: Wheel, adjustments: [Adjustment], prestress: [F64]) -> Wheel? {
-  response = try Response.of(wheel.build, prestress)
+  stand = try Stand.of(wheel)
+  flex = try Flex.of(wheel.build, try stand.tensions_after(adjustments))
+  quarter_turns = try turn_effects(wheel.build, flex)
   var readings = List<Reading>()
   for i, before in wheel.readings {
     var tension = F64(before.tension), wobble = before.wobble, hop = before.hop
     for adjustment in adjustments {
-      effect = response.quarter_turns[adjustment.spoke]
+      effect = quarter_turns[adjustment.spoke]
       quarters = F64(adjustment.quarters)
       tension += quarters * effect.tensions[i]
       wobble += quarters * effect.wobbles[i]

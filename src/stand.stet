@@ -6,6 +6,12 @@ import ./relax
 import ./response { Effect, turn_effects }
 import ./wheel { Wheel }
 
+// The tensions have stopped changing once a pass moves none by more than this many newtons.
+const pass_tolerance = 0.1
+
+// Two or three are usually enough. A rim that's about to buckle may never stop changing.
+const most_passes = 50
+
 // `wheel` is as it was measured, and `quarter_turns` are for the stiffness that it had then.
 pub type Stand { pub readonly wheel: Wheel, quarter_turns: List<Effect> }
 
@@ -124,17 +130,32 @@ fn Stand.ceiling(self, spoke: Int) -> F64 {
   if measured <= limit { limit } else { measured }
 }
 
-// Returns each spoke's tension once these lines are done, or none if they would buckle the rim.
-// It takes two passes, as `adjustments.applied` does, but here a spoke may go slack.
+// Returns each spoke's tension once these lines are done, or none if the rim would buckle or not
+// settle. A tighter wheel is softer sideways, so each pass bends a rim that's as soft as the last
+// one's tensions make it.
 pub fn Stand.tensions_after(self, done: [Adjustment]) -> List<F64>? {
   claim if result is some(tensions) { tensions.size == @wheel.readings.size }
   claim if result is some(tensions) {
     every tension in tensions { tension >= 0.0 }
   }
 
-  estimate = try settled(@wheel, @quarter_turns, done)
-  flex = try Flex.of(@wheel.build, estimate)
-  settled(@wheel, try turn_effects(@wheel.build, flex), done)
+  var estimate = try settled(@wheel, @quarter_turns, done)
+  for _ in 0..most_passes {
+    flex = try Flex.of(@wheel.build, estimate)
+    tensions = try settled(@wheel, try turn_effects(@wheel.build, flex), done)
+    if are_close(tensions, estimate) { return tensions }
+    estimate = tensions
+  }
+
+  none
+}
+
+fn are_close(tensions: [F64], others: [F64]) -> Bool {
+  for i, tension in tensions {
+    if not tension.is_near(others[i], pass_tolerance) { return false }
+  }
+
+  true
 }
 
 fn settled(wheel: Wheel, quarter_turns: [Effect], done: [Adjustment]) -> List<F64>? {
