@@ -1,6 +1,8 @@
 import random
-import ./harm { expect_harmless_list, expect_harmless_tensions, expect_true_enough }
-import ./plain { balanced_tensions, pulled_runout }
+import ./harm {
+  expect_harmless_list, expect_harmless_list_after, expect_harmless_tensions, expect_true_enough,
+}
+import ./plain { balanced_tensions, pulled_runout, wheel_after }
 import ./samples {
   Kind, Parts, case_wheel, drawn_wheel, even_tensions, retensioned, wheel_of, wheel_with,
 }
@@ -61,6 +63,34 @@ test "a wheel whose nipples were turned is mended by as few, and unharmed" (kind
   :adjust(plan) = advice else panic("turning them back would have done")
   expect plan.adjustments.size <= quarters.count(turn => turn != 0)
   expect_harmless(wheel, plan)
+}
+
+// Turns a true wheel's nipples, measures it, and follows any list that it gets. Returns the advice.
+fn expect_harmless_after(built: Wheel, earlier: [Int]) -> Advice {
+  advice = advise(wheel_after(built, earlier) else panic("it stands"), 8)
+  if advice is :adjust(plan) {
+    lines = plan.adjustments.map(line => (Int(line.spoke), Int(line.quarters)))
+    _ = expect_harmless_list_after(built, earlier, lines)
+  }
+
+  advice
+}
+
+test "a list allows for the wobble that grows as it tightens the wheel" {
+  set_time_limit(120s)
+  built = wheel_with([
+    "rim_lateral 90",
+    "rim_torsion 30",
+    "wobble_limit 0.3",
+    even_tensions(36, 955, 1100),
+  ])
+
+  var loosened = List.filled(36, 0)
+  for (spoke, turn) in [(2, -8), (13, -3), (18, -8), (20, -8), (30, -7), (34, -5)] {
+    loosened[spoke] = turn
+  }
+
+  expect expect_harmless_after(built, loosened) is :adjust(_)
 }
 
 test "advice on rough measurements does no harm" (kind: Kind, seed: u32) {

@@ -1,6 +1,6 @@
 // Follows advice with the plain solver, and expects it to do no harm. Like that solver, this calls
 // none of the program's code.
-import ./plain { Frame, Span, pulled_runout, road_forces, tensions_after }
+import ./plain { Frame, Span, pulled_runout, road_forces, tensions_after, wheel_after }
 import ./wheel { Reading, Wheel }
 
 // README.md promises these, in newtons and millimetres.
@@ -28,24 +28,33 @@ fn expect_sound_on_the_road(wheel: Wheel, tensions: [F64]) -> Span {
 
 // Works down a list of spokes and their quarter turns, and reads every spoke after each line.
 // Returns what the stand shows at the end.
-fn expect_harmless_on_the_way(wheel: Wheel, lines: [(Int, Int)]) -> List<Reading> {
-  var quarters = List.filled(wheel.readings.size, 0)
-  var tensions = wheel.readings.map(reading => F64(reading.tension))
+fn expect_harmless_on_the_way(built: Wheel, earlier: [Int], lines: [(Int, Int)]) -> List<Reading> {
+  measured = tensions_after(built, earlier) else panic("it was measured")
+  var quarters = copy earlier
   for (spoke, turn) in lines {
-    expect quarters[spoke] == 0 and turn != 0
-    quarters[spoke] = turn
-    tensions = tensions_after(wheel, quarters) else panic("it folds on the way")
-    for i, tension in tensions {
-      expect tension <= max(wheel.limits.tension, wheel.readings[i].tension) + tension_tolerance
+    expect quarters[spoke] == earlier[spoke] and turn != 0
+    quarters[spoke] += turn
+    for i, tension in tensions_after(built, quarters) else panic("it folds on the way") {
+      expect tension <= max(built.limits.tension, measured[i]) + tension_tolerance
     }
   }
 
-  Frame.of(wheel.build, tensions).turned(wheel, quarters) else panic("it folds on the stand")
+  (wheel_after(built, quarters) else panic("it folds on the stand")).readings
 }
 
 // Follows the list, and then rides the wheel. Returns its readings, and its span on the road.
 pub fn expect_harmless_list(wheel: Wheel, lines: [(Int, Int)]) -> (List<Reading>, Span) {
-  readings = expect_harmless_on_the_way(wheel, lines)
+  expect_harmless_list_after(wheel, List.filled(wheel.readings.size, 0), lines)
+}
+
+// The same, for a wheel that was measured after its nipples had turned by `earlier`. This begins
+// from the wheel as it was built, so it takes nothing for granted about the measured wobble.
+pub fn expect_harmless_list_after(
+  wheel: Wheel,
+  earlier: [Int],
+  lines: [(Int, Int)],
+) -> (List<Reading>, Span) {
+  readings = expect_harmless_on_the_way(wheel, earlier, lines)
   for reading in readings {
     expect max(reading.wobble.abs(), reading.hop.abs()) <= wheel.limits.wobble + wobble_tolerance
   }

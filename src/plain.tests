@@ -263,6 +263,12 @@ pub fn tensions_after(wheel: Wheel, quarters: [Int]) -> List<F64>? {
   none
 }
 
+// Returns the wheel that a mechanic would measure after those turns.
+pub fn wheel_after(wheel: Wheel, quarters: [Int]) -> Wheel? {
+  frame = Frame.of(wheel.build, try tensions_after(wheel, quarters))
+  Wheel { ..wheel, readings: try frame.turned(wheel, quarters) }
+}
+
 // Returns the tensions, to the nearest newton, that hold the rim in its plane if the tighter side
 // has `tight`.
 pub fn balanced_tensions(build: Build, tight: F64) -> List<F64> {
