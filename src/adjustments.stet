@@ -1,6 +1,6 @@
 // A list of nipples to turn, and the wheel that a mechanic gets by following it.
-import ./flex { Flex }
-import ./response { turn_effects }
+import ./flex { Flex, add_scaled }
+import ./response { Wobble, growth, turn_effects }
 import ./stand { Stand }
 import ./wheel { Reading, Tension, Wheel }
 
@@ -39,26 +39,29 @@ pub fn listed(quarters: [Int]) -> List<Adjustment> {
 }
 
 // Returns none if the turns would buckle the rim, or leave a nipple loose on the stand.
-pub fn applied(wheel: Wheel, adjustments: [Adjustment]) -> Wheel? {
+pub fn applied(wheel: Wheel, adjustments: [Adjustment], wobble: Wobble) -> Wheel? {
   claim if result is some(after) {
     identical(after, Wheel { ..wheel, readings: after.readings })
   }
 
   stand = try Stand.of(wheel)
-  flex = try Flex.of(wheel.build, try stand.tensions_after(adjustments))
+  flex = try Flex.of(wheel.build, try stand.tensions_after(adjustments, wobble))
   quarter_turns = try turn_effects(wheel.build, flex)
+  var change = growth(wheel, flex, wobble)
+  for adjustment in adjustments {
+    (effect, quarters) = (quarter_turns[adjustment.spoke], F64(adjustment.quarters))
+    add_scaled(edit change.tensions, effect.tensions, quarters)
+    add_scaled(edit change.wobbles, effect.wobbles, quarters)
+    add_scaled(edit change.hops, effect.hops, quarters)
+  }
+
   var readings = List<Reading>()
   for i, before in wheel.readings {
-    var tension = F64(before.tension), wobble = before.wobble, hop = before.hop
-    for adjustment in adjustments {
-      effect = quarter_turns[adjustment.spoke]
-      quarters = F64(adjustment.quarters)
-      tension += quarters * effect.tensions[i]
-      wobble += quarters * effect.wobbles[i]
-      hop += quarters * effect.hops[i]
-    }
-
-    readings.push(Reading { tension: try Tension.of(tension), wobble, hop })
+    readings.push(Reading {
+      tension: try Tension.of(before.tension + change.tensions[i]),
+      wobble: before.wobble + change.wobbles[i],
+      hop: before.hop + change.hops[i],
+    })
   }
 
   Wheel { ..wheel, readings }

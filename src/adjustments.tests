@@ -1,5 +1,5 @@
 import random
-import ./plain { Frame }
+import ./plain { Frame, wheel_after }
 import ./samples { Kind, wheel_of }
 
 test "only the spokes that turn are listed" {
@@ -15,7 +15,7 @@ test "an adjusted wheel is the plain solver's" (kind: Kind, seed: u32) {
   var quarters = List.filled(wheel.readings.size, 0)
   for _ in 0..8 { quarters[rng.below(quarters.size)] = rng.between(-2, 4) }
 
-  adjusted = try applied(wheel, listed(quarters))
+  adjusted = try applied(wheel, listed(quarters), :fixed)
   plain = try Frame.of(wheel.build, adjusted.tensions()).turned(wheel, quarters)
   for i, reading in adjusted.readings {
     expect F64(reading.tension).is_near(plain[i].tension, 1.0)
@@ -23,8 +23,30 @@ test "an adjusted wheel is the plain solver's" (kind: Kind, seed: u32) {
   }
 }
 
+// The plain solver makes both sets of turns on the true wheel, so it needs no rule for growth.
+test "an elastic wobble goes where the plain solver takes it" (kind: Kind, seed: u32) {
+  set_time_limit(120s)
+  var rng = random.new(seed)
+  built = wheel_of(kind)
+  count = built.readings.size
+  var earlier = List.filled(count, 0), later = List.filled(count, 0)
+  for _ in 0..8 {
+    earlier[rng.below(count)] = rng.between(-2, 1)
+    later[rng.below(count)] = rng.between(0, 4)
+  }
+
+  measured = try wheel_after(built, earlier)
+  plain = (try wheel_after(built, List.filled_by(count, i => earlier[i] + later[i]))).readings
+  on_the_way = try (try Stand.of(measured)).tensions_after(listed(later), :elastic)
+  for i, reading in (try applied(measured, listed(later), :elastic)).readings {
+    expect F64(reading.tension).is_near(plain[i].tension, 1.0)
+    expect on_the_way[i].is_near(plain[i].tension, 1.0)
+    expect reading.wobble.is_near(plain[i].wobble, 0.01) and reading.hop.is_near(plain[i].hop, 0.01)
+  }
+}
+
 test "turns that leave a nipple loose or buckle the rim have no result" {
   wheel = wheel_of(:town)
-  expect applied(wheel, [Adjustment { spoke: 4, quarters: -20 }]) is none
-  expect applied(wheel, listed(List.filled(36, 30))) is none
+  expect applied(wheel, [Adjustment { spoke: 4, quarters: -20 }], :fixed) is none
+  expect applied(wheel, listed(List.filled(36, 30)), :fixed) is none
 }

@@ -35,7 +35,7 @@ pub fn advise(wheel: Wheel, most: Int) -> Advice {
   claim (result is :leave_alone) == (Sound.of(wheel) is not none)
   claim if result is :adjust(plan) {
     is_safe(plan, wheel, most)
-      and identical(applied(wheel, plan.adjustments), plan.after.wheel)
+      and identical(applied(wheel, plan.adjustments, :fixed), plan.after.wheel)
       and identical(Survey.of(plan.after.wheel), plan.after.survey)
   }
 
@@ -62,7 +62,7 @@ pub fn advise(wheel: Wheel, most: Int) -> Advice {
 fn find_plan(wheel: Wheel, most: Int, minds_the_way: Bool = false) -> Plan? {
   claim if result is some(plan) {
     is_safe(plan, wheel, most)
-      and identical(applied(wheel, plan.adjustments), plan.after.wheel)
+      and identical(applied(wheel, plan.adjustments, :fixed), plan.after.wheel)
       and identical(Survey.of(plan.after.wheel), plan.after.survey)
   }
 
@@ -78,7 +78,7 @@ fn find_plan(wheel: Wheel, most: Int, minds_the_way: Bool = false) -> Plan? {
     }
 
     lines = stand.order_of_work(quarters)
-    adjusted = applied(wheel, lines else turns) else continue
+    adjusted = applied(wheel, lines else turns, :fixed) else continue
     if Sound.of(adjusted) is some(after) {
       if lines is some(adjustments) { return Plan { adjustments, after } }
       if minds_the_way {

@@ -57,7 +57,7 @@ test "a wheel whose nipples were turned is mended by as few, and unharmed" (kind
   var quarters = List.filled(built.readings.size, 0)
   for _ in 0..rng.between(1, 5) { quarters[rng.below(quarters.size)] = rng.between(-5, 3) }
 
-  wheel = applied(built, listed(quarters)) else return
+  wheel = applied(built, listed(quarters), :fixed) else return
   advice = advise(wheel, 8)
   if advice is :leave_alone { return }
   :adjust(plan) = advice else panic("turning them back would have done")
@@ -166,7 +166,7 @@ test "a proposal that the check turns down isn't suggested, and a better one is 
   // Its own turns soften the rim, so the first proposal goes past the allowed wobble.
   gauges = try Gauges.of(wheel, try Response.of(wheel.build, wheel.tensions()), margins[0])
   proposal = listed(try search.shortest(gauges, 8))
-  expect (try applied(wheel, proposal)).runout() > 0.92
+  expect (try applied(wheel, proposal, :fixed)).runout() > 0.92
 
   :adjust(plan) = advise(wheel, 8) else panic("the second try finds a list")
   expect_harmless(wheel, plan)
@@ -184,7 +184,7 @@ test "if the first list gets stuck, a longer one is found, but only within the l
   wheel = case_wheel(name)
   gauges = try Gauges.of(wheel, try Response.of(wheel.build, wheel.tensions()), margins[0])
   stuck = try search.shortest(gauges, stuck_size)
-  expect Sound.of(try applied(wheel, listed(stuck))) is not none
+  expect Sound.of(try applied(wheel, listed(stuck), :fixed)) is not none
   expect kind_of(advise(wheel, stuck_size)) == "retension"
 
   :adjust(plan) = advise(wheel, stuck_size + 1) else panic("one more nipple is enough")

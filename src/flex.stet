@@ -6,7 +6,7 @@
 // system falls apart into a small one for each such family.
 import math { tau }
 import ./cholesky
-import ./wheel { Build, Rim, Spoke, Vector, pattern_size }
+import ./wheel { Build, Rim, Spoke, Vector, Wheel, pattern_size }
 
 // The shortest wave is half of the gap between two spokes.
 const harmonics_per_spoke = 2
@@ -21,7 +21,10 @@ data Wave { direction: Direction, harmonic: Int, is_late: Bool }
 // `amplitudes[j]` is the wave's size when one newton pushes the rim along spoke j.
 data Term { wave: Wave, amplitudes: [F64; pattern_size] }
 
-pub type Flex { terms: List<Term> }
+// Waves that the spokes tie together, and how stiffly the wheel resists them.
+data Family { waves: List<Wave>, stiffness: cholesky.Factor }
+
+pub type Flex { prestress: Prestress, families: List<Family>, terms: List<Term> }
 
 // How far each of some evenly spaced points on the rim moves, beginning at spoke 0.
 pub data Shape { radial: List<F64>, tangential: List<F64>, lateral: List<F64> }
@@ -47,13 +50,15 @@ pub fn Flex.of(build: Build, tensions: [F64]) -> Flex? {
 
   spokes = build.spokes()
   prestress = Prestress.of(build, tensions)
-  var terms = List<Term>()
-  for family in 0..=spokes.size / pattern_size / 2 {
-    waves = waves_in_family(family, spokes.size)
-    terms.append(try solve_family(waves, build.rim, spokes, prestress))
+  var families = List<Family>(), terms = List<Term>()
+  for index in 0..=spokes.size / pattern_size / 2 {
+    waves = waves_in_family(index, spokes.size)
+    (stiffness, solved) = try solve_family(waves, build.rim, spokes, prestress)
+    families.push(Family { waves, stiffness })
+    terms.append(solved)
   }
 
-  Flex { terms }
+  Flex { prestress, families, terms }
 }
 
 fn waves_in_family(family: Int, spoke_count: Int) -> List<Wave> {
@@ -73,7 +78,12 @@ fn waves_in_family(family: Int, spoke_count: Int) -> List<Wave> {
   waves
 }
 
-fn solve_family(waves: [Wave], rim: Rim, spokes: [Spoke], prestress: Prestress) -> List<Term>? {
+fn solve_family(
+  waves: [Wave],
+  rim: Rim,
+  spokes: [Spoke],
+  prestress: Prestress,
+) -> (cholesky.Factor, List<Term>)? {
   // How far each wave stretches each spoke, and how hard that spoke then pulls.
   cosines = cosine_table(spokes.size)
   stretches = waves.map(wave => wave.stretches(spokes, cosines))
@@ -83,9 +93,11 @@ fn solve_family(waves: [Wave], rim: Rim, spokes: [Spoke], prestress: Prestress) 
   })
 
   solved = List.filled_by(pattern_size, j => stiffness.solve(stretches.map(row => row[j])))
-  List.filled_by(waves.size, a => {
+  terms = List.filled_by(waves.size, a => {
     Term { wave: waves[a], amplitudes: [solved[0][a], solved[1][a], solved[2][a], solved[3][a]] }
   })
+
+  (stiffness, terms)
 }
 
 // Returns the stiffness, in N/mm, with which the rim ties one wave to another.
@@ -143,9 +155,42 @@ pub fn pulled_runout(build: Build, tensions: [F64]) -> Runout {
   Runout { wobbles: about_the_mean(wobbles), hops: about_the_mean(hops) }
 }
 
-fn about_the_mean(values: [F64]) -> List<F64> {
+pub fn about_the_mean(values: [F64]) -> List<F64> {
   mean = values.sum() / F64(values.size)
   values.map(value => value - mean)
+}
+
+// Returns how far each spoke hole moves, with no nipple turned, when the measured wheel's rim gets
+// this stiffness. A rim that's now softer no longer bears all of the force that held its wobble.
+pub fn Flex.regrown(self, wheel: Wheel) -> Shape {
+  (rim, count) = (wheel.build.rim, wheel.readings.size)
+  measured = Prestress.of(wheel.build, wheel.tensions())
+  wobbles = wheel.readings.map(reading => reading.wobble)
+  cosines = cosine_table(count)
+  var shape = Shape.flat(count)
+  for family in @families {
+    forces = family.waves.map(wave => {
+      lost = ring_stiffness(rim, measured, wave, wave) - ring_stiffness(rim, @prestress, wave, wave)
+      lost * wave.amplitude_in(wobbles, cosines)
+    })
+
+    for a, amplitude in family.stiffness.solve(forces) {
+      wave = family.waves[a]
+      shape.add(wave.direction, wave.heights(cosines), amplitude)
+    }
+  }
+
+  shape
+}
+
+// Returns how much of this wave there is in the smoothest rim that has these wobbles at its holes.
+fn Wave.amplitude_in(self, wobbles: [F64], cosines: [F64]) -> F64 {
+  // A shorter wave looks like a longer one at the holes, and the shortest late one is flat there.
+  is_seen = 2 * @harmonic + Int(@is_late) <= wobbles.size
+  if @direction is not :lateral or not is_seen { return 0.0 }
+
+  heights = @heights(cosines)
+  math.dot(wobbles, heights) / math.dot(heights, heights)
 }
 
 // Returns the rim's shape for each of the first four spokes, at `count` points. Each point's
@@ -156,23 +201,30 @@ pub fn Flex.shapes(self, count: Size, arc: F64) -> List<Shape> {
   claim result.size == pattern_size and every shape in result { shape.radial.size == count }
 
   cosines = cosine_table(count)
-  flat = List.filled(count, 0.0)
-  var shapes = List.filled(pattern_size, Shape { radial: flat, tangential: flat, lateral: flat })
+  var shapes = List.filled(pattern_size, Shape.flat(count))
   for term in @terms {
     half_phase = F64(term.wave.harmonic) * arc / 2.0
     blur = if half_phase == 0.0 { 1.0 } else { half_phase.sin() / half_phase }
     heights = term.wave.heights(cosines)
     for j in 0..pattern_size {
-      scale = term.amplitudes[j] * blur
-      match term.wave.direction {
-        :radial => add_scaled(edit shapes[j].radial, heights, scale)
-        :tangential => add_scaled(edit shapes[j].tangential, heights, scale)
-        :lateral => add_scaled(edit shapes[j].lateral, heights, scale)
-      }
+      shapes[j].add(term.wave.direction, heights, term.amplitudes[j] * blur)
     }
   }
 
   shapes
+}
+
+pub fn Shape.flat(count: Size) -> Shape {
+  flat = List.filled(count, 0.0)
+  Shape { radial: flat, tangential: flat, lateral: flat }
+}
+
+fn Shape.add(edit self, direction: Direction, heights: [F64], scale: F64) {
+  match direction {
+    :radial => add_scaled(edit @radial, heights, scale)
+    :tangential => add_scaled(edit @tangential, heights, scale)
+    :lateral => add_scaled(edit @lateral, heights, scale)
+  }
 }
 
 pub simd fn add_scaled(edit totals: [F64], values: [F64], scale: F64) {

@@ -1,11 +1,12 @@
 // How a wheel answers a turn of a nipple, or a force on its tyre, while every spoke is taut.
-import ./flex { Flex, Shape }
-import ./wheel { Build, Spoke, pattern_size }
+import ./flex { Flex, Shape, about_the_mean }
+import ./wheel { Build, Spoke, Wheel, pattern_size }
 
 // The tyre spreads the road's force over this much of the rim.
 const contact_length = 100.0
 
-// What tightening one nipple by a quarter turn adds to the reading at each spoke.
+// What something, such as tightening one nipple by a quarter turn, adds to the reading at each
+// spoke.
 pub data Effect { tensions: List<F64>, wobbles: List<F64>, hops: List<F64> }
 
 pub data Response {
@@ -68,14 +69,33 @@ fn shortening(spokes: [Spoke], at_holes: [Shape], turned: Int, distance: F64) ->
   var effect = Effect { tensions: [], wobbles: [], hops: [] }
   for i, spoke in spokes {
     hole = (i - rotation).floor_mod(spokes.size)
-    along_spoke = spoke.direction.radial * shape.radial[hole]
-      + spoke.direction.tangential * shape.tangential[hole]
-      + spoke.direction.lateral * shape.lateral[hole]
     own = if i == turned { pull } else { 0.0 }
-    effect.tensions.push(own - pull * along_spoke * spoke.stiffness)
+    effect.tensions.push(own - pull * along(spoke, shape, hole) * spoke.stiffness)
     effect.wobbles.push(-pull * shape.lateral[hole])
     effect.hops.push(-pull * (shape.radial[hole] - shrinkage))
   }
 
   effect
+}
+
+// Returns how far the rim moves along the line of a spoke, at this hole.
+fn along(spoke: Spoke, shape: Shape, hole: Int) -> F64 {
+  spoke.direction.radial * shape.radial[hole]
+    + spoke.direction.tangential * shape.tangential[hole]
+    + spoke.direction.lateral * shape.lateral[hole]
+}
+
+// What the measured wobble does when the whole wheel gets tighter or looser. A bend in the rim is
+// `elastic`, and grows or shrinks. A bump on its wall or an error of the gauge is `fixed`.
+pub type Wobble = fixed | elastic
+
+// Returns what the measured wobble adds to each reading, once the rim has this stiffness.
+pub fn growth(wheel: Wheel, flex: Flex, wobble: Wobble) -> Effect {
+  spokes = wheel.build.spokes()
+  shape = if wobble is :elastic { flex.regrown(wheel) } else { Shape.flat(spokes.size) }
+  Effect {
+    tensions: List.filled_by(spokes.size, i => along(spokes[i], shape, i) * spokes[i].stiffness),
+    wobbles: shape.lateral,
+    hops: about_the_mean(shape.radial),
+  }
 }

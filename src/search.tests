@@ -45,6 +45,7 @@ test "nipples that worked loose are turned back by just as much" {
       22 => -7
       else => 0
     })),
+    :fixed,
   )
 
   expect listed(try shortest(gauges_of(wheel), 8))
@@ -86,7 +87,7 @@ test "a list isn't proposed just because its estimate on the way is safe" {
   quarters = try shortest(gauges, 1)
 
   // Tightening a spoke softens the rim, so the estimate is a little low for its neighbours.
-  reached = try (try Stand.of(wheel)).tensions_after(listed(quarters))
+  reached = try (try Stand.of(wheel)).tensions_after(listed(quarters), :fixed)
   wheel.limits.tension = (try reached.max_by(tension => tension)) - 1e-6
   stand = try Stand.of(wheel)
   expect stand.excess_on_the_way(quarters) == 0.0 and stand.order_of_work(quarters) is none
@@ -124,7 +125,7 @@ test "if turning two nipples back mends a wheel, a list as short is found" (seed
     var quarters = List.filled(built.readings.size, 0)
     for _ in 0..2 { quarters[rng.below(quarters.size)] = rng.between(-4, 4) }
 
-    gauges = gauges_of(applied(built, listed(quarters)) else continue)
+    gauges = gauges_of(applied(built, listed(quarters), :fixed) else continue)
     if not is_solved(gauges, listed(quarters.map(turn => -turn))) { continue }
     found = shortest(gauges, 2) else panic("turning them back would have done")
     expect is_solved(gauges, listed(found))

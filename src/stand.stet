@@ -3,8 +3,8 @@ import math
 import ./adjustments { Adjustment, goes_once_around, listed, names_no_spoke_twice }
 import ./flex { Flex, add_scaled }
 import ./relax
-import ./response { Effect, turn_effects }
-import ./wheel { Wheel }
+import ./response { Effect, Wobble, growth, turn_effects }
+import ./wheel { Build, Wheel }
 
 // The tensions have stopped changing once a pass moves none by more than this many newtons.
 const pass_tolerance = 0.1
@@ -17,7 +17,7 @@ pub type Stand { pub readonly wheel: Wheel, quarter_turns: List<Effect> }
 
 // With these lines done, no spoke pulls more than both its limit and what it measured.
 spec fn Stand.is_safe_after(self, done: [Adjustment]) -> Bool {
-  @tensions_after(done) is some(tensions)
+  @tensions_after(done, :fixed) is some(tensions)
     and tensions.size == @wheel.readings.size
     and every i, tension in tensions {
       tension <= @wheel.limits.tension or tension <= @wheel.readings[i].tension
@@ -80,7 +80,7 @@ pub fn Stand.order_of_work(self, quarters: [Int]) -> List<Adjustment>? {
 fn Stand.is_safe_next(self, done: [Adjustment], line: Adjustment) -> Bool {
   claim result == @is_safe_after(done + [line])
 
-  tensions = @tensions_after(done + [line]) else return false
+  tensions = @tensions_after(done + [line], :fixed) else return false
   for spoke, tension in tensions {
     if not (tension <= @ceiling(spoke)) { return false }
   }
@@ -133,16 +133,18 @@ fn Stand.ceiling(self, spoke: Int) -> F64 {
 // Returns each spoke's tension once these lines are done, or none if the rim would buckle or not
 // settle. A tighter wheel is softer sideways, so each pass bends a rim that's as soft as the last
 // one's tensions make it.
-pub fn Stand.tensions_after(self, done: [Adjustment]) -> List<F64>? {
+pub fn Stand.tensions_after(self, done: [Adjustment], wobble: Wobble) -> List<F64>? {
   claim if result is some(tensions) { tensions.size == @wheel.readings.size }
   claim if result is some(tensions) {
     every tension in tensions { tension >= 0.0 }
   }
 
-  var estimate = try settled(@wheel, @quarter_turns, done)
+  var estimate = try settled(@wheel.build, @wheel.tensions(), @quarter_turns, done)
   for _ in 0..most_passes {
     flex = try Flex.of(@wheel.build, estimate)
-    tensions = try settled(@wheel, try turn_effects(@wheel.build, flex), done)
+    var unturned = @wheel.tensions()
+    add_scaled(edit unturned, growth(@wheel, flex, wobble).tensions, 1.0)
+    tensions = try settled(@wheel.build, unturned, try turn_effects(@wheel.build, flex), done)
     if are_close(tensions, estimate) { return tensions }
     estimate = tensions
   }
@@ -158,11 +160,16 @@ fn are_close(tensions: [F64], others: [F64]) -> Bool {
   true
 }
 
-fn settled(wheel: Wheel, quarter_turns: [Effect], done: [Adjustment]) -> List<F64>? {
-  var if_pushing = wheel.tensions()
+fn settled(
+  build: Build,
+  take unturned: List<F64>,
+  quarter_turns: [Effect],
+  done: [Adjustment],
+) -> List<F64>? {
+  var if_pushing = unturned
   for line in done { add_turn(edit if_pushing, quarter_turns, line) }
 
-  relax.settle_unloaded(wheel.build, quarter_turns, if_pushing)
+  relax.settle_unloaded(build, quarter_turns, if_pushing)
 }
 
 fn add_turn(edit tensions: [F64], quarter_turns: [Effect], line: Adjustment) {

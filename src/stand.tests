@@ -6,7 +6,7 @@ import ./samples { Kind, Parts, case_wheel, drawn_wheel, retensioned, wheel_of }
 // Returns how many spokes the turns leave slack.
 fn compare_with_plain(wheel: Wheel, quarters: [Int]) -> Int {
   stand = Stand.of(wheel) else panic("the samples don't buckle")
-  tensions = stand.tensions_after(listed(quarters)) else panic("it didn't settle")
+  tensions = stand.tensions_after(listed(quarters), :fixed) else panic("it didn't settle")
   expected = plain.tensions_after(wheel, quarters) else panic("the plain solver didn't settle")
   for i, tension in tensions { expect tension.is_near(expected[i], 1.0) }
 
@@ -36,7 +36,8 @@ test "tensions on the way are the plain solver's" (kind: Kind, seed: u32) {
 fn expect_in_keeping(wheel: Wheel, lines: [Adjustment], tensions: [F64]) {
   flex = Flex.of(wheel.build, tensions) else return
   effects = turn_effects(wheel.build, flex) else return
-  for i, again in settled(wheel, effects, lines) else panic("it settled before") {
+  for i, again in settled(wheel.build, wheel.tensions(), effects, lines)
+      else panic("it settled before") {
     expect again.is_near(tensions[i], 0.2)
   }
 }
@@ -56,8 +57,13 @@ test "the tensions after any turns agree with the stiffness that they give" (
 
   lines = listed(quarters)
   stand = Stand.of(wheel) else return
-  if stand.tensions_after(lines) is some(tensions) { expect_in_keeping(wheel, lines, tensions) }
-  if applied(wheel, lines) is some(after) { expect_in_keeping(wheel, lines, after.tensions()) }
+  if stand.tensions_after(lines, :fixed) is some(tensions) {
+    expect_in_keeping(wheel, lines, tensions)
+  }
+
+  if applied(wheel, lines, :fixed) is some(after) {
+    expect_in_keeping(wheel, lines, after.tensions())
+  }
 }
 
 test "a line isn't safe if it lifts a nipple 5 mm off the rim" {
@@ -73,7 +79,7 @@ test "a line isn't safe if it lifts a nipple 5 mm off the rim" {
 }
 
 test "turns that buckle the rim give no tensions" {
-  expect (try Stand.of(wheel_of(:town))).tensions_after(listed(List.filled(36, 30))) is none
+  expect (try Stand.of(wheel_of(:town))).tensions_after(listed(List.filled(36, 30)), :fixed) is none
 }
 
 fn quarters_of(wheel: Wheel, turns: [(Int, Int)]) -> List<Int> {
@@ -112,7 +118,7 @@ fn plain_order(wheel: Wheel, turns: [(Int, Int)]) -> List<Int>? {
       trial[spoke] = wanted[spoke]
       excess = worst_excess(wheel, plain.tensions_after(wheel, trial))
       if excess.abs() > 1.0 { return excess < 0.0 }
-      worst_excess(wheel, stand.tensions_after(listed(trial))) <= 0.0
+      worst_excess(wheel, stand.tensions_after(listed(trial), :fixed)) <= 0.0
     })
 
     made[next] = wanted[next]
@@ -143,7 +149,7 @@ test "the rule gets stuck on the shortest list for the small, stiff wheel" {
 
 test "a spoke may reach its limit, or what it measured if that's more, and go no further" {
   var wheel = wheel_of(:town)
-  reached = (try (try Stand.of(wheel)).tensions_after(listed([2])))[0]
+  reached = (try (try Stand.of(wheel)).tensions_after(listed([2]), :fixed))[0]
   wheel.limits.tension = reached
   expect order_for(wheel, [(0, 2)]) == [0]
   wheel.limits.tension = reached - 0.01
