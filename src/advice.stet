@@ -3,7 +3,7 @@
 import ./adjustments { Adjustment, applied, listed, names_no_spoke_twice }
 import ./gauges { Gauges }
 import ./rebuild
-import ./response { Response }
+import ./response { Response, Wobble }
 import ./search
 import ./sound { Sound, keeps_limits }
 import ./stand { Stand }
@@ -30,11 +30,19 @@ spec fn is_safe(plan: Plan, wheel: Wheel, most: Int) -> Bool {
     and keeps_limits(wheel.limits, plan.after.wheel, plan.after.survey)
 }
 
+// These turns give a sound wheel, whichever kind its measured wobble is.
+spec fn ends_sound(wheel: Wheel, adjustments: [Adjustment]) -> Bool {
+  every wobble: Wobble {
+    applied(wheel, adjustments, wobble) is some(after) and Sound.of(after) is not none
+  }
+}
+
 // A list of adjustments has at most `most` spokes on it.
 pub fn advise(wheel: Wheel, most: Int) -> Advice {
   claim (result is :leave_alone) == (Sound.of(wheel) is not none)
   claim if result is :adjust(plan) {
     is_safe(plan, wheel, most)
+      and ends_sound(wheel, plan.adjustments)
       and identical(applied(wheel, plan.adjustments, :fixed), plan.after.wheel)
       and identical(Survey.of(plan.after.wheel), plan.after.survey)
   }
@@ -62,6 +70,7 @@ pub fn advise(wheel: Wheel, most: Int) -> Advice {
 fn find_plan(wheel: Wheel, most: Int, minds_the_way: Bool = false) -> Plan? {
   claim if result is some(plan) {
     is_safe(plan, wheel, most)
+      and ends_sound(wheel, plan.adjustments)
       and identical(applied(wheel, plan.adjustments, :fixed), plan.after.wheel)
       and identical(Survey.of(plan.after.wheel), plan.after.survey)
   }

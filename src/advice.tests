@@ -93,6 +93,23 @@ test "a list allows for the wobble that grows as it tightens the wheel" {
   expect expect_harmless_after(built, loosened) is :adjust(_)
 }
 
+test "a drawn wheel whose nipples have turned is unharmed by its list" (seed: u32) {
+  set_time_limit(120s)
+  var rng = random.new(seed)
+  loop {
+    drawn = drawn_wheel(edit rng, :ordinary)
+    even = balanced_tensions(drawn.build, 0.85 * drawn.limits.tension)
+    built = retensioned(drawn, (i, _) => even[i])
+    var earlier = List.filled(even.size, 0)
+    for _ in 0..8 { earlier[rng.below(even.size)] = rng.between(-8, 2) }
+
+    // A nipple that has unwound past slack has to be taken up first, by an unknown amount.
+    measured = wheel_after(built, earlier) else continue
+    if measured.tensions().has(0.0) { continue }
+    if expect_harmless_after(built, earlier) is :adjust(_) { return }
+  }
+}
+
 test "advice on rough measurements does no harm" (kind: Kind, seed: u32) {
   set_time_limit(120s)
   var rng = random.new(seed)

@@ -16,12 +16,17 @@ const most_passes = 50
 pub type Stand { pub readonly wheel: Wheel, quarter_turns: List<Effect> }
 
 // With these lines done, no spoke pulls more than both its limit and what it measured.
-spec fn Stand.is_safe_after(self, done: [Adjustment]) -> Bool {
-  @tensions_after(done, :fixed) is some(tensions)
+spec fn Stand.is_safe_with(self, done: [Adjustment], wobble: Wobble) -> Bool {
+  @tensions_after(done, wobble) is some(tensions)
     and tensions.size == @wheel.readings.size
     and every i, tension in tensions {
       tension <= @wheel.limits.tension or tension <= @wheel.readings[i].tension
     }
+}
+
+// A gauge can't tell which kind of wobble it has read.
+spec fn Stand.is_safe_after(self, done: [Adjustment]) -> Bool {
+  every wobble: Wobble { @is_safe_with(done, wobble) }
 }
 
 pub spec fn Stand.is_safe_throughout(self, lines: [Adjustment]) -> Bool {
