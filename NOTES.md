@@ -1,6 +1,10 @@
 # Notes
 
 ## Open questions
+- Should the printed figures let the measured wobble grow with the tension? A list is checked both
+  ways, but `to` and the last two lines still take the wobble as fixed, and on a bent rim they're
+  off by what README.md says. Letting it grow is closer to the truth, but would move figures in the
+  owner's six cases by up to 4 N.
 - Does rule 2's tolerance of 1 N have to hold for every wheel that a file can describe? Very odd
   parts with 20 spokes or fewer can miss it. More waves in the rim's shape would mend that, but
   would be slower, and move some printed figures.
@@ -24,7 +28,6 @@
 - A line isn't safe if the rim would buckle or not settle after it, or a nipple would lift 5 mm off
   the rim, since the model then has no tensions to check.
 - Measured tensions are taken as they are, even if a gauge's error leaves them out of balance.
-- Wobble that's already in the rim is taken as it is too: more tension doesn't make it grow.
 - A spoke that measures 0 N is taken to be only just slack, so the advice is to take that up first.
 - The two spokes after the valve lean away from it, as they do in any normally laced wheel.
 - A wheel that's over a limit as it's measured gets advice even if no spoke goes slack, and the

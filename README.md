@@ -40,6 +40,11 @@ The wobble limit, the reserve and the riding loads apply to the finished wheel a
 the rim may be further out and a spoke may go slack. `from` is the measured tension and `to` is the
 final one, so a spoke may read something else just after its own turn.
 
+A bend in the rim grows as the wheel gets tighter, and shrinks as it gets looser. A bump on the
+rim's wall doesn't, and a gauge can't tell the two apart. So every line and the finished wheel have
+to keep their limits both ways. The printed figures take the measured wobble as fixed, so on a bent
+rim `to` is often some 15 N off, and has been seen 110 N off, with the rim 0.4 mm from its figure.
+
 The other wheels in wheels/ get the other answers: leave it alone, tension the whole wheel again,
 or get a stronger one. A list has at most 8 nipples, and `--most N` changes that, up to 24. With no
 file, it reads standard input. It exits with 0 for any answer, 2 for bad input and 3 if its output
@@ -109,6 +114,7 @@ tensions are right is only tested.
   that's true but for what they do to it. Both have the measured wheel's parts, load and limits.
 - After each line of a list, no spoke's tension on the stand is over the limit, or over what it
   measured if that's more.
+- A list passes those checks both with the measured wobble fixed, and with it growing or shrinking.
 - A list is no longer than was asked for.
 - A stronger wheel is only called for if the best even tension that was found fails that first
   check. The check only fails if the rim buckles, or the readings or the survey show a broken limit
@@ -130,6 +136,8 @@ tested, on drawn wheels that one whole number of newtons only just saves.
   and that `low` and `high` are no further apart than they need be.
 - What a turn of a nipple does, that the two even tensions keep the rim centred, and how far they
   bend it between the spokes.
+- How the wobble grows. The plain solver turns a true wheel's nipples, measures it, and follows the
+  list from the wheel as it was built. A wobble that's partly fixed and partly a bend isn't tried.
 - A list is only called stuck if no line is safe.
 - The search finds a list if a few nipples were turned, and another if the first gets stuck. It
   tries every pair of nipples with up to two whole turns each, but can miss a longer list.

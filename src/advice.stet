@@ -1,9 +1,10 @@
 // Decides what to tell the mechanic. The searches only propose. `Stand.order_of_work` has the last
 // word on the way down a list, and `Sound.of` on the finished wheel.
 import ./adjustments { Adjustment, applied, listed, names_no_spoke_twice }
+import ./flex { Flex }
 import ./gauges { Gauges }
 import ./rebuild
-import ./response { Response, Wobble }
+import ./response { Response, Wobble, growth }
 import ./search
 import ./sound { Sound, keeps_limits }
 import ./stand { Stand }
@@ -63,7 +64,8 @@ pub fn advise(wheel: Wheel, most: Int) -> Advice {
 }
 
 // The search takes the rim's stiffness as fixed, but its own turns change that a little. So if a
-// proposal fails the check, it tries again with the stiffness that the proposal would give.
+// proposal fails the check, it tries again with the stiffness that the proposal would give. Once
+// one has failed only by an elastic wobble, it also leaves room for what that stiffness does to it.
 //
 // At first the search only looks at the finished wheel. If that gives a sound list with no order of
 // work, it starts over with `minds_the_way`, and then only proposes lists that have one.
@@ -77,9 +79,10 @@ fn find_plan(wheel: Wheel, most: Int, minds_the_way: Bool = false) -> Plan? {
 
   stand = try Stand.of(wheel)
   guide = if minds_the_way { some(stand) } else { none }
-  var prestress = wheel.tensions()
+  var prestress = wheel.tensions(), wobble = Wobble.fixed
   for margin in margins {
-    gauges = try Gauges.of(wheel, try Response.of(wheel.build, prestress), margin)
+    grown = growth(wheel, try Flex.of(wheel.build, prestress), wobble)
+    gauges = try Gauges.of(wheel, try Response.of(wheel.build, prestress), margin, grown)
     quarters = try search.shortest(gauges, most, guide)
     turns = listed(quarters)
     if quarters.size != wheel.readings.size or turns.size > most {
@@ -88,17 +91,24 @@ fn find_plan(wheel: Wheel, most: Int, minds_the_way: Bool = false) -> Plan? {
 
     lines = stand.order_of_work(quarters)
     adjusted = applied(wheel, lines else turns, :fixed) else continue
-    if Sound.of(adjusted) is some(after) {
-      if lines is some(adjustments) { return Plan { adjustments, after } }
-      if minds_the_way {
-        panic("the search only proposes a list that has an order of work")
-      }
-
-      return find_plan(wheel, most, minds_the_way: true)
+    prestress = adjusted.tensions()
+    after = Sound.of(adjusted) else continue
+    if not is_sound_if_elastic(wheel, lines else turns) {
+      wobble = :elastic
+      continue
     }
 
-    prestress = adjusted.tensions()
+    if lines is some(adjustments) { return Plan { adjustments, after } }
+    if minds_the_way {
+      panic("the search only proposes a list that has an order of work")
+    }
+
+    return find_plan(wheel, most, minds_the_way: true)
   }
 
   none
+}
+
+fn is_sound_if_elastic(wheel: Wheel, adjustments: [Adjustment]) -> Bool {
+  applied(wheel, adjustments, :elastic) is some(after) and Sound.of(after) is not none
 }

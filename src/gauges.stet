@@ -4,7 +4,7 @@
 // window that some gauge has to stay in. There's a gauge for the tension, the wobble and the hop at
 // each spoke. A tension's window is what the limits leave after the spoke's swing.
 import ./loads { Load }
-import ./response { Response }
+import ./response { Effect, Response }
 import ./wheel { Side, Wheel, pattern_size }
 
 const row_size = 16
@@ -45,8 +45,9 @@ pub fn taut_swings(wheel: Wheel, response: Response) -> List<(F64, F64)> {
   })
 }
 
-// Each window is narrowed by `margin` newtons at both ends. Returns none if that closes one.
-pub fn Gauges.of(wheel: Wheel, response: Response, margin: F64) -> Gauges? {
+// Each window is narrowed by `margin` newtons at both ends, and so that its reading fits both with
+// and without any `growth`. Returns none if that closes one.
+pub fn Gauges.of(wheel: Wheel, response: Response, margin: F64, growth: Effect? = none) -> Gauges? {
   swings = taut_swings(wheel, response)
   limits = wheel.limits
   reach = limits.wobble * newtons_per_millimetre
@@ -67,23 +68,32 @@ pub fn Gauges.of(wheel: Wheel, response: Response, margin: F64) -> Gauges? {
     }
   }
 
+  if growth is some(effect) {
+    for at, shift in per_gauge(effect) {
+      if shift > 0.0 { gauges[at].high -= shift } else { gauges[at].low -= shift }
+    }
+  }
+
   if gauges.any(gauge => gauge.half_width() < margin) { return none }
 
   Gauges {
     measured: Needles { rows: in_rows(gauges.map(gauge => gauge.value - gauge.middle())) },
     half_widths: in_rows(gauges.map(gauge => gauge.half_width() - margin)),
     ideals: in_rows(gauges.map(gauge => gauge.ideal - gauge.middle())),
-    quarter_turns: response.quarter_turns.map(effect => {
-      var steps = List<F64>()
-      for i, tension in effect.tensions {
-        steps.push(tension)
-        steps.push(effect.wobbles[i] * newtons_per_millimetre)
-        steps.push(effect.hops[i] * newtons_per_millimetre)
-      }
-
-      in_rows(steps)
-    }),
+    quarter_turns: response.quarter_turns.map(effect => in_rows(per_gauge(effect))),
   }
+}
+
+// Returns how far the effect moves each gauge.
+fn per_gauge(effect: Effect) -> List<F64> {
+  var shifts = List<F64>()
+  for i, tension in effect.tensions {
+    shifts.push(tension)
+    shifts.push(effect.wobbles[i] * newtons_per_millimetre)
+    shifts.push(effect.hops[i] * newtons_per_millimetre)
+  }
+
+  shifts
 }
 
 fn Gauge.middle(self) -> F64 { (@low + @high) / 2.0 }

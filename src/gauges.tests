@@ -28,6 +28,15 @@ test "wobble and hop only count beyond what's allowed" {
   expect measured_score(wheel_with(["{name}{" 0".repeat(35)} -0.6"]))?.excess == 2500.0
 }
 
+test "a window leaves room for growth at the end that it's toward" {
+  wheel = wheel_with(["wobble{" 0".repeat(35)} -0.4"])
+  (shift, excess) = each((-0.2, 2500.0), (0.2, 0.0))
+  flat = List.filled(36, 0.0)
+  growth = Effect { tensions: flat, wobbles: flat[1..] + [shift], hops: flat }
+  gauges = try Gauges.of(wheel, try Response.of(wheel.build, wheel.tensions()), 0.0, growth)
+  expect F64(gauges.score_after(gauges.measured, 0, 0).excess).is_near(excess, 0.01)
+}
+
 test "an even, true wheel scores nothing, and a turn scores the same before it's made as after" {
   gauges = try gauges_of(wheel_of(:folding))
   expect gauges.score_after(gauges.measured, 0, 0) == Score { excess: 0.0, unevenness: 0.0 }

@@ -11,6 +11,9 @@ const beam_width = 48
 // Every pair of spokes is tried with up to this many quarter turns on the first.
 const pair_reach = 8
 
+// Finding an order of work is slow, so a round only tries it on this many of its best lists.
+const most_orders = 4
+
 // `chosen` is sorted, and may include a spoke whose turn has been tuned back to 0.
 data Candidate { chosen: List<Int>, quarters: List<Int>, needles: Needles, score: Score }
 
@@ -47,10 +50,10 @@ pub fn shortest(gauges: Gauges, most: Int, stand: Stand? = none) -> List<Int>? {
 
 // Returns the turns of the best candidate that will do. They're sorted best first.
 fn first_solved(stand: Stand?, candidates: [Candidate]) -> List<Int>? {
-  for candidate in candidates {
+  for candidate in candidates.first_items(most_orders) {
     if candidate.score.excess != 0.0 { break }
 
-    // The score only estimates the way there, and can be wrong in a close call.
+    // The score only estimates the way there, with no change of stiffness or growth of wobble.
     is_stuck = stand is some(given) and given.order_of_work(candidate.quarters) is none
     if not is_stuck { return candidate.quarters }
   }

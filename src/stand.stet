@@ -85,7 +85,14 @@ pub fn Stand.order_of_work(self, quarters: [Int]) -> List<Adjustment>? {
 fn Stand.is_safe_next(self, done: [Adjustment], line: Adjustment) -> Bool {
   claim result == @is_safe_after(done + [line])
 
-  tensions = @tensions_after(done + [line], :fixed) else return false
+  lines = done + [line]
+  @keeps_ceilings(lines, :fixed) and @keeps_ceilings(lines, :elastic)
+}
+
+fn Stand.keeps_ceilings(self, done: [Adjustment], wobble: Wobble) -> Bool {
+  claim result == @is_safe_with(done, wobble)
+
+  tensions = @tensions_after(done, wobble) else return false
   for spoke, tension in tensions {
     if not (tension <= @ceiling(spoke)) { return false }
   }
