@@ -5,9 +5,19 @@
   ways, but `to` and the last two lines still take the wobble as fixed, and on a bent rim they're
   off by what README.md says. Letting it grow is closer to the truth, but would move figures in the
   owner's six cases by up to 4 N.
-- Does rule 2's tolerance of 1 N have to hold for every wheel that a file can describe? Very odd
-  parts with 20 spokes or fewer can miss it. More waves in the rim's shape would mend that, but
-  would be slower, and move some printed figures.
+- Does rule 2's tolerance of 1 N have to hold for every wheel that a file can describe? Odd parts
+  can miss it, by what README.md says, and one such list left a spoke 2 N under its reserve. Four
+  times the waves in the rim's shape would mend most of that, but would be slower, and move some
+  printed figures.
+- What should a bent rim be told, if no list mends it? With even tensions and 3 mm of wobble, it's
+  told "True it" and given even tensions. Nipples alone can't do both, so that takes for granted
+  that the rim is straightened or replaced. The advice could say so, or call for a new rim.
+- Should rule 7 count uneven tensions, or a rim that's off centre within its allowed wobble? It
+  doesn't, so about one wheel in 2,000 is told to get a stronger one though a longer list saves it.
+- How far may a nipple be turned? A file gives no length of thread, so there's no limit, and very
+  odd parts have been given 167 quarter turns.
+- Should a tension such as `1.040` be refused? It's a Dutch way to write 1040, but it's read as
+  about 1 N, and the advice is then for a slack spoke.
 
 ## Rules that must always hold
 1. A spoke never pushes: it pulls, or it's slack.

@@ -48,7 +48,7 @@ rim `to` is often some 15 N off, and has been seen 110 N off, with the rim 0.4 m
 The other wheels in wheels/ get the other answers: leave it alone, tension the whole wheel again,
 or get a stronger one. A list has at most 8 nipples, and `--most N` changes that, up to 24. With no
 file, it reads standard input. It exits with 0 for any answer, 2 for bad input and 3 if its output
-was lost.
+was lost, or quietly with 141 if that's because a pipe was closed.
 
 ## Entering a wheel
 Copy a file from wheels/. Each line has a name and its numbers, and `#` starts a comment. The right
@@ -90,8 +90,8 @@ under one load (src/relax.stet), and a beam search looks for the turns (src/sear
 in order by settling the unloaded wheel after each line (src/stand.stet).
 
 A wheel of 36 spokes takes about 10 to 30 ms, and one of 144 about half a second at most. If the first
-list gets stuck, looking for another can take a few tenths of a second, or several seconds for 144
-spokes with `--most 24`. Very odd parts can take several seconds too.
+list gets stuck, looking for another can take a few tenths of a second, or with `--most 24` as long as
+20 s for any number of spokes. Very odd parts can take several seconds too.
 
 ## What's proved, and what isn't
 The proofs are about the tensions that the program computes, in runs that give an answer. That those
@@ -108,8 +108,9 @@ tensions are right is only tested.
 
 **Checked on every run, and proved never to be skipped:**
 - A wheel is only called sound, or suggested, if each spoke stays between the reserve and the limit
-  on the stand and at every angle under every load, and its rim is within the allowed wobble at
-  every spoke. The reserve is above zero, so none of its spokes goes slack.
+  on the stand and at every angle that's tried under every load, and its rim is within the allowed
+  wobble at every spoke. The reserve is above zero, so none of its spokes goes slack there. Between
+  two angles a tension has been seen about 1 N further out, so keep a reserve of a few newtons.
 - A list is checked on the wheel that's predicted for that very list, and even tensions on a rim
   that's true but for what they do to it. Both have the measured wheel's parts, load and limits.
 - After each line of a list, no spoke's tension on the stand is over the limit, or over what it
@@ -125,13 +126,16 @@ that's left at both limits, in steps of 10 N, and then of 1 N if the best of tho
 or less. It's proved that no step up to the tension limit has more room than the one that's chosen,
 unless the room dips by over 2 N between the two. That there's no such dip on a wheel that can be
 saved, that steps of 1 N never make up 100 N, and that the estimate agrees with the check, is only
-tested, on drawn wheels that one whole number of newtons only just saves.
+tested, on drawn wheels that one whole number of newtons only just saves. A tension that pulls the
+rim beyond its allowed wobble counts as having no room at all.
 
 **Only tested:**
 - Settled tensions are within 1 N of a plain solver's, over whole turns under every load, and wobble
   is within 0.01 mm. The tests use four kinds of wheel, and drawn ones with ordinary parts and 20 to
   40 spokes. That solver builds the rim from straight beams, and shares no code with the program
-  (src/plain.tests). With very odd parts and few spokes, the two have been seen 2.5 N apart.
+  (src/plain.tests). With odd parts the program has been seen 3 N off on 8 to 16 spokes, and with
+  very odd ones 23 N off in a swing of 6,600 N, or 7 N with 40 spokes. On a rim that's close to
+  buckling it's the plain solver that's off, by up to 16 N, since it has too few beams.
 - The kernel's arithmetic, which angle each lane holds, that it only gives up on a rim that folds,
   and that `low` and `high` are no further apart than they need be.
 - What a turn of a nipple does, that the two even tensions keep the rim centred, and how far they
