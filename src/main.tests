@@ -10,6 +10,7 @@ import ./wheel { Side, Wheel }
 const comeback: [u8] = embed "../wheels/comeback.wheel"
 const loose: [u8] = embed "../wheels/loose.wheel"
 const passenger: [u8] = embed "../wheels/passenger.wheel"
+const sound_file: [u8] = embed "../wheels/sound.wheel"
 
 fn with_tool(scene: fn()) {
   sound = file_with([])
@@ -131,6 +132,19 @@ test "bad input ends with 2, and says where it is" with scenarios {
       == CommandResult { exit_code: 2, stderr: "spokes: spokes is missing\n" }
     expect run_command("sound --most 0").exit_code == 2
     expect run_command("--help").stdout.contains("usage")
+  })
+}
+
+test "a tension that no gauge could read is bad input" with scenarios {
+  (before, after, place) = each(
+    ("1060 900 1030", "1060 900 1.030", "line 17: tensions: 1.030"),
+    ("1070 920 1040", "1070 9.9 1040", "line 19: tensions: 9.9"),
+  )
+  with_tool(() => {
+    expect run_command("", input: sound_file.utf8_lossy().replace(before, after)) == CommandResult {
+      exit_code: 2,
+      stderr: "spokes: {place} is under 10 N, so write newtons such as 1040, or 0 for a slack spoke\n",
+    }
   })
 }
 
