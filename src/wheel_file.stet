@@ -42,7 +42,14 @@ type Entry { line: Int, values: List<F64> }
 // What a file says, with each number in its range but not yet compared with the others.
 type Sheet { entries: Map<Field, Entry> = Map(), first_side: Side? = none }
 
+// The spoke is slack, or it pulls hard enough to move a gauge.
+spec fn is_gauge_reading(tension: F64) -> Bool { tension == 0.0 or tension >= 10.0 }
+
 pub fn parse(text: Str) -> Wheel {
+  claim if succeeds {
+    every reading in result.readings { is_gauge_reading(reading.tension) }
+  }
+
   var sheet = Sheet {}
   for index, line in text.trim_prefix("\u{feff}").lines() {
     words = line.cut('#').0.words().list()

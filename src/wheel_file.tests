@@ -1,3 +1,4 @@
+import random
 import ./samples { even_tensions, file_with, wheel_with }
 
 fn refusal(text: Str) -> Text {
@@ -67,4 +68,30 @@ test "mistakes that involve more than one line" {
     == "1: the hub doesn't fit inside the rim"
   expect refusal(file_with(["reserve 500", "tension_limit 500"]))
     == "1: reserve has to be under tension_limit"
+}
+
+// Writes the number whose first digit stands for ten to the `power`, in one of its many ways.
+fn spelled(edit rng: random.Rng, digits: Str, power: Int) -> Text {
+  exponent = if rng.chance(0.5) { 0 } else { power + rng.between(-3, 3) }
+  zeros = "0".repeat((power - exponent).abs() + 1)
+  padded = "{zeros}{digits}{zeros}"
+  point = zeros.size + 1 + power - exponent
+  (whole, fraction) = (padded[..point].trim_prefix(zeros), padded[point..].trim_suffix(zeros))
+  sign = if rng.chance(0.2) { "+" } else { "" }
+  suffix = if exponent == 0 { "" } else { "{if rng.chance(0.5) { "e" } else { "E" }}{exponent}" }
+  "{sign}{whole}.{fraction}{suffix}"
+}
+
+// Some of these are so near to 0 or 10 that an F64 can't tell them from it.
+test "a tension is refused just if it's above 0 and under 10, however it's written" (seed: u32) {
+  var rng = random.new(seed)
+  digits = each("0", "1", "103", "99", "999999999999999999999", "100000000000000000001")
+  power = each(-400, -1, 0, 1, 2)
+  word = spelled(edit rng, digits, power)
+  spoke = rng.below(36)
+  lines = List.filled_by(36, i => "tensions {if i == spoke { word } else { "900" }}")
+  advice = "so write newtons such as 1040, or 0 for a slack spoke"
+  refused = "{spoke + 1}: tensions: {word} is under 10 N, {advice}"
+  is_readable = digits == "0" or power >= 1
+  expect refusal_of(lines.join("\n")) == if is_readable { "accepted" } else { refused }
 }
