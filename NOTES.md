@@ -16,8 +16,6 @@
   doesn't, so about one wheel in 2,000 is told to get a stronger one though a longer list saves it.
 - How far may a nipple be turned? A file gives no length of thread, so there's no limit, and very
   odd parts have been given 167 quarter turns.
-- Should a tension such as `1.040` be refused? It's a Dutch way to write 1040, but it's read as
-  about 1 N, and the advice is then for a slack spoke.
 
 ## Rules that must always hold
 1. A spoke never pushes: it pulls, or it's slack.
@@ -28,6 +26,7 @@
 5. Following the advice ends in a sound wheel, so with the rim inside its allowed wobble.
 6. If I'm told that a wheel is sound, or will be, then none of its spokes goes slack.
 7. I'm not told to buy a stronger wheel when even tension would save this one.
+8. A tension that no gauge could read, above 0 and under 10 N, is refused and never gets advice.
 
 ## Other rules
 - A finished wheel keeps the tension limit both on the stand and on the road.

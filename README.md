@@ -67,7 +67,7 @@ side has the chain. Seen from there, spoke 1 is the first one clockwise from the
 | `rim_radial`, `rim_lateral` | The rim's bending stiffness (EI), N·m² | |
 | `rim_torsion` | Its twisting stiffness (GJ), N·m² | |
 | `rim_axial` | Its stiffness along its length (EA), kN | 8000 |
-| `tensions` ² | N | |
+| `tensions` ² | N: 0 for a slack spoke, or else 10 or more | |
 | `wobble` ² | How far the rim lies to the right of true, mm | 0 |
 | `hop` ² | How far it lies outward, mm | 0 |
 | `tension_limit` | The most that a spoke may pull, even under load, N | |
@@ -80,6 +80,9 @@ side has the chain. Seen from there, spoke 1 is the first one clockwise from the
 
 ¹ One number for both sides, or left and then right.
 ² One number for each spoke, in order. Repeat the name to go on over several lines.
+
+A point is always a decimal point, so write 1030 and not `1.030`. No gauge reads so low, and a
+tension that's above 0 and under 10 is refused as bad input.
 
 ## How it works
 The rim is a thin ring that bends, twists and stretches, and that the spokes' tension makes softer
@@ -98,6 +101,7 @@ The proofs are about the tensions that the program computes, in runs that give a
 tensions are right is only tested.
 
 **Proved:**
+- A file is only accepted if each tension that's read from it is 0, or 10 N or more.
 - No spoke pushes: a settled tension is never below zero, in any lane or after any line of a list.
 - A sweep only finds the rim settled when each spoke either pulls with its nipple on the rim or is
   slack, to 0.0001 N. If every spoke in a row of lanes is taut, settling leaves it as it is.

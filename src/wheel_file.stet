@@ -3,6 +3,9 @@ import ./wheel { Build, Burden, Flange, Limits, Reading, Rim, Side, SpokeCount, 
 
 const gravity = 9.81
 
+// No gauge reads fewer newtons than this. Such a number is a slip, like the Dutch 1.030 for 1030.
+const least_tension = 10.0
+
 // `line` is none if the fault isn't on any one line.
 pub data Mistake { line: Int?, message: Text }
 
@@ -41,6 +44,9 @@ type Entry { line: Int, values: List<F64> }
 
 // What a file says, with each number in its range but not yet compared with the others.
 type Sheet { entries: Map<Field, Entry> = Map(), first_side: Side? = none }
+  claim if @entries.get(:tensions) is some(entry) {
+    every tension in entry.values { is_gauge_reading(tension) }
+  }
 
 // The spoke is slack, or it pulls hard enough to move a gauge.
 spec fn is_gauge_reading(tension: F64) -> Bool { tension == 0.0 or tension >= 10.0 }
@@ -99,7 +105,21 @@ fn parse_number(line: Int, field: Field, word: Str) -> F64 {
     fail Mistake { line, message: "{field.name}: {word} is outside {range}" }
   }
 
+  if field is :tensions and is_too_low_to_read(word, number) {
+    advice = "so write newtons such as 1040, or 0 for a slack spoke"
+    fail Mistake { line, message: "{field.name}: {word} is under {least_tension} N, {advice}" }
+  }
+
   number
+}
+
+// `number` is only the nearest F64 to `word`. So at either end, the first digit that counts says
+// whether it was rounded there, as 1e-400 and 9.99999999999999999 are.
+fn is_too_low_to_read(word: Str, number: F64) -> Bool {
+  first_digit = word.bytes.first_where(byte => byte is not '+' | '0' | '.')
+  if number == 0.0 { return first_digit is some('1'..='9') }
+  if number == least_tension { return first_digit is some('9') }
+  number < least_tension
 }
 
 fn Sheet.mistake(self, field: Field, message: Str) -> Mistake {

@@ -60,6 +60,17 @@ test refusal_of {
   "first_spoke up"     => "1: first_spoke is left or right"
 }
 
+test "the first tension that no gauge could read is named, as it was written" {
+  word = each("1.030", "9.9", "+.5", "103E-2", "1e-400", "9.99999999999999999")
+  expect refusal_of("tensions 0 10\ntensions 900 {word} 2\ntensions 3")
+    .starts_with("2: tensions: {word} is under 10 N")
+}
+
+test "a tension of 0 or 10 is accepted, and so is a small number for another name" {
+  parsed = wheel_with(["tensions 0 -0 10{" 900".repeat(33)}", "reserve 1.030"])
+  expect parsed.tensions()[..3] == [0.0, 0.0, 10.0] and parsed.limits.reserve == 1.03
+}
+
 test "mistakes that involve more than one line" {
   expect refusal("") == "0: spokes is missing"
   expect refusal_of("first_spoke left\nfirst_spoke left") == "2: first_spoke is given twice"
