@@ -61,6 +61,14 @@ test "a list is printed in the order of work" with scenarios {
   })
 }
 
+test "the figures after a list allow for a bend that grows, if there is one" with scenarios {
+  name = each("no_wobble", "bent_by_loose_nipples", "bent_and_slack")
+  with_tool(() => {
+    expect run_command("", input: case_file("{name}.wheel"))
+      == CommandResult { exit_code: 0, stdout: case_file("{name}.out") }
+  })
+}
+
 test "a list has up to 8 lines, and a longer one that's asked for is printed whole" with scenarios {
   set_time_limit(120s)
   file = case_file("small_and_stiff.wheel")
