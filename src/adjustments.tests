@@ -8,6 +8,13 @@ test "only the spokes that turn are listed" {
   expect listed([0, 0]).is_empty()
 }
 
+fn expect_alike(readings: [Reading], plain: [Reading]) {
+  for i, reading in readings {
+    expect F64(reading.tension).is_near(plain[i].tension, 1.0)
+    expect reading.wobble.is_near(plain[i].wobble, 0.01) and reading.hop.is_near(plain[i].hop, 0.01)
+  }
+}
+
 test "an adjusted wheel is the plain solver's" (kind: Kind, seed: u32) {
   set_time_limit(120s)
   var rng = random.new(seed)
@@ -17,13 +24,11 @@ test "an adjusted wheel is the plain solver's" (kind: Kind, seed: u32) {
 
   adjusted = try applied(wheel, listed(quarters), :fixed)
   plain = try Frame.of(wheel.build, adjusted.tensions()).turned(wheel, quarters)
-  for i, reading in adjusted.readings {
-    expect F64(reading.tension).is_near(plain[i].tension, 1.0)
-    expect reading.wobble.is_near(plain[i].wobble, 0.01) and reading.hop.is_near(plain[i].hop, 0.01)
-  }
+  expect_alike(adjusted.readings, plain)
 }
 
-// The plain solver makes both sets of turns on the true wheel, so it needs no rule for growth.
+// The plain solver makes both sets of turns on the true wheel, so it needs no rule for growth. That
+// also checks the rule that it has for a wheel whose past isn't known.
 test "an elastic wobble goes where the plain solver takes it" (kind: Kind, seed: u32) {
   set_time_limit(120s)
   var rng = random.new(seed)
@@ -38,11 +43,10 @@ test "an elastic wobble goes where the plain solver takes it" (kind: Kind, seed:
   measured = try wheel_after(built, earlier)
   plain = (try wheel_after(built, List.filled_by(count, i => earlier[i] + later[i]))).readings
   on_the_way = try (try Stand.of(measured)).tensions_after(listed(later), :elastic)
-  for i, reading in (try applied(measured, listed(later), :elastic)).readings {
-    expect F64(reading.tension).is_near(plain[i].tension, 1.0)
-    expect on_the_way[i].is_near(plain[i].tension, 1.0)
-    expect reading.wobble.is_near(plain[i].wobble, 0.01) and reading.hop.is_near(plain[i].hop, 0.01)
-  }
+  for i, tension in on_the_way { expect tension.is_near(plain[i].tension, 1.0) }
+
+  expect_alike((try applied(measured, listed(later), :elastic)).readings, plain)
+  expect_alike((try wheel_after(measured, later, :elastic)).readings, plain)
 }
 
 test "turns that leave a nipple loose or buckle the rim have no result" {

@@ -2,6 +2,7 @@
 // the rim from short straight beams, hangs it on the spokes that are taut, solves for every joint's
 // movement, and repeats that until the same spokes are slack twice in a row.
 import math { tau }
+import ./response { Wobble }
 import ./wheel { Build, Burden, Reading, Vector, Wheel }
 
 const least_joints = 288
@@ -230,15 +231,48 @@ pub fn road_forces(burden: Burden) -> List<Vector> {
   ]
 }
 
+// Returns how far to the right each joint lies, on a smooth curve through the measured wobbles.
+fn Frame.bent(self, wheel: Wheel) -> List<F64> {
+  count = F64(wheel.readings.size)
+  var offsets = List.filled(freedoms * @joints, 0.0)
+  for joint in 0..@joints {
+    for i, reading in wheel.readings {
+      half_angle = math.pi * (F64(joint) / F64(@joints) - F64(i) / count)
+      share = if half_angle == 0.0 { 1.0 } else { (count * half_angle).sin() / half_angle.tan() / count }
+      offsets[place(joint, @joints) + 2] += share * reading.wobble
+    }
+  }
+
+  offsets
+}
+
+// Returns the forces that held the measured wheel's bend, less those with which this frame resists
+// the same bend.
+fn Frame.unresisted(self, wheel: Wheel) -> List<F64> {
+  measured = Frame.of(wheel.build, wheel.readings.map(reading => F64(reading.tension)))
+  offsets = @bent(wheel)
+  var forces = List.filled(offsets.size, 0.0)
+  for i in 0..forces.size {
+    for d in 0..min(band, forces.size - i) {
+      lost = measured.rim[band * i + d] - @rim[band * i + d]
+      forces[i] += lost * offsets[i + d]
+      if d > 0 { forces[i + d] += lost * offsets[i] }
+    }
+  }
+
+  forces
+}
+
 // Returns what the stand would show after tightening each spoke by so many quarter turns.
-pub fn Frame.turned(self, wheel: Wheel, quarters: [Int]) -> List<Reading>? {
+pub fn Frame.turned(self, wheel: Wheel, quarters: [Int], wobble: Wobble = :fixed) -> List<Reading>? {
   count = wheel.readings.size
   before = wheel.readings.map(reading => F64(reading.tension))
   held = List.filled_by(count, i => {
     before[i] + @spokes[i].stiffness * wheel.build.thread_pitch * F64(quarters[i]) / 4.0
   })
 
-  (tensions, movements) = try @balance(before, held, List.filled(freedoms * @joints, 0.0))
+  loads = if wobble is :elastic { @unresisted(wheel) } else { List.filled(freedoms * @joints, 0.0) }
+  (tensions, movements) = try @balance(before, held, loads)
   holes = @spokes.map(spoke => spoke.weights[0].0)
   mean = holes.sum(at => movements[at]) / F64(count)
   List.filled_by(count, i => {
@@ -251,10 +285,10 @@ pub fn Frame.turned(self, wheel: Wheel, quarters: [Int]) -> List<Reading>? {
 }
 
 // Returns the tensions after those turns, in a frame that's as soft as the turns make it.
-pub fn tensions_after(wheel: Wheel, quarters: [Int]) -> List<F64>? {
+pub fn tensions_after(wheel: Wheel, quarters: [Int], wobble: Wobble = :fixed) -> List<F64>? {
   var tensions = wheel.readings.map(reading => F64(reading.tension))
   for _ in 0..100 {
-    readings = try Frame.of(wheel.build, tensions).turned(wheel, quarters)
+    readings = try Frame.of(wheel.build, tensions).turned(wheel, quarters, wobble)
     change = List.filled_by(readings.size, i => (readings[i].tension - tensions[i]).abs()).sum()
     tensions = readings.map(reading => F64(reading.tension))
     if change < 0.1 { return tensions }
@@ -264,9 +298,9 @@ pub fn tensions_after(wheel: Wheel, quarters: [Int]) -> List<F64>? {
 }
 
 // Returns the wheel that a mechanic would measure after those turns.
-pub fn wheel_after(wheel: Wheel, quarters: [Int]) -> Wheel? {
-  frame = Frame.of(wheel.build, try tensions_after(wheel, quarters))
-  Wheel { ..wheel, readings: try frame.turned(wheel, quarters) }
+pub fn wheel_after(wheel: Wheel, quarters: [Int], wobble: Wobble = :fixed) -> Wheel? {
+  frame = Frame.of(wheel.build, try tensions_after(wheel, quarters, wobble))
+  Wheel { ..wheel, readings: try frame.turned(wheel, quarters, wobble) }
 }
 
 // Returns the tensions, to the nearest newton, that hold the rim in its plane if the tighter side
