@@ -3,6 +3,7 @@
 import ./adjustments { Adjustment, applied, listed, names_no_spoke_twice }
 import ./flex { Flex }
 import ./gauges { Gauges }
+import ./promise { Promise }
 import ./rebuild
 import ./response { Response, Wobble, growth }
 import ./search
@@ -15,7 +16,7 @@ import ./wheel { Wheel }
 const margins = [1.0, 4.0, 16.0, 64.0]
 
 // `after` is the wheel once all of the adjustments are made.
-pub data Plan { adjustments: List<Adjustment>, after: Sound }
+pub data Plan { adjustments: List<Adjustment>, after: Sound, promise: Promise }
 
 pub type Advice = leave_alone | adjust(Plan) | retension(Sound) | stronger_wheel
 
@@ -98,7 +99,10 @@ fn find_plan(wheel: Wheel, most: Int, minds_the_way: Bool = false) -> Plan? {
       continue
     }
 
-    if lines is some(adjustments) { return Plan { adjustments, after } }
+    if lines is some(adjustments) {
+      return Plan { adjustments, after, promise: Promise.of(after) }
+    }
+
     if minds_the_way {
       panic("the search only proposes a list that has an order of work")
     }

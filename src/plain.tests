@@ -238,7 +238,12 @@ fn Frame.bent(self, wheel: Wheel) -> List<F64> {
   for joint in 0..@joints {
     for i, reading in wheel.readings {
       half_angle = math.pi * (F64(joint) / F64(@joints) - F64(i) / count)
-      share = if half_angle == 0.0 { 1.0 } else { (count * half_angle).sin() / half_angle.tan() / count }
+      share = if half_angle == 0.0 {
+        1.0
+      } else {
+        (count * half_angle).sin() / half_angle.tan() / count
+      }
+
       offsets[place(joint, @joints) + 2] += share * reading.wobble
     }
   }
@@ -264,7 +269,12 @@ fn Frame.unresisted(self, wheel: Wheel) -> List<F64> {
 }
 
 // Returns what the stand would show after tightening each spoke by so many quarter turns.
-pub fn Frame.turned(self, wheel: Wheel, quarters: [Int], wobble: Wobble = :fixed) -> List<Reading>? {
+pub fn Frame.turned(
+  self,
+  wheel: Wheel,
+  quarters: [Int],
+  wobble: Wobble = :fixed,
+) -> List<Reading>? {
   count = wheel.readings.size
   before = wheel.readings.map(reading => F64(reading.tension))
   held = List.filled_by(count, i => {

@@ -2,9 +2,9 @@
 import unicode { Align }
 import ./advice { Advice, Plan }
 import ./loads { Load }
+import ./promise { Promise }
 import ./rebuild { is_held_back_by_wobble, side_tension }
 import ./response { angle_count }
-import ./sound { Sound }
 import ./survey { Strain, Survey }
 import ./wheel { Wheel }
 
@@ -95,7 +95,8 @@ fn summary(wheel: Wheel, survey: Survey) -> Text {
   if lines.is_empty() { lines.push("No spoke goes slack.") }
 
   // A file needn't give the wobble, so a perfect rim may only be one that wasn't measured.
-  state = if wheel.runout() == 0.0 { "taken to be true" } else { runout(wheel) }
+  runout = wheel.runout()
+  state = if runout == 0.0 { "taken to be true" } else { out_of_true(wheel, runout) }
   lines.push("The rim is {state}.")
   lines.map(line => paragraph(line)).join("")
 }
@@ -104,14 +105,15 @@ fn summary(wheel: Wheel, survey: Survey) -> Text {
 pub fn verdict(wheel: Wheel, advice: Advice, most: Int) -> Text {
   match advice {
     :leave_alone => paragraph("The wheel is sound. Leave the nipples alone.")
-    :adjust(plan) => [instructions(wheel, plan), outcome(plan.after)].join("\n")
+    :adjust(plan) => [instructions(wheel, plan), outcome(wheel, plan.promise)].join("\n")
     :retension(even) => {
       left = newtons(side_tension(even.wheel, :left))
       right = newtons(side_tension(even.wheel, :right))
       request =
         "No list of up to {most.with_noun("nipple", "nipples")} was found to mend this wheel,"
           + " but it's strong enough. True it, and bring every spoke to:"
-      "{paragraph(request)}  {left} on the left\n  {right} on the right\n\n{tension_span(even)}"
+      span = tension_span(Promise.of(even))
+      "{paragraph(request)}  {left} on the left\n  {right} on the right\n\n{span}"
     }
     :stronger_wheel => paragraph(
       "A stronger wheel is needed. {shortfall(wheel)} Try a stiffer rim, more spokes or less"
@@ -156,23 +158,17 @@ fn instructions(wheel: Wheel, plan: Plan) -> Text {
   "{preparation}Turn {rows.size.with_noun("nipple", "nipples")}:\n{unicode.format_table(rows, [])}"
 }
 
-fn outcome(after: Sound) -> Text {
-  tension_span(after) + paragraph("The rim will be {runout(after.wheel)}.")
+fn outcome(wheel: Wheel, promise: Promise) -> Text {
+  tension_span(promise) + paragraph("The rim will be {out_of_true(wheel, promise.runout)}.")
 }
 
-fn tension_span(sound: Sound) -> Text {
-  var low = F64.infinity(), high = 0.0
-  for strain in sound.survey.spokes {
-    (low, high) = (min(low, strain.overall.low), max(high, strain.overall.high))
-  }
-
-  paragraph(
-    "Every spoke will then stay between {newtons(low)} and {newtons(high)} under all loads."
-  )
+fn tension_span(promise: Promise) -> Text {
+  (low, high) = (newtons(promise.low), newtons(promise.high))
+  paragraph("Every spoke will then stay between {low} and {high} under all loads.")
 }
 
-fn runout(wheel: Wheel) -> Text {
-  "{wheel.runout().to_fixed(2)} mm out of true, and {wheel.limits.wobble.to_fixed(2)} mm is allowed"
+fn out_of_true(wheel: Wheel, runout: F64) -> Text {
+  "{runout.to_fixed(2)} mm out of true, and {wheel.limits.wobble.to_fixed(2)} mm is allowed"
 }
 
 fn newtons(force: F64) -> Text { "{force.to_fixed(0)} N" }
