@@ -39,13 +39,21 @@ spec fn ends_sound(wheel: Wheel, adjustments: [Adjustment]) -> Bool {
   }
 }
 
+// The finished wheel does what was promised, whichever kind its measured wobble is.
+spec fn keeps_its_promise(plan: Plan, wheel: Wheel) -> Bool {
+  plan.promise.is_within(wheel.limits) and every wobble: Wobble {
+    applied(wheel, plan.adjustments, wobble) is some(after) and plan.promise.is_kept_by(after)
+  }
+}
+
 // A list of adjustments has at most `most` spokes on it.
 pub fn advise(wheel: Wheel, most: Int) -> Advice {
   claim (result is :leave_alone) == (Sound.of(wheel) is not none)
   claim if result is :adjust(plan) {
     is_safe(plan, wheel, most)
       and ends_sound(wheel, plan.adjustments)
-      and identical(applied(wheel, plan.adjustments, :fixed), plan.after.wheel)
+      and keeps_its_promise(plan, wheel)
+      and identical(applied(wheel, plan.adjustments, :elastic), plan.after.wheel)
       and identical(Survey.of(plan.after.wheel), plan.after.survey)
   }
 
@@ -74,7 +82,8 @@ fn find_plan(wheel: Wheel, most: Int, minds_the_way: Bool = false) -> Plan? {
   claim if result is some(plan) {
     is_safe(plan, wheel, most)
       and ends_sound(wheel, plan.adjustments)
-      and identical(applied(wheel, plan.adjustments, :fixed), plan.after.wheel)
+      and keeps_its_promise(plan, wheel)
+      and identical(applied(wheel, plan.adjustments, :elastic), plan.after.wheel)
       and identical(Survey.of(plan.after.wheel), plan.after.survey)
   }
 

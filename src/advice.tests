@@ -4,7 +4,8 @@ import ./harm {
 }
 import ./plain { balanced_tensions, pulled_runout, wheel_after }
 import ./samples {
-  Kind, Parts, case_wheel, drawn_wheel, even_tensions, retensioned, wheel_of, wheel_with,
+  Kind, Parts, case_wheel, drawn_wheel, even_tensions, loosened_wheel, retensioned, wheel_of,
+  wheel_with,
 }
 
 fn kind_of(advice: Advice) -> Text {
@@ -97,15 +98,7 @@ test "a drawn wheel whose nipples have turned is unharmed by its list" (seed: u3
   set_time_limit(120s)
   var rng = random.new(seed)
   loop {
-    drawn = drawn_wheel(edit rng, :ordinary)
-    even = balanced_tensions(drawn.build, 0.85 * drawn.limits.tension)
-    built = retensioned(drawn, (i, _) => even[i])
-    var earlier = List.filled(even.size, 0)
-    for _ in 0..8 { earlier[rng.below(even.size)] = rng.between(-8, 2) }
-
-    // A nipple that has unwound past slack has to be taken up first, by an unknown amount.
-    measured = wheel_after(built, earlier) else continue
-    if measured.tensions().has(0.0) { continue }
+    (built, earlier) = loosened_wheel(edit rng)
     if expect_harmless_after(built, earlier) is :adjust(_) { return }
   }
 }

@@ -1,6 +1,7 @@
 // Follows advice with the plain solver, and expects it to do no harm. Like that solver, this calls
 // none of the program's code.
 import ./plain { Frame, Span, pulled_runout, road_forces, tensions_after, wheel_after }
+import ./response { Wobble }
 import ./wheel { Reading, Wheel }
 
 // README.md promises these, in newtons and millimetres.
@@ -28,39 +29,46 @@ fn expect_sound_on_the_road(wheel: Wheel, tensions: [F64]) -> Span {
 
 // Works down a list of spokes and their quarter turns, and reads every spoke after each line.
 // Returns what the stand shows at the end.
-fn expect_harmless_on_the_way(built: Wheel, earlier: [Int], lines: [(Int, Int)]) -> List<Reading> {
+fn expect_harmless_on_the_way(
+  built: Wheel,
+  earlier: [Int],
+  lines: [(Int, Int)],
+  wobble: Wobble,
+) -> List<Reading> {
   measured = tensions_after(built, earlier) else panic("it was measured")
   var quarters = copy earlier
   for (spoke, turn) in lines {
     expect quarters[spoke] == earlier[spoke] and turn != 0
     quarters[spoke] += turn
-    for i, tension in tensions_after(built, quarters) else panic("it folds on the way") {
+    for i, tension in tensions_after(built, quarters, wobble) else panic("it folds on the way") {
       expect tension <= max(built.limits.tension, measured[i]) + tension_tolerance
     }
   }
 
-  (wheel_after(built, quarters) else panic("it folds on the stand")).readings
+  (wheel_after(built, quarters, wobble) else panic("it folds on the stand")).readings
 }
 
-// Follows the list, and then rides the wheel. Returns its readings, and its span on the road.
-pub fn expect_harmless_list(wheel: Wheel, lines: [(Int, Int)]) -> (List<Reading>, Span) {
-  expect_harmless_list_after(wheel, List.filled(wheel.readings.size, 0), lines)
+// What a finished wheel shows on the stand, how far out its rim is, and its span on the road.
+pub data Outcome { readings: List<Reading>, runout: F64, span: Span }
+
+// Follows the list, and then rides the wheel.
+pub fn expect_harmless_list(wheel: Wheel, lines: [(Int, Int)], wobble: Wobble = :fixed) -> Outcome {
+  earlier = List.filled(wheel.readings.size, 0)
+  expect_sound(wheel, expect_harmless_on_the_way(wheel, earlier, lines, wobble))
 }
 
 // The same, for a wheel that was measured after its nipples had turned by `earlier`. This begins
 // from the wheel as it was built, so it takes nothing for granted about the measured wobble.
-pub fn expect_harmless_list_after(
-  wheel: Wheel,
-  earlier: [Int],
-  lines: [(Int, Int)],
-) -> (List<Reading>, Span) {
-  readings = expect_harmless_on_the_way(wheel, earlier, lines)
-  for reading in readings {
-    expect max(reading.wobble.abs(), reading.hop.abs()) <= wheel.limits.wobble + wobble_tolerance
-  }
+pub fn expect_harmless_list_after(wheel: Wheel, earlier: [Int], lines: [(Int, Int)]) -> Outcome {
+  expect_sound(wheel, expect_harmless_on_the_way(wheel, earlier, lines, :fixed))
+}
 
+fn expect_sound(wheel: Wheel, take readings: List<Reading>) -> Outcome {
+  runout = readings.map(reading => max(reading.wobble.abs(), reading.hop.abs())).max()
+    else panic("there are spokes")
+  expect runout <= wheel.limits.wobble + wobble_tolerance
   span = expect_sound_on_the_road(wheel, readings.map(reading => F64(reading.tension)))
-  (readings, span)
+  Outcome { readings, runout, span }
 }
 
 // Laces a perfect rim to these tensions, and expects it to stay within the allowed wobble.

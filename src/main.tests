@@ -1,10 +1,10 @@
 // These tests run the real main on a simulated machine.
 import random
 import server/scenarios { CommandResult, run_command, start_command }
-import ./harm { expect_harmless_list, expect_harmless_tensions }
-import ./plain { Frame, Span, balanced_tensions, road_forces }
+import ./harm { expect_harmless_list, expect_harmless_list_after, expect_harmless_tensions }
+import ./plain { Frame, Span, balanced_tensions, road_forces, wheel_after }
 import ./printout { Line, Printout, Verdict, file_of }
-import ./samples { case_file, even_tensions, file_with, measured_wheel }
+import ./samples { case_file, even_tensions, file_with, loosened_wheel, measured_wheel }
 import ./wheel { Side, Wheel }
 
 const comeback: [u8] = embed "../wheels/comeback.wheel"
@@ -225,10 +225,12 @@ test "the drawn wheels get every verdict, and every kind of line" with scenarios
 // The solvers may differ by 1 N, and the report rounds to whole newtons.
 const printed_tolerance = 1.5
 
+// They may differ by 0.01 mm, and it rounds to that too.
+const printed_runout_tolerance = 0.015
+
 fn expect_printed_span(printout: Printout, span: Span) {
-  low = printout.number_after("stay between")
-  expect low.is_near(span.low, printed_tolerance)
-  expect printout.number_after("between {low} N and").is_near(span.high, printed_tolerance)
+  expect printout.span().low.is_near(span.low, printed_tolerance)
+  expect printout.span().high.is_near(span.high, printed_tolerance)
 }
 
 test "a mechanic who does what's printed gets the sound wheel that it promises" (seed: u32)
@@ -240,15 +242,17 @@ test "a mechanic who does what's printed gets the sound wheel that it promises" 
       :sound => _ = expect_harmless_list(wheel, [])
       :turn(lines) => {
         expect 1 <= lines.size <= most
-        (readings, span) =
-          expect_harmless_list(wheel, lines.map(line => (line.spoke, line.quarters)))
+        turns = lines.map(line => (line.spoke, line.quarters))
+        bump = expect_harmless_list(wheel, turns, :fixed)
+        bend = expect_harmless_list(wheel, turns, :elastic)
         for line in lines {
-          expect line.after.is_near(readings[line.spoke].tension, printed_tolerance)
+          expect line.after.is_near(bend.readings[line.spoke].tension, printed_tolerance)
         }
 
-        expect_printed_span(printout, span)
-        runout = readings.map(reading => max(reading.wobble.abs(), reading.hop.abs())).max()
-        expect runout is some(worst) and printout.number_after("rim will be").is_near(worst, 0.015)
+        (low, high) = (min(bump.span.low, bend.span.low), max(bump.span.high, bend.span.high))
+        expect_printed_span(printout, Span { low, high })
+        runout = max(bump.runout, bend.runout)
+        expect printout.number_after("rim will be").is_near(runout, printed_runout_tolerance)
       }
       :even(left, right) => {
         tensions = List.filled_by(wheel.readings.size, spoke => {
@@ -259,6 +263,35 @@ test "a mechanic who does what's printed gets the sound wheel that it promises" 
         expect_printed_span(printout, expect_harmless_tensions(wheel, tensions))
       }
       :stronger => {}
+    }
+  })
+}
+
+// The plain solver follows the list from the wheel as it was built, so it needs no rule for growth.
+test "a wheel whose nipples worked loose ends up as its list says" (seed: u32) with scenarios {
+  set_time_limit(120s)
+  with_tool(() => {
+    var rng = random.new(seed)
+    loop {
+      (built, earlier) = loosened_wheel(edit rng)
+      measured = wheel_after(built, earlier) else panic("it stands")
+      result = run_command("", input: file_of(measured))
+      expect (result.exit_code == 2) == measured.tensions().any(tension => tension < 10.0)
+      if result.exit_code == 2 { continue }
+
+      printout = Printout(result.stdout)
+      :turn(lines) = printout.verdict() else continue
+      turns = lines.map(line => (line.spoke, line.quarters))
+      outcome = expect_harmless_list_after(built, earlier, turns)
+      for line in lines {
+        expect line.after.is_near(outcome.readings[line.spoke].tension, printed_tolerance)
+      }
+
+      promised = printout.span()
+      expect outcome.span.low >= promised.low - printed_tolerance
+      expect outcome.span.high <= promised.high + printed_tolerance
+      expect outcome.runout <= printout.number_after("rim will be") + printed_runout_tolerance
+      return
     }
   })
 }

@@ -1,5 +1,6 @@
 // Writes a wheel's file and reads the report back, as a mechanic would, with none of the program's
 // code.
+import ./plain { Span }
 import ./wheel { Side, Wheel }
 
 pub fn file_of(wheel: Wheel) -> Text {
@@ -51,6 +52,12 @@ pub fn Printout.number_after(self, words: Str) -> F64 {
   flat = @text.words().list().join(" ")
   rest = flat.cut_text("{words} ").1 else panic("the words aren't there")
   number(rest.cut(' ').0)
+}
+
+// Returns the tensions that every spoke is promised to stay between.
+pub fn Printout.span(self) -> Span {
+  low = @number_after("stay between")
+  Span { low, high: @number_after("between {low} N and") }
 }
 
 pub fn Printout.rows(self) -> List<Row> {

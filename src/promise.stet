@@ -1,12 +1,34 @@
 // The figures that a mechanic is promised for the finished wheel.
+import ./loads { Load }
 import ./sound { Sound }
+import ./survey { rolls_between }
+import ./wheel { Limits, Wheel }
 
 // `low` and `high` are the span of every spoke's tension under all loads.
 pub data Promise { low: F64, high: F64, runout: F64 }
 
+// Each spoke stays in the span, at every angle under every load, and the rim is no further out.
+pub spec fn Promise.is_kept_by(self, wheel: Wheel) -> Bool {
+  (every load: Load {
+    every spoke in 0..wheel.readings.size { rolls_between(wheel, load, spoke, @low, @high) }
+  }) and every reading in wheel.readings { reading.is_within(@runout) }
+}
+
+pub spec fn Promise.is_within(self, limits: Limits) -> Bool {
+  @low >= limits.reserve and @high <= limits.tension and @runout <= limits.wobble
+}
+
 pub fn Promise.of(sound: Sound) -> Promise {
+  claim result.is_kept_by(sound.wheel) and result.is_within(sound.wheel.limits)
+
   var low = F64.infinity(), high = 0.0
-  for strain in sound.survey.spokes {
+  for at, strain in sound.survey.spokes {
+    invariant low >= sound.wheel.limits.reserve and (at == 0 or high <= sound.wheel.limits.tension)
+    invariant high >= 0.0 and (at > 0 or high == 0.0)
+    invariant every i in 0..at {
+      low <= sound.survey.spokes[i].overall.low and sound.survey.spokes[i].overall.high <= high
+    }
+
     (low, high) = (min(low, strain.overall.low), max(high, strain.overall.high))
   }
 

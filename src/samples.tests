@@ -1,7 +1,7 @@
 // Wheels that the tests share.
 import math
 import random
-import ./plain { balanced_tensions }
+import ./plain { balanced_tensions, wheel_after }
 import ./wheel { Build, Burden, Flange, Limits, Reading, Rim, Wheel }
 import ./wheel_file
 
@@ -151,4 +151,20 @@ pub fn measured_wheel(edit rng: random.Rng) -> Wheel {
   }
 
   wheel
+}
+
+// Returns an ordinary wheel that was built true and even, and the quarter turns that its nipples
+// have made since, most of them looser.
+pub fn loosened_wheel(edit rng: random.Rng) -> (Wheel, List<Int>) {
+  loop {
+    drawn = drawn_wheel(edit rng, :ordinary)
+    even = balanced_tensions(drawn.build, 0.85 * drawn.limits.tension)
+    built = retensioned(drawn, (i, _) => even[i])
+    var earlier = List.filled(even.size, 0)
+    for _ in 0..8 { earlier[rng.below(even.size)] = rng.between(-8, 2) }
+
+    // A nipple that has unwound past slack has to be taken up first, by an unknown amount.
+    measured = wheel_after(built, earlier) else continue
+    if not measured.tensions().has(0.0) { return (built, earlier) }
+  }
 }

@@ -7,6 +7,7 @@ import ./wheel { Limits, Wheel }
 pub type Sound { pub readonly wheel: Wheel, pub readonly survey: Survey }
   claim keeps_limits(@wheel.limits, @wheel, @survey)
   claim is_sound_on_the_road(@wheel)
+  claim identical(Survey.of(@wheel), @survey)
   claim every strain in @survey.spokes {
     strain.overall.low > 0.0 and strain.slack_under.is_empty()
   }

@@ -36,6 +36,10 @@ pub data Build {
 // of true, and `hop` is how far it lies outward.
 pub data Reading { tension: Tension, wobble: F64, hop: F64 }
 
+pub spec fn Reading.is_within(self, runout: F64) -> Bool {
+  @wobble.abs() <= runout and @hop.abs() <= runout
+}
+
 // `reserve` is the tension that each spoke should keep under every load. With none, a slack spoke
 // would pass for sound.
 pub data Limits { tension: F64, wobble: F64, reserve: F64 } where reserve > 0.0
@@ -91,8 +95,16 @@ pub fn Wheel.tensions(self) -> List<F64> { @readings.map(reading => F64(reading.
 
 // Returns how far the rim lies from true at its worst, sideways or up and down.
 pub fn Wheel.runout(self) -> F64 {
+  claim every bound: F64 {
+    (result <= bound) == (0.0 <= bound and every reading in @readings { reading.is_within(bound) })
+  }
+
   var worst = 0.0
-  for reading in @readings {
+  for at, reading in @readings {
+    invariant every bound: F64 {
+      (worst <= bound) == (0.0 <= bound and every done in @readings[..at] { done.is_within(bound) })
+    }
+
     worst = max(worst, max(reading.wobble.abs(), reading.hop.abs()))
   }
 
