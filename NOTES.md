@@ -1,10 +1,6 @@
 # Notes
 
 ## Open questions
-- Should the printed figures let the measured wobble grow with the tension? A list is checked both
-  ways, but `to` and the last two lines still take the wobble as fixed, and on a bent rim they're
-  off by what README.md says. Letting it grow is closer to the truth, but would move figures in the
-  owner's six cases by up to 4 N.
 - Does rule 2's tolerance of 1 N have to hold for every wheel that a file can describe? Odd parts
   can miss it, by what README.md says, and one such list left a spoke 2 N under its reserve. Four
   times the waves in the rim's shape would mend most of that, but would be slower, and move some
@@ -27,6 +23,8 @@
 6. If I'm told that a wheel is sound, or will be, then none of its spokes goes slack.
 7. I'm not told to buy a stronger wheel when even tension would save this one.
 8. A tension that no gauge could read, above 0 and under 10 N, is refused and never gets advice.
+9. After a list, the finished wheel stays within the printed span and the printed wobble, to within
+   rounding, whether the measured wobble grows or not.
 
 ## Other rules
 - A finished wheel keeps the tension limit both on the stand and on the road.

@@ -19,11 +19,11 @@ Slack when hitting a bump: spokes 8, 22.
 The rim is 1.30 mm out of true, and 0.50 mm is allowed.
 
 Turn 3 nipples:
-  spoke 8   left   tighten  3 quarter turns  from 380 N to 726 N
-  spoke 22  left   tighten  6 quarter turns  from 300 N to 894 N
-  spoke 31  right  loosen   3 quarter turns  from 1320 N to 1040 N
+  spoke 8   left   tighten  3 quarter turns  from 380 N to 727 N
+  spoke 22  left   tighten  6 quarter turns  from 300 N to 896 N
+  spoke 31  right  loosen   3 quarter turns  from 1320 N to 1041 N
 
-Every spoke will then stay between 179 N and 1387 N under all loads.
+Every spoke will then stay between 178 N and 1387 N under all loads.
 The rim will be 0.27 mm out of true, and 0.50 mm is allowed.
 ```
 
@@ -42,8 +42,9 @@ final one, so a spoke may read something else just after its own turn.
 
 A bend in the rim grows as the wheel gets tighter, and shrinks as it gets looser. A bump on the
 rim's wall doesn't, and a gauge can't tell the two apart. So every line and the finished wheel have
-to keep their limits both ways. The printed figures take the measured wobble as fixed, so on a bent
-rim `to` is often some 15 N off, and has been seen 110 N off, with the rim 0.4 mm from its figure.
+to keep their limits both ways. `to` is for a wobble that grows or shrinks, as a bend does. The last
+two lines are promises, so they hold both ways: the span runs from the lower of the two lows to the
+higher of the two highs, and the rim's figure is the larger of the two.
 
 The other wheels in wheels/ get the other answers: leave it alone, tension the whole wheel again,
 or get a stronger one. A list has at most 8 nipples, and `--most N` changes that, up to 24. With no
@@ -109,6 +110,10 @@ tensions are right is only tested.
   load but those that are named as folding the rim.
 - A list is in whole quarter turns, and names no spoke twice. Each line is the lowest-numbered of
   the remaining ones that's safe.
+- The span and the wobble that are promised after a list hold for the finished wheel, at every angle
+  that's tried under every load, both with the measured wobble fixed and with it growing or
+  shrinking. They're inside the wheel's limits, and the wheel that `to` is read from is the second
+  of those two. That they're no wider than they need be, and how they're printed, is only tested.
 
 **Checked on every run, and proved never to be skipped:**
 - A wheel is only called sound, or suggested, if each spoke stays between the reserve and the limit
@@ -152,5 +157,6 @@ rim beyond its allowed wobble counts as having no room at all.
 - Reading the file and printing the report. For drawn wheels, the printed advice is read back and
   compared with the advice that was checked. The plain solver then does what's printed, line by
   line, and rides the finished wheel under every load, mostly at angles that the program didn't try.
+  It does so with the wobble fixed and growing, and has to find the printed figures.
 
 Both solvers assume the same physics, and neither has been compared with a real wheel.

@@ -15,7 +15,8 @@ import ./wheel { Wheel }
 // How many newtons the search stays inside each limit, on each try.
 const margins = [1.0, 4.0, 16.0, 64.0]
 
-// `after` is the wheel once all of the adjustments are made.
+// `after` is the wheel once all of the adjustments are made, if its measured wobble is a bend.
+// `promise` holds whether it is or not.
 pub data Plan { adjustments: List<Adjustment>, after: Sound, promise: Promise }
 
 pub type Advice = leave_alone | adjust(Plan) | retension(Sound) | stronger_wheel
@@ -102,14 +103,14 @@ fn find_plan(wheel: Wheel, most: Int, minds_the_way: Bool = false) -> Plan? {
     lines = stand.order_of_work(quarters)
     adjusted = applied(wheel, lines else turns, :fixed) else continue
     prestress = adjusted.tensions()
-    after = Sound.of(adjusted) else continue
-    if not is_sound_if_elastic(wheel, lines else turns) {
+    if_fixed = Sound.of(adjusted) else continue
+    some(after) = sound_if_elastic(wheel, lines else turns) else {
       wobble = :elastic
       continue
     }
 
     if lines is some(adjustments) {
-      return Plan { adjustments, after, promise: Promise.of(after) }
+      return Plan { adjustments, after, promise: Promise.of_either(if_fixed, after) }
     }
 
     if minds_the_way {
@@ -122,6 +123,6 @@ fn find_plan(wheel: Wheel, most: Int, minds_the_way: Bool = false) -> Plan? {
   none
 }
 
-fn is_sound_if_elastic(wheel: Wheel, adjustments: [Adjustment]) -> Bool {
-  applied(wheel, adjustments, :elastic) is some(after) and Sound.of(after) is not none
+fn sound_if_elastic(wheel: Wheel, adjustments: [Adjustment]) -> Sound? {
+  Sound.of(try applied(wheel, adjustments, :elastic))
 }

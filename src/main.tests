@@ -35,11 +35,11 @@ test "a wheel that keeps coming back gets a short list" with scenarios {
   with_tool(() => {
     expect verdict_of("comeback") == """
       Turn 3 nipples:
-        spoke 8   left   tighten  3 quarter turns  from 380 N to 726 N
-        spoke 22  left   tighten  6 quarter turns  from 300 N to 894 N
-        spoke 31  right  loosen   3 quarter turns  from 1320 N to 1040 N
+        spoke 8   left   tighten  3 quarter turns  from 380 N to 727 N
+        spoke 22  left   tighten  6 quarter turns  from 300 N to 896 N
+        spoke 31  right  loosen   3 quarter turns  from 1320 N to 1041 N
 
-      Every spoke will then stay between 179 N and 1387 N under all loads.
+      Every spoke will then stay between 178 N and 1387 N under all loads.
       The rim will be 0.27 mm out of true, and 0.50 mm is allowed.
 
       """

@@ -34,3 +34,12 @@ pub fn Promise.of(sound: Sound) -> Promise {
 
   Promise { low, high, runout: sound.wheel.runout() }
 }
+
+// Returns the closest figures that hold for both wheels.
+pub fn Promise.of_either(one: Sound, other: Sound) -> Promise {
+  claim result.is_kept_by(one.wheel) and result.is_kept_by(other.wheel)
+  claim if identical(one.wheel.limits, other.wheel.limits) { result.is_within(one.wheel.limits) }
+
+  (a, b) = (Promise.of(one), Promise.of(other))
+  Promise { low: min(a.low, b.low), high: max(a.high, b.high), runout: max(a.runout, b.runout) }
+}

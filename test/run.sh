@@ -25,7 +25,7 @@ expect_text out 'The wheel is sound.'
 
 expect_exit 0 "$PROGRAM" "$wheels/comeback.wheel"
 expect_text out 'Slack when hitting a bump: spokes 8, 22.'
-expect_text out 'spoke 22  left   tighten  6 quarter turns  from 300 N to 894 N'
+expect_text out 'spoke 22  left   tighten  6 quarter turns  from 300 N to 896 N'
 
 expect_exit 0 "$PROGRAM" "$wheels/loose.wheel"
 expect_text out '1010 N on the right'

@@ -31,13 +31,13 @@ No spoke goes slack.
 The rim is 0.37 mm out of true, and 0.50 mm is allowed.
 
 Turn 7 nipples:
-  spoke 7   left   loosen  1 quarter turn  from 697 N to 482 N
-  spoke 8   right  loosen  1 quarter turn  from 1145 N to 996 N
-  spoke 12  right  loosen  1 quarter turn  from 1175 N to 973 N
-  spoke 10  right  loosen  1 quarter turn  from 1079 N to 849 N
-  spoke 20  right  loosen  1 quarter turn  from 1169 N to 982 N
-  spoke 22  right  loosen  1 quarter turn  from 1110 N to 911 N
-  spoke 24  right  loosen  1 quarter turn  from 1024 N to 828 N
+  spoke 7   left   loosen  1 quarter turn  from 697 N to 484 N
+  spoke 8   right  loosen  1 quarter turn  from 1145 N to 997 N
+  spoke 12  right  loosen  1 quarter turn  from 1175 N to 976 N
+  spoke 10  right  loosen  1 quarter turn  from 1079 N to 852 N
+  spoke 20  right  loosen  1 quarter turn  from 1169 N to 983 N
+  spoke 22  right  loosen  1 quarter turn  from 1110 N to 914 N
+  spoke 24  right  loosen  1 quarter turn  from 1024 N to 831 N
 
-Every spoke will then stay between 54 N and 1179 N under all loads.
+Every spoke will then stay between 53 N and 1179 N under all loads.
 The rim will be 0.30 mm out of true, and 0.50 mm is allowed.

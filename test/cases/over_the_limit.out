@@ -27,11 +27,11 @@ No spoke goes slack.
 The rim is 0.61 mm out of true, and 0.30 mm is allowed.
 
 Turn 5 nipples:
-  spoke 8   left   loosen   2 quarter turns  from 927 N to 693 N
-  spoke 2   left   tighten  1 quarter turn   from 1002 N to 873 N
-  spoke 11  right  loosen   2 quarter turns  from 985 N to 754 N
-  spoke 18  left   loosen   3 quarter turns  from 997 N to 739 N
-  spoke 19  right  loosen   2 quarter turns  from 1083 N to 942 N
+  spoke 8   left   loosen   2 quarter turns  from 927 N to 697 N
+  spoke 2   left   tighten  1 quarter turn   from 1002 N to 869 N
+  spoke 11  right  loosen   2 quarter turns  from 985 N to 758 N
+  spoke 18  left   loosen   3 quarter turns  from 997 N to 743 N
+  spoke 19  right  loosen   2 quarter turns  from 1083 N to 940 N
 
 Every spoke will then stay between 107 N and 1200 N under all loads.
 The rim will be 0.22 mm out of true, and 0.30 mm is allowed.

@@ -50,10 +50,10 @@ Slack when hitting a bump: spoke 9.
 The rim is 0.34 mm out of true, and 0.30 mm is allowed.
 
 Turn 4 nipples:
-  spoke 11  right  loosen   3 quarter turns  from 1074 N to 570 N
-  spoke 10  left   loosen   2 quarter turns  from 734 N to 435 N
-  spoke 19  right  tighten  1 quarter turn   from 1058 N to 1210 N
-  spoke 31  right  loosen   1 quarter turn   from 1091 N to 885 N
+  spoke 11  right  loosen   3 quarter turns  from 1074 N to 571 N
+  spoke 10  left   loosen   2 quarter turns  from 734 N to 434 N
+  spoke 19  right  tighten  1 quarter turn   from 1058 N to 1209 N
+  spoke 31  right  loosen   1 quarter turn   from 1091 N to 886 N
 
 Every spoke will then stay between 78 N and 1390 N under all loads.
 The rim will be 0.27 mm out of true, and 0.30 mm is allowed.

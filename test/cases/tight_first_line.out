@@ -45,9 +45,9 @@ Slack when hitting a bump: spokes 4, 13.
 The rim is 0.15 mm out of true, and 1.00 mm is allowed.
 
 Turn 3 nipples:
-  spoke 13  left   tighten  8 quarter turns  from 290 N to 742 N
-  spoke 14  right  tighten  5 quarter turns  from 1119 N to 1110 N
-  spoke 12  right  tighten  7 quarter turns  from 1167 N to 1436 N
+  spoke 13  left   tighten  8 quarter turns  from 290 N to 741 N
+  spoke 14  right  tighten  5 quarter turns  from 1119 N to 1111 N
+  spoke 12  right  tighten  7 quarter turns  from 1167 N to 1437 N
 
-Every spoke will then stay between 61 N and 1558 N under all loads.
+Every spoke will then stay between 60 N and 1559 N under all loads.
 The rim will be 0.84 mm out of true, and 1.00 mm is allowed.

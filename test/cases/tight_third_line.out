@@ -47,12 +47,12 @@ Slack when hitting a bump: spokes 26, 29.
 The rim is 0.68 mm out of true, and 0.30 mm is allowed.
 
 Turn 6 nipples:
-  spoke 2   right  loosen   3 quarter turns  from 1004 N to 833 N
-  spoke 6   right  loosen   4 quarter turns  from 1015 N to 666 N
-  spoke 22  right  loosen   4 quarter turns  from 994 N to 593 N
-  spoke 12  right  tighten  4 quarter turns  from 994 N to 1274 N
-  spoke 31  left   loosen   2 quarter turns  from 826 N to 383 N
-  spoke 32  right  tighten  3 quarter turns  from 983 N to 1195 N
+  spoke 2   right  loosen   3 quarter turns  from 1004 N to 835 N
+  spoke 6   right  loosen   4 quarter turns  from 1015 N to 668 N
+  spoke 22  right  loosen   4 quarter turns  from 994 N to 595 N
+  spoke 12  right  tighten  4 quarter turns  from 994 N to 1272 N
+  spoke 31  left   loosen   2 quarter turns  from 826 N to 385 N
+  spoke 32  right  tighten  3 quarter turns  from 983 N to 1193 N
 
 Every spoke will then stay between 50 N and 1391 N under all loads.
 The rim will be 0.28 mm out of true, and 0.30 mm is allowed.
