@@ -31,6 +31,12 @@ fn verdict_of(arguments: Str) -> Text {
   result.stdout.split_text("\n\n").list()[3..].join("\n\n")
 }
 
+// Runs a wheel from test/cases, and expects the report that's beside it.
+fn expect_case(name: Str) {
+  expect run_command("", input: case_file("{name}.wheel"))
+    == CommandResult { exit_code: 0, stdout: case_file("{name}.out") }
+}
+
 test "a wheel that keeps coming back gets a short list" with scenarios {
   with_tool(() => {
     expect verdict_of("comeback") == """
@@ -55,18 +61,12 @@ test "a list is printed in the order of work" with scenarios {
     "over_the_limit_and_slack",
     "already_safe",
   )
-  with_tool(() => {
-    expect run_command("", input: case_file("{name}.wheel"))
-      == CommandResult { exit_code: 0, stdout: case_file("{name}.out") }
-  })
+  with_tool(() => expect_case(name))
 }
 
 test "the figures after a list allow for a bend that grows, if there is one" with scenarios {
   name = each("no_wobble", "bent_by_loose_nipples", "bent_and_slack")
-  with_tool(() => {
-    expect run_command("", input: case_file("{name}.wheel"))
-      == CommandResult { exit_code: 0, stdout: case_file("{name}.out") }
-  })
+  with_tool(() => expect_case(name))
 }
 
 test "a list has up to 8 lines, and a longer one that's asked for is printed whole" with scenarios {
@@ -93,6 +93,11 @@ test "a wheel that no short list mends is to be tensioned again" with scenarios 
       """
     expect verdict_of("comeback --most 2") == verdict_of("loose --most 2")
   })
+}
+
+test "a wheel that's to be trued is told what to do if its rim won't be" with scenarios {
+  name = each("even_but_bent", "slack_and_barely_taut")
+  with_tool(() => expect_case(name))
 }
 
 test "the even tension goes by the file's own limit and reserve" with scenarios {
