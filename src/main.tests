@@ -203,6 +203,9 @@ fn expect_checked_verdict(seed: u32) -> Verdict {
   (wheel, most, printout) = run_drawn(seed)
   verdict = printout.verdict()
   expect verdict == checked_verdict(wheel_file.parse(file_of(wheel)), most)
+
+  // No reading shows that a rim is straight, and only even tensions take that for granted.
+  expect printout.doubts_the_rim() == (verdict is :even(_, _))
   verdict
 }
 

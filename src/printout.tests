@@ -60,6 +60,13 @@ pub fn Printout.span(self) -> Span {
   Span { low, high: @number_after("between {low} N and") }
 }
 
+// Returns whether the span is followed by what to do about a bent rim, and by nothing else.
+pub fn Printout.doubts_the_rim(self) -> Bool {
+  @text.ends_with(
+    " under all loads.\nIf the rim won't run true at these tensions, straighten or replace it.\n"
+  )
+}
+
 pub fn Printout.rows(self) -> List<Row> {
   var rows = List<Row>()
   for line in @text.split_text("\n\n").list()[1].lines()[1..] {
