@@ -5,9 +5,6 @@
   can miss it, by what README.md says, and one such list left a spoke 2 N under its reserve. Four
   times the waves in the rim's shape would mend most of that, but would be slower, and move some
   printed figures.
-- What should a bent rim be told, if no list mends it? With even tensions and 3 mm of wobble, it's
-  told "True it" and given even tensions. Nipples alone can't do both, so that takes for granted
-  that the rim is straightened or replaced. The advice could say so, or call for a new rim.
 - Should rule 7 count uneven tensions, or a rim that's off centre within its allowed wobble? It
   doesn't, so about one wheel in 2,000 is told to get a stronger one though a longer list saves it.
 - How far may a nipple be turned? A file gives no length of thread, so there's no limit, and very

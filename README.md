@@ -51,6 +51,11 @@ or get a stronger one. A list has at most 8 nipples, and `--most N` changes that
 file, it reads standard input. It exits with 0 for any answer, 2 for bad input and 3 if its output
 was lost, or quietly with 141 if that's because a pipe was closed.
 
+The even tensions for a whole wheel, and their span, take a straight rim for granted. Nipples alone
+can't both true a bent rim and keep them even, and a gauge's error hides how much of a wobble is in
+the rim itself. So that answer always ends: "If the rim won't run true at these tensions, straighten
+or replace it."
+
 ## Entering a wheel
 Copy a file from wheels/. Each line has a name and its numbers, and `#` starts a comment. The right
 side has the chain. Seen from there, spoke 1 is the first one clockwise from the valve.

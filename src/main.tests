@@ -89,6 +89,7 @@ test "a wheel that no short list mends is to be tensioned again" with scenarios 
         1010 N on the right
 
       Every spoke will then stay between 319 N and 1132 N under all loads.
+      If the rim won't run true at these tensions, straighten or replace it.
 
       """
     expect verdict_of("comeback --most 2") == verdict_of("loose --most 2")

@@ -113,7 +113,10 @@ pub fn verdict(wheel: Wheel, advice: Advice, most: Int) -> Text {
         "No list of up to {most.with_noun("nipple", "nipples")} was found to mend this wheel,"
           + " but it's strong enough. True it, and bring every spoke to:"
       span = tension_span(Promise.of(even))
-      "{paragraph(request)}  {left} on the left\n  {right} on the right\n\n{span}"
+
+      // A gauge's error hides how much of a wobble is in the rim itself, so this is always said.
+      if_bent = paragraph("If the rim won't run true at these tensions, straighten or replace it.")
+      "{paragraph(request)}  {left} on the left\n  {right} on the right\n\n{span}{if_bent}"
     }
     :stronger_wheel => paragraph(
       "A stronger wheel is needed. {shortfall(wheel)} Try a stiffer rim, more spokes or less"
