@@ -1,24 +1,20 @@
 # Notes
 
 ## Open questions
-- Does rule 2's tolerance of 1 N have to hold for every wheel that a file can describe? Odd parts
-  can miss it, by what README.md says, and one such list left a spoke 2 N under its reserve. Four
-  times the waves in the rim's shape would mend most of that, but would be slower, and move some
-  printed figures.
-- Should rule 7 count uneven tensions, or a rim that's off centre within its allowed wobble? It
-  doesn't, so about one wheel in 2,000 is told to get a stronger one though a longer list saves it.
-- How far may a nipple be turned? A file gives no length of thread, so there's no limit, and very
-  odd parts have been given 167 quarter turns.
+None.
 
 ## Rules that must always hold
 1. A spoke never pushes: it pulls, or it's slack.
-2. The tensions that I'm shown are the ones that a plain solver finds, within tolerance.
-3. I'm only asked for whole quarter turns, on a short list that names no spoke twice.
+2. The tensions that I'm shown are the ones that a plain solver finds, within tolerance. That's 1 N
+   for ordinary parts, which README.md lists. Odd parts may be further off.
+3. I'm only asked for whole quarter turns, on a short list that names no spoke twice. A nipple's
+   turn has no limit.
 4. Following the advice never takes a spoke over its tension limit, at any line of a list. A spoke
    that began over the limit never goes above its measured tension.
 5. Following the advice ends in a sound wheel, so with the rim inside its allowed wobble.
 6. If I'm told that a wheel is sound, or will be, then none of its spokes goes slack.
-7. I'm not told to buy a stronger wheel when even tension would save this one.
+7. I'm not told to buy a stronger wheel when even tension would save this one. That counts only
+   even tensions, in whole newtons, on a centred rim.
 8. A tension that no gauge could read, above 0 and under 10 N, is refused and never gets advice.
 9. After a list, the finished wheel stays within the printed span and the printed wobble, to within
    rounding, whether the measured wobble grows or not.

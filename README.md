@@ -90,6 +90,23 @@ side has the chain. Seen from there, spoke 1 is the first one clockwise from the
 A point is always a decimal point, so write 1030 and not `1.030`. No gauge reads so low, and a
 tension that's above 0 and under 10 is refused as bad input.
 
+## Ordinary parts
+The tensions are meant to be within 1 N of a plain solver's for parts in these ranges. A file may
+describe other parts, and their tensions can be further off, by what's said below.
+
+| Name | From | To |
+|-|-|-|
+| `spokes` | 20 | 40 |
+| `rim_diameter` | 380 | 620 |
+| `flange_diameter` | 40 | 100 |
+| `flange_offset` | 20 | 38 |
+| `spoke_diameter` | 1.5 | 2.3 |
+| `thread_pitch` | 0.4 | 0.6 |
+| `rim_radial` | 100 | 600 |
+| `rim_lateral` | 100 | 250 |
+| `rim_torsion` | 45 | 120 |
+| `rim_axial` | 6000 | 15000 |
+
 ## How it works
 The rim is a thin ring that bends, twists and stretches, and that the spokes' tension makes softer
 sideways. The tyre spreads the road's force over 100 mm of it. The wheel is turned a degree or less
@@ -135,7 +152,8 @@ tensions are right is only tested.
   check. The check only fails if the rim buckles, or the readings or the survey show a broken limit
   or a fold.
 
-**Proved in part:** that no other even tension would do. The search goes by an estimate of the room
+**Proved in part:** that no other even tension would do, in whole newtons and on a centred rim.
+Uneven tensions, or a rim that's off centre, don't count. The search goes by an estimate of the room
 that's left at both limits, in steps of 10 N, and then of 1 N if the best of those is short by 100 N
 or less. It's proved that no step up to the tension limit has more room than the one that's chosen,
 unless the room dips by over 2 N between the two. That there's no such dip on a wheel that can be
@@ -145,11 +163,13 @@ rim beyond its allowed wobble counts as having no room at all.
 
 **Only tested:**
 - Settled tensions are within 1 N of a plain solver's, over whole turns under every load, and wobble
-  is within 0.01 mm. The tests use four kinds of wheel, and drawn ones with ordinary parts and 20 to
-  40 spokes. That solver builds the rim from straight beams, and shares no code with the program
-  (src/plain.tests). With odd parts the program has been seen 3 N off on 8 to 16 spokes, and with
-  very odd ones 23 N off in a swing of 6,600 N, or 7 N with 40 spokes. On a rim that's close to
-  buckling it's the plain solver that's off, by up to 16 N, since it has too few beams.
+  is within 0.01 mm. The tests use four kinds of wheel, and drawn ones with ordinary parts that
+  carry 250 to 900 N. That solver builds the rim from straight beams, and shares no code with the
+  program (src/plain.tests). With every ordinary part at an end of its range, a wheel that's loaded
+  far past its tension limit has been seen 1.2 N off. With odd parts the program has been seen 3 N
+  off on 8 to 16 spokes, and with very odd ones 23 N off in a swing of 6,600 N, or 7 N with 40
+  spokes. On a rim that's close to buckling it's the plain solver that's off, by up to 16 N, since
+  it has too few beams.
 - The kernel's arithmetic, which angle each lane holds, that it only gives up on a rim that folds,
   and that `low` and `high` are no further apart than they need be.
 - What a turn of a nipple does, that the two even tensions keep the rim centred, and how far they

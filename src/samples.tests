@@ -74,7 +74,8 @@ pub fn retensioned(take wheel: Wheel, tension: fn(Int, F64) -> F64) -> Wheel {
   changed
 }
 
-// Ordinary parts are those that a shop sees, and odd ones are most of what a file may have.
+// Ordinary parts are those that a shop sees, and README.md lists their ranges. Odd ones are most of
+// what a file may have.
 pub type Parts = ordinary | odd
 
 // Draws from the range for these parts, with each doubling as likely as any other.
