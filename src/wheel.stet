@@ -95,16 +95,13 @@ pub fn Wheel.tensions(self) -> List<F64> { @readings.map(reading => F64(reading.
 
 // Returns how far the rim lies from true at its worst, sideways or up and down.
 pub fn Wheel.runout(self) -> F64 {
+  // It's the least bound that every reading is within.
   claim every bound: F64 {
     (result <= bound) == (0.0 <= bound and every reading in @readings { reading.is_within(bound) })
   }
 
   var worst = 0.0
-  for at, reading in @readings {
-    invariant every bound: F64 {
-      (worst <= bound) == (0.0 <= bound and every done in @readings[..at] { done.is_within(bound) })
-    }
-
+  for reading in @readings {
     worst = max(worst, max(reading.wobble.abs(), reading.hop.abs()))
   }
 
