@@ -10,14 +10,19 @@ None.
 3. I'm only asked for whole quarter turns, on a short list that names no spoke twice. A nipple's
    turn has no limit.
 4. Following the advice never takes a spoke over its tension limit, at any line of a list. A spoke
-   that began over the limit never goes above its measured tension.
+   that began over the limit never goes above its measured tension. With `readings`, that holds with
+   each spoke off by its doubt: it's under the limit, or no tighter than it began.
 5. Following the advice ends in a sound wheel, so with the rim inside its allowed wobble.
 6. If I'm told that a wheel is sound, or will be, then none of its spokes goes slack.
 7. I'm not told to buy a stronger wheel when even tension would save this one. That counts only
-   even tensions, in whole newtons, on a centred rim.
+   even tensions, in whole newtons, on a centred rim, and with no doubt.
 8. A tension that no gauge could read, above 0 and under 10 N, is refused and never gets advice.
 9. After a list, the finished wheel stays within the printed span and the printed wobble, to within
    rounding, whether the measured wobble grows or not.
+10. A wheel that's called sound, or finished from a list, keeps its reserve, its limit and any
+    printed span with each spoke off by its doubt, either way. Turns and loads leave a doubt as it is.
+11. Straight after its own turn, a spoke that's off by its doubt reads within the printed range.
+12. No reading or tension is ever guessed from beyond the gauge's chart.
 
 ## Other rules
 - A finished wheel keeps the tension limit both on the stand and on the road.
@@ -43,3 +48,8 @@ None.
   or the rim is still moving after 100,000 sweeps.
 - A wheel that's radial on both sides is refused, since the model can't drive it.
 - Each number has a wide range, which is there to catch a wrong unit. The message gives the range.
+- A reading needn't be a multiple of `gauge_step`, and a pair of `gauge` may be split over two lines.
+- A step with an exponent has the decimals that it would have without one, so 5e-1 has one.
+- If a chart doesn't end on a multiple of the step, a tension that's on the chart may be given a
+  reading up to half a step past that end, since that's what the gauge would show.
+- A target that's off the chart has no reading, so only the other side's can be too coarse.
