@@ -42,6 +42,7 @@ pub fn listed(quarters: [Int]) -> List<Adjustment> {
 pub fn applied(wheel: Wheel, adjustments: [Adjustment], wobble: Wobble) -> Wheel? {
   claim if result is some(after) {
     identical(after, Wheel { ..wheel, readings: after.readings })
+      and every i, before in wheel.readings { identical(after.readings[i].doubt, before.doubt) }
   }
 
   stand = try Stand.of(wheel)
@@ -61,6 +62,7 @@ pub fn applied(wheel: Wheel, adjustments: [Adjustment], wobble: Wobble) -> Wheel
       tension: try Tension.of(before.tension + change.tensions[i]),
       wobble: before.wobble + change.wobbles[i],
       hop: before.hop + change.hops[i],
+      doubt: before.doubt,
     })
   }
 

@@ -4,8 +4,8 @@ import ./harm {
 }
 import ./plain { balanced_tensions, pulled_runout, wheel_after }
 import ./samples {
-  Kind, Parts, case_wheel, drawn_wheel, even_tensions, loosened_wheel, retensioned, wheel_of,
-  wheel_with,
+  Kind, Parts, case_wheel, doubted, drawn_wheel, even_tensions, loosened_wheel, retensioned,
+  wheel_of, wheel_with,
 }
 
 fn kind_of(advice: Advice) -> Text {
@@ -129,6 +129,19 @@ test "a list brings a spoke up to the wheel's own reserve" {
   :adjust(plan) = advise(wheel, 8) else panic("spoke 1 drops to 24 N on a bump")
   expect_harmless(wheel, plan)
   expect advise(Wheel { ..wheel, limits: wheel_with(["reserve 20"]).limits }, 8) is :leave_alone
+}
+
+test "a list leaves room for a spoke's doubt, and the promised span takes it in" {
+  wheel = doubted(wheel_with([]), 0, 300.0)
+  :adjust(plan) = advise(wheel, 8) else panic("spoke 1 rises to 1156 N, and may be 300 N tighter")
+  range = plan.after.survey.spokes[0].overall
+  expect 50.0 <= plan.promise.low <= range.low - 300.0
+  expect range.high + 300.0 <= plan.promise.high <= 1400.0
+}
+
+test "a doubt that leaves no room gets the even tensions, and not a stronger wheel" {
+  :retension(even) = advise(doubted(wheel_with([]), 0, 400.0), 8) else panic("it's strong enough")
+  expect even.wheel == rebuild.best_even(wheel_with([]))
 }
 
 test "the even tensions are balanced, and sound by the plain solver" {

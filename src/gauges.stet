@@ -2,7 +2,7 @@
 //
 // In a sound wheel no spoke goes slack, so every effect simply adds up, and each rule becomes a
 // window that some gauge has to stay in. There's a gauge for the tension, the wobble and the hop at
-// each spoke. A tension's window is what the limits leave after the spoke's swing.
+// each spoke. A tension's window is what the limits leave after the spoke's swing and its doubt.
 import ./loads { Load }
 import ./response { Effect, Response }
 import ./wheel { Side, Wheel, pattern_size }
@@ -57,8 +57,8 @@ pub fn Gauges.of(wheel: Wheel, response: Response, margin: F64, growth: Effect? 
     (drop, rise) = swings[i % pattern_size]
     gauges.push(Gauge {
       value: reading.tension,
-      low: limits.reserve - drop,
-      high: limits.tension - rise,
+      low: limits.reserve - drop + reading.doubt,
+      high: limits.tension - rise - reading.doubt,
       ideal: usual[Int(wheel.build.side(i))],
     })
 

@@ -1,4 +1,4 @@
-import ./samples { retensioned, wheel_of, wheel_with }
+import ./samples { doubted, retensioned, wheel_of, wheel_with }
 import ./survey { Survey }
 
 fn gauges_of(wheel: Wheel) -> Gauges? {
@@ -20,6 +20,15 @@ test "a tension is outside its window by as much as the survey takes it past a l
   spokes = (try Survey.of(wheel)).spokes
   expected = (50.0 - spokes[9].overall.low).hypot(spokes[28].overall.high - 1400.0)
   expect F64((try measured_score(wheel)).excess).sqrt().is_near(expected, 0.01)
+}
+
+test "a tension's window is narrower by its doubt, at both ends" {
+  wheel =
+    retensioned(wheel_with([]), (i, tension) => if i == 0 { each(570.0, 1350.0) } else { tension })
+  outside = F64((try measured_score(wheel)).excess).sqrt()
+  expect F64((try measured_score(doubted(wheel, 0, 30.0))).excess)
+    .sqrt()
+    .is_near(outside + 30.0, 0.01)
 }
 
 test "wobble and hop only count beyond what's allowed" {

@@ -1,16 +1,16 @@
 // The figures that a mechanic is promised for the finished wheel.
 import ./loads { Load }
 import ./sound { Sound }
-import ./survey { rolls_between }
+import ./survey { surely_rolls_between }
 import ./wheel { Limits, Wheel }
 
-// `low` and `high` are the span of every spoke's tension under all loads.
+// `low` and `high` are the span of every spoke's tension under all loads, widened by its doubt.
 pub data Promise { low: F64, high: F64, runout: F64 }
 
 // Each spoke stays in the span, at every angle under every load, and the rim is no further out.
 pub spec fn Promise.is_kept_by(self, wheel: Wheel) -> Bool {
   (every load: Load {
-    every spoke in 0..wheel.readings.size { rolls_between(wheel, load, spoke, @low, @high) }
+    every spoke in 0..wheel.readings.size { surely_rolls_between(wheel, load, spoke, @low, @high) }
   }) and every reading in wheel.readings { reading.is_within(@runout) }
 }
 
@@ -26,10 +26,12 @@ pub fn Promise.of(sound: Sound) -> Promise {
     invariant low >= sound.wheel.limits.reserve and (at == 0 or high <= sound.wheel.limits.tension)
     invariant high >= 0.0 and (at > 0 or high == 0.0)
     invariant every i in 0..at {
-      low <= sound.survey.spokes[i].overall.low and sound.survey.spokes[i].overall.high <= high
+      low <= sound.survey.spokes[i].overall.low - sound.wheel.readings[i].doubt
+        and sound.survey.spokes[i].overall.high + sound.wheel.readings[i].doubt <= high
     }
 
-    (low, high) = (min(low, strain.overall.low), max(high, strain.overall.high))
+    doubt = sound.wheel.readings[at].doubt
+    (low, high) = (min(low, strain.overall.low - doubt), max(high, strain.overall.high + doubt))
   }
 
   Promise { low, high, runout: sound.wheel.runout() }

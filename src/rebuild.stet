@@ -13,8 +13,8 @@ const most_between_steps = 100.0
 // The looser side is rounded to whole newtons, which makes the room ripple by less than this.
 const ripple = 2.0
 
-// The same parts, limits and load, with one tension for each side, and a rim that's only as far out
-// as those tensions pull it.
+// The same parts, limits and load, with one tension for each side and no doubt, and a rim that's
+// only as far out as those tensions pull it.
 pub spec fn is_rebuilt(even: Wheel, wheel: Wheel) -> Bool {
   pulled = pulled_runout(wheel.build, even.tensions())
   identical(even, Wheel { ..wheel, readings: even.readings })
@@ -22,6 +22,7 @@ pub spec fn is_rebuilt(even: Wheel, wheel: Wheel) -> Bool {
       identical(pulled.wobbles.get(i), some(reading.wobble))
         and identical(pulled.hops.get(i), some(reading.hop))
         and reading.tension == even.readings[i % 2].tension
+        and reading.doubt == 0.0
     }
 }
 

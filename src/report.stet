@@ -40,7 +40,7 @@ fn spoke_table(wheel: Wheel, survey: Survey) -> Text {
       strain.overall.swing().to_fixed(0),
       strain.rolling.map(range => range.swing().to_fixed(0)) else "-",
       bar(strain, at_rest, limit),
-      remarks(wheel, strain).join(", "),
+      remarks(wheel, strain, wheel.readings[i].doubt).join(", "),
     ])
   }
 
@@ -62,15 +62,15 @@ fn cell(tension: F64, limit: F64) -> Int {
   (tension / limit * F64(bar_width)).floor().to_int_clamped(0, bar_width - 1)
 }
 
-fn remarks(wheel: Wheel, strain: Strain) -> List<Text> {
+fn remarks(wheel: Wheel, strain: Strain, doubt: F64) -> List<Text> {
   var found = List<Text>()
   if not strain.slack_under.is_empty() {
     found.push("SLACK")
-  } else if strain.overall.low < wheel.limits.reserve {
+  } else if strain.overall.low - doubt < wheel.limits.reserve {
     found.push("nearly slack")
   }
 
-  if strain.overall.high > wheel.limits.tension { found.push("too tight") }
+  if strain.overall.high + doubt > wheel.limits.tension { found.push("too tight") }
   found
 }
 

@@ -1,4 +1,4 @@
-import ./samples { retensioned, wheel_with }
+import ./samples { doubted, retensioned, wheel_with }
 
 fn findings_for(wheel: Wheel) -> Text { findings(wheel, Survey.of(wheel)) }
 
@@ -28,6 +28,14 @@ test "spokes that are slack, nearly slack or too tight are marked" {
   expect row(text, 29).ends_with("=| too tight")
   expect text.contains("Slack when rolling: spoke 1.\n")
   expect text.contains("Slack when hitting a bump: spokes 1, 10.\n")
+}
+
+test "a spoke's doubt changes its remarks, and none of its figures" {
+  wheel = wheel_with([])
+  figures = row(findings_for(wheel), 1)
+  expect row(findings_for(doubted(wheel, 0, 240.0)), 1) == figures
+  expect row(findings_for(doubted(wheel, 0, 250.0)), 1) == "{figures} too tight"
+  expect row(findings_for(doubted(wheel, 0, 500.0)), 1) == "{figures} nearly slack, too tight"
 }
 
 test "a wheel that's overloaded or buckles is described" {

@@ -74,6 +74,12 @@ pub fn retensioned(take wheel: Wheel, tension: fn(Int, F64) -> F64) -> Wheel {
   changed
 }
 
+pub fn doubted(take wheel: Wheel, spoke: Int, doubt: F64) -> Wheel {
+  var changed = wheel
+  changed.readings[spoke].doubt = doubt
+  changed
+}
+
 // Ordinary parts are those that a shop sees, and README.md lists their ranges. Odd ones are most of
 // what a file may have.
 pub type Parts = ordinary | odd

@@ -1,6 +1,6 @@
 // The check that a wheel has to pass before it's called sound, or suggested.
 import ./loads { Load }
-import ./survey { Survey, rolls_between }
+import ./survey { Survey, surely_rolls_between }
 import ./wheel { Limits, Wheel }
 
 // A wheel that has passed. Only this module can make one.
@@ -12,11 +12,12 @@ pub type Sound { pub readonly wheel: Wheel, pub readonly survey: Survey }
     strain.overall.low > 0.0 and strain.slack_under.is_empty()
   }
 
-// Under every load and at every angle, each spoke pulls between its reserve and its limit.
+// Under every load and at every angle, each spoke pulls between its reserve and its limit, even if
+// it's off by its doubt.
 pub spec fn is_sound_on_the_road(wheel: Wheel) -> Bool {
   every load: Load {
     every spoke in 0..wheel.readings.size {
-      rolls_between(wheel, load, spoke, wheel.limits.reserve, wheel.limits.tension)
+      surely_rolls_between(wheel, load, spoke, wheel.limits.reserve, wheel.limits.tension)
     }
   }
 }
@@ -24,11 +25,13 @@ pub spec fn is_sound_on_the_road(wheel: Wheel) -> Bool {
 pub spec fn keeps_limits(limits: Limits, wheel: Wheel, survey: Survey) -> Bool {
   survey.folds_under.is_empty()
     and survey.spokes.size == wheel.readings.size
-    and (every strain in survey.spokes {
-      strain.overall.low >= limits.reserve and strain.overall.high <= limits.tension
+    and (every spoke, strain in survey.spokes {
+      doubt = wheel.readings[spoke].doubt
+      strain.overall.low - doubt >= limits.reserve and strain.overall.high + doubt <= limits.tension
     })
     and every reading in wheel.readings {
-      limits.reserve <= reading.tension <= limits.tension
+      reading.tension - reading.doubt >= limits.reserve
+        and reading.tension + reading.doubt <= limits.tension
         and reading.wobble.abs() <= limits.wobble
         and reading.hop.abs() <= limits.wobble
     }
@@ -49,14 +52,16 @@ pub fn Sound.of(wheel: Wheel) -> Sound? {
   limits = wheel.limits
   for reading in wheel.readings {
     is_true = reading.wobble.abs() <= limits.wobble and reading.hop.abs() <= limits.wobble
-    if not (is_true and limits.reserve <= reading.tension <= limits.tension) { return none }
+    (low, high) = (reading.tension - reading.doubt, reading.tension + reading.doubt)
+    if not (is_true and low >= limits.reserve and high <= limits.tension) { return none }
   }
 
   survey = try Survey.of(wheel)
   if not survey.folds_under.is_empty() { return none }
-  for strain in survey.spokes {
-    range = strain.overall
-    if not (range.low >= limits.reserve and range.high <= limits.tension) { return none }
+  for spoke, strain in survey.spokes {
+    doubt = wheel.readings[spoke].doubt
+    (low, high) = (strain.overall.low - doubt, strain.overall.high + doubt)
+    if not (low >= limits.reserve and high <= limits.tension) { return none }
   }
 
   Sound { wheel, survey }

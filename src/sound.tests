@@ -1,4 +1,4 @@
-import ./samples { retensioned, wheel_with }
+import ./samples { doubted, retensioned, wheel_with }
 
 fn with_first_spoke_at(first: F64) -> Wheel {
   retensioned(wheel_with([]), (i, tension) => if i == 0 { first } else { tension })
@@ -11,6 +11,13 @@ test "a spoke has to keep its reserve, and stay under the limit when it's loaded
   expect Sound.of(with_first_spoke_at(630.0)) is not none
   expect Sound.of(with_first_spoke_at(1300.0)) is not none
   expect Sound.of(with_first_spoke_at(1310.0)) is none
+}
+
+test "a spoke has to stay inside both limits by its own doubt" {
+  wheel = with_first_spoke_at(each(650.0, 1280.0))
+  expect Sound.of(doubted(wheel, 0, 20.0)) is not none
+  expect Sound.of(doubted(wheel, 0, 30.0)) is none
+  expect Sound.of(doubted(wheel, 1, 30.0)) is not none
 }
 
 test "the rim has to be true in every direction" {

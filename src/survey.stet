@@ -43,6 +43,30 @@ pub spec fn rolls_between(wheel: Wheel, load: Load, spoke: Int, low: F64, high: 
     and stays_between(Lanes(wheel, response, load), spoke, low, high)
 }
 
+// It's still true of the wheel with that spoke off by its doubt, either way.
+pub spec fn surely_rolls_between(
+  wheel: Wheel,
+  load: Load,
+  spoke: Int,
+  low: F64,
+  high: F64,
+) -> Bool {
+  rolls_between(wheel, load, spoke, low, high)
+    and 0 <= spoke < wheel.readings.size
+    and Response.of(wheel.build, wheel.tensions()) is some(response)
+    and stays_clear(Lanes(wheel, response, load), spoke, wheel.readings[spoke].doubt, low, high)
+}
+
+spec fn stays_clear(lanes: Lanes, spoke: Int, doubt: F64, low: F64, high: F64) -> Bool {
+  every angle in 0..lanes.angle_count {
+    lane = angle % lane_count
+    lanes.settle(angle - lane) is some(rows)
+      and 0 <= spoke < rows.size
+      and low <= rows[spoke][lane] - doubt
+      and rows[spoke][lane] + doubt <= high
+  }
+}
+
 // Returns none if the rim buckles at the wheel's own tensions.
 pub fn Survey.of(wheel: Wheel) -> Survey? {
   claim if result is some(found) { found.spokes.size == wheel.readings.size }

@@ -9,6 +9,10 @@ const steel_modulus = 206_000.0  // N/mm²
 // A spoke pulls, or it's slack. It never pushes.
 pub type Tension = F64 where it >= 0.0
 
+// How far a spoke's real tension may be from its figure, either way, since a gauge is read in
+// steps. No turn or load changes it, and no chart goes past 5000 N.
+pub type Doubt = F64 where 0.0 <= it <= 5000.0
+
 // Crossed spokes repeat in fours: each flange has one that leads and one that trails.
 pub const pattern_size = 4
 pub type SpokeCount = Int where 8 <= it <= 144 and it % pattern_size == 0
@@ -34,7 +38,7 @@ pub data Build {
 
 // What a mechanic measures at one spoke on the stand. `wobble` is how far the rim lies to the right
 // of true, and `hop` is how far it lies outward.
-pub data Reading { tension: Tension, wobble: F64, hop: F64 }
+pub data Reading { tension: Tension, wobble: F64, hop: F64, doubt: Doubt = 0.0 }
 
 pub spec fn Reading.is_within(self, runout: F64) -> Bool {
   @wobble.abs() <= runout and @hop.abs() <= runout
