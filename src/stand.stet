@@ -15,12 +15,14 @@ const most_passes = 50
 // `wheel` is as it was measured, and `quarter_turns` are for the stiffness that it had then.
 pub type Stand { pub readonly wheel: Wheel, quarter_turns: List<Effect> }
 
-// With these lines done, no spoke pulls more than both its limit and what it measured.
+// With these lines done, each spoke is under its limit by its doubt, or no tighter than it
+// measured.
 spec fn Stand.is_safe_with(self, done: [Adjustment], wobble: Wobble) -> Bool {
   @tensions_after(done, wobble) is some(tensions)
     and tensions.size == @wheel.readings.size
     and every i, tension in tensions {
-      tension <= @wheel.limits.tension or tension <= @wheel.readings[i].tension
+      measured = @wheel.readings[i]
+      tension <= @wheel.limits.tension - measured.doubt or tension <= measured.tension
     }
 }
 
@@ -136,9 +138,11 @@ simd fn excess_over(ceilings: [F64], take tensions: List<F64>) -> F64 {
   math.dot(over, over)
 }
 
-// A spoke that measured over the limit may stay there on the way, but mustn't get any tighter.
+// A spoke that measured over the limit, or within its doubt of it, may stay there on the way, but
+// mustn't get any tighter.
 fn Stand.ceiling(self, spoke: Int) -> F64 {
-  (measured, limit) = (F64(@wheel.readings[spoke].tension), @wheel.limits.tension)
+  reading = @wheel.readings[spoke]
+  (measured, limit) = (F64(reading.tension), @wheel.limits.tension - reading.doubt)
   if measured <= limit { limit } else { measured }
 }
 

@@ -1,7 +1,7 @@
 import random
 import ./adjustments { applied }
 import ./plain
-import ./samples { Kind, Parts, case_wheel, drawn_wheel, retensioned, wheel_of }
+import ./samples { Kind, Parts, case_wheel, doubted, drawn_wheel, retensioned, wheel_of }
 
 // Returns how many spokes the turns leave slack.
 fn compare_with_plain(wheel: Wheel, quarters: [Int]) -> Int {
@@ -159,6 +159,17 @@ test "a spoke may reach its limit, or what it measured if that's more, and go no
   over = retensioned(wheel_of(:town), (i, tension) => if i == 0 { 1600.0 } else { tension })
   expect order_for(over, [(2, 1)]) == [2]
   expect order_for(over, [(2, -1)]) is none
+}
+
+test "a spoke stays under its limit by its doubt, unless it's no tighter than it measured" {
+  wheel = wheel_of(:town)
+  room = 1400.0 - (try (try Stand.of(wheel)).tensions_after(listed([2]), :fixed))[0]
+  expect order_for(doubted(wheel, 0, room - 0.01), [(0, 2)]) == [0]
+  expect order_for(doubted(wheel, 0, room + 0.01), [(0, 2)]) is none
+
+  // It measures 1060 N, so with this doubt it may be over the limit already.
+  expect order_for(doubted(wheel, 0, 400.0), [(2, 1)]) == [2]
+  expect order_for(doubted(wheel, 0, 400.0), [(2, -1)]) is none
 }
 
 test "the excess on the way is 0 for turns that have an order, and grows as they get further off" {
