@@ -162,6 +162,20 @@ test "a tension that no gauge could read is bad input" with scenarios {
   })
 }
 
+test "a reading that's off the chart, or a chart that's short, is bad input" with scenarios {
+  (name, message) = each(
+    ("off_the_chart", "line 16: readings: spoke 6 reads 9.5, which is off the chart"),
+    (
+      "chart_in_kilograms",
+      "line 13: gauge ends at 173 N, and has to reach the tension_limit of 1400 N",
+    ),
+  )
+  with_tool(() => {
+    expect run_command("", input: case_file("{name}.wheel"))
+      == CommandResult { exit_code: 2, stderr: "spokes: {message}\n" }
+  })
+}
+
 test "a reader that goes away ends the tool with 141" with scenarios {
   with_tool(() => {
     process = start_command("sound")

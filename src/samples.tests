@@ -6,6 +6,7 @@ import ./wheel { Build, Burden, Flange, Limits, Reading, Rim, Wheel }
 import ./wheel_file
 
 const sound_file: [u8] = embed "../wheels/sound.wheel"
+const gauged_file: [u8] = embed "../test/cases/sound_in_readings.wheel"
 const case_files = embed "../test/cases/"
 
 pub fn case_file(name: Str) -> Text {
@@ -16,14 +17,19 @@ pub fn case_file(name: Str) -> Text {
 pub fn case_wheel(name: Str) -> Wheel { wheel_file.parse(case_file("{name}.wheel")) }
 
 // Returns the sound wheel's file, with these lines in place of any that have the same names.
-pub fn file_with(changes: [Str]) -> Text {
+pub fn file_with(changes: [Str]) -> Text { changed_file(sound_file, changes) }
+
+fn changed_file(file: [u8], changes: [Str]) -> Text {
   names = changes.map(change => change.cut(' ').0)
-  original = sound_file.utf8_lossy()
+  original = file.utf8_lossy()
   kept = original.lines().filter(line => not names.has(line.cut(' ').0))
   "{changes.join("\n")}\n{kept.join("\n")}\n"
 }
 
 pub fn wheel_with(changes: [Str]) -> Wheel { wheel_file.parse(file_with(changes)) }
+
+// Returns the same for the sound wheel as a gauge reads it.
+pub fn gauged_file_with(changes: [Str]) -> Text { changed_file(gauged_file, changes) }
 
 // Returns a line that gives every spoke on a side the same tension.
 pub fn even_tensions(count: Int, left: Int, right: Int) -> Text {

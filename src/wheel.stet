@@ -3,6 +3,7 @@
 // Spokes are counted from 0 at the valve, in the direction that the wheel rolls. The user counts
 // them from 1.
 import math { tau }
+import ./chart { Chart }
 
 const steel_modulus = 206_000.0  // N/mm²
 
@@ -51,8 +52,14 @@ pub data Limits { tension: F64, wobble: F64, reserve: F64 } where reserve > 0.0
 // `weight` is what rests on this wheel, and a bump multiplies it by `bump`.
 pub data Burden { weight: F64, bump: F64 }
 
-pub data Wheel { build: Build, readings: List<Reading>, limits: Limits, burden: Burden }
-  where readings.size == build.spoke_count
+// `chart` is none if the tensions were given in newtons.
+pub data Wheel {
+  build: Build,
+  readings: List<Reading>,
+  limits: Limits,
+  burden: Burden,
+  chart: Chart? = none,
+} where readings.size == build.spoke_count
 
 // A force or a movement at a point of the rim: outward, along the rim as it rolls, and to the
 // right.

@@ -1,4 +1,5 @@
 // Reads a wheel file, which has a name and its values on each line. README.md lists the names.
+import ./chart { Chart }
 import ./wheel { Build, Burden, Flange, Limits, Reading, Rim, Side, SpokeCount, Wheel }
 
 const gravity = 9.81
@@ -10,10 +11,11 @@ const least_tension = 10.0
 pub data Mistake { line: Int?, message: Text }
 
 // How many values a field has. A `per_side` field may give one value for both sides, and a
-// `per_spoke` field may go on over several lines.
-type Shape = single | per_side | per_spoke
+// `per_spoke` or `pairs` field may go on over several lines.
+type Shape = single | per_side | per_spoke | pairs
 
 // The ranges are there to catch a wrong unit, and are meant to be wide enough for any bicycle.
+// `gauge` has the range of a pair's newtons, and `readings` that of its reading.
 table Field       | shape: Shape | unit: Str | low: F64 | high: F64 | preset: F64? {
   spokes          | :single      | ""        | 8.0      | 144.0     | none
   cross           | :per_side    | ""        | 0.0      | 18.0      | none
@@ -35,12 +37,22 @@ table Field       | shape: Shape | unit: Str | low: F64 | high: F64 | preset: F6
   rear_share      | :single      | " %"      | 10.0     | 100.0     | 65.0
   bump            | :single      | ""        | 1.0      | 10.0      | 2.0
   tensions        | :per_spoke   | " N"      | 0.0      | 5000.0    | none
+  gauge           | :pairs       | " N"      | 10.0     | 5000.0    | none
+  gauge_step      | :single      | ""        | 0.001    | 10.0      | none
+  readings        | :per_spoke   | ""        | 0.0      | 1000.0    | none
   wobble          | :per_spoke   | " mm"     | -30.0    | 30.0      | 0.0
   hop             | :per_spoke   | " mm"     | -30.0    | 30.0      | 0.0
 }
 
-// `line` is where the field first appears.
-type Entry { line: Int, values: List<F64> }
+// These come together, in place of `tensions`.
+const gauge_fields = [Field.gauge, :gauge_step, :readings]
+
+// A value as it was written.
+type Word { line: Int, text: Text }
+
+// `line` is where the field first appears. `gauge` and `readings` have no `values`, since their
+// words can only be judged once the whole chart is there.
+type Entry { line: Int, words: List<Word> = [], values: List<F64> = [] }
 
 // What a file says, with each number in its range but not yet compared with the others.
 type Sheet { entries: Map<Field, Entry> = Map(), first_side: Side? = none }
@@ -63,14 +75,16 @@ pub fn parse(text: Str) -> Wheel {
   }
 
   build = sheet.build()
-  tensions = sheet.per_spoke(:tensions, build.spoke_count)
+  chart = sheet.chart()
+  tensions = sheet.tensions(chart, build.spoke_count)
   wobbles = sheet.per_spoke(:wobble, build.spoke_count)
   hops = sheet.per_spoke(:hop, build.spoke_count)
   readings = List.filled_by(build.spoke_count, i => {
-    Reading { tension: tensions[i], wobble: wobbles[i], hop: hops[i] }
+    (tension, doubt) = tensions[i]
+    Reading { tension, wobble: wobbles[i], hop: hops[i], doubt }
   })
 
-  Wheel { build, readings, limits: sheet.limits(), burden: sheet.burden() }
+  Wheel { build, readings, limits: sheet.limits(), burden: sheet.burden(), chart }
 }
 
 fn Sheet.add(edit self, line: Int, name: Str, words: [Str]) {
@@ -82,7 +96,7 @@ fn Sheet.add(edit self, line: Int, name: Str, words: [Str]) {
   }
 
   field = Field.from_name(name) else fail Mistake { line, message: "nothing is called {name}" }
-  if @entries.has(field) and field.shape is not :per_spoke {
+  if @entries.has(field) and field.shape is :single | :per_side {
     fail Mistake { line, message: "{name} is given twice" }
   }
 
@@ -90,19 +104,33 @@ fn Sheet.add(edit self, line: Int, name: Str, words: [Str]) {
     :single => (words.size == 1, "one number")
     :per_side => (1 <= words.size <= 2, "one number, or two for left and right")
     :per_spoke => (words.size >= 1, "a number for each spoke")
+    :pairs => (words.size >= 1, "pairs of a reading and its newtons")
   }
 
   if not fits { fail Mistake { line, message: "{name} takes {expected}" } }
-  edit entry = @entries.get_or_insert(field, Entry { line, values: [] })
-  for word in words { entry.values.push(parse_number(line, field, word)) }
+  edit entry = @entries.get_or_insert(field, Entry { line })
+  for word in words {
+    entry.words.push(Word { line, text: word })
+    if field is not :gauge | :readings { entry.values.push(parse_number(line, field, word)) }
+  }
+}
+
+// The number has to be in the range of the field `like`.
+fn number_in_range(line: Int, field: Field, word: Str, like: Field) -> F64 {
+  number = word.to_float()
+    else fail Mistake { line, message: "{field.name}: {word} isn't a number such as 12 or 0.5" }
+  if not (like.low <= number <= like.high) {
+    range = "{like.low} to {like.high}{like.unit}"
+    fail Mistake { line, message: "{field.name}: {word} is outside {range}" }
+  }
+
+  number
 }
 
 fn parse_number(line: Int, field: Field, word: Str) -> F64 {
-  number = word.to_float()
-    else fail Mistake { line, message: "{field.name}: {word} isn't a number such as 12 or 0.5" }
-  if not (field.low <= number <= field.high) {
-    range = "{field.low} to {field.high}{field.unit}"
-    fail Mistake { line, message: "{field.name}: {word} is outside {range}" }
+  number = number_in_range(line, field, word, like: field)
+  if field is :gauge and is_too_low_to_read(word, number) {
+    fail Mistake { line, message: "{field.name}: {word} is under {least_tension} N" }
   }
 
   if field is :tensions and is_too_low_to_read(word, number) {
@@ -148,6 +176,86 @@ fn Sheet.per_spoke(self, field: Field, count: SpokeCount) -> List<F64> {
   }
 
   values
+}
+
+// Returns none if the file has none of the gauge's fields.
+fn Sheet.chart(self) -> Chart? {
+  given = gauge_fields.filter(field => @entries.has(field))
+  missing = gauge_fields.filter(field => not @entries.has(field))
+  if given.is_empty() { return none }
+  if @entries.has(:tensions) {
+    fail @mistake(:tensions, "tensions can't be given with {names(given, "or")}")
+  }
+
+  if not missing.is_empty() {
+    fail @mistake(given[0], "{names(given, "and")} can't be given without {names(missing, "and")}")
+  }
+
+  (readings, newtons) = @gauge_columns()
+  (top, limit) = (newtons[newtons.size - 1], @single(:tension_limit))
+  if top < limit {
+    fail @mistake(:gauge, "gauge ends at {top} N, and has to reach the tension_limit of {limit} N")
+  }
+
+  Chart { readings, newtons, step: @single(:gauge_step) }
+}
+
+// Returns the readings and the newtons of the gauge's pairs.
+fn Sheet.gauge_columns(self) -> (List<F64>, List<F64>) {
+  words = @entries[:gauge].words
+  if words.size < 4 or words.size % 2 != 0 {
+    fail @mistake(:gauge, "gauge takes two or more pairs of a reading and its newtons")
+  }
+
+  var readings = List<F64>(), newtons = List<F64>()
+  for pair in words.chunks(2) {
+    readings.push(number_in_range(pair[0].line, :gauge, pair[0].text, like: :readings))
+    newtons.push(parse_number(pair[1].line, :gauge, pair[1].text))
+  }
+
+  direction = if readings[1] > readings[0] { 1.0 } else { -1.0 }
+  for at in 1..readings.size {
+    if (readings[at] - readings[at - 1]) * direction <= 0.0 {
+      fail words[2 * at].out_of_order("readings have to all rise or all fall")
+    }
+
+    if newtons[at] <= newtons[at - 1] {
+      fail words[2 * at + 1].out_of_order("newtons have to rise")
+    }
+  }
+
+  (readings, newtons)
+}
+
+fn names(fields: [Field], joint: Str) -> Text { fields.map(field => field.name).join(" {joint} ") }
+
+fn Word.out_of_order(self, rule: Str) -> Mistake {
+  Mistake { line: @line, message: "gauge: {@text} is out of order, since the {rule}" }
+}
+
+// Returns each spoke's tension and its doubt.
+fn Sheet.tensions(self, chart: Chart?, count: SpokeCount) -> List<(F64, F64)> {
+  some(given) = chart else return @per_spoke(:tensions, count).map(tension => (tension, 0.0))
+  words = @entries[:readings].words
+  if words.size != count {
+    fail @mistake(
+      :readings,
+      "readings has {words.size.with_noun("value", "values")} for {count} spokes",
+    )
+  }
+
+  List.filled_by(count, spoke => parse_reading(given, spoke, words[spoke]))
+}
+
+fn parse_reading(chart: Chart, spoke: Int, word: Word) -> (F64, F64) {
+  if word.text == "slack" { return (0.0, 0.0) }
+
+  (line, start) = (word.line, "readings: spoke {spoke + 1} reads {word.text}")
+  reading = word.text.to_float()
+    else fail Mistake { line, message: "{start}, which isn't slack or a number such as 12 or 0.5" }
+  (some(tension), some(doubt)) = (chart.tension_at(reading), chart.doubt_at(reading))
+    else fail Mistake { line, message: "{start}, which is off the chart" }
+  (tension, doubt)
 }
 
 fn Sheet.whole(self, field: Field, number: F64) -> Int {

@@ -1,5 +1,5 @@
 import random
-import ./samples { even_tensions, file_with, wheel_with }
+import ./samples { even_tensions, file_with, gauged_file_with, wheel_with }
 
 fn refusal(text: Str) -> Text {
   _ = parse(text) catch mistake { return "{mistake.line else 0}: {mistake.message}" }
@@ -105,4 +105,79 @@ test "a tension is refused just if it's above 0 and under 10, however it's writt
   refused = "{spoke + 1}: tensions: {word} is under 10 N, {advice}"
   is_readable = digits == "0" or power >= 1
   expect refusal_of(lines.join("\n")) == if is_readable { "accepted" } else { refused }
+}
+
+test "readings arrive in newtons, each with its doubt" {
+  parsed = parse(gauged_file_with(["readings 24 slack 10\nreadings 22.3 28{" 23".repeat(31)}"]))
+  expect parsed.readings[0] == Reading { tension: 1048.0, wobble: 0.0, hop: 0.0, doubt: 34.0 }
+  expect parsed.readings[1] == Reading { tension: 0.0, wobble: 0.0, hop: 0.0, doubt: 0.0 }
+  expect parsed.readings[2] == Reading { tension: 292.0, wobble: 0.0, hop: 0.0, doubt: 6.0 }
+  expect parsed.readings[3].tension.is_near(871.2, 1e-9)
+  expect parsed.readings[4] == Reading { tension: 1700.0, wobble: 0.0, hop: 0.0, doubt: 47.5 }
+}
+
+test "a chart may come after its readings, and be broken anywhere" {
+  readings = "readings{" 23".repeat(36)}"
+  expect parse(gauged_file_with([readings, "gauge 10\ngauge 300 30\ngauge 1400"]))
+    == parse(gauged_file_with(["gauge 10 300 30 1400", readings]))
+}
+
+fn gauged_refusal_of(change: Str) -> Text { refusal(gauged_file_with([change])) }
+
+test gauged_refusal_of {
+  "gauge 0 10 1000 5000"                 => "accepted"
+  "gauge 1000 10 0 1400"                 => "accepted"
+  "gauge"                                => "1: gauge takes pairs of a reading and its newtons"
+  "gauge 10 1400"                        => "1: gauge takes two or more pairs of a reading and its newtons"
+  "gauge 10 300 30 1400 40"              => "1: gauge takes two or more pairs of a reading and its newtons"
+  "gauge 10 300 slack 1400"              => "1: gauge: slack isn't a number such as 12 or 0.5"
+  "gauge -1 300 30 1400"                 => "1: gauge: -1 is outside 0 to 1000"
+  "gauge 10 300\ngauge 1001 1400"        => "2: gauge: 1001 is outside 0 to 1000"
+  "gauge 10 0 30 1400"                   => "1: gauge: 0 is outside 10 to 5000 N"
+  "gauge 10 300 30 5001"                 => "1: gauge: 5001 is outside 10 to 5000 N"
+  "gauge 10 9.99999999999999999 30 1400" => "1: gauge: 9.99999999999999999 is under 10 N"
+  "gauge_step 0.001"                     => "accepted"
+  "gauge_step 10"                        => "accepted"
+  "gauge_step 0"                         => "1: gauge_step: 0 is outside 0.001 to 10"
+  "gauge_step 11"                        => "1: gauge_step: 11 is outside 0.001 to 10"
+  "gauge_step 1 2"                       => "1: gauge_step takes one number"
+  "gauge_step 1\ngauge_step 1"           => "2: gauge_step is given twice"
+  "readings 23 slack"                    => "1: readings has 2 values for 36 spokes"
+}
+
+test "a chart has to keep its direction, and reach the limit" {
+  unsteady = "is out of order, since the readings have to all rise or all fall"
+  expect gauged_refusal_of("gauge 10 300 10 1400") == "1: gauge: 10 {unsteady}"
+  expect gauged_refusal_of("gauge 10 300 30 900\ngauge 20 1400") == "2: gauge: 20 {unsteady}"
+  expect gauged_refusal_of("gauge 30 300 10 900 20 1400") == "1: gauge: 20 {unsteady}"
+  expect gauged_refusal_of("gauge 10 1400 30 {each(300, 1400)}").ends_with("newtons have to rise")
+  expect gauged_refusal_of("gauge 10 300 30 1399.9")
+    == "1: gauge ends at 1399.9 N, and has to reach the tension_limit of 1400 N"
+}
+
+test "a bad reading is given as it was written, with its spoke and its own line" {
+  (word, fault) = each(
+    ("9.50", "is off the chart"),
+    ("28.001", "is off the chart"),
+    ("0", "is off the chart"),
+    ("-1", "is off the chart"),
+    ("1e4", "is off the chart"),
+    ("22,5", "isn't slack or a number such as 12 or 0.5"),
+  )
+  expect gauged_refusal_of("readings slack 23\nreadings 23 {word}{" 23".repeat(32)}")
+    == "2: readings: spoke 4 reads {word}, which {fault}"
+}
+
+test "the gauge's three names come together, and never with tensions" {
+  lines = gauged_file_with([]).lines().map(line => "{line}")
+  (left_out, message) = each(
+    ("gauge ", "14: gauge_step and readings can't be given without gauge"),
+    ("gauge_step", "14: gauge and readings can't be given without gauge_step"),
+    ("readings", "14: gauge and gauge_step can't be given without readings"),
+    ("gauge", "14: readings can't be given without gauge and gauge_step"),
+  )
+  expect refusal(lines.filter(line => not line.starts_with(left_out)).join("\n")) == message
+  expect refusal_of("gauge_step 1") == "18: tensions can't be given with gauge_step"
+  expect gauged_refusal_of(even_tensions(36, 900, 900))
+    == "1: tensions can't be given with gauge or gauge_step or readings"
 }
