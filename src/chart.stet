@@ -1,9 +1,16 @@
 // A tension gauge's chart, which says how many newtons its readings stand for. Between two pairs it
 // follows a straight line, and beyond its ends it says nothing.
 
+// A reading that's this close to halfway between two steps is taken to be halfway, since a step
+// such as 0.01 has no exact F64.
+const halfway_tolerance = 1e-10
+
+// A reading of up to 1000 has this many decimals that rounding can't spoil.
+const exact_decimals = 12
+
 // Each reading goes with the newtons at the same index. The newtons rise, and the readings all rise
-// or all fall. `step` is the finest that the gauge can be read.
-pub data Chart { readings: List<F64>, newtons: List<F64>, step: F64 }
+// or all fall. `step` is the finest that the gauge can be read, and was written with `decimals`.
+pub data Chart { readings: List<F64>, newtons: List<F64>, step: F64, decimals: Size }
   where readings.size == newtons.size and readings.size >= 2
 
 fn is_between(value: F64, one: F64, other: F64) -> Bool {
@@ -57,4 +64,20 @@ pub fn Chart.doubt_at(self, reading: F64) -> F64? {
   tension = try @tension_at(reading)
   (low, high) = @tensions_near(reading)
   max((tension - low).abs(), (high - tension).abs())
+}
+
+// Returns the nearest multiple of the step, or the looser if it's halfway. Returns none if the
+// tension is off the chart.
+pub fn Chart.reading_of(self, tension: F64) -> F64? {
+  claim (result is not none) == is_charted(@newtons, tension)
+
+  exact = try across(@newtons, @readings, tension)
+  looser = if @readings[0] < @readings[1] { -halfway_tolerance } else { halfway_tolerance }
+  ((exact + looser) / @step + 0.5).floor() * @step
+}
+
+// Writes a reading with as many decimals as the step was written with.
+pub fn Chart.written(self, reading: F64) -> Text {
+  exact = min(@decimals, exact_decimals)
+  reading.to_fixed(exact) + "0".repeat(@decimals - exact)
 }

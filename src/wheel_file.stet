@@ -197,7 +197,16 @@ fn Sheet.chart(self) -> Chart? {
     fail @mistake(:gauge, "gauge ends at {top} N, and has to reach the tension_limit of {limit} N")
   }
 
-  Chart { readings, newtons, step: @single(:gauge_step) }
+  decimals = decimals_in(@entries[:gauge_step].words[0].text)
+  Chart { readings, newtons, step: @single(:gauge_step), decimals }
+}
+
+// Returns how many decimals a number is written with, or would be without its exponent.
+fn decimals_in(number: Str) -> Size {
+  lowered = number.lower_ascii()
+  (digits, exponent) = lowered.cut('e')
+  power = (exponent else "0").to_int() else panic("the number is in its range")
+  max((digits.cut('.').1?.size else 0) - power, 0)
 }
 
 // Returns the readings and the newtons of the gauge's pairs.

@@ -181,3 +181,19 @@ test "the gauge's three names come together, and never with tensions" {
   expect gauged_refusal_of(even_tensions(36, 900, 900))
     == "1: tensions can't be given with gauge or gauge_step or readings"
 }
+
+test "a step keeps the decimals that it's written with" {
+  (word, decimals) = each(
+    ("0.5", 1),
+    ("0.50", 2),
+    (".5", 1),
+    ("1", 0),
+    ("1.", 0),
+    ("1.0", 1),
+    ("5e-1", 1),
+    ("2.5E-2", 3),
+    ("1e+1", 0),
+    ("5e-0000000000000000000000001", 1),
+  )
+  expect parse(gauged_file_with(["gauge_step {word}"])).chart?.decimals == decimals
+}
