@@ -69,6 +69,16 @@ test "the figures after a list allow for a bend that grows, if there is one" wit
   with_tool(() => expect_case(name))
 }
 
+test "a wheel in readings is told what to read after each line" with scenarios {
+  name = each(
+    "read_loosen_first",
+    "read_tighten_two",
+    "read_tight_by_its_doubt",
+    "read_on_a_falling_chart",
+  )
+  with_tool(() => expect_case(name))
+}
+
 test "a list has up to 8 lines, and a longer one that's asked for is printed whole" with scenarios {
   set_time_limit(120s)
   file = case_file("small_and_stiff.wheel")

@@ -1,10 +1,12 @@
 // Puts the findings in a mechanic's words.
 import unicode { Align }
 import ./advice { Advice, Plan }
+import ./chart { Chart }
 import ./loads { Load }
 import ./promise { Promise }
 import ./rebuild { is_held_back_by_wobble, side_tension }
 import ./response { angle_count }
+import ./stand { Stand }
 import ./survey { Strain, Survey }
 import ./wheel { Wheel }
 
@@ -158,7 +160,34 @@ fn instructions(wheel: Wheel, plan: Plan) -> Text {
     ""
   }
 
-  "{preparation}Turn {rows.size.with_noun("nipple", "nipples")}:\n{unicode.format_table(rows, [])}"
+  table = unicode.format_table(rows, [])
+  list = if wheel.chart is some(chart) {
+    with_checks(wheel, chart, plan, table.lines())
+  } else {
+    table
+  }
+
+  "{preparation}Turn {rows.size.with_noun("nipple", "nipples")}:\n{list}"
+}
+
+// Puts what each spoke should read, straight after its own turn, under its line.
+fn with_checks(wheel: Wheel, chart: Chart, plan: Plan, lines: [Str]) -> Text {
+  stand = Stand.of(wheel) else panic("a wheel with a list doesn't buckle")
+  var list = ""
+  for at, adjustment in plan.adjustments {
+    (low, high) = stand.span_after(plan.adjustments[..at + 1], adjustment.spoke)
+      else panic("the rim settles after a safe line")
+    list.add("{lines[at]}\n    {check(chart, low, high)}\n")
+  }
+
+  list
+}
+
+fn check(chart: Chart, low: F64, high: F64) -> Text {
+  (some(loosest), some(tightest)) =
+    (chart.reading_of(low), chart.reading_of(high)) else return "may now be off the chart"
+  (first, last) = (chart.written(min(loosest, tightest)), chart.written(max(loosest, tightest)))
+  if first == last { "should now read {first}" } else { "should now read {first} to {last}" }
 }
 
 fn outcome(wheel: Wheel, promise: Promise) -> Text {

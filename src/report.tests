@@ -84,3 +84,11 @@ test "a wheel that's only strong enough at a tension that bends its rim is told 
     """
   expect verdict(wheel_with(parts), :stronger_wheel, 1).contains("Even if it's true and evenly")
 }
+
+test "a check has the smaller reading first, or says that either end is off the chart" {
+  chart = Chart { readings: [0.6, 0.4], newtons: [600.0, 1000.0], step: 0.01, decimals: 2 }
+  expect check(chart, 600.0, 1000.0) == "should now read 0.40 to 0.60"
+  expect check(chart, 795.0, 810.0) == "should now read 0.50"
+  expect check(chart, 599.9, 800.0) == "may now be off the chart"
+  expect check(chart, 800.0, 1000.1) == "may now be off the chart"
+}

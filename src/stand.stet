@@ -102,6 +102,26 @@ fn Stand.keeps_ceilings(self, done: [Adjustment], wobble: Wobble) -> Bool {
   true
 }
 
+// Returns the least and the most that a spoke may pull once these lines are done, with its doubt
+// and either kind of wobble. Returns none if the rim would buckle or not settle.
+pub fn Stand.span_after(self, done: [Adjustment], spoke: Size) -> (F64, F64)? {
+  require spoke < @wheel.readings.size
+
+  claim if @is_safe_after(done) { result is not none }
+  claim if result is some((low, high)) {
+    every wobble: Wobble {
+      @tensions_after(done, wobble) is some(tensions)
+        and low <= tensions[spoke] - @wheel.readings[spoke].doubt
+        and tensions[spoke] + @wheel.readings[spoke].doubt <= high
+    }
+  }
+
+  if_fixed = (try @tensions_after(done, :fixed))[spoke]
+  if_elastic = (try @tensions_after(done, :elastic))[spoke]
+  doubt = @wheel.readings[spoke].doubt
+  (min(if_fixed, if_elastic) - doubt, max(if_fixed, if_elastic) + doubt)
+}
+
 // Estimates how far these turns are from having an order of work, cheaply enough to guide a search.
 // It follows the same rule at the measured stiffness, but where that's stuck it goes on with the
 // line that does least harm. Returns the sum of the lines' excesses, which is 0 if it never sticks.
