@@ -111,6 +111,12 @@ test "a wheel that's to be trued is told what to do if its rim won't be" with sc
   with_tool(() => expect_case(name))
 }
 
+test "even tensions come with their readings, and a warning if those are too coarse"
+    with scenarios {
+  name = each("read_loose_all_over", "read_too_coarsely")
+  with_tool(() => expect_case(name))
+}
+
 test "the even tension goes by the file's own limit and reserve" with scenarios {
   (limit, left, right) = each(
     ("tension_limit 1000", 694, 800),

@@ -1,7 +1,9 @@
 // Finds the best that a wheel's parts can do, if they're trued and evenly tensioned from scratch.
+import ./chart { Chart }
 import ./flex { pulled_runout }
 import ./gauges { taut_swings }
 import ./response { Response }
+import ./sound { Sound }
 import ./wheel { Reading, Side, Wheel }
 
 // The tighter side's tension is a multiple of this many newtons, if one of those will do.
@@ -162,4 +164,19 @@ fn room(even: Wheel) -> F64 {
 // Returns the tension of an even wheel's spokes on one side.
 pub fn side_tension(even: Wheel, side: Side) -> F64 {
   even.readings[if even.build.side(0) == side { 0 } else { 1 }].tension
+}
+
+// Returns whether a spoke that's set to its target's reading could break the reserve or the limit,
+// with the same swings. A target that's off the chart has no reading to be set to.
+pub fn is_too_coarse(chart: Chart, even: Sound) -> Bool {
+  limits = even.wheel.limits
+  for spoke, strain in even.survey.spokes {
+    target = even.wheel.readings[spoke].tension
+    (loosest, tightest) = chart.tensions_near(chart.reading_of(target) else continue)
+    (low, high) =
+      (strain.overall.low + (loosest - target), strain.overall.high + (tightest - target))
+    if low < limits.reserve or high > limits.tension { return true }
+  }
+
+  false
 }

@@ -4,11 +4,12 @@ import ./advice { Advice, Plan }
 import ./chart { Chart }
 import ./loads { Load }
 import ./promise { Promise }
-import ./rebuild { is_held_back_by_wobble, side_tension }
+import ./rebuild { is_held_back_by_wobble, is_too_coarse, side_tension }
 import ./response { angle_count }
+import ./sound { Sound }
 import ./stand { Stand }
 import ./survey { Strain, Survey }
-import ./wheel { Wheel }
+import ./wheel { Side, Wheel }
 
 const bar_width = 22
 
@@ -109,8 +110,6 @@ pub fn verdict(wheel: Wheel, advice: Advice, most: Int) -> Text {
     :leave_alone => paragraph("The wheel is sound. Leave the nipples alone.")
     :adjust(plan) => [instructions(wheel, plan), outcome(wheel, plan.promise)].join("\n")
     :retension(even) => {
-      left = newtons(side_tension(even.wheel, :left))
-      right = newtons(side_tension(even.wheel, :right))
       request =
         "No list of up to {most.with_noun("nipple", "nipples")} was found to mend this wheel,"
           + " but it's strong enough. True it, and bring every spoke to:"
@@ -118,13 +117,30 @@ pub fn verdict(wheel: Wheel, advice: Advice, most: Int) -> Text {
 
       // A gauge's error hides how much of a wobble is in the rim itself, so this is always said.
       if_bent = paragraph("If the rim won't run true at these tensions, straighten or replace it.")
-      "{paragraph(request)}  {left} on the left\n  {right} on the right\n\n{span}{if_bent}"
+      "{paragraph(request)}{targets(even)}\n{span}{if_bent}"
     }
     :stronger_wheel => paragraph(
       "A stronger wheel is needed. {shortfall(wheel)} Try a stiffer rim, more spokes or less"
         + " luggage."
     )
   }
+}
+
+fn targets(even: Sound) -> Text {
+  lines = "  {target(even.wheel, :left)}\n  {target(even.wheel, :right)}\n"
+  if even.wheel.chart is some(chart) and is_too_coarse(chart, even) {
+    return lines + paragraph("This gauge is too coarse to set these safely, so use a finer one.")
+  }
+
+  lines
+}
+
+fn target(even: Wheel, side: Side) -> Text {
+  tension = side_tension(even, side)
+  in_newtons = "{newtons(tension)} on the {side.name}"
+  some(chart) = even.chart else return in_newtons
+  reading = chart.reading_of(tension) else return "{in_newtons}, off the chart"
+  "{in_newtons}, reading {chart.written(reading)}"
 }
 
 fn shortfall(wheel: Wheel) -> Text {

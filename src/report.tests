@@ -1,4 +1,5 @@
-import ./samples { doubted, retensioned, wheel_with }
+import ./samples { doubted, gauged_file_with, retensioned, wheel_with }
+import ./wheel_file
 
 fn findings_for(wheel: Wheel) -> Text { findings(wheel, Survey.of(wheel)) }
 
@@ -91,4 +92,27 @@ test "a check has the smaller reading first, or says that either end is off the 
   expect check(chart, 795.0, 810.0) == "should now read 0.50"
   expect check(chart, 599.9, 800.0) == "may now be off the chart"
   expect check(chart, 800.0, 1000.1) == "may now be off the chart"
+}
+
+// The targets are 877 N and 1010 N, which give a span of 319 N to 1132 N.
+fn targets_with(changes: [Str]) -> Text {
+  wheel = wheel_file.parse(gauged_file_with(changes))
+  var even = rebuild.best_even(wheel_file.parse(gauged_file_with([])))
+  (even.chart, even.limits) = (wheel.chart, wheel.limits)
+  targets(Sound.of(even) else panic("the targets keep these limits"))
+}
+
+test "a target that's under the chart has no reading, and the other may still be too coarse" {
+  chart = "gauge 20 900 30 1900"
+  lines = "  877 N on the left, off the chart\n  1010 N on the right, reading 21\n"
+  expect targets_with([chart, "gauge_step 1", "tension_limit 1175"]) == lines
+  expect targets_with([chart, "gauge_step 1", "tension_limit 1170"])
+    == "{lines}This gauge is too coarse to set these safely, so use a finer one.\n"
+}
+
+// The left side is set to 19, which is 850 N to 950 N, and the right to 20, or 950 N to 1050 N.
+test "a gauge is too coarse for the reserve by the range around the printed reading" {
+  gauge: List<Str> = ["gauge 11 100 30 2000", "gauge_step 1"]
+  expect not targets_with(gauge + ["reserve 290"]).contains("too coarse")
+  expect targets_with(gauge + ["reserve 294"]).contains("too coarse")
 }
