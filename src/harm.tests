@@ -11,13 +11,26 @@ const wobble_tolerance = 0.01
 // Most of these fall between the angles that the program tries.
 const angle_count = 250
 
-// Rolls the wheel's parts at these tensions through a whole turn under every load, and expects each
-// spoke to keep its limits. Returns the least and the most that any spoke pulls.
-fn expect_sound_on_the_road(wheel: Wheel, tensions: [F64]) -> Span {
+// Rolls the wheel's parts at these tensions through a whole turn under every load. Returns the
+// least and the most that each spoke pulls.
+pub fn spans_on_the_road(wheel: Wheel, tensions: [F64]) -> List<Span> {
   frame = Frame.of(wheel.build, tensions)
   var spans = tensions.map(tension => Span { low: tension, high: tension })
   for force in road_forces(wheel.burden) {
-    spans.append(frame.rolled(tensions, force, angle_count) else panic("it folds"))
+    for i, span in frame.rolled(tensions, force, angle_count) else panic("it folds") {
+      spans[i] = Span { low: min(spans[i].low, span.low), high: max(spans[i].high, span.high) }
+    }
+  }
+
+  spans
+}
+
+// Expects each spoke to keep its limits on the road, even if it's off by its doubt. Returns the
+// least and the most that any spoke may pull.
+fn expect_sound_on_the_road(wheel: Wheel, tensions: [F64]) -> Span {
+  var spans = spans_on_the_road(wheel, tensions)
+  for i, reading in wheel.readings {
+    spans[i] = Span { low: spans[i].low - reading.doubt, high: spans[i].high + reading.doubt }
   }
 
   low = spans.map(span => span.low).min() else panic("there are spokes")
@@ -41,7 +54,9 @@ fn expect_harmless_on_the_way(
     expect quarters[spoke] == earlier[spoke] and turn != 0
     quarters[spoke] += turn
     for i, tension in tensions_after(built, quarters, wobble) else panic("it folds on the way") {
-      expect tension <= max(built.limits.tension, measured[i]) + tension_tolerance
+      for error in [-built.readings[i].doubt, built.readings[i].doubt] {
+        expect tension + error <= max(built.limits.tension, measured[i] + error) + tension_tolerance
+      }
     }
   }
 

@@ -1,10 +1,16 @@
 // These tests run the real main on a simulated machine.
 import random
 import server/scenarios { CommandResult, run_command, start_command }
-import ./harm { expect_harmless_list, expect_harmless_list_after, expect_harmless_tensions }
-import ./plain { Frame, Span, balanced_tensions, road_forces, wheel_after }
+import ./dial { Dial, drawn_dial }
+import ./harm {
+  expect_harmless_list, expect_harmless_list_after, expect_harmless_tensions, spans_on_the_road,
+}
+import ./plain { Frame, Span, balanced_tensions, road_forces, tensions_after, wheel_after }
 import ./printout { Line, Printout, Verdict, file_of }
-import ./samples { case_file, even_tensions, file_with, loosened_wheel, measured_wheel }
+import ./response { Wobble }
+import ./samples {
+  case_file, even_tensions, file_with, loosened_wheel, measured_wheel, retensioned,
+}
 import ./wheel { Side, Wheel }
 
 const comeback: [u8] = embed "../wheels/comeback.wheel"
@@ -355,6 +361,113 @@ test "the printed table is the plain solver's" (seed: u32) with scenarios {
 
       // A swing has the error of both its ends.
       expect row.rolling.is_near(turns[0][i].high - turns[0][i].low, printed_tolerance + 1.0)
+    }
+  })
+}
+
+// `measured` is all that the gauge tells of the `real` wheel.
+data Visit { real: Wheel, measured: Wheel, dial: Dial, printout: Printout }
+
+// Draws a wheel and a gauge, and runs the command on the readings.
+fn run_gauged(seed: u32) -> Visit {
+  var rng = random.new(seed)
+  dial = drawn_dial(edit rng)
+  real = retensioned(measured_wheel(edit rng), (_, tension) => {
+    if dial.reading(tension) is none { 0.0 } else { tension }
+  })
+
+  var measured = copy real
+  for edit spoke in measured.readings { (spoke.tension, spoke.doubt) = dial.measure(spoke.tension) }
+
+  file = file_of(real)
+  parts = file.lines().filter(line => not line.starts_with("tensions")).join("\n")
+  result = run_command("", input: "{parts}\n{dial.lines_for(real.tensions())}")
+  expect result.exit_code == 0 and result.stderr == ""
+  Visit { real, measured, dial, printout: Printout(result.stdout) }
+}
+
+// The solvers may differ by 1 N, so either end may have the reading of a tension that far off.
+fn expect_check(dial: Dial, check: (F64, F64)?, low: F64, high: F64) {
+  expect [-1.0, 0.0, 1.0].any(low_error => [-1.0, 0.0, 1.0].any(high_error => {
+    (some(one), some(other)) =
+      (dial.reading(low + low_error), dial.reading(high + high_error)) else return check is none
+    check == (min(one, other), max(one, other))
+  }))
+}
+
+fn expect_gauged_list(visit: Visit, lines: [Line]) {
+  wheel = visit.measured
+  turns = lines.map(line => (line.spoke, line.quarters))
+  [bump, bend] = Wobble.all.map(wobble => expect_harmless_list(wheel, turns, wobble).span)
+    else panic("there are two kinds")
+  expect_printed_span(visit.printout, Span {
+    low: min(bump.low, bend.low),
+    high: max(bump.high, bend.high),
+  })
+
+  checks = visit.printout.checks()
+  var quarters = List.filled(wheel.readings.size, 0)
+  for at, (spoke, turn) in turns {
+    quarters[spoke] = turn
+    reached = Wobble.all.map(
+      wobble => (tensions_after(wheel, quarters, wobble) else panic("it stands"))[spoke]
+    )
+    doubt = wheel.readings[spoke].doubt
+    (low, high) = (min(reached[0], reached[1]) - doubt, max(reached[0], reached[1]) + doubt)
+    expect_check(visit.dial, checks[at], low, high)
+  }
+}
+
+fn expect_gauged_targets(visit: Visit, left: F64, right: F64) {
+  (wheel, dial, printout) = (visit.real, visit.dial, visit.printout)
+  tensions =
+    List.filled_by(wheel.readings.size, i => if side_of(wheel, i) is :left { left } else { right })
+  expect_printed_span(printout, expect_harmless_tensions(wheel, tensions))
+
+  var room = F64.infinity()
+  for i, span in spans_on_the_road(wheel, tensions) {
+    expect printout.target_reading(side_of(wheel, i)) == dial.reading(tensions[i])
+    for set in dial.newtons_near(dial.reading(tensions[i]) else continue) {
+      (low, high) = (span.low + set - tensions[i], span.high + set - tensions[i])
+      room = min(room, min(low - wheel.limits.reserve, wheel.limits.tension - high))
+    }
+  }
+
+  expect if printout.text.contains("too coarse") { room < 1.0 } else { room > -1.0 }
+}
+
+fn expect_gauged_advice(visit: Visit) {
+  match visit.printout.verdict() {
+    :sound => _ = expect_harmless_list(visit.measured, [])
+    :turn(lines) => expect_gauged_list(visit, lines)
+    :even(left, right) => expect_gauged_targets(visit, left, right)
+    :stronger => expect advice.advise(retensioned(visit.real, (_, _) => 0.0), 1) is :stronger_wheel
+  }
+}
+
+test "the advice for a wheel in readings holds with each spoke off by its doubt" (seed: u32)
+    with scenarios {
+  set_time_limit(120s)
+  with_tool(() => expect_gauged_advice(run_gauged(seed)))
+}
+
+test "drawn gauges get every kind of answer, and their lists suit the real wheels" with scenarios {
+  set_time_limit(120s)
+  (seed, words) = each(
+    (1, "is sound"),
+    (3, "should now read"),
+    (6, "should now read"),
+    (8, "may now be off the chart"),
+    (0, "on the left, reading"),
+    (232, "too coarse"),
+    (68, "A stronger wheel"),
+  )
+  with_tool(() => {
+    visit = run_gauged(u32(seed))
+    expect visit.printout.text.contains(words)
+    expect_gauged_advice(visit)
+    if visit.printout.verdict() is :turn(lines) {
+      _ = expect_harmless_list(visit.real, lines.map(line => (line.spoke, line.quarters)))
     }
   })
 }

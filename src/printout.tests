@@ -39,7 +39,7 @@ pub data Line { spoke: Int, side: Side, quarters: Int, before: F64, after: F64 }
 
 pub type Verdict = sound | turn(List<Line>) | even(left: F64, right: F64) | stronger
 
-pub type Printout { text: Text }
+pub type Printout { pub readonly text: Text }
 
 pub fn Printout.new(take text: Text) -> Printout { Printout { text } }
 
@@ -97,12 +97,38 @@ fn line_of(text: Str) -> Line {
   }
 }
 
+// Returns the readings under each line of a list, with none for a spoke that may be off the chart.
+pub fn Printout.checks(self) -> List<(F64, F64)?> {
+  lines = @text.lines()
+  var checks = List<(F64, F64)?>()
+  for at, line in lines {
+    if not line.starts_with("  spoke ") { continue }
+    checks.push(match lines[at + 1].words().list() {
+      ["should", "now", "read", only] => (number(only), number(only))
+      ["should", "now", "read", first, "to", last] if first != last => (number(first), number(last))
+      ["may", "now", "be", "off", "the", "chart"] => none
+      else => panic("each line has a check")
+    })
+  }
+
+  checks
+}
+
+// Returns the reading of one side's even tension, or none if it's off the chart.
+pub fn Printout.target_reading(self, side: Side) -> F64? {
+  if @text.contains("on the {side.name}, off the chart") { return none }
+  @number_after("on the {side.name}, reading")
+}
+
 pub fn Printout.verdict(self) -> Verdict {
   if @text.contains("The wheel is sound.") { return :sound }
   if @text.contains("A stronger wheel is needed.") { return :stronger }
   if @text.contains("N on the left") {
     expect @text.contains("N on the right")
-    return :even(left: @number_after("every spoke to:"), right: @number_after("N on the left"))
+    targets = @text.lines().filter(line => line.contains(" N on the "))
+    [left, right] = targets.map(line => number(line.trim().cut(' ').0)) else panic("there are two")
+    expect targets[0].contains("N on the left")
+    return :even(left, right)
   }
 
   lines = @text.lines().filter(line => line.starts_with("  spoke ")).map(line => line_of(line))
