@@ -19,7 +19,9 @@ fn is_between(value: F64, one: F64, other: F64) -> Bool {
 
 // The value is between two neighbours in this column of a chart.
 pub spec fn is_charted(column: [F64], value: F64) -> Bool {
-  any at in 1..column.size { is_between(value, column[at - 1], column[at]) }
+  any at in 1..column.size {
+    column[at - 1] <= value <= column[at] or column[at] <= value <= column[at - 1]
+  }
 }
 
 // Finds the value in one column of a chart, and returns what's beside it in the other.
@@ -44,6 +46,9 @@ fn across(from: [F64], to: [F64], value: F64) -> F64? {
 // Returns none if the reading is off the chart.
 pub fn Chart.tension_at(self, reading: F64) -> F64? {
   claim (result is not none) == is_charted(@readings, reading)
+  claim if result is some(tension) and @newtons.all(number => number.is_finite()) {
+    is_charted(@newtons, tension)
+  }
 
   across(@readings, @newtons, reading)
 }

@@ -119,7 +119,7 @@ pub fn Stand.span_after(self, done: [Adjustment], spoke: Size) -> (F64, F64)? {
   if_fixed = (try @tensions_after(done, :fixed))[spoke]
   if_elastic = (try @tensions_after(done, :elastic))[spoke]
   doubt = @wheel.readings[spoke].doubt
-  (min(if_fixed, if_elastic) - doubt, max(if_fixed, if_elastic) + doubt)
+  (min(if_fixed - doubt, if_elastic - doubt), max(if_fixed + doubt, if_elastic + doubt))
 }
 
 // Estimates how far these turns are from having an order of work, cheaply enough to guide a search.

@@ -43,7 +43,7 @@ pub spec fn rolls_between(wheel: Wheel, load: Load, spoke: Int, low: F64, high: 
     and stays_between(Lanes(wheel, response, load), spoke, low, high)
 }
 
-// It's still true of the wheel with that spoke off by its doubt, either way.
+// The same is true with the spoke's doubt to spare, at both ends.
 pub spec fn surely_rolls_between(
   wheel: Wheel,
   load: Load,
@@ -51,19 +51,10 @@ pub spec fn surely_rolls_between(
   low: F64,
   high: F64,
 ) -> Bool {
-  rolls_between(wheel, load, spoke, low, high)
-    and 0 <= spoke < wheel.readings.size
-    and Response.of(wheel.build, wheel.tensions()) is some(response)
-    and stays_clear(Lanes(wheel, response, load), spoke, wheel.readings[spoke].doubt, low, high)
-}
-
-spec fn stays_clear(lanes: Lanes, spoke: Int, doubt: F64, low: F64, high: F64) -> Bool {
-  every angle in 0..lanes.angle_count {
-    lane = angle % lane_count
-    lanes.settle(angle - lane) is some(rows)
-      and 0 <= spoke < rows.size
-      and low <= rows[spoke][lane] - doubt
-      and rows[spoke][lane] + doubt <= high
+  0 <= spoke < wheel.readings.size and any range: Range {
+    rolls_between(wheel, load, spoke, range.low, range.high)
+      and low <= range.low - wheel.readings[spoke].doubt
+      and range.high + wheel.readings[spoke].doubt <= high
   }
 }
 

@@ -1,5 +1,5 @@
 // Reads a wheel file, which has a name and its values on each line. README.md lists the names.
-import ./chart { Chart }
+import ./chart { Chart, is_charted }
 import ./wheel { Build, Burden, Flange, Limits, Reading, Rim, Side, SpokeCount, Wheel }
 
 const gravity = 9.81
@@ -62,6 +62,10 @@ type Sheet { entries: Map<Field, Entry> = Map(), first_side: Side? = none }
 
 // The spoke is slack, or it pulls hard enough to move a gauge.
 spec fn is_gauge_reading(tension: F64) -> Bool { tension == 0.0 or tension >= 10.0 }
+
+spec fn are_gauge_newtons(newtons: [F64]) -> Bool {
+  every tension in newtons { 10.0 <= tension <= 5000.0 }
+}
 
 pub fn parse(text: Str) -> Wheel {
   claim if succeeds {
@@ -180,6 +184,8 @@ fn Sheet.per_spoke(self, field: Field, count: SpokeCount) -> List<F64> {
 
 // Returns none if the file has none of the gauge's fields.
 fn Sheet.chart(self) -> Chart? {
+  claim if succeeds and result is some(chart) { are_gauge_newtons(chart.newtons) }
+
   given = gauge_fields.filter(field => @entries.has(field))
   missing = gauge_fields.filter(field => not @entries.has(field))
   if given.is_empty() { return none }
@@ -211,6 +217,8 @@ fn decimals_in(number: Str) -> Size {
 
 // Returns the readings and the newtons of the gauge's pairs.
 fn Sheet.gauge_columns(self) -> (List<F64>, List<F64>) {
+  claim if succeeds { are_gauge_newtons(result.1) }
+
   words = @entries[:gauge].words
   if words.size < 4 or words.size % 2 != 0 {
     fail @mistake(:gauge, "gauge takes two or more pairs of a reading and its newtons")
@@ -244,6 +252,10 @@ fn Word.out_of_order(self, rule: Str) -> Mistake {
 
 // Returns each spoke's tension and its doubt.
 fn Sheet.tensions(self, chart: Chart?, count: SpokeCount) -> List<(F64, F64)> {
+  claim if succeeds and (if chart is some(given) { are_gauge_newtons(given.newtons) }) {
+    every spoke in result { is_gauge_reading(spoke.0) }
+  }
+
   some(given) = chart else return @per_spoke(:tensions, count).map(tension => (tension, 0.0))
   words = @entries[:readings].words
   if words.size != count {
@@ -257,6 +269,11 @@ fn Sheet.tensions(self, chart: Chart?, count: SpokeCount) -> List<(F64, F64)> {
 }
 
 fn parse_reading(chart: Chart, spoke: Int, word: Word) -> (F64, F64) {
+  claim succeeds
+    == (word.text == "slack"
+      or (word.text.to_float() is some(reading) and is_charted(chart.readings, reading)))
+  claim if succeeds and are_gauge_newtons(chart.newtons) { is_gauge_reading(result.0) }
+
   if word.text == "slack" { return (0.0, 0.0) }
 
   (line, start) = (word.line, "readings: spoke {spoke + 1} reads {word.text}")
