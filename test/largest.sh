@@ -37,3 +37,11 @@ expect_advice 0 0 500 'A stronger wheel is needed.'
 
 # Loosening any of these twenty tightens another, so the second search runs to its end.
 expect_advice 1050 600 30 "it's strong"
+
+# Twenty loose spokes are read in the finest step on a chart of 999 pairs, with 5 N to a unit.
+{
+  wheel 20 120 30 | sed 's/^tensions/readings/'
+  for reading in $(seq 2 1000); do echo "gauge $reading $((5 * reading))"; done
+  echo 'gauge_step 0.001'
+} | "$PROGRAM" --most 24 > out
+[ "$(grep -c 'should now read' out)" = 20 ] || { tail -n 50 out; exit 1; }

@@ -27,6 +27,9 @@ expect_exit 0 "$PROGRAM" "$wheels/comeback.wheel"
 expect_text out 'Slack when hitting a bump: spokes 8, 22.'
 expect_text out 'spoke 22  left   tighten  6 quarter turns  from 300 N to 896 N'
 
+expect_exit 0 "$PROGRAM" "$wheels/readings.wheel"
+expect_text out 'should now read 22.0 to 22.5'
+
 expect_exit 0 "$PROGRAM" "$wheels/loose.wheel"
 expect_text out '1010 N on the right'
 
