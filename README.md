@@ -46,7 +46,7 @@ to keep their limits both ways. `to` is for a wobble that grows or shrinks, as a
 two lines are promises, so they hold both ways: the span runs from the lower of the two lows to the
 higher of the two highs, and the rim's figure is the larger of the two.
 
-The other wheels in wheels/ get the other answers: leave it alone, tension the whole wheel again,
+Three more wheels in wheels/ get the other answers: leave it alone, tension the whole wheel again,
 or get a stronger one. A list has at most 8 nipples, and `--most N` changes that, up to 24. With no
 file, it reads standard input. It exits with 0 for any answer, 2 for bad input and 3 if its output
 was lost, or quietly with 141 if that's because a pipe was closed.
@@ -74,6 +74,7 @@ side has the chain. Seen from there, spoke 1 is the first one clockwise from the
 | `rim_torsion` | Its twisting stiffness (GJ), N·m² | |
 | `rim_axial` | Its stiffness along its length (EA), kN | 8000 |
 | `tensions` ² | N: 0 for a slack spoke, or else 10 or more | |
+| `gauge`, `gauge_step`, `readings` | In place of `tensions`: see the next section | |
 | `wobble` ² | How far the rim lies to the right of true, mm | 0 |
 | `hop` ² | How far it lies outward, mm | 0 |
 | `tension_limit` | The most that a spoke may pull, even under load, N | |
@@ -89,6 +90,54 @@ side has the chain. Seen from there, spoke 1 is the first one clockwise from the
 
 A point is always a decimal point, so write 1030 and not `1.030`. No gauge reads so low, and a
 tension that's above 0 and under 10 is refused as bad input.
+
+## Working in the gauge's own numbers
+wheels/readings.wheel has these three names, which come together in place of `tensions`:
+
+```text
+gauge 10  292   12  340   14  400   16  472   18  572   # a reading, and its newtons
+gauge 20  692   22  840   24 1048   26 1320   28 1700
+gauge_step 0.5
+
+readings 22.0 22.0 22.5 23.0 22.0 20.5 24.0 19.0 25.5 21.5 12.0 25.5
+readings 24.5 18.5 23.0 20.5 25.0 21.0 21.0 24.0 21.5 22.0 23.5 22.0
+readings 23.0 21.0 23.5 21.5 23.0 21.0 23.5 22.0 22.5 21.0 23.0 22.5
+```
+
+- `gauge` is the chart: two or more pairs of a reading (0 to 1000) and its newtons (10 to 5000). The
+  newtons rise, and reach `tension_limit`. The readings all rise or all fall. Between two pairs the
+  chart follows a straight line.
+- `gauge_step` (0.001 to 10) is the finest step that you can read.
+- `readings` has one for each spoke, or `slack` for 0 N. One that's off the chart is bad input.
+
+```text
+Turn 2 nipples:
+  spoke 17  right  loosen   3 quarter turns  from 1184 N to 969 N
+    should now read 22.0 to 22.5
+  spoke 11  right  tighten  8 quarter turns  from 340 N to 1100 N
+    should now read 24.5
+
+Every spoke will then stay between 161 N and 1230 N under all loads.
+```
+
+A reading is only good to half a step. A spoke's *doubt* is the most that its newtons change within
+half a step either side, as far as the chart goes, and `slack` has none. A sound or finished wheel
+has each spoke inside the reserve and the limit by its doubt. A line is safe if each spoke is then
+under the limit by its doubt, or no tighter than it measured. The span after a list, and the remarks
+"nearly slack" and "too tight", take the doubt in. The other figures don't.
+
+**Doubt covers only the step, and not a wrong chart or a misread wobble.** Turns and loads are taken
+to leave it as it is. In fact a wheel that's tighter or looser than it read also has a slightly
+different stiffness, and a spoke has been seen up to 13 N further off. NOTES.md has the figures.
+
+Under each line is what that spoke should read straight after its own turn, with its doubt, whether
+the wobble grows or not. If the chart doesn't go that far, it says `may now be off the chart`. A
+tension's reading is the nearest multiple of the step, or the looser if it's halfway, and has as
+many decimals as you wrote in `gauge_step`.
+
+Even tensions, their span and the call for a stronger wheel have no doubt. Each target comes with
+its reading, or with `off the chart`. If a tension within half a step of that reading would break
+the reserve or the limit, with the same swings, you're told to use a finer gauge.
 
 ## Ordinary parts
 The tensions are meant to be within 1 N of a plain solver's for parts in these ranges. A file may
@@ -125,6 +174,8 @@ tensions are right is only tested.
 
 **Proved:**
 - A file is only accepted if each tension that's read from it is 0, or 10 N or more.
+- The chart gives a tension for a reading, or a reading for a tension, just if that lies between two
+  of its pairs. A spoke's reading is accepted just if it's `slack` or lies there.
 - No spoke pushes: a settled tension is never below zero, in any lane or after any line of a list.
 - A sweep only finds the rim settled when each spoke either pulls with its nipple on the rim or is
   slack, to 0.0001 N. If every spoke in a row of lanes is taut, settling leaves it as it is.
@@ -135,17 +186,23 @@ tensions are right is only tested.
 - The span and the wobble that are promised after a list hold for the finished wheel, at every angle
   that's tried under every load, both with the measured wobble fixed and with it growing or
   shrinking. They're inside the wheel's limits, and the wheel that `to` is read from is the second
-  of those two. That they're no wider than they need be, and how they're printed, is only tested.
+  of those two. The span has each spoke's doubt to spare at both ends, and turns leave that doubt as
+  it was measured. That they're no wider than they need be, and how they're printed, is only tested.
+- The two tensions that a line's readings come from take in the spoke's tension after that line,
+  with its doubt either way, and with either kind of wobble. Turning them into readings is only
+  tested.
 
 **Checked on every run, and proved never to be skipped:**
-- A wheel is only called sound, or suggested, if each spoke stays between the reserve and the limit
-  on the stand and at every angle that's tried under every load, and its rim is within the allowed
-  wobble at every spoke. The reserve is above zero, so none of its spokes goes slack there. Between
-  two angles a tension has been seen about 1 N further out, so keep a reserve of a few newtons.
+- A wheel is only called sound, or suggested, if each spoke stays inside the reserve and the limit
+  by its doubt, on the stand and at every angle that's tried under every load, and its rim is within
+  the allowed wobble at every spoke. The reserve is above zero, so none of its spokes goes slack
+  there. Between two angles a tension has been seen about 1 N further out, so keep a reserve of a
+  few newtons.
 - A list is checked on the wheel that's predicted for that very list, and even tensions on a rim
-  that's true but for what they do to it. Both have the measured wheel's parts, load and limits.
-- After each line of a list, no spoke's tension on the stand is over the limit, or over what it
-  measured if that's more.
+  that's true but for what they do to it, with no doubt. Both have the measured wheel's parts, load
+  and limits.
+- After each line of a list, each spoke's tension on the stand is under the limit by its doubt, or
+  no more than it measured.
 - A list passes those checks both with the measured wobble fixed, and with it growing or shrinking.
 - A list is no longer than was asked for.
 - A stronger wheel is only called for if the best even tension that was found fails that first
@@ -179,6 +236,9 @@ rim beyond its allowed wobble counts as having no room at all.
 - A list is only called stuck if no line is safe.
 - The search finds a list if a few nipples were turned, and another if the first gets stuck. It
   tries every pair of nipples with up to two whole turns each, but can miss a longer list.
+- The chart's straight lines, the size of each doubt, the rounding to a step, the two remarks, and
+  when a gauge is too coarse. Drawn wheels are read with drawn gauges (src/dial.tests), and the
+  plain solver has to find the printed span, readings and warning.
 - Reading the file and printing the report. For drawn wheels, the printed advice is read back and
   compared with the advice that was checked. The plain solver then does what's printed, line by
   line, and rides the finished wheel under every load, mostly at angles that the program didn't try.
