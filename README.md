@@ -188,9 +188,8 @@ tensions are right is only tested.
   shrinking. They're inside the wheel's limits, and the wheel that `to` is read from is the second
   of those two. The span has each spoke's doubt to spare at both ends, and turns leave that doubt as
   it was measured. That they're no wider than they need be, and how they're printed, is only tested.
-- The two tensions that a line's readings come from take in the spoke's tension after that line,
-  with its doubt either way, and with either kind of wobble. Turning them into readings is only
-  tested.
+- The least and the most that a spoke may pull after some lines take in its doubt either way, and
+  both kinds of wobble. That the right two are printed under each line, as readings, is only tested.
 
 **Checked on every run, and proved never to be skipped:**
 - A wheel is only called sound, or suggested, if each spoke stays inside the reserve and the limit
