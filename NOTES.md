@@ -1,15 +1,7 @@
 # Notes
 
 ## Open questions
-1. Should doubt also cover what it does to the rest of the wheel? Turns and loads leave a doubt as
-   it is, so it's simply added to each spoke's tension. But a wheel that's really tighter or looser
-   than it read is also a little softer or stiffer sideways, and its spokes go slack at other
-   points. 1,230 drawn wheels that were sound or got a list, on the chart of wheels/readings.wheel,
-   were worked out again with every spoke off by its whole doubt. Two ended over the limit under
-   load, by 2 and 4 N, and three were over it on the way, by 1 to 3 N. None broke its reserve. The
-   span was missed by up to 7 N, the wobble by up to 0.07 mm, and the tensions behind a `should now
-   read` by up to 13 N. Covering this would lower the 161 N that the ticket gives for
-   wheels/readings.wheel by about 4 N.
+None.
 
 ## Rules that must always hold
 1. A spoke never pushes: it pulls, or it's slack.
@@ -29,7 +21,7 @@
    rounding, whether the measured wobble grows or not.
 10. A wheel that's called sound, or finished from a list, keeps its reserve, its limit and any
     printed span with each spoke off by its doubt, either way. Turns and loads leave a doubt as it
-    is.
+    is: in all of these rules, it's a plain addition to the spoke's own tension.
 11. Straight after its own turn, a spoke that's off by its doubt reads within the printed range.
 12. No reading or tension is ever guessed from beyond the gauge's chart.
 

@@ -128,7 +128,11 @@ under the limit by its doubt, or no tighter than it measured. The span after a l
 
 **Doubt covers only the step, and not a wrong chart or a misread wobble.** Turns and loads are taken
 to leave it as it is. In fact a wheel that's tighter or looser than it read also has a slightly
-different stiffness, and a spoke has been seen up to 13 N further off. NOTES.md has the figures.
+different stiffness, and its spokes go slack at other points. 1,230 drawn wheels that were sound or
+got a list, on the chart above, were worked out again with every spoke off by its whole doubt. Two
+ended over the limit under load, by 2 and 4 N, and three were over it on the way, by 1 to 3 N. None
+broke its reserve. The span was missed by up to 7 N, the wobble by up to 0.07 mm, and the tensions
+behind a `should now read` by up to 13 N.
 
 Under each line is what that spoke should read straight after its own turn, with its doubt, whether
 the wobble grows or not. If the chart doesn't go that far, it says `may now be off the chart`. A
