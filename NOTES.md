@@ -1,7 +1,13 @@
 # Notes
 
 ## Open questions
-None.
+1. Is this what you want when `--tighten-first` isn't safe? Doing all the tightening first can take
+   a spoke over its limit, which rule 4 forbids. On wheels/readings.wheel, tightening spoke 11
+   before loosening spoke 17 does. So a line waits until it's safe, and such a list may still change
+   direction more than once, even more often than without the option. Nothing is printed to say so.
+   Of 803 drawn lists, many on wheels close to their limit, 118 couldn't have the order that you
+   asked for. 56 of those had no safe order with all the tightening first, and 9 changed direction
+   more often. Other turns might avoid that, but you asked for none.
 
 ## Rules that must always hold
 1. A spoke never pushes: it pulls, or it's slack.
@@ -24,6 +30,8 @@ None.
     is: in all of these rules, it's a plain addition to the spoke's own tension.
 11. Straight after its own turn, a spoke that's off by its doubt reads within the printed range.
 12. No reading or tension is ever guessed from beyond the gauge's chart.
+13. `--tighten-first` only changes the order of a list, and the readings under its lines. It never
+    changes the turns, or the table and findings above the advice. Without it, nothing changes.
 
 ## Other rules
 - A finished wheel keeps the tension limit both on the stand and on the road.
@@ -40,6 +48,9 @@ None.
   advice has to bring it inside every limit.
 - The shortest list that's found wins. Among those, it's the one that leaves the wheel most even.
   If the order of work gets stuck on it, the same goes for the lists that a second search finds.
+- With `--tighten-first`, the lines that say `tighten` go ahead of those that say `loosen`, and
+  lower-numbered spokes go first within each kind. Rule 4 outranks that, so each line is the first
+  remaining one in that order that's safe. If that gets stuck, the list keeps its usual order.
 - An even tension is the one with the most room at both limits, in steps of 10 N on the tight side,
   or of 1 N if none of those will do. The other side's is rounded to whole newtons, and the lower
   tension wins a tie.
