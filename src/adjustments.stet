@@ -9,6 +9,29 @@ pub type Quarters = Int where it != 0
 
 pub data Adjustment { spoke: Size, quarters: Quarters }
 
+// Which lines of a list should go first, if they're safe.
+pub type Order = by_number | tighten_first
+
+pub spec fn Order.puts_ahead(self, line: Adjustment, other: Adjustment) -> Bool {
+  if self is :tighten_first and (line.quarters > 0) != (other.quarters > 0) {
+    line.quarters > 0
+  } else {
+    line.spoke < other.spoke
+  }
+}
+
+pub spec fn Order.is_kept_by(self, lines: [Adjustment]) -> Bool {
+  every j in 0..lines.size {
+    every i in 0..j { not @puts_ahead(lines[j], lines[i]) }
+  }
+}
+
+pub fn Order.sorted(self, lines: [Adjustment]) -> List<Adjustment> {
+  claim is_permutation(result, lines) and @is_kept_by(result)
+
+  lines.sorted_by(line => (self is :tighten_first and line.quarters < 0, line.spoke))
+}
+
 pub spec fn names_no_spoke_twice(adjustments: [Adjustment], spoke_count: Int) -> Bool {
   (every adjustment in adjustments { adjustment.spoke < spoke_count })
     and every j in 0..adjustments.size {

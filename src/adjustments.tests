@@ -8,6 +8,12 @@ test "only the spokes that turn are listed" {
   expect listed([0, 0]).is_empty()
 }
 
+test "the lines that tighten can be sorted ahead of those that loosen" {
+  lines = listed([-1, 0, 3, -2, 1]).reversed()
+  expect Order.by_number.sorted(lines).map(line => Int(line.spoke)) == [0, 2, 3, 4]
+  expect Order.tighten_first.sorted(lines).map(line => Int(line.spoke)) == [2, 4, 0, 3]
+}
+
 fn expect_alike(readings: [Reading], plain: [Reading]) {
   for i, reading in readings {
     expect F64(reading.tension).is_near(plain[i].tension, 1.0)

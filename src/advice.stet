@@ -28,7 +28,7 @@ spec fn is_safe(plan: Plan, wheel: Wheel, most: Int) -> Bool {
     and names_no_spoke_twice(plan.adjustments, wheel.readings.size)
     and (Stand.of(wheel) is some(stand)
       and stand.is_safe_throughout(plan.adjustments)
-      and stand.is_lowest_first(plan.adjustments))
+      and stand.only_waits_if_unsafe(plan.adjustments, :by_number))
     and identical(plan.after.wheel, Wheel { ..wheel, readings: plan.after.wheel.readings })
     and keeps_limits(wheel.limits, plan.after.wheel, plan.after.survey)
 }

@@ -1,6 +1,6 @@
 // A wheel on the truing stand, while a mechanic is part of the way down a list.
 import math
-import ./adjustments { Adjustment, goes_once_around, listed, names_no_spoke_twice }
+import ./adjustments { Adjustment, Order, listed, names_no_spoke_twice }
 import ./flex { Flex, add_scaled }
 import ./relax
 import ./response { Effect, Wobble, growth, turn_effects }
@@ -35,15 +35,16 @@ pub spec fn Stand.is_safe_throughout(self, lines: [Adjustment]) -> Bool {
   every last in 0..lines.size { @is_safe_after(lines[..last + 1]) }
 }
 
-// This line wasn't safe at any point of `before` where a higher-numbered spoke went in its place.
-spec fn Stand.had_to_wait(self, before: [Adjustment], line: Adjustment) -> Bool {
+// This line wasn't safe at any point of `before` where one that comes after it in the order went in
+// its place.
+spec fn Stand.had_to_wait(self, before: [Adjustment], line: Adjustment, order: Order) -> Bool {
   every at, other in before {
-    if line.spoke < other.spoke { not @is_safe_after(before[..at] + [line]) }
+    if order.puts_ahead(line, other) { not @is_safe_after(before[..at] + [line]) }
   }
 }
 
-pub spec fn Stand.is_lowest_first(self, lines: [Adjustment]) -> Bool {
-  every at, line in lines { @had_to_wait(lines[..at], line) }
+pub spec fn Stand.only_waits_if_unsafe(self, lines: [Adjustment], order: Order) -> Bool {
+  every at, line in lines { @had_to_wait(lines[..at], line, order) }
 }
 
 // Returns none if the rim buckles at the measured tensions.
@@ -64,18 +65,26 @@ pub fn Stand.order_of_work(self, quarters: [Int]) -> List<Adjustment>? {
   }
 
   claim if result is some(lines) { @is_safe_throughout(lines) }
-  claim if result is some(lines) { @is_lowest_first(lines) }
+  claim if result is some(lines) { @only_waits_if_unsafe(lines, :by_number) }
 
-  var done = List<Adjustment>(), left = listed(quarters)
+  @arranged(listed(quarters), :by_number)
+}
+
+// Each line is the first in this order, of those that are left, whose whole turn is safe at that
+// point. Returns none if that gets stuck.
+pub fn Stand.arranged(self, turns: [Adjustment], order: Order) -> List<Adjustment>? {
+  claim if result is some(lines) { is_permutation(lines, turns) }
+  claim if result is some(lines) { @is_safe_throughout(lines) }
+  claim if result is some(lines) { @only_waits_if_unsafe(lines, order) }
+  claim if @is_safe_throughout(order.sorted(turns)) { result == order.sorted(turns) }
+
+  var done = List<Adjustment>(), left = order.sorted(turns)
   while not left.is_empty() {
-    invariant every line in done {
-      every other in left { line.spoke != other.spoke }
-    }
-
-    invariant every line in left { line.quarters == quarters[line.spoke] }
-    invariant goes_once_around(left, quarters.size)
-    invariant every line in left { @had_to_wait(done, line) }
-    invariant @is_lowest_first(done)
+    invariant is_permutation(done + left, turns)
+    invariant order.is_kept_by(left)
+    invariant every line in left { @had_to_wait(done, line, order) }
+    invariant @only_waits_if_unsafe(done, order)
+    invariant if @is_safe_throughout(order.sorted(turns)) { done + left == order.sorted(turns) }
 
     next = try left.find_where(line => @is_safe_next(done, line))
     done.push(left.remove(next))

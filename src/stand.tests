@@ -94,6 +94,12 @@ fn order_for(wheel: Wheel, turns: [(Int, Int)]) -> List<Int>? {
   (try stand.order_of_work(quarters_of(wheel, turns))).map(line => Int(line.spoke))
 }
 
+fn tightening_first_for(wheel: Wheel, turns: [(Int, Int)]) -> List<Int>? {
+  stand = Stand.of(wheel) else panic("the samples don't buckle")
+  lines = try stand.arranged(listed(quarters_of(wheel, turns)), :tighten_first)
+  lines.map(line => Int(line.spoke))
+}
+
 // Returns how far the worst spoke is over what it may pull, which is negative if it's under.
 fn worst_excess(wheel: Wheel, tensions: List<F64>?) -> F64 {
   var worst = -F64.infinity()
@@ -106,13 +112,19 @@ fn worst_excess(wheel: Wheel, tensions: List<F64>?) -> F64 {
 
 // The rule in README.md, by the plain solver. The two solvers may differ by 1 N, so the program's
 // tensions decide a call that's closer than that.
-fn plain_order(wheel: Wheel, turns: [(Int, Int)]) -> List<Int>? {
+fn plain_order(wheel: Wheel, turns: [(Int, Int)], tightens_first: Bool = false) -> List<Int>? {
   stand = Stand.of(wheel) else panic("the samples don't buckle")
   wanted = quarters_of(wheel, turns)
-  spokes = List.filled_by(wanted.size, spoke => Int(spoke))
+  all = List.filled_by(wanted.size, spoke => Int(spoke))
+  spokes = if tightens_first {
+    all.filter(spoke => wanted[spoke] > 0) + all.filter(spoke => wanted[spoke] < 0)
+  } else {
+    all
+  }
+
   var made = quarters_of(wheel, []), order = List<Int>()
   while made != wanted {
-    next = try spokes.find_where(spoke => {
+    next = try spokes.first_where(spoke => {
       if made[spoke] == wanted[spoke] { return false }
       var trial = copy made
       trial[spoke] = wanted[spoke]
@@ -138,6 +150,17 @@ test "the order of work is the plain solver's" (kind: Kind, seed: u32) {
   first = rng.below(count)
   turns = List.filled_by(4, _ => ((first + rng.below(8)) % count, rng.between(-5, 3)))
   expect order_for(wheel, turns) == plain_order(wheel, turns)
+  expect tightening_first_for(wheel, turns) == plain_order(wheel, turns, tightens_first: true)
+}
+
+test "a line that tightens goes first, and waits no longer than it has to" {
+  wheel = wheel_of(:town)
+  expect tightening_first_for(wheel, [(0, -1), (9, 1), (18, -1), (27, 1)]) == [9, 27, 0, 18]
+
+  // Tightening spoke 11 isn't safe until spoke 17 is loosened.
+  tight = case_wheel("read_loosen_first")
+  expect tightening_first_for(tight, [(10, 8)]) is none
+  expect tightening_first_for(tight, [(10, 8), (16, -3), (29, -1)]) == [16, 10, 29]
 }
 
 test "the rule gets stuck on the shortest list for the small, stiff wheel" {
