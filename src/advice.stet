@@ -1,6 +1,6 @@
 // Decides what to tell the mechanic. The searches only propose. `Stand.order_of_work` has the last
 // word on the way down a list, and `Sound.of` on the finished wheel.
-import ./adjustments { Adjustment, applied, listed, names_no_spoke_twice }
+import ./adjustments { Adjustment, Order, applied, listed, names_no_spoke_twice }
 import ./flex { Flex }
 import ./gauges { Gauges }
 import ./promise { Promise }
@@ -71,6 +71,40 @@ pub fn advise(wheel: Wheel, most: Int) -> Advice {
   if find_plan(wheel, most) is some(plan) { return :adjust(plan) }
   if Sound.of(rebuild.best_even(wheel)) is some(even) { return :retension(even) }
   :stronger_wheel
+}
+
+// Moves a list's tightening ahead of its loosening, as far as that's safe. If that gets stuck, the
+// list stays as it is. The turns are the same, so the finished wheel is too.
+pub fn tightening_first(wheel: Wheel, take advice: Advice) -> Advice {
+  claim if old advice is :adjust(usual) {
+    result is :adjust(plan)
+      and is_permutation(plan.adjustments, usual.adjustments)
+      and identical(plan, Plan { ..usual, adjustments: plan.adjustments })
+  } else {
+    identical(result, old advice)
+  }
+
+  claim if old advice is :adjust(usual) and result is :adjust(plan) {
+    Stand.of(wheel) is some(stand) and tightens_first_if_safe(stand, usual, plan)
+  }
+
+  :adjust(usual) = advice else return advice
+  stand = Stand.of(wheel) else panic("a wheel with a list doesn't buckle")
+  adjustments = stand.arranged(usual.adjustments, :tighten_first) else return advice
+  :adjust(Plan { ..usual, adjustments })
+}
+
+// All the tightening comes first if that's safe. If not, a line only waits while it's unsafe, or
+// else the list is left as it was.
+spec fn tightens_first_if_safe(stand: Stand, usual: Plan, plan: Plan) -> Bool {
+  wanted = Order.tighten_first.sorted(usual.adjustments)
+  lines = plan.adjustments
+  (if stand.is_safe_throughout(wanted) { lines == wanted })
+    and if stand.arranged(usual.adjustments, :tighten_first) is none {
+      lines == usual.adjustments
+    } else {
+      stand.is_safe_throughout(lines) and stand.only_waits_if_unsafe(lines, :tighten_first)
+    }
 }
 
 // The search takes the rim's stiffness as fixed, but its own turns change that a little. So if a

@@ -1,4 +1,4 @@
-// spokes [FILE] [--most N]
+// spokes [FILE] [--most N] [--tighten-first]
 //
 // Reads a measured wheel from the file, or from standard input if there's none, and reports on it.
 import cli
@@ -12,7 +12,8 @@ import ./wheel_file
 // Loads a measured bicycle wheel at every angle, and suggests which nipples to turn.
 data Options {
   file: cli.File?,
-  most: ListSize = 8,  // suggest at most N nipples
+  most: ListSize = 8,   // suggest at most N nipples
+  tighten_first: Bool,  // list the tightening before the loosening, as far as that's safe
 }
 
 Options is cli.Cli { file as "FILE" }
@@ -37,7 +38,9 @@ fn main() -> u8 {
   }
 
   findings = report.findings(wheel, Survey.of(wheel))
-  verdict = report.verdict(wheel, advice.advise(wheel, options.most), options.most)
+  var advised = advice.advise(wheel, options.most)
+  if options.tighten_first { advised = advice.tightening_first(wheel, advised) }
+  verdict = report.verdict(wheel, advised, options.most)
   io.with_stdout(printer => printer("{findings}\n{verdict}")) catch e {
     return report_error(3, "the output is incomplete: {e.text()}")
   }

@@ -66,6 +66,7 @@ test "a list is printed in the order of work" with scenarios {
     "over_the_limit",
     "over_the_limit_and_slack",
     "already_safe",
+    "five_lines_of_both_kinds",
   )
   with_tool(() => expect_case(name))
 }
@@ -83,6 +84,35 @@ test "a wheel in readings is told what to read after each line" with scenarios {
     "read_on_a_falling_chart",
   )
   with_tool(() => expect_case(name))
+}
+
+test "--tighten-first lists the lines that say tighten ahead of the rest" with scenarios {
+  (name, arguments) = each(
+    ("five_lines_of_both_kinds", "--tighten-first"),
+    ("five_single_quarters", "--most 5 --tighten-first"),
+    ("five_single_quarters", "--tighten-first --most 5"),
+    ("read_three_tighten_one_loosen", "--tighten-first"),
+    ("read_loosened_but_ends_tighter", "--tighten-first"),
+  )
+  with_tool(() => {
+    expect run_command(arguments, input: case_file("{name}.wheel"))
+      == CommandResult { exit_code: 0, stdout: case_file("{name}.tighten_first.out") }
+  })
+}
+
+test "--tighten-first changes nothing if there's no list, or it's in that order" with scenarios {
+  arguments = each("comeback", "comeback --most 2", "loose", "sound", "passenger")
+  with_tool(() => {
+    result = run_command("--tighten-first {arguments}")
+    expect result.exit_code == 0 and result == run_command(arguments)
+  })
+}
+
+test "--tighten-first takes no value, and --help mentions it" with scenarios {
+  with_tool(() => {
+    expect run_command("sound --tighten-first=yes").exit_code == 2
+    expect run_command("--help").stdout.contains("--tighten-first")
+  })
 }
 
 test "a list has up to 8 lines, and a longer one that's asked for is printed whole" with scenarios {
