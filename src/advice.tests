@@ -214,6 +214,14 @@ test "if the first list gets stuck, a longer one is found, but only within the l
   expect_harmless(wheel, plan)
 }
 
+test "a list that gets stuck with the tightening first keeps its usual order" {
+  wheel = case_wheel("stuck_if_tightened_first")
+  advice = advise(wheel, 8)
+  :adjust(plan) = advice else panic("seven nipples mend it")
+  expect (try Stand.of(wheel)).arranged(plan.adjustments, :tighten_first) is none
+  expect tightening_first(wheel, advice) == advice
+}
+
 // Returns a bent wheel whose tight side is close to the limit, with a spoke or two over it or
 // loose.
 fn tight_wheel(kind: Kind, seed: u32) -> Wheel {

@@ -9,7 +9,7 @@ import ./plain { Frame, Span, balanced_tensions, road_forces, tensions_after, wh
 import ./printout { Line, Printout, Verdict, file_of }
 import ./response { Wobble }
 import ./samples {
-  case_file, even_tensions, file_with, loosened_wheel, measured_wheel, retensioned,
+  case_file, case_wheel, even_tensions, file_with, loosened_wheel, measured_wheel, retensioned,
 }
 import ./wheel { Side, Wheel }
 
@@ -237,10 +237,10 @@ test "a reader that goes away ends the tool with 141" with scenarios {
 }
 
 // Draws a wheel and the longest list to ask for, and runs the command on them.
-fn run_drawn(seed: u32) -> (Wheel, Int, Printout) {
+fn run_drawn(seed: u32, options: Str = "") -> (Wheel, Int, Printout) {
   var rng = random.new(seed)
   (wheel, most) = (measured_wheel(edit rng), rng.between(1, 8))
-  result = run_command("--most {most}", input: file_of(wheel))
+  result = run_command("--most {most} {options}", input: file_of(wheel))
   expect result.exit_code == 0 and result.stderr == ""
   (wheel, most, Printout(result.stdout))
 }
@@ -399,7 +399,7 @@ test "the printed table is the plain solver's" (seed: u32) with scenarios {
 data Visit { real: Wheel, measured: Wheel, dial: Dial, printout: Printout }
 
 // Draws a wheel and a gauge, and runs the command on the readings.
-fn run_gauged(seed: u32) -> Visit {
+fn run_gauged(seed: u32, options: Str = "") -> Visit {
   var rng = random.new(seed)
   dial = drawn_dial(edit rng)
   real = retensioned(measured_wheel(edit rng), (_, tension) => {
@@ -411,7 +411,7 @@ fn run_gauged(seed: u32) -> Visit {
 
   file = file_of(real)
   parts = file.lines().filter(line => not line.starts_with("tensions")).join("\n")
-  result = run_command("", input: "{parts}\n{dial.lines_for(real.tensions())}")
+  result = run_command(options, input: "{parts}\n{dial.lines_for(real.tensions())}")
   expect result.exit_code == 0 and result.stderr == ""
   Visit { real, measured, dial, printout: Printout(result.stdout) }
 }
@@ -500,4 +500,97 @@ test "drawn gauges get every kind of answer, and their lists suit the real wheel
       _ = expect_harmless_list(visit.real, lines.map(line => (line.spoke, line.quarters)))
     }
   })
+}
+
+// Returns the report's lines in two parts: those of its list, sorted and without their readings,
+// and all the others.
+fn apart_from_order(printout: Printout) -> (List<Text>, List<Text>) {
+  lines = printout.text.lines().filter(line => not line.contains(" now ")).map(line => "{line}")
+  (
+    lines.filter(line => line.starts_with("  spoke ")).sorted(),
+    lines.map(line => if line.starts_with("  spoke ") { "" } else { "{line}" }),
+  )
+}
+
+// Returns the spokes on the printed list and their quarter turns, or nothing if there's no list.
+fn turns_of(printout: Printout) -> List<(Int, Int)> {
+  :turn(lines) = printout.verdict() else return []
+  lines.map(line => (line.spoke, line.quarters))
+}
+
+// The order that the option asks for, whether it's safe or not.
+fn all_tightening_first(turns: [(Int, Int)]) -> List<(Int, Int)> {
+  turns.filter(turn => turn.1 > 0).sorted() + turns.filter(turn => turn.1 < 0).sorted()
+}
+
+// Returns the furthest that the plain solver takes a spoke over what it may pull, on the way down
+// this list. It's negative if none goes over.
+fn worst_on_the_way(wheel: Wheel, turns: [(Int, Int)]) -> F64 {
+  var quarters = List.filled(wheel.readings.size, 0), worst = -F64.infinity()
+  for (spoke, turn) in turns {
+    quarters[spoke] = turn
+    for wobble in Wobble.all {
+      for i, tension in tensions_after(wheel, quarters, wobble) else return F64.infinity() {
+        measured = wheel.readings[i]
+        worst = max(worst, tension - max(wheel.limits.tension - measured.doubt, measured.tension))
+      }
+    }
+  }
+
+  worst
+}
+
+// `reordered` is the report with --tighten-first. The solvers may differ by 1 N.
+fn expect_only_reordered(wheel: Wheel, usual: Printout, reordered: Printout) {
+  expect apart_from_order(reordered) == apart_from_order(usual)
+  (turns, wanted) = (turns_of(reordered), all_tightening_first(turns_of(usual)))
+  expect worst_on_the_way(wheel, turns) <= 1.0
+  expect turns == wanted or worst_on_the_way(wheel, wanted) > -1.0
+}
+
+test "with --tighten-first, a line still waits until it's safe" with scenarios {
+  set_time_limit(120s)
+  (name, spokes) = each(
+    ("read_loosen_first", "17 11"),
+    ("tight_first_line", "13 14 12"),
+    ("tight_third_line", "2 6 32 12 22 31"),
+    ("over_the_limit", "8 2 11 18 19"),
+    ("stuck_if_tightened_first", "2 14 9 28 22 33 36"),
+  )
+  (file, wheel) = (case_file("{name}.wheel"), case_wheel(name))
+  with_tool(() => {
+    reordered = Printout(run_command("--tighten-first", input: file).stdout)
+    expect turns_of(reordered).map(turn => "{turn.0 + 1}").join(" ") == spokes
+    expect_only_reordered(wheel, Printout(run_command("", input: file).stdout), reordered)
+  })
+}
+
+test "--tighten-first only reorders a drawn wheel's list, and does no harm" (seed: u32)
+    with scenarios {
+  set_time_limit(120s)
+  with_tool(() => {
+    (wheel, _, usual) = run_drawn(seed)
+    expect_only_reordered(wheel, usual, run_drawn(seed, "--tighten-first").2)
+  })
+}
+
+// Returns whether the option moved any line.
+fn expect_gauged_reordering(seed: u32) -> Bool {
+  (usual, visit) = (run_gauged(seed), run_gauged(seed, "--tighten-first"))
+  expect_only_reordered(visit.measured, usual.printout, visit.printout)
+  :turn(lines) = visit.printout.verdict() else return false
+  expect_gauged_list(visit, lines)
+  turns_of(visit.printout) != turns_of(usual.printout)
+}
+
+test "with --tighten-first, a drawn wheel's readings are for the printed order" (seed: u32)
+    with scenarios {
+  set_time_limit(120s)
+  with_tool(() => { _ = expect_gauged_reordering(seed) })
+}
+
+test "--tighten-first moves the lines of some drawn wheels in readings" with scenarios {
+  set_time_limit(120s)
+  seed = each(7, 8, 11, 21, 22, 23)
+  with_tool(() => { expect expect_gauged_reordering(u32(seed)) })
 }
