@@ -79,14 +79,18 @@ pub fn Stand.arranged(self, turns: [Adjustment], order: Order) -> List<Adjustmen
   claim if @is_safe_throughout(order.sorted(turns)) { result == order.sorted(turns) }
 
   var done = List<Adjustment>(), left = order.sorted(turns)
+  spec wanted = left
   while not left.is_empty() {
     invariant is_permutation(done + left, turns)
     invariant order.is_kept_by(left)
     invariant every line in left { @had_to_wait(done, line, order) }
     invariant @only_waits_if_unsafe(done, order)
-    invariant if @is_safe_throughout(order.sorted(turns)) { done + left == order.sorted(turns) }
+    invariant if @is_safe_throughout(wanted) { done + left == wanted }
 
+    prove if @is_safe_throughout(wanted) { done + [left[0]] == wanted[..done.size + 1] }
+    prove if @is_safe_throughout(wanted) { @is_safe_after(done + [left[0]]) }
     next = try left.find_where(line => @is_safe_next(done, line))
+    prove if @is_safe_throughout(wanted) { next == 0 }
     done.push(left.remove(next))
   }
 
