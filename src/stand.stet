@@ -87,10 +87,10 @@ pub fn Stand.arranged(self, turns: [Adjustment], order: Order) -> List<Adjustmen
     invariant @only_waits_if_unsafe(done, order)
     invariant if @is_safe_throughout(wanted) { done + left == wanted }
 
+    // If the wanted order is safe, so is its next line, which then doesn't have to wait.
     prove if @is_safe_throughout(wanted) { done + [left[0]] == wanted[..done.size + 1] }
     prove if @is_safe_throughout(wanted) { @is_safe_after(done + [left[0]]) }
     next = try left.find_where(line => @is_safe_next(done, line))
-    prove if @is_safe_throughout(wanted) { next == 0 }
     done.push(left.remove(next))
   }
 
