@@ -45,3 +45,20 @@ expect_advice 1050 600 30 "it's strong"
   echo 'gauge_step 0.001'
 } | "$PROGRAM" --most 24 > out
 [ "$(grep -c 'should now read' out)" = 20 ] || { tail -n 50 out; exit 1; }
+
+# Twelve loose spokes and twelve tight ones get a list of 24 lines, of both kinds.
+{
+  wheel 0 0 30 | grep -v '^tensions'
+  for spoke in $(seq 144); do
+    case $((spoke % 12)) in
+      0) echo 'tensions 100' ;;
+      5) echo 'tensions 960' ;;
+      *) echo 'tensions 600' ;;
+    esac
+  done
+} > mixed
+"$PROGRAM" --most 24 mixed > usual
+"$PROGRAM" --most 24 --tighten-first mixed > out
+grep -qF 'Turn 24 nipples:' out || { tail -n 30 out; exit 1; }
+kinds=$(awk '/^  spoke/ { print $4 }' out | uniq | tr '\n' ' ')
+[ "$kinds" = 'tighten loosen ' ] && [ "$(sort out)" = "$(sort usual)" ] || { tail -n 30 out; exit 1; }

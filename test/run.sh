@@ -30,6 +30,10 @@ expect_text out 'spoke 22  left   tighten  6 quarter turns  from 300 N to 896 N'
 expect_exit 0 "$PROGRAM" "$wheels/readings.wheel"
 expect_text out 'should now read 22.0 to 22.5'
 
+cases=$(dirname "$0")/cases
+expect_exit 0 "$PROGRAM" --tighten-first "$cases/five_lines_of_both_kinds.wheel"
+diff out "$cases/five_lines_of_both_kinds.tighten_first.out"
+
 expect_exit 0 "$PROGRAM" "$wheels/loose.wheel"
 expect_text out '1010 N on the right'
 
