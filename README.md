@@ -36,6 +36,13 @@ spoke that measured over the limit may stay over it on the way, but never above 
 Each line is the lowest-numbered remaining spoke that's safe to turn at that point. A list on which
 that rule gets stuck isn't suggested, and another is looked for, which may be longer.
 
+`--tighten-first` puts the lines that say `tighten` ahead of those that say `loosen`, with
+lower-numbered spokes first within each kind. The turns and the finished wheel are the same, and any
+`should now read` is for the order that's printed. **Safety still comes first:** each line is the
+first remaining one in that order that's safe, and if that gets stuck, the list keeps its usual
+order. So on a wheel that's close to its limit, the list may still loosen first or change direction
+more than once. Read the word on each line.
+
 The wobble limit, the reserve and the riding loads apply to the finished wheel alone. On the way,
 the rim may be further out and a spoke may go slack. `from` is the measured tension and `to` is the
 final one, so a spoke may read something else just after its own turn.
@@ -185,8 +192,13 @@ tensions are right is only tested.
   slack, to 0.0001 N. If every spoke in a row of lanes is taut, settling leaves it as it is.
 - A spoke's `low` and `high` take in its settled tension at each of 360 angles or more, under every
   load but those that are named as folding the rim.
-- A list is in whole quarter turns, and names no spoke twice. Each line is the lowest-numbered of
-  the remaining ones that's safe.
+- A list is in whole quarter turns, and names no spoke twice. Without `--tighten-first`, each line
+  is the lowest-numbered of the remaining ones that's safe.
+- Putting the tightening first keeps a list's lines, the tensions that `to` is read from, and the
+  promised span and wobble, and leaves any other advice as it is. If it's safe to do all the
+  tightening and then all the loosening, each by number, that's the order. If not, a line only waits
+  while it's unsafe, unless the list is called stuck and keeps its usual order. That the option asks
+  for this, and leaves the table and the findings alone, is only tested.
 - The span and the wobble that are promised after a list hold for the finished wheel, at every angle
   that's tried under every load, both with the measured wobble fixed and with it growing or
   shrinking. They're inside the wheel's limits, and the wheel that `to` is read from is the second
@@ -201,11 +213,12 @@ tensions are right is only tested.
   the allowed wobble at every spoke. The reserve is above zero, so none of its spokes goes slack
   there. Between two angles a tension has been seen about 1 N further out, so keep a reserve of a
   few newtons.
-- A list is checked on the wheel that's predicted for that very list, and even tensions on a rim
+- A list is checked on the wheel that's predicted for those very turns, and even tensions on a rim
   that's true but for what they do to it, with no doubt. Both have the measured wheel's parts, load
-  and limits.
-- After each line of a list, each spoke's tension on the stand is under the limit by its doubt, or
-  no more than it measured.
+  and limits. The finished wheel is worked out once, for the usual order, and is taken to be the
+  same in any other.
+- After each line of a list, with or without `--tighten-first`, each spoke's tension on the stand is
+  under the limit by its doubt, or no more than it measured.
 - A list passes those checks both with the measured wobble fixed, and with it growing or shrinking.
 - A list is no longer than was asked for.
 - A stronger wheel is only called for if the best even tension that was found fails that first
@@ -245,6 +258,7 @@ rim beyond its allowed wobble counts as having no room at all.
 - Reading the file and printing the report. For drawn wheels, the printed advice is read back and
   compared with the advice that was checked. The plain solver then does what's printed, line by
   line, and rides the finished wheel under every load, mostly at angles that the program didn't try.
-  It does so with the wobble fixed and growing, and has to find the printed figures.
+  It does so with the wobble fixed and growing, and has to find the printed figures. It follows
+  lists with `--tighten-first` too, and has to find the readings under their lines.
 
 Both solvers assume the same physics, and neither has been compared with a real wheel.
