@@ -61,4 +61,5 @@ expect_advice 1050 600 30 "it's strong"
 "$PROGRAM" --most 24 --tighten-first mixed > out
 grep -qF 'Turn 24 nipples:' out || { tail -n 30 out; exit 1; }
 kinds=$(awk '/^  spoke/ { print $4 }' out | uniq | tr '\n' ' ')
-[ "$kinds" = 'tighten loosen ' ] && [ "$(sort out)" = "$(sort usual)" ] || { tail -n 30 out; exit 1; }
+[ "$kinds" = 'tighten loosen ' ] || { tail -n 30 out; exit 1; }
+[ "$(sort out)" = "$(sort usual)" ] || { diff usual out; exit 1; }
