@@ -180,59 +180,60 @@ list gets stuck, looking for another can take a few tenths of a second, or with 
 20 s for any number of spokes. Very odd parts can take several seconds too.
 
 ## What's proved, and what isn't
-The proofs are about the tensions that the program computes, in runs that give an answer. That those
-tensions are right is only tested.
+The proofs are about the figures that the program computes, in runs that give an answer. They all
+have the same gaps:
+- That those figures are right, and that the right ones are printed, is only tested.
+- "Under load" means at the 360 or more angles that are tried. Between two of them a tension has
+  been seen about 1 N further out, so keep a reserve of a few newtons.
+- Doubt is only added to a spoke's own tension. A wheel that really is off by its doubt can miss
+  these rules by a few newtons, as "Working in the gauge's own numbers" says.
 
 **Proved:**
-- A file is only accepted if each tension that's read from it is 0, or 10 N or more.
-- The chart gives a tension for a reading, or a reading for a tension, just if that lies between two
-  of its pairs. A spoke's reading is accepted just if it's `slack` or lies there.
-- No spoke pushes: a settled tension is never below zero, in any lane or after any line of a list.
-- A sweep only finds the rim settled when each spoke either pulls with its nipple on the rim or is
-  slack, to 0.0001 N. If every spoke in a row of lanes is taut, settling leaves it as it is.
-- A spoke's `low` and `high` take in its settled tension at each of 360 angles or more, under every
-  load but those that are named as folding the rim.
+- A file is only accepted if each of its tensions is 0, or 10 N or more.
+- Nothing is guessed from beyond the gauge's chart, and nothing that's on it is refused. A spoke's
+  reading has to be on the chart, or `slack`.
+- No spoke pushes: no tension is below zero, under load or after any line of a list.
+- The test for a settled rim only passes if each spoke either pulls with its nipple on the rim or is
+  slack, to 0.0001 N. Settling changes nothing where every spoke is taut.
+- A spoke stays between its `low` and `high` under every load but those that fold the rim.
 - A list is in whole quarter turns, and names no spoke twice. Without `--tighten-first`, each line
   is the lowest-numbered of the remaining ones that's safe.
-- Putting the tightening first keeps a list's lines, the tensions that `to` is read from, and the
-  promised span and wobble, and leaves any other advice as it is. If it's safe to do all the
-  tightening and then all the loosening, each by number, that's the order. If not, a line only waits
-  while it's unsafe, unless the list is called stuck and keeps its usual order. That the option asks
-  for this, and leaves the table and the findings alone, is only tested.
-- The span and the wobble that are promised after a list hold for the finished wheel, at every angle
-  that's tried under every load, both with the measured wobble fixed and with it growing or
-  shrinking. They're inside the wheel's limits, and the wheel that `to` is read from is the second
-  of those two. The span has each spoke's doubt to spare at both ends, and turns leave that doubt as
-  it was measured. That they're no wider than they need be, and how they're printed, is only tested.
-- The least and the most that a spoke may pull after some lines take in its doubt either way, and
-  both kinds of wobble. That the right two are printed under each line, as readings, is only tested.
+- Putting the tightening first changes only a list's order. Its lines, `to` figures, span and wobble
+  stay the same, and so does any other advice.
+- If it's safe to do all the tightening and then all the loosening, each by number, that's the order
+  that it gives. If not, a line only waits while it's unsafe, or else the list is called stuck and
+  keeps its usual order.
+- After a list, the finished wheel keeps the promised wobble, and under load it keeps the promised
+  span with each spoke's doubt to spare. Both promises are inside the wheel's limits, and hold
+  whether the measured wobble is fixed or grows and shrinks. `to` is for a wobble that grows and
+  shrinks.
+- The range of tensions behind a `should now read` allows for the spoke's doubt either way, and for
+  both kinds of wobble.
 
 **Checked on every run, and proved never to be skipped:**
 - A wheel is only called sound, or suggested, if each spoke stays inside the reserve and the limit
-  by its doubt, on the stand and at every angle that's tried under every load, and its rim is within
-  the allowed wobble at every spoke. The reserve is above zero, so none of its spokes goes slack
-  there. Between two angles a tension has been seen about 1 N further out, so keep a reserve of a
-  few newtons.
-- A list is checked on the wheel that's predicted for those very turns, and even tensions on a rim
-  that's true but for what they do to it, with no doubt. Both have the measured wheel's parts, load
-  and limits. The finished wheel is worked out once, for the usual order, and is taken to be the
-  same in any other.
+  by its doubt, on the stand and under load, and the rim is within the allowed wobble at every
+  spoke. The reserve is above zero, so none of its spokes goes slack.
+- For a list, that check is made on the wheel that's predicted for those very turns. It's worked out
+  for the usual order, and taken to be the same in any other. For even tensions, it's made with no
+  doubt, on a rim that's true but for what they do to it. Both have your parts, load and limits.
 - After each line of a list, with or without `--tighten-first`, each spoke's tension on the stand is
   under the limit by its doubt, or no more than it measured.
-- A list passes those checks both with the measured wobble fixed, and with it growing or shrinking.
-- A list is no longer than was asked for.
-- A stronger wheel is only called for if the best even tension that was found fails that first
-  check. The check only fails if the rim buckles, or the readings or the survey show a broken limit
-  or a fold.
+- A list passes those checks with both kinds of wobble, and is no longer than was asked for.
+- A stronger wheel is only called for if the best even tension that was found buckles or folds the
+  rim, or breaks the reserve, the limit or the allowed wobble.
 
-**Proved in part:** that no other even tension would do, in whole newtons and on a centred rim.
-Uneven tensions, or a rim that's off centre, don't count. The search goes by an estimate of the room
-that's left at both limits, in steps of 10 N, and then of 1 N if the best of those is short by 100 N
-or less. It's proved that no step up to the tension limit has more room than the one that's chosen,
-unless the room dips by over 2 N between the two. That there's no such dip on a wheel that can be
-saved, that steps of 1 N never make up 100 N, and that the estimate agrees with the check, is only
-tested, on drawn wheels that one whole number of newtons only just saves. A tension that pulls the
-rim beyond its allowed wobble counts as having no room at all.
+**Proved in part:** when a stronger wheel is called for, no other even tension would do. That counts
+only whole newtons on a centred rim, so uneven tensions or a rim that's off centre may still save
+the wheel.
+- The search estimates how much room each even tension leaves at the reserve and the limit. One that
+  pulls the rim beyond its allowed wobble has none. It goes in steps of 10 N, and then of 1 N if the
+  best of those is short by 100 N or less.
+- It's proved that no step up to the limit has more room than the chosen one, unless the room dips
+  by over 2 N between the two.
+- The rest is only tested, on drawn wheels that only just get by: that a wheel which can be saved
+  has no such dip, that steps of 1 N never make up 100 N, and that the estimate agrees with the
+  check.
 
 **Only tested:**
 - Settled tensions are within 1 N of a plain solver's, over whole turns under every load, and wobble
@@ -243,15 +244,20 @@ rim beyond its allowed wobble counts as having no room at all.
   off on 8 to 16 spokes, and with very odd ones 23 N off in a swing of 6,600 N, or 7 N with 40
   spokes. On a rim that's close to buckling it's the plain solver that's off, by up to 16 N, since
   it has too few beams.
-- The kernel's arithmetic, which angle each lane holds, that it only gives up on a rim that folds,
-  and that `low` and `high` are no further apart than they need be.
+- The solver's arithmetic, that its angles go all the way round, and that it only gives up on a rim
+  that folds.
+- Which spokes are marked `SLACK`, and that `low`, `high` and the promises after a list are no wider
+  than they need be.
 - What a turn of a nipple does, that the two even tensions keep the rim centred, and how far they
   bend it between the spokes.
 - How the wobble grows. The plain solver turns a true wheel's nipples, measures it, and follows the
   list from the wheel as it was built. A wobble that's partly fixed and partly a bend isn't tried.
 - A list is only called stuck if no line is safe.
-- The search finds a list if a few nipples were turned, and another if the first gets stuck. It
-  tries every pair of nipples with up to two whole turns each, but can miss a longer list.
+- `--tighten-first` is what turns the reordering on, and it leaves the table and the findings alone.
+- The search finds a list if a few nipples were turned, and another if the first gets stuck. But
+  "No list was found" doesn't mean that there's none. It tries every pair of nipples with up to two
+  whole turns each, and can miss a longer list, or any list that leaves about 1 N or less to spare.
+  A larger `--most` sometimes finds a short list that a smaller one missed.
 - The chart's straight lines, the size of each doubt, the rounding to a step, the two remarks, and
   when a gauge is too coarse. Drawn wheels are read with drawn gauges (src/dial.tests), and the
   plain solver has to find the printed span, readings and warning.
