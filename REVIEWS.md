@@ -92,3 +92,82 @@ README.md or NOTES.md allows each of these, or names the gap, but each could cos
    that only longer lists could be missed, and is corrected in the next commit.
 5. **Should the report say when `--tighten-first` couldn't keep its order?** wheels/readings.wheel
    loosens first even with the option, and nothing says why. That's NOTES.md's open question.
+
+## 2027-01-09, second review, at b764f51
+One new bug, in which a short list is missed. No unsafe list, wrong tension or panic was seen. The
+code hasn't changed since the review above, so its bug and its questions stand.
+
+### What was tried
+- Soft rims with ordinary parts: about 600 mm, with narrow flanges and low lateral and twisting
+  stiffness. 1,001 of their lists, about half with `--tighten-first`, were followed with the plain
+  solver in src/plain.tests, under both kinds of wobble. Each kept its limit on the way, and its
+  span and wobble to about rounding.
+- About 16,000 wheels that are known to be mended by one or two nipples, with 2.5 N or more to
+  spare. For 1,281 others that got a longer list or none, every pair of nipples was scored.
+- Following a list, measuring again in a gauge's steps and asking again, up to eight times.
+- Leaving out the wobble or the hop of a wheel that has some, a hop that's the same all round, and a
+  loose spoke that's below the chart and is entered as `slack`.
+- 499 wheels, half with odd parts, within 0.02 kg of the load where a stronger one is first called
+  for. No even tension from 1 N up to the limit saved any of them.
+- 5,000 wheels with many spokes slack or far too tight, at the default `--most`. None took over 2 s.
+- A link, a pipe, a folder, odd file names, closed input and output, a full disk, and a single core.
+
+### Bug 2: a wheel that one nipple would mend is told to be tensioned all over again
+This is an even wheel with ordinary parts, on which spoke 27 was tightened by one whole turn:
+
+```text
+spokes 36
+cross 3
+rim_diameter 610
+flange_diameter 92
+flange_offset 22 20
+spoke_diameter 1.5
+rim_radial 200
+rim_lateral 120
+rim_torsion 45
+tension_limit 1200
+wobble_limit 1
+rider 85
+luggage 52
+tensions 1023 801  967 823  942 897  876 902 886 929  876 872
+tensions  947 853  967 778 1034 793 1000 782 998 891  892 914
+tensions  789 870 1149 838  771 933  892 853 981 804 1000 759
+wobble -0.84 -0.68 -0.46 -0.19  0.08  0.33  0.53  0.66  0.71  0.66  0.53  0.33
+wobble  0.08 -0.20 -0.46 -0.69 -0.84 -0.89 -0.83 -0.65 -0.35  0.03  0.46  0.89
+wobble  1.26  1.52  1.61  1.52  1.26  0.89  0.46  0.03 -0.35 -0.64 -0.83 -0.89
+```
+
+**The right answer** is to loosen spoke 27 by 4 quarter turns. With `tension_limit 1250` the program
+gives that very list, and promises 97 N to 1189 N and 0.15 mm. That's 11 N inside the limit of 1200,
+and the plain solver agrees. README.md says that the search tries every pair of nipples, and can
+only miss a longer list or one "that leaves about 1 N or less to spare".
+
+**The program** says "No list of up to 8 nipples was found", and to bring every spoke to 819 N on
+the left and 900 N on the right. `--most 24` finds no list either.
+
+That advice is safe, but it's 36 nipples for one. 3,471 wheels were drawn with soft rims, within
+15 kg of their greatest load. Each had one or two nipples overtightened, and turning them back left
+5 N or more to spare. 74 were told to tension it all again, and 2 got a longer list. The most that a
+missed list had to spare was 43 N, and 0.75 mm of the allowed wobble. So the gap is much wider than
+question 4 above says.
+
+### For the owner to decide
+6. **Should a list be undone by the next one, for ever?** Take wheels/readings.wheel with
+   `luggage 46`, no wobble, and the readings `23.5 22.5` 18 times, but 22.0 on spokes 10 and 24.
+   It's told to tighten spoke 10 by a quarter turn. Spokes 6 to 14 can then read
+   `22.0 24.0 22.0 23.0 23.0 23.5 22.0 24.0 22.0`, with the rest at 23.5 and 22.5. With those it's
+   told to loosen spoke 10 by a quarter turn, which brings back the first readings. Each list is
+   safe, but nothing tells the mechanic to stop. Of 1,612 drawn wheels that got a list in
+   `readings`, 126 weren't called sound when they were measured again, and 10 went round in a
+   circle.
+7. **Should a list promise a wobble when none was entered?** wheels/comeback.wheel without its
+   `wobble` lines is "taken to be true", and gets another list, which ends "The rim will be 0.44 mm
+   out of true". On the wheel as it was measured, that list leaves 1.02 mm, where 0.50 is allowed.
+   Of 1,287 drawn lists with no wobble or hop entered, 764 ended beyond the allowed wobble, and 120
+   of those were further out than they began. With only the hop left out, 12 of 1,641 ended beyond
+   it, and the report doesn't say that the hop was taken to be 0.
+8. **Should a hop that's the same all round count as out of true?** wheels/sound.wheel with
+   `hop 0.6` at every spoke is perfectly round, but it's called 0.60 mm out of true, and is told to
+   tension it all again. A mechanic who doesn't zero the dial at the average gets such an offset,
+   and README.md doesn't say where to zero it. With 0.45 at every spoke, wheels/comeback.wheel gets
+   different turns.
