@@ -76,6 +76,11 @@ test "the figures after a list allow for a bend that grows, if there is one" wit
   with_tool(() => expect_case(name))
 }
 
+test "a list only promises a true rim if a wobble was entered, even one of zeros" with scenarios {
+  name = each("comeback_unmeasured", "comeback_measured_true")
+  with_tool(() => expect_case(name))
+}
+
 test "a wheel in readings is told what to read after each line" with scenarios {
   name = each(
     "read_loosen_first",

@@ -44,10 +44,10 @@ Slack when swaying left: spokes 8, 22.
 Slack when hitting a bump: spokes 8, 22.
 The rim is taken to be true.
 
+No wobble was entered. Measure it first, or the rim may end out of true.
 Turn 3 nipples:
   spoke 8   left   tighten  3 quarter turns  from 380 N to 703 N
   spoke 22  left   tighten  3 quarter turns  from 300 N to 609 N
   spoke 31  right  loosen   1 quarter turn   from 1320 N to 1228 N
 
 Every spoke will then stay between 51 N and 1358 N under all loads.
-The rim will be 0.71 mm out of true, and 1.00 mm is allowed.
