@@ -599,3 +599,34 @@ test "--tighten-first moves the lines of some drawn wheels in readings" with sce
   seed = each(7, 8, 11, 21, 22, 23)
   with_tool(() => { expect expect_gauged_reordering(u32(seed)) })
 }
+
+fn without_field(file: Str, name: Str) -> Text {
+  file.lines().filter(line => not line.starts_with("{name} ")).join("\n")
+}
+
+// Returns the report that a wheel should get with no wobble, given its report with one of zeros.
+fn as_if_unmeasured(printout: Printout) -> Text {
+  if printout.verdict() is not :turn(_) { return printout.text }
+
+  var parts = printout.text.split_text("\n\n").map(part => "{part}")
+  parts[3] = "No wobble was entered. Measure it first, or the rim may end out of true.\n{parts[3]}"
+  "{parts.join("\n\n").cut_text("The rim will be").0}"
+}
+
+test "a drawn wheel is only promised a rim that was measured, and gets the same advice" (
+  has_hop: Bool,
+  seed: u32,
+) with scenarios {
+  set_time_limit(120s)
+  var rng = random.new(seed)
+  wheel = measured_wheel(edit rng)
+  whole = without_field(file_of(wheel), "wobble")
+  file = if has_hop { whole } else { without_field(whole, "hop") }
+  with_tool(() => {
+    zeros = " 0".repeat(wheel.readings.size)
+    measured = Printout(run_command("", input: "{file}\nwobble{zeros}").stdout)
+    expect measured.text.contains("The rim will be") == (measured.verdict() is :turn(_))
+    expect not measured.text.contains("No wobble")
+    expect run_command("", input: file).stdout == as_if_unmeasured(measured)
+  })
+}
