@@ -32,6 +32,7 @@
 12. No reading or tension is ever guessed from beyond the gauge's chart.
 13. `--tighten-first` only changes the order of a list, and the readings under its lines. It never
     changes the turns, or the table and findings above the advice. Without it, nothing changes.
+14. I'm never told how true the rim will be unless I entered its wobble.
 
 ## Other rules
 - A finished wheel keeps the tension limit both on the stand and on the road.

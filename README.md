@@ -95,6 +95,11 @@ side has the chain. Seen from there, spoke 1 is the first one clockwise from the
 ¹ One number for both sides, or left and then right.
 ² One number for each spoke, in order. Repeat the name to go on over several lines.
 
+**A missing `wobble` or `hop` is taken as 0, and the promises only hold if it really is.** If a file
+has no `wobble`, its list begins "No wobble was entered. Measure it first, or the rim may end out of
+true.", and doesn't say how true the rim will be. A `wobble` of all zeros counts as entered. A
+missing `hop` gets no such warning.
+
 A point is always a decimal point, so write 1030 and not `1.030`. No gauge reads so low, and a
 tension that's above 0 and under 10 is refused as bad input.
 

@@ -169,13 +169,6 @@ fn instructions(wheel: Wheel, plan: Plan) -> Text {
     row
   })
 
-  // A gauge can't say how far a nipple has unwound past slack, so the turns assume that it hasn't.
-  preparation = if wheel.readings.any(reading => reading.tension == 0.0) {
-    paragraph("First tighten each spoke that measured 0 N until it only just pulls.")
-  } else {
-    ""
-  }
-
   table = unicode.format_table(rows, [])
   list = if wheel.chart is some(chart) {
     with_checks(wheel, chart, plan, table.lines())
@@ -183,7 +176,22 @@ fn instructions(wheel: Wheel, plan: Plan) -> Text {
     table
   }
 
-  "{preparation}Turn {rows.size.with_noun("nipple", "nipples")}:\n{list}"
+  "{cautions(wheel)}Turn {rows.size.with_noun("nipple", "nipples")}:\n{list}"
+}
+
+// Returns the lines that go above a list.
+fn cautions(wheel: Wheel) -> Text {
+  var lines = ""
+  if not wheel.is_wobble_entered {
+    lines.add(paragraph("No wobble was entered. Measure it first, or the rim may end out of true."))
+  }
+
+  // A gauge can't say how far a nipple has unwound past slack, so the turns assume that it hasn't.
+  if wheel.readings.any(reading => reading.tension == 0.0) {
+    lines.add(paragraph("First tighten each spoke that measured 0 N until it only just pulls."))
+  }
+
+  lines
 }
 
 // Puts what each spoke should read, straight after its own turn, under its line.
@@ -207,6 +215,7 @@ fn check(chart: Chart, low: F64, high: F64) -> Text {
 }
 
 fn outcome(wheel: Wheel, promise: Promise) -> Text {
+  if not wheel.is_wobble_entered { return tension_span(promise) }
   tension_span(promise) + paragraph("The rim will be {out_of_true(wheel, promise.runout)}.")
 }
 

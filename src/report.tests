@@ -55,8 +55,8 @@ test "a long sentence is broken between words" {
 }
 
 test "turns are counted from where a slack spoke begins to pull" {
-  wheel =
-    retensioned(wheel_with(["wobble_limit 2"]), (i, tension) => if i == 4 { 0.0 } else { tension })
+  measured = wheel_with(["wobble_limit 2", "wobble{" 0".repeat(36)}"])
+  wheel = retensioned(measured, (i, tension) => if i == 4 { 0.0 } else { tension })
   text = verdict(wheel, advice.advise(wheel, 8), 8)
   expect text.starts_with(
     "First tighten each spoke that measured 0 N until it only just pulls.\nTurn"

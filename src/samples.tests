@@ -140,6 +140,7 @@ pub fn drawn_wheel(edit rng: random.Rng, parts: Parts) -> Wheel {
       weight: parts.draw(edit rng, (250.0, 900.0), (20.0, 1500.0)),
       bump: parts.draw(edit rng, (1.2, 2.5), (1.0, 5.0)),
     },
+    is_wobble_entered: true,
   }
 }
 

@@ -52,13 +52,15 @@ pub data Limits { tension: F64, wobble: F64, reserve: F64 } where reserve > 0.0
 // `weight` is what rests on this wheel, and a bump multiplies it by `bump`.
 pub data Burden { weight: F64, bump: F64 }
 
-// `chart` is none if the tensions were given in newtons.
+// `chart` is none if the tensions were given in newtons. A wobble that wasn't entered is taken
+// as 0.
 pub data Wheel {
   build: Build,
   readings: List<Reading>,
   limits: Limits,
   burden: Burden,
   chart: Chart? = none,
+  is_wobble_entered: Bool,
 } where readings.size == build.spoke_count
 
 // A force or a movement at a point of the rim: outward, along the rim as it rolls, and to the

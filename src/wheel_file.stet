@@ -88,7 +88,14 @@ pub fn parse(text: Str) -> Wheel {
     Reading { tension, wobble: wobbles[i], hop: hops[i], doubt }
   })
 
-  Wheel { build, readings, limits: sheet.limits(), burden: sheet.burden(), chart }
+  Wheel {
+    build,
+    readings,
+    limits: sheet.limits(),
+    burden: sheet.burden(),
+    chart,
+    is_wobble_entered: sheet.entries.has(:wobble),
+  }
 }
 
 fn Sheet.add(edit self, line: Int, name: Str, words: [Str]) {
