@@ -105,6 +105,14 @@ test "--tighten-first lists the lines that say tighten ahead of the rest" with s
   })
 }
 
+test "--tighten-first says when its order isn't safe, just above the list" with scenarios {
+  name = each("read_loosen_first", "every_caution")
+  with_tool(() => {
+    expect run_command("--tighten-first", input: case_file("{name}.wheel"))
+      == CommandResult { exit_code: 0, stdout: case_file("{name}.tighten_first.out") }
+  })
+}
+
 test "--tighten-first changes nothing if there's no list, or it's in that order" with scenarios {
   arguments = each("comeback", "comeback --most 2", "loose", "sound", "passenger")
   with_tool(() => {
