@@ -517,8 +517,8 @@ test "drawn gauges get every kind of answer, and their lists suit the real wheel
 
 // Returns the report's lines in two parts: those of its list, sorted and without their readings,
 // and all the others.
-fn apart_from_order(printout: Printout) -> (List<Text>, List<Text>) {
-  lines = printout.text.lines().filter(line => not line.contains(" now ")).map(line => "{line}")
+fn apart_from_order(report: Str) -> (List<Text>, List<Text>) {
+  lines = report.lines().filter(line => not line.contains(" now ")).map(line => "{line}")
   (
     lines.filter(line => line.starts_with("  spoke ")).sorted(),
     lines.map(line => if line.starts_with("  spoke ") { "" } else { "{line}" }),
@@ -555,8 +555,12 @@ fn worst_on_the_way(wheel: Wheel, turns: [(Int, Int)]) -> F64 {
 
 // `reordered` is the report with --tighten-first. The solvers may differ by 1 N.
 fn expect_only_reordered(wheel: Wheel, usual: Printout, reordered: Printout) {
-  expect apart_from_order(reordered) == apart_from_order(usual)
   (turns, wanted) = (turns_of(reordered), all_tightening_first(turns_of(usual)))
+  warning = "The order that you asked for isn't safe. Do these in order, from the top.\n"
+  expect not usual.text.contains(warning)
+  above_the_list = if turns == wanted { "" } else { warning }
+  expect apart_from_order(reordered.text)
+    == apart_from_order(usual.text.replace("\nTurn ", "\n{above_the_list}Turn "))
   expect worst_on_the_way(wheel, turns) <= 1.0
   expect turns == wanted or worst_on_the_way(wheel, wanted) > -1.0
 }
@@ -584,6 +588,22 @@ test "--tighten-first only reorders a drawn wheel's list, and does no harm" (see
   with_tool(() => {
     (wheel, _, usual) = run_drawn(seed)
     expect_only_reordered(wheel, usual, run_drawn(seed, "--tighten-first").2)
+  })
+}
+
+test "a list that isn't in the order that was asked for always says so" (seed: u32) with scenarios {
+  set_time_limit(120s)
+  with_tool(() => {
+    var rng = random.new(seed)
+    loop {
+      wheel = measured_wheel(edit rng)
+      reordered = Printout(run_command("--tighten-first", input: file_of(wheel)).stdout)
+      if turns_of(reordered) == all_tightening_first(turns_of(reordered)) { continue }
+
+      usual = Printout(run_command("", input: file_of(wheel)).stdout)
+      expect_only_reordered(wheel, usual, reordered)
+      return
+    }
   })
 }
 
