@@ -1,13 +1,7 @@
 # Notes
 
 ## Open questions
-1. Is this what you want when `--tighten-first` isn't safe? Doing all the tightening first can take
-   a spoke over its limit, which rule 4 forbids. On wheels/readings.wheel, tightening spoke 11
-   before loosening spoke 17 does. So a line waits until it's safe, and such a list may still change
-   direction more than once, even more often than without the option. Nothing is printed to say so.
-   Of 803 drawn lists, many on wheels close to their limit, 118 couldn't have the order that you
-   asked for. 56 of those had no safe order with all the tightening first, and 9 changed direction
-   more often. Other turns might avoid that, but you asked for none.
+None.
 
 ## Rules that must always hold
 1. A spoke never pushes: it pulls, or it's slack.
@@ -30,8 +24,9 @@
     is: in all of these rules, it's a plain addition to the spoke's own tension.
 11. Straight after its own turn, a spoke that's off by its doubt reads within the printed range.
 12. No reading or tension is ever guessed from beyond the gauge's chart.
-13. `--tighten-first` only changes the order of a list, and the readings under its lines. It never
-    changes the turns, or the table and findings above the advice. Without it, nothing changes.
+13. `--tighten-first` only changes the order of a list and the readings under its lines, and adds
+    one line whenever the order isn't the one that I asked for. It never changes the turns, or the
+    table and findings above the advice. Without it, nothing changes.
 14. I'm never told how true the rim will be unless I entered its wobble.
 
 ## Other rules

@@ -41,7 +41,8 @@ lower-numbered spokes first within each kind. The turns and the finished wheel a
 `should now read` is for the order that's printed. **Safety still comes first:** each line is the
 first remaining one in that order that's safe, and if that gets stuck, the list keeps its usual
 order. So on a wheel that's close to its limit, the list may still loosen first or change direction
-more than once. Read the word on each line.
+more than once. Directly above any list that isn't in the order that you asked for, it then says
+"The order that you asked for isn't safe. Do these in order, from the top."
 
 The wobble limit, the reserve and the riding loads apply to the finished wheel alone. On the way,
 the rim may be further out and a spoke may go slack. `from` is the measured tension and `to` is the

@@ -4,6 +4,7 @@
 import cli
 import io
 import system
+import ./adjustments { Order }
 import ./advice
 import ./report
 import ./survey { Survey }
@@ -40,7 +41,8 @@ fn main() -> u8 {
   findings = report.findings(wheel, Survey.of(wheel))
   var advised = advice.advise(wheel, options.most)
   if options.tighten_first { advised = advice.tightening_first(wheel, advised) }
-  verdict = report.verdict(wheel, advised, options.most)
+  wanted = if options.tighten_first { some(Order.tighten_first) } else { none }
+  verdict = report.verdict(wheel, advised, options.most, wanted)
   io.with_stdout(printer => printer("{findings}\n{verdict}")) catch e {
     return report_error(3, "the output is incomplete: {e.text()}")
   }

@@ -1,5 +1,6 @@
 // Puts the findings in a mechanic's words.
 import unicode { Align }
+import ./adjustments { Order }
 import ./advice { Advice, Plan }
 import ./chart { Chart }
 import ./loads { Load }
@@ -104,11 +105,11 @@ fn summary(wheel: Wheel, survey: Survey) -> Text {
   lines.map(line => paragraph(line)).join("")
 }
 
-// `most` is the longest list that was looked for.
-pub fn verdict(wheel: Wheel, advice: Advice, most: Int) -> Text {
+// `most` is the longest list that was looked for, and `wanted` is any order that was asked for.
+pub fn verdict(wheel: Wheel, advice: Advice, most: Int, wanted: Order? = none) -> Text {
   match advice {
     :leave_alone => paragraph("The wheel is sound. Leave the nipples alone.")
-    :adjust(plan) => [instructions(wheel, plan), outcome(wheel, plan.promise)].join("\n")
+    :adjust(plan) => [instructions(wheel, plan, wanted), outcome(wheel, plan.promise)].join("\n")
     :retension(even) => {
       request =
         "No list of up to {most.with_noun("nipple", "nipples")} was found to mend this wheel,"
@@ -154,7 +155,7 @@ fn shortfall(wheel: Wheel) -> Text {
   }
 }
 
-fn instructions(wheel: Wheel, plan: Plan) -> Text {
+fn instructions(wheel: Wheel, plan: Plan, wanted: Order?) -> Text {
   rows = plan.adjustments.map(adjustment => {
     (spoke, quarters) = (adjustment.spoke, adjustment.quarters)
     row: List<Text> = [
@@ -176,11 +177,11 @@ fn instructions(wheel: Wheel, plan: Plan) -> Text {
     table
   }
 
-  "{cautions(wheel)}Turn {rows.size.with_noun("nipple", "nipples")}:\n{list}"
+  "{cautions(wheel, plan, wanted)}Turn {rows.size.with_noun("nipple", "nipples")}:\n{list}"
 }
 
 // Returns the lines that go above a list.
-fn cautions(wheel: Wheel) -> Text {
+fn cautions(wheel: Wheel, plan: Plan, wanted: Order?) -> Text {
   var lines = ""
   if not wheel.is_wobble_entered {
     lines.add(paragraph("No wobble was entered. Measure it first, or the rim may end out of true."))
@@ -189,6 +190,12 @@ fn cautions(wheel: Wheel) -> Text {
   // A gauge can't say how far a nipple has unwound past slack, so the turns assume that it hasn't.
   if wheel.readings.any(reading => reading.tension == 0.0) {
     lines.add(paragraph("First tighten each spoke that measured 0 N until it only just pulls."))
+  }
+
+  if wanted is some(order) and plan.adjustments != order.sorted(plan.adjustments) {
+    lines.add(
+      paragraph("The order that you asked for isn't safe. Do these in order, from the top.")
+    )
   }
 
   lines
