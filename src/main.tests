@@ -166,6 +166,11 @@ test "even tensions come with their readings, and a warning if those are too coa
   with_tool(() => expect_case(name))
 }
 
+test "a gauge is too coarse if a wheel at the targets' readings isn't sound" with scenarios {
+  name = each("read_at_its_targets", "read_loose_with_just_enough_room")
+  with_tool(() => expect_case(name))
+}
+
 test "the even tension goes by the file's own limit and reserve" with scenarios {
   (limit, left, right) = each(
     ("tension_limit 1000", 694, 800),
