@@ -9,7 +9,8 @@ import ./plain { Frame, Span, balanced_tensions, road_forces, tensions_after, wh
 import ./printout { Line, Printout, Verdict, file_of }
 import ./response { Wobble }
 import ./samples {
-  case_file, case_wheel, even_tensions, file_with, loosened_wheel, measured_wheel, retensioned,
+  case_file, case_wheel, drawn_wheel, even_tensions, file_with, loosened_wheel, measured_wheel,
+  retensioned,
 }
 import ./wheel { Side, Wheel }
 
@@ -265,6 +266,10 @@ fn run_drawn(seed: u32, options: Str = "") -> (Wheel, Int, Printout) {
 
 fn side_of(wheel: Wheel, spoke: Int) -> Side { Side.all[(Int(wheel.build.first_side) + spoke) % 2] }
 
+fn tensions_by_side(wheel: Wheel, left: F64, right: F64) -> List<F64> {
+  List.filled_by(wheel.readings.size, i => if side_of(wheel, i) is :left { left } else { right })
+}
+
 // Returns what the report should say of the advice that has passed the checks.
 fn checked_verdict(wheel: Wheel, most: Int) -> Verdict {
   match advice.advise(wheel, most) {
@@ -348,10 +353,7 @@ test "a mechanic who does what's printed gets the sound wheel that it promises" 
         expect printout.number_after("rim will be").is_near(runout, printed_runout_tolerance)
       }
       :even(left, right) => {
-        tensions = List.filled_by(wheel.readings.size, spoke => {
-          if side_of(wheel, spoke) is :left { left } else { right }
-        })
-
+        tensions = tensions_by_side(wheel, left, right)
         expect tensions == balanced_tensions(wheel.build, max(left, right))
         expect_printed_span(printout, expect_harmless_tensions(wheel, tensions))
       }
@@ -427,8 +429,7 @@ fn run_gauged(seed: u32, options: Str = "") -> Visit {
   var measured = copy real
   for edit spoke in measured.readings { (spoke.tension, spoke.doubt) = dial.measure(spoke.tension) }
 
-  file = file_of(real)
-  parts = file.lines().filter(line => not line.starts_with("tensions")).join("\n")
+  parts = without_field(file_of(real), "tensions")
   result = run_command(options, input: "{parts}\n{dial.lines_for(real.tensions())}")
   expect result.exit_code == 0 and result.stderr == ""
   Visit { real, measured, dial, printout: Printout(result.stdout) }
@@ -468,8 +469,7 @@ fn expect_gauged_list(visit: Visit, lines: [Line]) {
 
 fn expect_gauged_targets(visit: Visit, left: F64, right: F64) {
   (wheel, dial, printout) = (visit.real, visit.dial, visit.printout)
-  tensions =
-    List.filled_by(wheel.readings.size, i => if side_of(wheel, i) is :left { left } else { right })
+  tensions = tensions_by_side(wheel, left, right)
   expect_printed_span(printout, expect_harmless_tensions(wheel, tensions))
 
   var room = F64.infinity()
@@ -481,7 +481,24 @@ fn expect_gauged_targets(visit: Visit, left: F64, right: F64) {
     }
   }
 
+  if not is_sound_at_targets(wheel, dial, tensions) {
+    expect printout.text.contains("too coarse")
+    return
+  }
+
   expect if printout.text.contains("too coarse") { room < 1.0 } else { room > -1.0 }
+}
+
+// Sets a true wheel to the readings of these tensions, and runs the command again. A target that's
+// off the chart can't be tried, so it passes.
+fn is_sound_at_targets(wheel: Wheel, dial: Dial, tensions: [F64]) -> Bool {
+  if tensions.any(tension => dial.reading(tension) is none) { return true }
+
+  var parts = file_of(wheel)
+  for name in ["tensions", "wobble", "hop"] { parts = without_field(parts, name) }
+
+  result = run_command("--most 1", input: "{parts}\n{dial.lines_for(tensions)}")
+  Printout(result.stdout).verdict() is :sound
 }
 
 fn expect_gauged_advice(visit: Visit) {
@@ -497,6 +514,36 @@ test "the advice for a wheel in readings holds with each spoke off by its doubt"
     with scenarios {
   set_time_limit(120s)
   with_tool(() => expect_gauged_advice(run_gauged(seed)))
+}
+
+// Runs the command on a slack wheel in readings. Returns the even tensions, if it gets those with
+// no warning.
+fn unwarned_targets(wheel: Wheel, dial: Dial) -> List<F64>? {
+  file = "{without_field(file_of(wheel), "tensions")}\n{dial.lines_for(wheel.tensions())}"
+  printout = Printout(run_command("--most 1", input: file).stdout)
+  :even(left, right) = printout.verdict() else return none
+  if printout.text.contains("too coarse") { none } else { tensions_by_side(wheel, left, right) }
+}
+
+// The load closes in on the heaviest that gets no warning, which is where one may be missing.
+test "a true wheel at its targets' readings is called sound, unless it was warned" (seed: u32)
+    with scenarios {
+  set_time_limit(120s)
+  with_tool(() => {
+    var rng = random.new(seed)
+    dial = drawn_dial(edit rng)
+    var wheel = drawn_wheel(edit rng, :ordinary), light = 0.0, heavy = 4000.0
+    for _ in 0..14 {
+      wheel.burden.weight = (light + heavy) / 2.0
+      some(tensions) = unwarned_targets(wheel, dial) else {
+        heavy = wheel.burden.weight
+        continue
+      }
+
+      expect is_sound_at_targets(wheel, dial, tensions)
+      light = wheel.burden.weight
+    }
+  })
 }
 
 test "drawn gauges get every kind of answer, and their lists suit the real wheels" with scenarios {
