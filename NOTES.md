@@ -28,6 +28,8 @@ None.
     one line whenever the order isn't the one that I asked for. It never changes the turns, or the
     table and findings above the advice. Without it, nothing changes.
 14. I'm never told how true the rim will be unless I entered its wobble.
+15. If both even targets have readings and no warning, a true wheel at those readings is called
+    sound.
 
 ## Other rules
 - A finished wheel keeps the tension limit both on the stand and on the road.
@@ -60,5 +62,6 @@ None.
   lines.
 - A step with an exponent has the decimals that it would have without one, so 5e-1 has one.
 - If a chart doesn't end on a multiple of the step, a tension that's on the chart may be given a
-  reading up to half a step past that end, since that's what the gauge would show.
+  reading up to half a step past that end, since that's what the gauge would show. A file with that
+  reading is refused, so if it's a target's and the other has one too, the gauge is too coarse.
 - A target that's off the chart has no reading, so only the other side's can be too coarse.

@@ -154,7 +154,8 @@ many decimals as you wrote in `gauge_step`.
 
 Even tensions, their span and the call for a stronger wheel have no doubt. Each target comes with
 its reading, or with `off the chart`. If a tension within half a step of that reading would break
-the reserve or the limit, with the same swings, you're told to use a finer gauge.
+the reserve or the limit, with the same swings, you're told to use a finer gauge. You're also told
+that if both targets have readings, and a true wheel at those wouldn't be called sound.
 
 ## Ordinary parts
 The tensions are meant to be within 1 N of a plain solver's for parts in these ranges. A file may

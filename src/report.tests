@@ -116,3 +116,12 @@ test "a gauge is too coarse for the reserve by the range around the printed read
   expect not targets_with(gauge + ["reserve 290"]).contains("too coarse")
   expect targets_with(gauge + ["reserve 294"]).contains("too coarse")
 }
+
+test "a gauge is too coarse if a target's reading is rounded past the end of its chart" {
+  expect targets_with(["gauge 20.1 870 30 1900", "gauge_step 0.5"]).contains("too coarse")
+  expect not targets_with(["gauge 20 870 30 1900", "gauge_step 0.5"]).contains("too coarse")
+
+  // As an F64, 202 steps of 0.1 are just over 20.2, but what's printed is on the chart.
+  lines = targets_with(["gauge 20.2 875 10 1900", "gauge_step 0.1", "readings{" 15".repeat(36)}"])
+  expect lines.contains("left, reading 20.2\n") and not lines.contains("too coarse")
+}
