@@ -46,6 +46,8 @@ None.
   advice has to bring it inside every limit.
 - The shortest list that's found wins. Among those, it's the one that leaves the wheel most even.
   If the order of work gets stuck on it, the same goes for the lists that a second search finds.
+- To answer within 20 s, the second search gives up on lists of more than 8 nipples after a fixed
+  amount of work. It doesn't go by the clock, so a slower machine gives the same answer.
 - With `--tighten-first`, the lines that say `tighten` go ahead of those that say `loosen`, and
   lower-numbered spokes go first within each kind. Rule 4 outranks that, so each line is the first
   remaining one in that order that's safe. If that gets stuck, the list keeps its usual order.

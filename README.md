@@ -183,8 +183,9 @@ under one load (src/relax.stet), and a beam search looks for the turns (src/sear
 in order by settling the unloaded wheel after each line (src/stand.stet).
 
 A wheel of 36 spokes takes about 10 to 30 ms, and one of 144 about half a second at most. If the first
-list gets stuck, looking for another can take a few tenths of a second, or with `--most 24` as long as
-20 s for any number of spokes. Very odd parts can take several seconds too.
+list gets stuck, looking for another can take a few seconds, or with `--most 24` as long as 20 s for
+any number of spokes. That search gives up on lists of more than 8 nipples after a fixed amount of
+work, which usually takes about 7 s (src/guide.stet). Very odd parts can take several seconds too.
 
 ## What's proved, and what isn't
 The proofs are about the figures that the program computes, in runs that give an answer. They all

@@ -3,6 +3,7 @@
 import ./adjustments { Adjustment, Order, applied, listed, names_no_spoke_twice }
 import ./flex { Flex }
 import ./gauges { Gauges }
+import ./guide { Guide }
 import ./promise { Promise }
 import ./rebuild
 import ./response { Response, Wobble, growth }
@@ -123,12 +124,12 @@ fn find_plan(wheel: Wheel, most: Int, minds_the_way: Bool = false) -> Plan? {
   }
 
   stand = try Stand.of(wheel)
-  guide = if minds_the_way { some(stand) } else { none }
+  var guide = if minds_the_way { some(Guide(stand)) } else { none }
   var prestress = wheel.tensions(), wobble = Wobble.fixed
   for margin in margins {
     grown = growth(wheel, try Flex.of(wheel.build, prestress), wobble)
     gauges = try Gauges.of(wheel, try Response.of(wheel.build, prestress), margin, grown)
-    quarters = try search.shortest(gauges, most, guide)
+    quarters = try search.shortest(gauges, most, edit guide)
     turns = listed(quarters)
     if quarters.size != wheel.readings.size or turns.size > most {
       panic("the search turns at most `most` of this wheel's spokes")

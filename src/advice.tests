@@ -5,7 +5,7 @@ import ./harm {
 import ./plain { balanced_tensions, pulled_runout, wheel_after }
 import ./samples {
   Kind, Parts, case_wheel, doubted, drawn_wheel, even_tensions, loosened_wheel, retensioned,
-  wheel_of, wheel_with,
+  unguided_search, wheel_of, wheel_with,
 }
 
 fn kind_of(advice: Advice) -> Text {
@@ -188,7 +188,7 @@ test "a proposal that the check turns down isn't suggested, and a better one is 
 
   // Its own turns soften the rim, so the first proposal goes past the allowed wobble.
   gauges = try Gauges.of(wheel, try Response.of(wheel.build, wheel.tensions()), margins[0])
-  proposal = listed(try search.shortest(gauges, 8))
+  proposal = listed(try unguided_search(gauges, 8))
   expect (try applied(wheel, proposal, :fixed)).runout() > 0.92
 
   :adjust(plan) = advise(wheel, 8) else panic("the second try finds a list")
@@ -206,7 +206,7 @@ test "if the first list gets stuck, a longer one is found, but only within the l
     each(("needs_a_third_line", 2), ("needs_steering", 5), ("small_and_stiff", 8))
   wheel = case_wheel(name)
   gauges = try Gauges.of(wheel, try Response.of(wheel.build, wheel.tensions()), margins[0])
-  stuck = try search.shortest(gauges, stuck_size)
+  stuck = try unguided_search(gauges, stuck_size)
   expect Sound.of(try applied(wheel, listed(stuck), :fixed)) is not none
   expect kind_of(advise(wheel, stuck_size)) == "retension"
 

@@ -1,7 +1,10 @@
 // Wheels that the tests share.
 import math
 import random
+import ./gauges { Gauges }
+import ./guide { Guide }
 import ./plain { balanced_tensions, wheel_after }
+import ./search
 import ./wheel { Build, Burden, Flange, Limits, Reading, Rim, Wheel }
 import ./wheel_file
 
@@ -181,4 +184,10 @@ pub fn loosened_wheel(edit rng: random.Rng) -> (Wheel, List<Int>) {
     measured = wheel_after(built, earlier) else continue
     if not measured.tensions().has(0.0) { return (built, earlier) }
   }
+}
+
+// Returns the list that's proposed if only the finished wheel counts.
+pub fn unguided_search(gauges: Gauges, most: Int) -> List<Int>? {
+  var guide: Guide? = none
+  search.shortest(gauges, most, edit guide)
 }

@@ -4,7 +4,7 @@
 // their turns. It can miss a list that exists, and what it finds is only a proposal, which the
 // advice module checks.
 import ./gauges { Gauges, Needles, Score }
-import ./stand { Stand }
+import ./guide { Guide }
 
 const beam_width = 48
 
@@ -26,9 +26,9 @@ data Extension { parent: Int, spoke: Int, quarters: Int, score: Score }
 // Returns the quarter turns for every spoke, of which at most `most` aren't 0. Of the shortest
 // lists that it finds, it returns the one that leaves the wheel most even.
 //
-// With a `stand`, the list also has to have an order of work there, and what a candidate would
-// overtighten on the way counts against it.
-pub fn shortest(gauges: Gauges, most: Int, stand: Stand? = none) -> List<Int>? {
+// With a `guide`, the list also has to have an order of work, and what a candidate would
+// overtighten on the way counts against it. The search then ends early if the guide gives up.
+pub fn shortest(gauges: Gauges, most: Int, edit guide: Guide?) -> List<Int>? {
   untouched = Candidate {
     chosen: [],
     quarters: List.filled(gauges.spoke_count(), 0),
@@ -38,24 +38,25 @@ pub fn shortest(gauges: Gauges, most: Int, stand: Stand? = none) -> List<Int>? {
 
   var beam: List<Candidate> = [untouched]
   for size in 1..=min(most, gauges.spoke_count()) {
-    beam = next_beam(gauges, stand, beam)
-    if first_solved(stand, beam) is some(quarters) { return quarters }
-    if size == 2 and first_solved(stand, solved_pairs(gauges, stand, untouched)) is some(quarters) {
-      return quarters
-    }
+    if guide is some(given) and given.gives_up_on(size) { break }
+    beam = next_beam(gauges, edit guide, beam)
+    if first_solved(edit guide, beam) is some(quarters) { return quarters }
+    if size != 2 { continue }
+    pairs = solved_pairs(gauges, edit guide, untouched)
+    if first_solved(edit guide, pairs) is some(quarters) { return quarters }
   }
 
   none
 }
 
 // Returns the turns of the best candidate that will do. They're sorted best first.
-fn first_solved(stand: Stand?, candidates: [Candidate]) -> List<Int>? {
+fn first_solved(edit guide: Guide?, candidates: [Candidate]) -> List<Int>? {
   for candidate in candidates.first_items(most_orders) {
     if candidate.score.excess != 0.0 { break }
 
     // The score only estimates the way there, with no change of stiffness or growth of wobble.
-    is_stuck = stand is some(given) and given.order_of_work(candidate.quarters) is none
-    if not is_stuck { return candidate.quarters }
+    if edit guide is some(given) and not given.finds_an_order(candidate.quarters) { continue }
+    return candidate.quarters
   }
 
   none
@@ -63,7 +64,7 @@ fn first_solved(stand: Stand?, candidates: [Candidate]) -> List<Int>? {
 
 // Returns the pairs of spokes that bring every gauge into its window, best first. The beam misses
 // a pair whose turns only help together, and there are few enough pairs to try them all.
-fn solved_pairs(gauges: Gauges, stand: Stand?, untouched: Candidate) -> List<Candidate> {
+fn solved_pairs(gauges: Gauges, edit guide: Guide?, untouched: Candidate) -> List<Candidate> {
   var pairs = List<Candidate>()
   for first in 0..gauges.spoke_count() {
     for first_turn in -pair_reach..=pair_reach {
@@ -77,7 +78,7 @@ fn solved_pairs(gauges: Gauges, stand: Stand?, untouched: Candidate) -> List<Can
 
         var pair = Candidate { ..half, chosen: [first, second] }
         pair.turn(gauges, second, second_turn)
-        pair.score = pair.with_the_way(stand, [], score)
+        pair.score = pair.with_the_way(edit guide, [], score)
         pairs.push(pair)
       }
     }
@@ -87,7 +88,7 @@ fn solved_pairs(gauges: Gauges, stand: Stand?, untouched: Candidate) -> List<Can
 }
 
 // Returns the best candidates that have one more spoke, best first.
-fn next_beam(gauges: Gauges, stand: Stand?, beam: [Candidate]) -> List<Candidate> {
+fn next_beam(gauges: Gauges, edit guide: Guide?, beam: [Candidate]) -> List<Candidate> {
   var extensions = List<Extension>()
   for parent, candidate in beam {
     for spoke in 0..gauges.spoke_count() {
@@ -107,8 +108,8 @@ fn next_beam(gauges: Gauges, stand: Stand?, beam: [Candidate]) -> List<Candidate
 
     var candidate = Candidate { ..beam[extension.parent], chosen, score: extension.score }
     candidate.turn(gauges, extension.spoke, extension.quarters)
-    candidate.score = candidate.with_the_way(stand, [], extension.score)
-    while candidate.tune(gauges, stand) {}
+    candidate.score = candidate.with_the_way(edit guide, [], extension.score)
+    while candidate.tune(gauges, edit guide) {}
     next.push(candidate)
   }
 
@@ -139,12 +140,12 @@ fn Candidate.turn(edit self, gauges: Gauges, spoke: Int, quarters: Int) {
 
 // Makes the best change of a quarter turn to one or two of the chosen spokes, and returns false if
 // none helps. It takes two at once to tighten a stretch of the rim without pulling it aside.
-fn Candidate.tune(edit self, gauges: Gauges, stand: Stand?) -> Bool {
+fn Candidate.tune(edit self, gauges: Gauges, edit guide: Guide?) -> Bool {
   var best: [Move; 2]? = none
   for at, first in @chosen {
     for first_step in [1, -1] {
       alone = gauges.score_after(@needles, first, first_step)
-      if @improvement(stand, [(first, first_step)], alone) is some(score) {
+      if @improvement(edit guide, [(first, first_step)], alone) is some(score) {
         @score = score
         best = [(first, first_step), (first, 0)]
       }
@@ -155,7 +156,7 @@ fn Candidate.tune(edit self, gauges: Gauges, stand: Stand?) -> Bool {
         for second_step in [1, -1] {
           together = gauges.score_after(trial, second, second_step)
           both = [(first, first_step), (second, second_step)]
-          if @improvement(stand, both, together) is some(score) {
+          if @improvement(edit guide, both, together) is some(score) {
             @score = score
             best = both
           }
@@ -171,16 +172,21 @@ fn Candidate.tune(edit self, gauges: Gauges, stand: Stand?) -> Bool {
 }
 
 // Returns the score after these moves, or none if it's no better.
-inline fn Candidate.improvement(self, stand: Stand?, moves: [Move], finished: Score) -> Score? {
+inline fn Candidate.improvement(
+  self,
+  edit guide: Guide?,
+  moves: [Move],
+  finished: Score,
+) -> Score? {
   // The way there can only add to a score, so most moves are ruled out without working it out.
   if not (finished < @score) { return none }
-  score = @with_the_way(stand, moves, finished)
+  score = @with_the_way(edit guide, moves, finished)
   if score < @score { score } else { none }
 }
 
 // Adds the excess on the way to `finished`, which is the finished wheel's score after these moves.
-fn Candidate.with_the_way(self, stand: Stand?, moves: [Move], finished: Score) -> Score {
-  some(given) = stand else return finished
+fn Candidate.with_the_way(self, edit guide: Guide?, moves: [Move], finished: Score) -> Score {
+  edit given = guide else return finished
   var quarters = copy @quarters
   for (spoke, step) in moves { quarters[spoke] += step }
 

@@ -1,7 +1,8 @@
 import random
 import ./adjustments { Adjustment, applied, listed }
 import ./response { Response }
-import ./samples { Kind, retensioned, wheel_of, wheel_with }
+import ./samples { Kind, case_wheel, retensioned, unguided_search, wheel_of, wheel_with }
+import ./stand { Stand }
 import ./survey { Survey }
 import ./wheel { Wheel }
 
@@ -48,14 +49,14 @@ test "nipples that worked loose are turned back by just as much" {
     :fixed,
   )
 
-  expect listed(try shortest(gauges_of(wheel), 8))
+  expect listed(try unguided_search(gauges_of(wheel), 8))
     == [Adjustment { spoke: 5, quarters: 6 }, Adjustment { spoke: 22, quarters: 7 }]
-  expect shortest(gauges_of(wheel), 1) is none
+  expect unguided_search(gauges_of(wheel), 1) is none
 }
 
 test "a spoke that's too tight is loosened" {
   wheel = retensioned(wheel_with([]), (i, tension) => if i == 28 { 1450.0 } else { tension })
-  [only] = listed(try shortest(gauges_of(wheel), 8)) else panic("one spoke is enough")
+  [only] = listed(try unguided_search(gauges_of(wheel), 8)) else panic("one spoke is enough")
   expect only.spoke == 28 and only.quarters < 0
 }
 
@@ -75,7 +76,7 @@ test "the list is as short as an exhaustive search's" (seed: u32) {
 
   gauges = gauges_of(wheel)
   if is_solved(gauges, []) { return }
-  turns = shortest(gauges, 2).map(quarters => listed(quarters))
+  turns = unguided_search(gauges, 2).map(quarters => listed(quarters))
   expect turns?.size == exhaustive_size(gauges)
   if turns is some(found) { expect is_solved(gauges, found) }
 }
@@ -84,14 +85,15 @@ test "a list isn't proposed just because its estimate on the way is safe" {
   var wheel = wheel_with(["wobble_limit 2"])
   wheel.readings[5].tension = 400.0
   gauges = gauges_of(wheel)
-  quarters = try shortest(gauges, 1)
+  quarters = try unguided_search(gauges, 1)
 
   // Tightening a spoke softens the rim, so the estimate is a little low for its neighbours.
   reached = try (try Stand.of(wheel)).tensions_after(listed(quarters), :fixed)
   wheel.limits.tension = (try reached.max_by(tension => tension)) - 1e-6
   stand = try Stand.of(wheel)
-  expect stand.excess_on_the_way(quarters) == 0.0 and stand.order_of_work(quarters) is none
-  expect stand.order_of_work(try shortest(gauges, 3, stand)) is not none
+  expect stand.excess_on_the_way(quarters).0 == 0.0 and stand.order_of_work(quarters) is none
+  var guide = some(Guide(stand))
+  expect stand.order_of_work(try shortest(gauges, 3, edit guide)) is not none
 }
 
 test "a pair is found even if neither turn looks good alone" {
@@ -101,7 +103,7 @@ test "a pair is found even if neither turn looks good alone" {
     else => tension
   })
 
-  expect listed(try shortest(gauges_of(wheel), 2))
+  expect listed(try unguided_search(gauges_of(wheel), 2))
     == [Adjustment { spoke: 6, quarters: -2 }, Adjustment { spoke: 8, quarters: 1 }]
 }
 
@@ -127,7 +129,22 @@ test "if turning two nipples back mends a wheel, a list as short is found" (seed
 
     gauges = gauges_of(applied(built, listed(quarters), :fixed) else continue)
     if not is_solved(gauges, listed(quarters.map(turn => -turn))) { continue }
-    found = shortest(gauges, 2) else panic("turning them back would have done")
+    found = unguided_search(gauges, 2) else panic("turning them back would have done")
     expect is_solved(gauges, listed(found))
   }
+}
+
+// Returns the length of the list that's found with this much work.
+fn guided_size(name: Str, work: Int) -> Int? {
+  wheel = case_wheel(name)
+  var guide = some(Guide(try Stand.of(wheel), work))
+  listed(try shortest(gauges_of(wheel), 24, edit guide)).size
+}
+
+test "a search that has used up its work gives up, but not on a list of up to 8 lines" {
+  set_time_limit(120s)
+  expect guided_size("small_and_stiff", 1_000_000_000) == 9
+  expect guided_size("small_and_stiff", 1) is none
+  expect guided_size("needs_steering", 1) == 6
+  expect guided_size("slow_to_give_up", 1) is none
 }

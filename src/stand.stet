@@ -137,17 +137,19 @@ pub fn Stand.span_after(self, done: [Adjustment], spoke: Size) -> (F64, F64)? {
 
 // Estimates how far these turns are from having an order of work, cheaply enough to guide a search.
 // It follows the same rule at the measured stiffness, but where that's stuck it goes on with the
-// line that does least harm. Returns the sum of the lines' excesses, which is 0 if it never sticks.
-pub fn Stand.excess_on_the_way(self, quarters: [Int]) -> F64 {
+// line that does least harm. Returns the sum of the lines' excesses, which is 0 if it never sticks,
+// and the work that it took, as a `Guide` counts it.
+pub fn Stand.excess_on_the_way(self, quarters: [Int]) -> (F64, Int) {
   ceilings = List.filled_by(@wheel.readings.size, spoke => @ceiling(spoke))
-  var if_pushing = @wheel.tensions(), left = listed(quarters), total = 0.0
+  var if_pushing = @wheel.tensions(), left = listed(quarters), total = 0.0, work = 0
   while not left.is_empty() {
     var next = 0, least = F64.infinity()
     for at, line in left {
+      work += 3 * if_pushing.size  // To copy the tensions, turn the nipple and find the excess.
       var trial = copy if_pushing
       add_turn(edit trial, @quarter_turns, line)
-      tensions = relax.settle_unloaded(@wheel.build, @quarter_turns, trial) else continue
-      excess = excess_over(ceilings, tensions)
+      if not relax.settle_quickly(@wheel.build, @quarter_turns, edit trial, edit work) { continue }
+      excess = excess_over(ceilings, trial)
       if excess < least { (next, least) = (at, excess) }
       if least == 0.0 { break }
     }
@@ -156,7 +158,7 @@ pub fn Stand.excess_on_the_way(self, quarters: [Int]) -> F64 {
     total += least
   }
 
-  total
+  (total, work)
 }
 
 // Like a gauge's, it's a sum of squares of newtons.
