@@ -140,6 +140,10 @@ test "a list has up to 8 lines, and a longer one that's asked for is printed who
   })
 }
 
+test "a soft rim that one nipple mends gets that list" with scenarios {
+  with_tool(() => expect_case("soft_with_one_tight_spoke"))
+}
+
 test "a wheel that no short list mends is to be tensioned again" with scenarios {
   with_tool(() => {
     expect verdict_of("loose --most 2") == """
