@@ -7,6 +7,7 @@ import ./samples {
   Kind, Parts, case_wheel, doubted, drawn_wheel, even_tensions, loosened_wheel, retensioned,
   unguided_search, wheel_of, wheel_with,
 }
+import ./wheel { Limits }
 
 fn kind_of(advice: Advice) -> Text {
   match advice {
@@ -302,5 +303,66 @@ test "no drawn wheel is replaced if an even tension saves it" (
     // On a few odd wheels, one nipple is enough to tension all the spokes.
     expect advise(squeezed(wheel, squeeze, low, high), 1) is :retension(_) | :adjust(_)
     return
+  }
+}
+
+// Makes these turns on some nipples of a rough, bent wheel, whose parts are ordinary. Returns that
+// wheel and the turns that undo them, or none if it buckles or a spoke goes slack.
+fn spoilt_wheel(edit rng: random.Rng, turns: [Int]) -> (Wheel, List<Int>)? {
+  var drawn = drawn_wheel(edit rng, :ordinary)
+
+  // The stiffness of a soft rim changes most when a nipple is turned.
+  if rng.chance(0.7) {
+    edit build = drawn.build
+    (build.rim.radius, build.rim.lateral, build.rim.torsion) = (305.0, 110e6, 45e6)
+    (build.left.offset, build.right.offset) = (20.0 + 4.0 * rng.float(), 20.0)
+  }
+
+  even = balanced_tensions(drawn.build, 800.0 + 400.0 * rng.float())
+  var built = retensioned(drawn, (i, _) => even[i] * (0.9 + 0.2 * rng.float()))
+  (bend, lobes) = (2.0 * rng.float(), F64(rng.between(0, 3)))
+  for i, spoke in drawn.build.spokes() {
+    built.readings[i].wobble = bend * (lobes * spoke.angle + 1.0).sin() + 0.1 * rng.float()
+    built.readings[i].hop = 0.2 * rng.float()
+  }
+
+  var quarters = List.filled(even.size, 0)
+  for turn in turns { quarters[rng.below(even.size)] = turn }
+
+  spoilt = try applied(built, listed(quarters), :fixed)
+  (spoilt, quarters.map(turn => -turn))
+}
+
+// Returns the wheel with limits that these turns keep by just 5 N and 0.05 mm, with either kind of
+// wobble. Returns none if no limits would do, or the turns have no safe order.
+fn barely_mended(take wheel: Wheel, quarters: [Int]) -> Wheel? {
+  var close = wheel, low = F64.infinity(), high = 0.0, runout = 0.0
+  for wobble in Wobble.all {
+    after = try applied(close, listed(quarters), wobble)
+    survey = try Survey.of(after)
+    if not survey.folds_under.is_empty() { return none }
+    for strain in survey.spokes {
+      (low, high) = (min(low, strain.overall.low), max(high, strain.overall.high))
+    }
+
+    runout = max(runout, after.runout())
+  }
+
+  if low < 6.0 { return none }
+  close.limits = Limits { tension: high + 5.0, wobble: runout + 0.05, reserve: low - 5.0 }
+  _ = try (try Stand.of(close)).order_of_work(quarters)
+  close
+}
+
+test "a wheel that one or two nipples mend, with 5 N and 0.05 mm to spare, gets a list" (
+  seed: u32,
+) {
+  set_time_limit(120s)
+  var rng = random.new(seed)
+  for _ in 0..6 {
+    turns = List.filled_by(rng.between(1, 2), _ => rng.between(-8, 8))
+    (spoilt, back) = spoilt_wheel(edit rng, turns) else continue
+    wheel = barely_mended(spoilt, back) else continue
+    expect advise(wheel, turns.size) is :adjust(_) | :leave_alone
   }
 }
