@@ -30,6 +30,8 @@ None.
 14. I'm never told how true the rim will be unless I entered its wobble.
 15. If both even targets have readings and no warning, a true wheel at those readings is called
     sound.
+16. With ordinary parts, if one or two nipples, of up to two whole turns each and within `--most`,
+    would safely mend my wheel with 5 N and 0.05 mm to spare, I get a list.
 
 ## Other rules
 - A finished wheel keeps the tension limit both on the stand and on the road.
@@ -46,6 +48,8 @@ None.
   advice has to bring it inside every limit.
 - The shortest list that's found wins. Among those, it's the one that leaves the wheel most even.
   If the order of work gets stuck on it, the same goes for the lists that a second search finds.
+- The search of every pair of nipples only runs if the others find no list, so it never shortens
+  one.
 - To answer within 20 s, the second search gives up on lists of more than 8 nipples after a fixed
   amount of work. It doesn't go by the clock, so a slower machine gives the same answer.
 - With `--tighten-first`, the lines that say `tighten` go ahead of those that say `loosen`, and

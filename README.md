@@ -179,13 +179,23 @@ The rim is a thin ring that bends, twists and stretches, and that the spokes' te
 sideways. The tyre spreads the road's force over 100 mm of it. The wheel is turned a degree or less
 at a time under six loads: rolling, pedalling (25% of the weight, forward), braking at the hub (35%,
 backward), swaying left and right (10%, sideways), and a bump. Each SIMD lane settles one angle
-under one load (src/relax.stet), and a beam search looks for the turns (src/search.stet). They're put
-in order by settling the unloaded wheel after each line (src/stand.stet).
+under one load (src/relax.stet), and a beam search looks for the turns (src/search.stet). If it finds
+none, every turn of one or two nipples is tried, with the stiffness that it would give the rim
+(src/pairs.stet). The turns are put in order by settling the unloaded wheel after each line
+(src/stand.stet).
 
-A wheel of 36 spokes takes about 10 to 30 ms, and one of 144 about half a second at most. If the first
-list gets stuck, looking for another can take a few seconds, or with `--most 24` as long as 20 s for
-any number of spokes. That search gives up on lists of more than 8 nipples after a fixed amount of
-work, which usually takes about 7 s (src/guide.stet). Very odd parts can take several seconds too.
+A wheel of 36 spokes takes about 10 to 40 ms, and one of 144 about half a second. If the first list
+gets stuck, looking for another can take a few seconds, or with `--most 24` as long as 20 s for any
+number of spokes. That search gives up on lists of more than 8 nipples after a fixed amount of work,
+which usually takes about 7 s (src/guide.stet). Very odd parts can take several seconds too.
+
+**"No list was found" doesn't mean that there's none.** With ordinary parts, you get a list if one
+or two nipples, of up to two whole turns each and within `--most`, would safely mend the wheel with
+5 N and 0.05 mm to spare. It may be a longer list than those. What can still be missed is:
+- A list of three or more nipples, even with plenty to spare. A larger `--most` sometimes finds a
+  short list that a smaller one missed.
+- A list with more than two whole turns on a nipple, or with less than that to spare.
+- Any list for odd parts, or for a rim that buckles at the measured tensions.
 
 ## What's proved, and what isn't
 The proofs are about the figures that the program computes, in runs that give an answer. They all
@@ -262,13 +272,14 @@ the wheel.
   list from the wheel as it was built. A wobble that's partly fixed and partly a bend isn't tried.
 - A list is only called stuck if no line is safe.
 - `--tighten-first` is what turns the reordering on, and it leaves the table and the findings alone.
-- The search finds a list if a few nipples were turned, and another if the first gets stuck. But
-  "No list was found" doesn't mean that there's none. It tries every pair of nipples with up to two
-  whole turns each, and can miss a longer list, or any list that leaves about 1 N or less to spare.
-  A larger `--most` sometimes finds a short list that a smaller one missed.
+- The search finds a list if a few nipples were turned, and another if the first gets stuck. It
+  finds one for drawn wheels that one or two nipples mend with just 5 N and 0.05 mm to spare.
+- How long it takes (test/speed.sh, and slow/drawn_speed.sh, which is run by hand).
 - The chart's straight lines, the size of each doubt, the rounding to a step, the two remarks, and
   when a gauge is too coarse. Drawn wheels are read with drawn gauges (src/dial.tests), and the
-  plain solver has to find the printed span, readings and warning.
+  plain solver has to find the printed span, readings and warning. A wheel that gets no warning is
+  set to its targets' readings, and has to be called sound.
+- The lines above a list, and that the rim is only promised if a `wobble` was entered.
 - Reading the file and printing the report. For drawn wheels, the printed advice is read back and
   compared with the advice that was checked. The plain solver then does what's printed, line by
   line, and rides the finished wheel under every load, mostly at angles that the program didn't try.

@@ -4,6 +4,7 @@ import ./adjustments { Adjustment, Order, applied, listed, names_no_spoke_twice 
 import ./flex { Flex }
 import ./gauges { Gauges }
 import ./guide { Guide }
+import ./pairs
 import ./promise { Promise }
 import ./rebuild
 import ./response { Response, Wobble, growth }
@@ -48,16 +49,19 @@ spec fn keeps_its_promise(plan: Plan, wheel: Wheel) -> Bool {
   }
 }
 
+// All that has to hold of a list before it's suggested.
+spec fn is_checked(plan: Plan, wheel: Wheel, most: Int) -> Bool {
+  is_safe(plan, wheel, most)
+    and ends_sound(wheel, plan.adjustments)
+    and keeps_its_promise(plan, wheel)
+    and identical(applied(wheel, plan.adjustments, :elastic), plan.after.wheel)
+    and identical(Survey.of(plan.after.wheel), plan.after.survey)
+}
+
 // A list of adjustments has at most `most` spokes on it.
 pub fn advise(wheel: Wheel, most: Int) -> Advice {
   claim (result is :leave_alone) == (Sound.of(wheel) is not none)
-  claim if result is :adjust(plan) {
-    is_safe(plan, wheel, most)
-      and ends_sound(wheel, plan.adjustments)
-      and keeps_its_promise(plan, wheel)
-      and identical(applied(wheel, plan.adjustments, :elastic), plan.after.wheel)
-      and identical(Survey.of(plan.after.wheel), plan.after.survey)
-  }
+  claim if result is :adjust(plan) { is_checked(plan, wheel, most) }
 
   claim if result is :retension(even) {
     keeps_limits(wheel.limits, even.wheel, even.survey)
@@ -70,6 +74,7 @@ pub fn advise(wheel: Wheel, most: Int) -> Advice {
 
   if Sound.of(wheel) is not none { return :leave_alone }
   if find_plan(wheel, most) is some(plan) { return :adjust(plan) }
+  if find_short_plan(wheel, most) is some(plan) { return :adjust(plan) }
   if Sound.of(rebuild.best_even(wheel)) is some(even) { return :retension(even) }
   :stronger_wheel
 }
@@ -115,13 +120,7 @@ spec fn tightens_first_if_safe(stand: Stand, usual: Plan, plan: Plan) -> Bool {
 // At first the search only looks at the finished wheel. If that gives a sound list with no order of
 // work, it starts over with `minds_the_way`, and then only proposes lists that have one.
 fn find_plan(wheel: Wheel, most: Int, minds_the_way: Bool = false) -> Plan? {
-  claim if result is some(plan) {
-    is_safe(plan, wheel, most)
-      and ends_sound(wheel, plan.adjustments)
-      and keeps_its_promise(plan, wheel)
-      and identical(applied(wheel, plan.adjustments, :elastic), plan.after.wheel)
-      and identical(Survey.of(plan.after.wheel), plan.after.survey)
-  }
+  claim if result is some(plan) { is_checked(plan, wheel, most) }
 
   stand = try Stand.of(wheel)
   var guide = if minds_the_way { some(Guide(stand)) } else { none }
@@ -153,6 +152,27 @@ fn find_plan(wheel: Wheel, most: Int, minds_the_way: Bool = false) -> Plan? {
     }
 
     return find_plan(wheel, most, minds_the_way: true)
+  }
+
+  none
+}
+
+// Tries every list of one nipple, and then of two, that may mend the wheel.
+fn find_short_plan(wheel: Wheel, most: Int) -> Plan? {
+  claim if result is some(plan) { is_checked(plan, wheel, most) }
+
+  stand = try Stand.of(wheel)
+  for size in 1..=min(most, 2) {
+    for quarters in pairs.proposals(wheel, size) {
+      adjustments = stand.order_of_work(quarters) else continue
+      if quarters.size != wheel.readings.size or adjustments.size != size {
+        panic("a proposal turns `size` of this wheel's spokes")
+      }
+
+      if_fixed = Sound.of(applied(wheel, adjustments, :fixed) else continue) else continue
+      after = sound_if_elastic(wheel, adjustments) else continue
+      return Plan { adjustments, after, promise: Promise.of_either(if_fixed, after) }
+    }
   }
 
   none

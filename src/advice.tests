@@ -306,6 +306,13 @@ test "no drawn wheel is replaced if an even tension saves it" (
   }
 }
 
+test "a list that only the search of every pair finds does no harm" {
+  set_time_limit(120s)
+  wheel = case_wheel("soft_with_one_tight_spoke")
+  expect find_plan(wheel, 8) is none
+  expect_harmless(wheel, try find_short_plan(wheel, each(1, 8)))
+}
+
 // Makes these turns on some nipples of a rough, bent wheel, whose parts are ordinary. Returns that
 // wheel and the turns that undo them, or none if it buckles or a spoke goes slack.
 fn spoilt_wheel(edit rng: random.Rng, turns: [Int]) -> (Wheel, List<Int>)? {
@@ -364,5 +371,9 @@ test "a wheel that one or two nipples mend, with 5 N and 0.05 mm to spare, gets 
     (spoilt, back) = spoilt_wheel(edit rng, turns) else continue
     wheel = barely_mended(spoilt, back) else continue
     expect advise(wheel, turns.size) is :adjust(_) | :leave_alone
+
+    // The beam search finds most of these, so the one behind it is tried by itself too.
+    size = listed(back).size
+    if size > 0 { expect pairs.proposals(wheel, size).has(back) }
   }
 }

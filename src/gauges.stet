@@ -30,6 +30,9 @@ pub Score is Ordered
 
 data Gauge { value: F64, low: F64, high: F64, ideal: F64 }
 
+// The gauges at one stiffness of the rim, and how far a quarter turn of each nipple moves them.
+pub type Windows { gauges: List<Gauge>, quarter_turns: List<List<F64>> }
+
 // Returns the most that any load takes from each of the first four spokes, as a negative number,
 // and the most that any adds, if no spoke goes slack.
 pub fn taut_swings(wheel: Wheel, response: Response) -> List<(F64, F64)> {
@@ -48,6 +51,10 @@ pub fn taut_swings(wheel: Wheel, response: Response) -> List<(F64, F64)> {
 // Each window is narrowed by `margin` newtons at both ends, and so that its reading fits both with
 // and without any `growth`. Returns none if that closes one.
 pub fn Gauges.of(wheel: Wheel, response: Response, margin: F64, growth: Effect? = none) -> Gauges? {
+  Windows.of(wheel, response, growth).narrowed(margin)
+}
+
+pub fn Windows.of(wheel: Wheel, response: Response, growth: Effect?) -> Windows {
   swings = taut_swings(wheel, response)
   limits = wheel.limits
   reach = limits.wobble * newtons_per_millimetre
@@ -74,13 +81,37 @@ pub fn Gauges.of(wheel: Wheel, response: Response, margin: F64, growth: Effect? 
     }
   }
 
-  if gauges.any(gauge => gauge.half_width() < margin) { return none }
+  Windows { gauges, quarter_turns: response.quarter_turns.map(effect => per_gauge(effect)) }
+}
+
+// Returns windows that a list fits if it does at any stiffness between these two. It may have up to
+// so many quarter turns in all.
+pub fn Windows.spanning(self, other: Windows, quarters: Int) -> Windows {
+  var wide = copy self, errors = List.filled(@gauges.size, 0.0)
+  for spoke, edit shifts in wide.quarter_turns {
+    for at, others in other.quarter_turns[spoke] {
+      errors[at] = max(errors[at], (shifts[at] - others).abs() / 2.0)
+      shifts[at] = (shifts[at] + others) / 2.0
+    }
+  }
+
+  for at, edit gauge in wide.gauges {
+    gauge.low = min(gauge.low, other.gauges[at].low) - F64(quarters) * errors[at]
+    gauge.high = max(gauge.high, other.gauges[at].high) + F64(quarters) * errors[at]
+  }
+
+  wide
+}
+
+// Returns none if taking `margin` newtons off both ends closes a window.
+pub fn Windows.narrowed(self, margin: F64) -> Gauges? {
+  if @gauges.any(gauge => gauge.half_width() < margin) { return none }
 
   Gauges {
-    measured: Needles { rows: in_rows(gauges.map(gauge => gauge.value - gauge.middle())) },
-    half_widths: in_rows(gauges.map(gauge => gauge.half_width() - margin)),
-    ideals: in_rows(gauges.map(gauge => gauge.ideal - gauge.middle())),
-    quarter_turns: response.quarter_turns.map(effect => in_rows(per_gauge(effect))),
+    measured: Needles { rows: in_rows(@gauges.map(gauge => gauge.value - gauge.middle())) },
+    half_widths: in_rows(@gauges.map(gauge => gauge.half_width() - margin)),
+    ideals: in_rows(@gauges.map(gauge => gauge.ideal - gauge.middle())),
+    quarter_turns: @quarter_turns.map(shifts => in_rows(shifts)),
   }
 }
 
@@ -142,6 +173,22 @@ pub simd fn Gauges.score_after(self, needles: Needles, spoke: Int, quarters: Int
   }
 
   Score { excess: total(excess), unevenness: total(unevenness) }
+}
+
+// Returns whether that score would have no excess. It's much quicker, if most turns have some.
+pub simd fn Gauges.fits_after(self, needles: Needles, spoke: Int, quarters: Int) -> Bool {
+  steps = @quarter_turns[spoke]
+  for r, row in needles.rows {
+    (step, half_width) = (steps[r], @half_widths[r])
+    var outside = 0
+    for k in 0..row_size {
+      outside += Int((row[k] + F32(quarters) * step[k]).abs() > half_width[k])
+    }
+
+    if outside > 0 { return false }
+  }
+
+  true
 }
 
 inline fn total(row: Row) -> F32 {
