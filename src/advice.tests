@@ -313,6 +313,14 @@ test "a list that only the search of every pair finds does no harm" {
   expect_harmless(wheel, try find_short_plan(wheel, each(1, 8)))
 }
 
+test "a rim that would buckle once a spoke is slack gets the two nipples that mend it" {
+  set_time_limit(120s)
+  wheel = case_wheel("about_to_buckle")
+  expect Flex.of(wheel.build, wheel.tensions()) is not none and Survey.of(wheel) is none
+  :adjust(plan) = advise(wheel, 2) else panic("loosening spokes 1 and 2 by a turn would do")
+  expect_harmless(wheel, plan)
+}
+
 // Makes these turns on some nipples of a rough, bent wheel, whose parts are ordinary. Returns that
 // wheel and the turns that undo them, or none if it buckles or a spoke goes slack.
 fn spoilt_wheel(edit rng: random.Rng, turns: [Int]) -> (Wheel, List<Int>)? {
