@@ -98,6 +98,22 @@ test "a line isn't safe if it lifts a nipple 5 mm off the rim" {
   expect order_for(wheel, [(4, -to_the_gap - 1)]) is none
 }
 
+test "any ordinary rim that stands as it's measured can be worked on" (seed: u32) {
+  set_time_limit(120s)
+  var rng = random.new(seed)
+  drawn = drawn_wheel(edit rng, :ordinary)
+
+  // This closes in on the tension that buckles it.
+  var standing = 0.0, buckled = 20_000.0
+  for _ in 0..12 {
+    tight = (standing + buckled) / 2.0
+    even = plain.balanced_tensions(drawn.build, tight)
+    stands = Flex.of(drawn.build, even) is not none
+    expect stands == (Stand.of(retensioned(copy drawn, (i, _) => even[i])) is not none)
+    if stands { standing = tight } else { buckled = tight }
+  }
+}
+
 test "turns that buckle the rim give no tensions" {
   expect (try Stand.of(wheel_of(:town))).tensions_after(listed(List.filled(36, 30)), :fixed) is none
 }
