@@ -41,6 +41,8 @@ None.
 - If a wheel is strong enough but no short list is found, the answer is to tension it all again.
 - A line isn't safe if the rim would buckle or not settle after it, or a nipple would lift 5 mm off
   the rim, since the model then has no tensions to check.
+- A rim that buckles as it's measured gets no list, since no line is safe on it. One that only would
+  once a spoke is slack may get a list of one or two nipples, if its first line ends that.
 - Measured tensions are taken as they are, even if a gauge's error leaves them out of balance.
 - A spoke that measures 0 N is taken to be only just slack, so the advice is to take that up first.
 - The two spokes after the valve lean away from it, as they do in any normally laced wheel.

@@ -195,7 +195,9 @@ or two nipples, of up to two whole turns each and within `--most`, would safely 
 - A list of three or more nipples, even with plenty to spare. A larger `--most` sometimes finds a
   short list that a smaller one missed.
 - A list with more than two whole turns on a nipple, or with less than that to spare.
-- Any list for odd parts, or for a rim that buckles at the measured tensions.
+- Any list for parts that aren't ordinary.
+
+A rim that buckles at the measured tensions, even with every spoke taut, never gets a list.
 
 ## What's proved, and what isn't
 The proofs are about the figures that the program computes, in runs that give an answer. They all

@@ -163,7 +163,7 @@ fn find_short_plan(wheel: Wheel, most: Int) -> Plan? {
 
   stand = try Stand.of(wheel)
   for size in 1..=min(most, 2) {
-    for quarters in pairs.proposals(wheel, size) {
+    for quarters in pairs.proposals(stand, size) {
       adjustments = stand.order_of_work(quarters) else continue
       if quarters.size != wheel.readings.size or adjustments.size != size {
         panic("a proposal turns `size` of this wheel's spokes")

@@ -8,6 +8,7 @@
 import ./flex { Flex }
 import ./gauges { Gauges, Score, Windows }
 import ./response { Response, growth }
+import ./stand { Stand }
 import ./wheel { Wheel }
 
 // Each nipple is tried with up to two whole turns, either way.
@@ -31,11 +32,11 @@ data Proposal { quarters: List<Int>, score: Score }
 
 // Returns the quarter turns for every spoke, for each list of this size that may mend the wheel.
 // Those that leave it most even come first.
-pub fn proposals(wheel: Wheel, size: Int) -> List<List<Int>> {
+pub fn proposals(stand: Stand, size: Int) -> List<List<Int>> {
   require 1 <= size <= 2
 
-  response = Response.of(wheel.build, wheel.tensions()) else return []
-  per_quarter = response.quarter_turns.map(effect => effect.tensions.sum())
+  wheel = stand.wheel
+  per_quarter = stand.quarter_turns.map(effect => effect.tensions.sum())
   task = Task { wheel, size, per_quarter }
   most_added =
     F64(size * reach) * (per_quarter.map(added => added.abs()).max() else panic("there are spokes"))

@@ -12,8 +12,9 @@ const pass_tolerance = 0.1
 // Two or three are usually enough. A rim that's about to buckle may never stop changing.
 const most_passes = 50
 
-// `wheel` is as it was measured, and `quarter_turns` are for the stiffness that it had then.
-pub type Stand { pub readonly wheel: Wheel, quarter_turns: List<Effect> }
+// `wheel` is as it was measured. `quarter_turns` are only for estimates, and are for about the
+// stiffness that it had then.
+pub type Stand { pub readonly wheel: Wheel, pub readonly quarter_turns: List<Effect> }
 
 // With these lines done, each spoke is under its limit by its doubt, or no tighter than it
 // measured.
@@ -51,8 +52,16 @@ pub spec fn Stand.only_waits_if_unsafe(self, lines: [Adjustment], order: Order) 
 pub fn Stand.of(wheel: Wheel) -> Stand? {
   claim if result is some(stand) { identical(stand.wheel, wheel) }
 
-  flex = try Flex.of(wheel.build, wheel.tensions())
-  Stand { wheel, quarter_turns: try turn_effects(wheel.build, flex) }
+  // A rim that would buckle once a spoke went slack may still be mended by loosening it. Its
+  // estimates are for the most tension, in tenths, at which it wouldn't.
+  for tenths in reverse 1..=10 {
+    flex = try Flex.of(wheel.build, wheel.tensions().map(tension => F64(tenths) / 10.0 * tension))
+    if turn_effects(wheel.build, flex) is some(quarter_turns) {
+      return Stand { wheel, quarter_turns }
+    }
+  }
+
+  none
 }
 
 // Lists these turns in the order of work: each line is the lowest-numbered spoke that's left whose
