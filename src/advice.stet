@@ -143,9 +143,7 @@ fn find_plan(wheel: Wheel, most: Int, minds_the_way: Bool = false) -> Plan? {
       continue
     }
 
-    if lines is some(adjustments) {
-      return Plan { adjustments, after, promise: Promise.of_either(if_fixed, after) }
-    }
+    if lines is some(adjustments) { return plan_of(wheel, adjustments, if_fixed, after) }
 
     if minds_the_way {
       panic("the search only proposes a list that has an order of work")
@@ -171,7 +169,7 @@ fn find_short_plan(wheel: Wheel, most: Int) -> Plan? {
 
       if_fixed = Sound.of(applied(wheel, adjustments, :fixed) else continue) else continue
       after = sound_if_elastic(wheel, adjustments) else continue
-      return Plan { adjustments, after, promise: Promise.of_either(if_fixed, after) }
+      return plan_of(wheel, adjustments, if_fixed, after)
     }
   }
 
@@ -180,4 +178,25 @@ fn find_short_plan(wheel: Wheel, most: Int) -> Plan? {
 
 fn sound_if_elastic(wheel: Wheel, adjustments: [Adjustment]) -> Sound? {
   Sound.of(try applied(wheel, adjustments, :elastic))
+}
+
+// `sound` is the wheel that these lines give, if its measured wobble is of this kind.
+spec fn is_outcome(sound: Sound, wheel: Wheel, lines: [Adjustment], wobble: Wobble) -> Bool {
+  applied(wheel, lines, wobble) is some(after)
+    and identical(after, sound.wheel)
+    and Sound.of(after) is not none
+}
+
+fn plan_of(wheel: Wheel, lines: [Adjustment], if_fixed: Sound, after: Sound) -> Plan {
+  proved require is_outcome(if_fixed, wheel, lines, :fixed)
+  proved require is_outcome(after, wheel, lines, :elastic)
+
+  claim result.adjustments == lines and identical(result.after, after)
+  claim ends_sound(wheel, result.adjustments)
+  claim keeps_its_promise(result, wheel)
+
+  promise = Promise.of_either(if_fixed, after)
+  prove applied(wheel, lines, :fixed) is some(one) and promise.is_kept_by(one)
+  prove applied(wheel, lines, :elastic) is some(other) and promise.is_kept_by(other)
+  Plan { adjustments: lines, after, promise }
 }
