@@ -17,10 +17,10 @@ const reach = 8
 // The last ranges are at most what a sixteenth of a quarter turn adds.
 const halvings = 9
 
-// How many newtons it stays inside each limit. That's more than the last ranges widen the gauges,
-// so few proposals fail their check, and it leaves 3 N of README.md's 5 N for the estimate's
+// How many newtons it stays inside each limit. That's about what the last ranges widen the gauges
+// by, so few proposals fail their check. It leaves 4 N of README.md's 5 N for the estimate's
 // errors.
-const margin = 2.0
+const margin = 1.0
 
 // `size` is how many nipples to turn, and `per_quarter` is the total tension that each one adds.
 data Task { wheel: read Wheel, size: Int, per_quarter: List<F64> }
