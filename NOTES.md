@@ -1,7 +1,12 @@
 # Notes
 
 ## Open questions
-None.
+1. Is it all right that a long list can be missed to save time? With `--most` over 8, the second
+   search gives up after about 7 s. Of 500 drawn hard wheels, one has a list of 18 lines just past
+   that, and 17 took too long to tell.
+2. Questions 2, 3, 6 and 8 in REVIEWS.md are still open: uneven tensions in place of a stronger
+   wheel, a short list that needs a larger `--most`, lists in `readings` that undo each other, and
+   a hop that's the same all round.
 
 ## Rules that must always hold
 1. A spoke never pushes: it pulls, or it's slack.

@@ -50,9 +50,9 @@ final one, so a spoke may read something else just after its own turn.
 
 A bend in the rim grows as the wheel gets tighter, and shrinks as it gets looser. A bump on the
 rim's wall doesn't, and a gauge can't tell the two apart. So every line and the finished wheel have
-to keep their limits both ways. `to` is for a wobble that grows or shrinks, as a bend does. The last
-two lines are promises, so they hold both ways: the span runs from the lower of the two lows to the
-higher of the two highs, and the rim's figure is the larger of the two.
+to keep their limits both ways. `to` is for a wobble that grows or shrinks, as a bend does. The
+lines below a list are promises, so they hold both ways: the span runs from the lower of the two
+lows to the higher of the two highs, and the rim's figure is the larger of the two.
 
 Three more wheels in wheels/ get the other answers: leave it alone, tension the whole wheel again,
 or get a stronger one. A list has at most 8 nipples, and `--most N` changes that, up to 24. With no
@@ -179,8 +179,8 @@ The rim is a thin ring that bends, twists and stretches, and that the spokes' te
 sideways. The tyre spreads the road's force over 100 mm of it. The wheel is turned a degree or less
 at a time under six loads: rolling, pedalling (25% of the weight, forward), braking at the hub (35%,
 backward), swaying left and right (10%, sideways), and a bump. Each SIMD lane settles one angle
-under one load (src/relax.stet), and a beam search looks for the turns (src/search.stet). If it finds
-none, every turn of one or two nipples is tried, with the stiffness that it would give the rim
+under one load (src/relax.stet), and a beam search looks for the turns (src/search.stet). If it
+finds none, every turn of one or two nipples is tried, with the stiffness that it would give the rim
 (src/pairs.stet). The turns are put in order by settling the unloaded wheel after each line
 (src/stand.stet).
 
@@ -193,7 +193,7 @@ which usually takes about 7 s (src/guide.stet). Very odd parts can take several 
 or two nipples, of up to two whole turns each and within `--most`, would safely mend the wheel with
 5 N and 0.05 mm to spare. It may be a longer list than those. What can still be missed is:
 - A list of three or more nipples, even with plenty to spare. A larger `--most` sometimes finds a
-  short list that a smaller one missed.
+  short list that a smaller one missed, and one of over 8 may take more work than is allowed.
 - A list with more than two whole turns on a nipple, or with less than that to spare.
 - Any list for parts that aren't ordinary.
 
@@ -205,6 +205,7 @@ have the same gaps:
 - That those figures are right, and that the right ones are printed, is only tested.
 - "Under load" means at the 360 or more angles that are tried. Between two of them a tension has
   been seen about 1 N further out, so keep a reserve of a few newtons.
+- A `wobble` or `hop` that wasn't entered is taken as 0.
 - Doubt is only added to a spoke's own tension. A wheel that really is off by its doubt can miss
   these rules by a few newtons, as "Working in the gauge's own numbers" says.
 
