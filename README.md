@@ -199,6 +199,11 @@ or two nipples, of up to two whole turns each and within `--most`, would safely 
 
 A rim that buckles at the measured tensions, even with every spoke taut, never gets a list.
 
+In `readings`, measuring again after a list can give a list that undoes it. Each of them is safe.
+
+`hop` is measured from the rim's average radius. An offset that's the same all round counts as out
+of true, and can change the advice.
+
 ## What's proved, and what isn't
 The proofs are about the figures that the program computes, in runs that give an answer. They all
 have the same gaps:
