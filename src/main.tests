@@ -1,6 +1,6 @@
 // These tests run the real main on a simulated machine.
 import random
-import server/scenarios { CommandResult, run_command, start_command }
+import server/scenarios { CommandResult, run_command, start_command, write_file }
 import ./dial { Dial, drawn_dial }
 import ./harm {
   expect_harmless_list, expect_harmless_list_after, expect_harmless_tensions, spans_on_the_road,
@@ -38,10 +38,12 @@ fn verdict_of(arguments: Str) -> Text {
   result.stdout.split_text("\n\n").list()[3..].join("\n\n")
 }
 
-// Runs a wheel from test/cases, and expects the report that's beside it.
-fn expect_case(name: Str) {
-  expect run_command("", input: case_file("{name}.wheel"))
-    == CommandResult { exit_code: 0, stdout: case_file("{name}.out") }
+// Runs a wheel from test/cases, and expects the report that's beside it. The one with
+// --tighten-first has its own file.
+fn expect_case(name: Str, options: Str = "") {
+  suffix = if options.contains("--tighten-first") { "tighten_first.out" } else { "out" }
+  expect run_command(options, input: case_file("{name}.wheel"))
+    == CommandResult { exit_code: 0, stdout: case_file("{name}.{suffix}") }
 }
 
 test "a wheel that keeps coming back gets a short list" with scenarios {
@@ -100,18 +102,12 @@ test "--tighten-first lists the lines that say tighten ahead of the rest" with s
     ("read_three_tighten_one_loosen", "--tighten-first"),
     ("read_loosened_but_ends_tighter", "--tighten-first"),
   )
-  with_tool(() => {
-    expect run_command(arguments, input: case_file("{name}.wheel"))
-      == CommandResult { exit_code: 0, stdout: case_file("{name}.tighten_first.out") }
-  })
+  with_tool(() => expect_case(name, arguments))
 }
 
 test "--tighten-first says when its order isn't safe, just above the list" with scenarios {
   name = each("read_loosen_first", "every_caution")
-  with_tool(() => {
-    expect run_command("--tighten-first", input: case_file("{name}.wheel"))
-      == CommandResult { exit_code: 0, stdout: case_file("{name}.tighten_first.out") }
-  })
+  with_tool(() => expect_case(name, "--tighten-first"))
 }
 
 test "--tighten-first changes nothing if there's no list, or it's in that order" with scenarios {
@@ -200,6 +196,28 @@ test "a sound wheel is left alone, and an overloaded one is replaced" with scena
   with_tool(() => {
     expect verdict_of("sound") == "The wheel is sound. Leave the nipples alone.\n"
     expect verdict_of("passenger --most 1").starts_with("A stronger wheel is needed.")
+  })
+}
+
+test "a wheel that's too weak, folds or buckles is told so" with scenarios {
+  name = each("too_weak_for_its_luggage", "folds_on_a_bump", "buckles_as_measured")
+  with_tool(() => expect_case(name))
+}
+
+test "--most 1 speaks of one nipple" with scenarios {
+  with_tool(() => expect_case("needs_more_than_one", "--most 1"))
+}
+
+test "a target or a line that's off the chart has no reading" with scenarios {
+  (name, options) = each(("target_off_the_chart", "--most 2"), ("list_off_the_chart", ""))
+  with_tool(() => expect_case(name, options))
+}
+
+test "a sound wheel in a named file gets its whole report" with scenarios {
+  with_tool(() => {
+    write_file("rear.wheel", case_file("sound_with_24_spokes.wheel"))
+    expect run_command("rear.wheel")
+      == CommandResult { exit_code: 0, stdout: case_file("sound_with_24_spokes.out") }
   })
 }
 
