@@ -2,10 +2,10 @@ import random
 import ./harm {
   expect_harmless_list, expect_harmless_list_after, expect_harmless_tensions, expect_true_enough,
 }
-import ./plain { balanced_tensions, pulled_runout, wheel_after }
+import ./plain { Span, balanced_tensions, pulled_runout, wheel_after }
 import ./samples {
-  Kind, Parts, case_wheel, doubted, drawn_wheel, even_tensions, loosened_wheel, retensioned,
-  unguided_search, wheel_of, wheel_with,
+  Kind, Parts, bend_rim, case_wheel, doubted, drawn_wheel, even_tensions, gauges_of, loosened_wheel,
+  retensioned, surveyed_span, unguided_search, wheel_of, wheel_with,
 }
 import ./wheel { Limits }
 
@@ -112,11 +112,8 @@ test "advice on rough measurements does no harm" (kind: Kind, seed: u32) {
   })
 
   wheel.limits.wobble = 0.2 + rng.float()
-  (bend, lobes) = (rng.float(), F64(rng.between(1, 3)))
-  for i, spoke in wheel.build.spokes() {
-    wheel.readings[i].wobble = bend * (lobes * spoke.angle).sin()
-    wheel.readings[i].hop = 0.2 * rng.float() - 0.1
-  }
+  bend_rim(edit wheel, rng.float(), rng.between(1, 3))
+  for edit reading in wheel.readings { reading.hop = 0.2 * rng.float() - 0.1 }
 
   advice = advise(wheel, 4)
   expect advice is not :stronger_wheel
@@ -188,8 +185,7 @@ test "a proposal that the check turns down isn't suggested, and a better one is 
   wheel = retensioned(loose, (i, tension) => if i % 5 == 0 { 300.0 } else { tension })
 
   // Its own turns soften the rim, so the first proposal goes past the allowed wobble.
-  gauges = try Gauges.of(wheel, try Response.of(wheel.build, wheel.tensions()), margins[0])
-  proposal = listed(try unguided_search(gauges, 8))
+  proposal = listed(try unguided_search(gauges_of(wheel, margins[0]), 8))
   expect (try applied(wheel, proposal, :fixed)).runout() > 0.92
 
   :adjust(plan) = advise(wheel, 8) else panic("the second try finds a list")
@@ -206,8 +202,7 @@ test "if the first list gets stuck, a longer one is found, but only within the l
   (name, stuck_size) =
     each(("needs_a_third_line", 2), ("needs_steering", 5), ("small_and_stiff", 8))
   wheel = case_wheel(name)
-  gauges = try Gauges.of(wheel, try Response.of(wheel.build, wheel.tensions()), margins[0])
-  stuck = try unguided_search(gauges, stuck_size)
+  stuck = try unguided_search(gauges_of(wheel, margins[0]), stuck_size)
   expect Sound.of(try applied(wheel, listed(stuck), :fixed)) is not none
   expect kind_of(advise(wheel, stuck_size)) == "retension"
 
@@ -236,11 +231,7 @@ fn tight_wheel(kind: Kind, seed: u32) -> Wheel {
     wheel.readings[rng.below(built.readings.size)].tension = share * wheel.limits.tension
   }
 
-  (bend, lobes) = (0.4 + 0.5 * rng.float(), F64(rng.between(1, 3)))
-  for i, spoke in built.build.spokes() {
-    wheel.readings[i].wobble = bend * (lobes * spoke.angle).sin()
-  }
-
+  bend_rim(edit wheel, 0.4 + 0.5 * rng.float(), rng.between(1, 3))
   wheel
 }
 
@@ -252,14 +243,9 @@ test "no list overtightens a wheel that's close to its limit" (kind: Kind, seed:
 
 // Returns the least and the most that any spoke pulls, if the wheel is even with `tight` newtons on
 // its tighter side. Returns none if the rim buckles or folds.
-fn even_span(wheel: Wheel, tight: F64) -> (F64, F64)? {
+fn even_span(wheel: Wheel, tight: F64) -> Span? {
   tensions = balanced_tensions(wheel.build, tight)
-  survey = try Survey.of(retensioned(wheel, (i, _) => tensions[i]))
-  if not survey.folds_under.is_empty() { return none }
-
-  spokes = survey.spokes
-  low = try spokes.map(strain => F64(strain.overall.low)).min()
-  (low, try spokes.map(strain => F64(strain.overall.high)).max())
+  surveyed_span(retensioned(wheel, (i, _) => tensions[i]))
 }
 
 // Which limits are moved up to what a wheel only just keeps.
@@ -275,7 +261,7 @@ fn squeezed(take wheel: Wheel, squeeze: Squeeze, low: F64, high: F64) -> Wheel {
 test "a wheel that one even tension only just saves isn't replaced" {
   set_time_limit(120s)
   wheel = wheel_with(["rider 30", "luggage 0", even_tensions(36, 0, 0)])
-  (low, high) = try even_span(wheel, each(350.0, 800.0, 1005.0, 1390.0, 1800.0))
+  Span { low, high } = try even_span(wheel, each(350.0, 800.0, 1005.0, 1390.0, 1800.0))
   expect advise(squeezed(wheel, each(Squeeze.all), low, high), 1) is :retension(_)
 
   // Less tension would miss the reserve, and more would pass the limit.
@@ -293,7 +279,7 @@ test "no drawn wheel is replaced if an even tension saves it" (
   loop {
     var wheel = drawn_wheel(edit rng, parts)
     tight = F64(rng.between(300, 3000))
-    (low, high) = even_span(wheel, tight) else continue
+    Span { low, high } = even_span(wheel, tight) else continue
     if not (2.0 <= low <= 1000.0 and high < 5000.0) { continue }
 
     // The tension only saves the wheel if the rim may go as far as it's pulled.
@@ -335,10 +321,10 @@ fn spoilt_wheel(edit rng: random.Rng, turns: [Int]) -> (Wheel, List<Int>)? {
 
   even = balanced_tensions(drawn.build, 800.0 + 400.0 * rng.float())
   var built = retensioned(drawn, (i, _) => even[i] * (0.9 + 0.2 * rng.float()))
-  (bend, lobes) = (2.0 * rng.float(), F64(rng.between(0, 3)))
-  for i, spoke in drawn.build.spokes() {
-    built.readings[i].wobble = bend * (lobes * spoke.angle + 1.0).sin() + 0.1 * rng.float()
-    built.readings[i].hop = 0.2 * rng.float()
+  bend_rim(edit built, 2.0 * rng.float(), rng.between(0, 3), phase: 1.0)
+  for edit reading in built.readings {
+    reading.wobble += 0.1 * rng.float()
+    reading.hop = 0.2 * rng.float()
   }
 
   var quarters = List.filled(even.size, 0)
@@ -354,13 +340,8 @@ fn barely_mended(take wheel: Wheel, quarters: [Int]) -> Wheel? {
   var close = wheel, low = F64.infinity(), high = 0.0, runout = 0.0
   for wobble in Wobble.all {
     after = try applied(close, listed(quarters), wobble)
-    survey = try Survey.of(after)
-    if not survey.folds_under.is_empty() { return none }
-    for strain in survey.spokes {
-      (low, high) = (min(low, strain.overall.low), max(high, strain.overall.high))
-    }
-
-    runout = max(runout, after.runout())
+    span = try surveyed_span(after)
+    (low, high, runout) = (min(low, span.low), max(high, span.high), max(runout, after.runout()))
   }
 
   if low < 6.0 { return none }

@@ -1,12 +1,8 @@
-import ./samples { doubted, retensioned, wheel_of, wheel_with }
+import ./samples { doubted, gauges_of, retensioned, wheel_of, wheel_with }
 import ./survey { Survey }
 
-fn gauges_of(wheel: Wheel) -> Gauges? {
-  Gauges.of(wheel, try Response.of(wheel.build, wheel.tensions()), 0.0)
-}
-
-fn measured_score(wheel: Wheel) -> Score? {
-  gauges = try gauges_of(wheel)
+fn measured_score(wheel: Wheel) -> Score {
+  gauges = gauges_of(wheel)
   gauges.score_after(gauges.measured, 0, 0)
 }
 
@@ -19,22 +15,20 @@ test "a tension is outside its window by as much as the survey takes it past a l
 
   spokes = (try Survey.of(wheel)).spokes
   expected = (50.0 - spokes[9].overall.low).hypot(spokes[28].overall.high - 1400.0)
-  expect F64((try measured_score(wheel)).excess).sqrt().is_near(expected, 0.01)
+  expect F64(measured_score(wheel).excess).sqrt().is_near(expected, 0.01)
 }
 
 test "a tension's window is narrower by its doubt, at both ends" {
   wheel =
     retensioned(wheel_with([]), (i, tension) => if i == 0 { each(570.0, 1350.0) } else { tension })
-  outside = F64((try measured_score(wheel)).excess).sqrt()
-  expect F64((try measured_score(doubted(wheel, 0, 30.0))).excess)
-    .sqrt()
-    .is_near(outside + 30.0, 0.01)
+  outside = F64(measured_score(wheel).excess).sqrt()
+  expect F64(measured_score(doubted(wheel, 0, 30.0)).excess).sqrt().is_near(outside + 30.0, 0.01)
 }
 
 test "wobble and hop only count beyond what's allowed" {
   name = each("wobble", "hop")
-  expect measured_score(wheel_with(["{name}{" 0".repeat(35)} -0.5"]))?.excess == 0.0
-  expect measured_score(wheel_with(["{name}{" 0".repeat(35)} -0.6"]))?.excess == 2500.0
+  expect measured_score(wheel_with(["{name}{" 0".repeat(35)} -0.5"])).excess == 0.0
+  expect measured_score(wheel_with(["{name}{" 0".repeat(35)} -0.6"])).excess == 2500.0
 }
 
 test "a window leaves room for growth at the end that it's toward" {
@@ -42,12 +36,12 @@ test "a window leaves room for growth at the end that it's toward" {
   (shift, excess) = each((-0.2, 2500.0), (0.2, 0.0))
   flat = List.filled(36, 0.0)
   growth = Effect { tensions: flat, wobbles: flat[1..] + [shift], hops: flat }
-  gauges = try Gauges.of(wheel, try Response.of(wheel.build, wheel.tensions()), 0.0, growth)
+  gauges = gauges_of(wheel, 0.0, growth)
   expect F64(gauges.score_after(gauges.measured, 0, 0).excess).is_near(excess, 0.01)
 }
 
 test "an even, true wheel scores nothing, and a turn scores the same before it's made as after" {
-  gauges = try gauges_of(wheel_of(:folding))
+  gauges = gauges_of(wheel_of(:folding))
   expect gauges.score_after(gauges.measured, 0, 0) == Score { excess: 0.0, unevenness: 0.0 }
 
   var needles = copy gauges.measured
@@ -57,5 +51,6 @@ test "an even, true wheel scores nothing, and a turn scores the same before it's
 }
 
 test "there's no window if a spoke swings further than the limits allow" {
-  expect gauges_of(wheel_with(["luggage 150"])) is none
+  wheel = wheel_with(["luggage 150"])
+  expect Gauges.of(wheel, try Response.of(wheel.build, wheel.tensions()), 0.0) is none
 }

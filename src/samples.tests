@@ -1,10 +1,11 @@
-// Wheels that the tests share.
-import math
+// Wheels that the tests share, and what several of them ask of a wheel.
 import random
 import ./gauges { Gauges }
 import ./guide { Guide }
-import ./plain { balanced_tensions, wheel_after }
+import ./plain { Span, balanced_tensions, wheel_after }
+import ./response { Effect, Response }
 import ./search
+import ./survey { Survey }
 import ./wheel { Build, Burden, Flange, Limits, Reading, Rim, Wheel }
 import ./wheel_file
 
@@ -89,6 +90,13 @@ pub fn doubted(take wheel: Wheel, spoke: Int, doubt: F64) -> Wheel {
   changed
 }
 
+// Gives the rim a wobble that goes `bend` millimetres each way, `lobes` times around the wheel.
+pub fn bend_rim(edit wheel: Wheel, bend: F64, lobes: Int, phase: F64 = 0.0) {
+  for i, spoke in wheel.build.spokes() {
+    wheel.readings[i].wobble = bend * (F64(lobes) * spoke.angle + phase).sin()
+  }
+}
+
 // Ordinary parts are those that a shop sees, and README.md lists their ranges. Odd ones are most of
 // what a file may have.
 pub type Parts = ordinary | odd
@@ -154,13 +162,11 @@ pub fn measured_wheel(edit rng: random.Rng) -> Wheel {
   limit = wheel.limits.tension
   share = if rng.chance(0.85) { 0.8 + 0.1 * rng.float() } else { 0.4 }
   even = balanced_tensions(wheel.build, share * limit)
-  (bend, lobes) = (1.5 * wheel.limits.wobble * rng.float(), F64(rng.between(1, 3)))
+  (bend, lobes) = (1.5 * wheel.limits.wobble * rng.float(), rng.between(1, 3))
+  bend_rim(edit wheel, bend, lobes)
   for i, tension in even {
-    wheel.readings[i] = Reading {
-      tension: tension * (0.95 + 0.1 * rng.float()),
-      wobble: bend * (lobes * math.tau * F64(i) / F64(even.size)).sin(),
-      hop: 0.2 * rng.float() - 0.1,
-    }
+    wheel.readings[i].tension = tension * (0.95 + 0.1 * rng.float())
+    wheel.readings[i].hop = 0.2 * rng.float() - 0.1
   }
 
   for _ in 0..rng.between(0, 3) {
@@ -184,6 +190,24 @@ pub fn loosened_wheel(edit rng: random.Rng) -> (Wheel, List<Int>) {
     measured = wheel_after(built, earlier) else continue
     if not measured.tensions().has(0.0) { return (built, earlier) }
   }
+}
+
+// Returns the least and the most that any spoke pulls in the program's own survey, or none if the
+// rim buckles or folds.
+pub fn surveyed_span(wheel: Wheel) -> Span? {
+  survey = try Survey.of(wheel)
+  if not survey.folds_under.is_empty() { return none }
+
+  Span {
+    low: try survey.spokes.map(strain => F64(strain.overall.low)).min(),
+    high: try survey.spokes.map(strain => F64(strain.overall.high)).max(),
+  }
+}
+
+// These are for the stiffness that the wheel has as it's measured.
+pub fn gauges_of(wheel: Wheel, margin: F64 = 0.0, growth: Effect? = none) -> Gauges {
+  response = Response.of(wheel.build, wheel.tensions()) else panic("it buckles")
+  Gauges.of(wheel, response, margin, growth) else panic("it's overloaded")
 }
 
 // Returns the list that's proposed if only the finished wheel counts.

@@ -1,15 +1,10 @@
 import random
 import ./adjustments { Adjustment, applied, listed }
-import ./response { Response }
-import ./samples { Kind, case_wheel, retensioned, unguided_search, wheel_of, wheel_with }
-import ./stand { Stand }
-import ./survey { Survey }
-import ./wheel { Wheel }
-
-fn gauges_of(wheel: Wheel) -> Gauges {
-  response = Response.of(wheel.build, wheel.tensions()) else panic("it buckles")
-  Gauges.of(wheel, response, 0.0) else panic("it's overloaded")
+import ./samples {
+  Kind, case_wheel, gauges_of, retensioned, surveyed_span, unguided_search, wheel_of, wheel_with,
 }
+import ./stand { Stand }
+import ./wheel { Wheel }
 
 fn is_solved(gauges: Gauges, turns: [Adjustment]) -> Bool {
   var needles = copy gauges.measured
@@ -111,11 +106,9 @@ test "a pair is found even if neither turn looks good alone" {
 fn barely_sound(edit rng: random.Rng, kind: Kind) -> Wheel {
   var wheel = retensioned(wheel_of(kind), (_, tension) => tension * (0.85 + 0.3 * rng.float()))
   wheel.burden.weight = 500.0
-  survey = Survey.of(wheel) else panic("the samples don't buckle")
-  lows = survey.spokes.map(strain => F64(strain.overall.low))
-  highs = survey.spokes.map(strain => F64(strain.overall.high))
-  wheel.limits.reserve = max((lows.min() else panic("there are spokes")) - 20.0, 1.0)
-  wheel.limits.tension = (highs.max() else panic("there are spokes")) + 20.0
+  span = surveyed_span(wheel) else panic("the samples don't buckle or fold")
+  wheel.limits.reserve = max(span.low - 20.0, 1.0)
+  wheel.limits.tension = span.high + 20.0
   wheel
 }
 
