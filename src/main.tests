@@ -6,7 +6,7 @@ import ./harm {
   expect_harmless_list, expect_harmless_list_after, expect_harmless_tensions, spans_on_the_road,
 }
 import ./plain { Frame, Span, balanced_tensions, road_forces, tensions_after, wheel_after }
-import ./printout { Line, Printout, Verdict, file_of }
+import ./printout { Line, Printout, Verdict, file_in_readings, file_of, without_field }
 import ./response { Wobble }
 import ./samples {
   case_file, case_wheel, drawn_wheel, even_tensions, file_with, loosened_wheel, measured_wheel,
@@ -31,11 +31,16 @@ fn with_tool(scene: fn()) {
   scenarios.run(main, autostart: false, files: files, scene)
 }
 
+// Runs the command, and expects an answer.
+fn printout_of(arguments: Str, input: Str = "") -> Printout {
+  result = run_command(arguments, input: input)
+  expect result.exit_code == 0 and result.stderr == ""
+  Printout(result.stdout)
+}
+
 // Returns what follows the table and its summary.
 fn verdict_of(arguments: Str) -> Text {
-  result = run_command(arguments)
-  expect result.exit_code == 0 and result.stderr == ""
-  result.stdout.split_text("\n\n").list()[3..].join("\n\n")
+  printout_of(arguments).text.split_text("\n\n").list()[3..].join("\n\n")
 }
 
 // Runs a wheel from test/cases, and expects the report that's beside it. The one with
@@ -130,7 +135,7 @@ test "a list has up to 8 lines, and a longer one that's asked for is printed who
   file = case_file("small_and_stiff.wheel")
   with_tool(() => {
     expect run_command("", input: file).stdout.contains("No list of up to 8 nipples")
-    verdict = Printout(run_command("--most 9", input: file).stdout).verdict()
+    verdict = printout_of("--most 9", file).verdict()
     expect verdict is :turn(lines) and lines.size == 9
     expect verdict == checked_verdict(wheel_file.parse(file), 9)
   })
@@ -187,7 +192,7 @@ test "the even tension goes by the file's own limit and reserve" with scenarios 
 test "a wheel isn't replaced if a tension between two steps of 10 N saves it" with scenarios {
   with_tool(() => {
     file = file_with(["tension_limit 1128", "reserve 313", even_tensions(36, 400, 460)])
-    verdict = Printout(run_command("", input: file).stdout).verdict()
+    verdict = printout_of("", file).verdict()
     expect verdict is :even(_, right) and 1004.0 <= right <= 1005.0
   })
 }
@@ -281,9 +286,7 @@ test "a reader that goes away ends the tool with 141" with scenarios {
 fn run_drawn(seed: u32, options: Str = "") -> (Wheel, Int, Printout) {
   var rng = random.new(seed)
   (wheel, most) = (measured_wheel(edit rng), rng.between(1, 8))
-  result = run_command("--most {most} {options}", input: file_of(wheel))
-  expect result.exit_code == 0 and result.stderr == ""
-  (wheel, most, Printout(result.stdout))
+  (wheel, most, printout_of("--most {most} {options}", file_of(wheel)))
 }
 
 fn side_of(wheel: Wheel, spoke: Int) -> Side { Side.all[(Int(wheel.build.first_side) + spoke) % 2] }
@@ -362,9 +365,8 @@ test "a mechanic who does what's printed gets the sound wheel that it promises" 
       :sound => _ = expect_harmless_list(wheel, [])
       :turn(lines) => {
         expect 1 <= lines.size <= most
-        turns = lines.map(line => (line.spoke, line.quarters))
-        bump = expect_harmless_list(wheel, turns, :fixed)
-        bend = expect_harmless_list(wheel, turns, :elastic)
+        bump = expect_harmless_list(wheel, printout.turns(), :fixed)
+        bend = expect_harmless_list(wheel, printout.turns(), :elastic)
         for line in lines {
           expect line.after.is_near(bend.readings[line.spoke].tension, printed_tolerance)
         }
@@ -398,8 +400,7 @@ test "a wheel whose nipples worked loose ends up as its list says" (seed: u32) w
 
       printout = Printout(result.stdout)
       :turn(lines) = printout.verdict() else continue
-      turns = lines.map(line => (line.spoke, line.quarters))
-      outcome = expect_harmless_list_after(built, earlier, turns)
+      outcome = expect_harmless_list_after(built, earlier, printout.turns())
       for line in lines {
         expect line.after.is_near(outcome.readings[line.spoke].tension, printed_tolerance)
       }
@@ -451,10 +452,8 @@ fn run_gauged(seed: u32, options: Str = "") -> Visit {
   var measured = copy real
   for edit spoke in measured.readings { (spoke.tension, spoke.doubt) = dial.measure(spoke.tension) }
 
-  parts = without_field(file_of(real), "tensions")
-  result = run_command(options, input: "{parts}\n{dial.lines_for(real.tensions())}")
-  expect result.exit_code == 0 and result.stderr == ""
-  Visit { real, measured, dial, printout: Printout(result.stdout) }
+  printout = printout_of(options, file_in_readings(real, dial, real.tensions()))
+  Visit { real, measured, dial, printout }
 }
 
 // The solvers may differ by 1 N, so either end may have the reading of a tension that far off.
@@ -466,9 +465,8 @@ fn expect_check(dial: Dial, check: (F64, F64)?, low: F64, high: F64) {
   }))
 }
 
-fn expect_gauged_list(visit: Visit, lines: [Line]) {
-  wheel = visit.measured
-  turns = lines.map(line => (line.spoke, line.quarters))
+fn expect_gauged_list(visit: Visit) {
+  (wheel, turns) = (visit.measured, visit.printout.turns())
   [bump, bend] = Wobble.all.map(wobble => expect_harmless_list(wheel, turns, wobble).span)
     else panic("there are two kinds")
   expect_printed_span(visit.printout, Span {
@@ -516,17 +514,14 @@ fn expect_gauged_targets(visit: Visit, left: F64, right: F64) {
 fn is_sound_at_targets(wheel: Wheel, dial: Dial, tensions: [F64]) -> Bool {
   if tensions.any(tension => dial.reading(tension) is none) { return true }
 
-  var parts = file_of(wheel)
-  for name in ["tensions", "wobble", "hop"] { parts = without_field(parts, name) }
-
-  result = run_command("--most 1", input: "{parts}\n{dial.lines_for(tensions)}")
-  Printout(result.stdout).verdict() is :sound
+  file = without_field(without_field(file_in_readings(wheel, dial, tensions), "wobble"), "hop")
+  printout_of("--most 1", file).verdict() is :sound
 }
 
 fn expect_gauged_advice(visit: Visit) {
   match visit.printout.verdict() {
     :sound => _ = expect_harmless_list(visit.measured, [])
-    :turn(lines) => expect_gauged_list(visit, lines)
+    :turn(_) => expect_gauged_list(visit)
     :even(left, right) => expect_gauged_targets(visit, left, right)
     :stronger => expect advice.advise(retensioned(visit.real, (_, _) => 0.0), 1) is :stronger_wheel
   }
@@ -541,8 +536,7 @@ test "the advice for a wheel in readings holds with each spoke off by its doubt"
 // Runs the command on a slack wheel in readings. Returns the even tensions, if it gets those with
 // no warning.
 fn unwarned_targets(wheel: Wheel, dial: Dial) -> List<F64>? {
-  file = "{without_field(file_of(wheel), "tensions")}\n{dial.lines_for(wheel.tensions())}"
-  printout = Printout(run_command("--most 1", input: file).stdout)
+  printout = printout_of("--most 1", file_in_readings(wheel, dial, wheel.tensions()))
   :even(left, right) = printout.verdict() else return none
   if printout.text.contains("too coarse") { none } else { tensions_by_side(wheel, left, right) }
 }
@@ -583,8 +577,8 @@ test "drawn gauges get every kind of answer, and their lists suit the real wheel
     visit = run_gauged(u32(seed))
     expect visit.printout.text.contains(words)
     expect_gauged_advice(visit)
-    if visit.printout.verdict() is :turn(lines) {
-      _ = expect_harmless_list(visit.real, lines.map(line => (line.spoke, line.quarters)))
+    if visit.printout.verdict() is :turn(_) {
+      _ = expect_harmless_list(visit.real, visit.printout.turns())
     }
   })
 }
@@ -597,12 +591,6 @@ fn apart_from_order(report: Str) -> (List<Text>, List<Text>) {
     lines.filter(line => line.starts_with("  spoke ")).sorted(),
     lines.map(line => if line.starts_with("  spoke ") { "" } else { "{line}" }),
   )
-}
-
-// Returns the spokes on the printed list and their quarter turns, or nothing if there's no list.
-fn turns_of(printout: Printout) -> List<(Int, Int)> {
-  :turn(lines) = printout.verdict() else return []
-  lines.map(line => (line.spoke, line.quarters))
 }
 
 // The order that the option asks for, whether it's safe or not.
@@ -629,7 +617,7 @@ fn worst_on_the_way(wheel: Wheel, turns: [(Int, Int)]) -> F64 {
 
 // `reordered` is the report with --tighten-first. The solvers may differ by 1 N.
 fn expect_only_reordered(wheel: Wheel, usual: Printout, reordered: Printout) {
-  (turns, wanted) = (turns_of(reordered), all_tightening_first(turns_of(usual)))
+  (turns, wanted) = (reordered.turns(), all_tightening_first(usual.turns()))
   warning = "The order that you asked for isn't safe. Do these in order, from the top.\n"
   expect not usual.text.contains(warning)
   above_the_list = if turns == wanted { "" } else { warning }
@@ -650,9 +638,9 @@ test "with --tighten-first, a line still waits until it's safe" with scenarios {
   )
   (file, wheel) = (case_file("{name}.wheel"), case_wheel(name))
   with_tool(() => {
-    reordered = Printout(run_command("--tighten-first", input: file).stdout)
-    expect turns_of(reordered).map(turn => "{turn.0 + 1}").join(" ") == spokes
-    expect_only_reordered(wheel, Printout(run_command("", input: file).stdout), reordered)
+    reordered = printout_of("--tighten-first", file)
+    expect reordered.turns().map(turn => "{turn.0 + 1}").join(" ") == spokes
+    expect_only_reordered(wheel, printout_of("", file), reordered)
   })
 }
 
@@ -671,10 +659,10 @@ test "a list that isn't in the order that was asked for always says so" (seed: u
     var rng = random.new(seed)
     loop {
       wheel = measured_wheel(edit rng)
-      reordered = Printout(run_command("--tighten-first", input: file_of(wheel)).stdout)
-      if turns_of(reordered) == all_tightening_first(turns_of(reordered)) { continue }
+      reordered = printout_of("--tighten-first", file_of(wheel))
+      if reordered.turns() == all_tightening_first(reordered.turns()) { continue }
 
-      usual = Printout(run_command("", input: file_of(wheel)).stdout)
+      usual = printout_of("", file_of(wheel))
       expect_only_reordered(wheel, usual, reordered)
       return
     }
@@ -685,9 +673,9 @@ test "a list that isn't in the order that was asked for always says so" (seed: u
 fn expect_gauged_reordering(seed: u32) -> Bool {
   (usual, visit) = (run_gauged(seed), run_gauged(seed, "--tighten-first"))
   expect_only_reordered(visit.measured, usual.printout, visit.printout)
-  :turn(lines) = visit.printout.verdict() else return false
-  expect_gauged_list(visit, lines)
-  turns_of(visit.printout) != turns_of(usual.printout)
+  if visit.printout.verdict() is not :turn(_) { return false }
+  expect_gauged_list(visit)
+  visit.printout.turns() != usual.printout.turns()
 }
 
 test "with --tighten-first, a drawn wheel's readings are for the printed order" (seed: u32)
@@ -700,10 +688,6 @@ test "--tighten-first moves the lines of some drawn wheels in readings" with sce
   set_time_limit(120s)
   seed = each(7, 8, 11, 21, 22, 23)
   with_tool(() => { expect expect_gauged_reordering(u32(seed)) })
-}
-
-fn without_field(file: Str, name: Str) -> Text {
-  file.lines().filter(line => not line.starts_with("{name} ")).join("\n")
 }
 
 // Returns the report that a wheel should get with no wobble, given its report with one of zeros.
@@ -726,7 +710,7 @@ test "a drawn wheel is only promised a rim that was measured, and gets the same 
   file = if has_hop { whole } else { without_field(whole, "hop") }
   with_tool(() => {
     zeros = " 0".repeat(wheel.readings.size)
-    measured = Printout(run_command("", input: "{file}\nwobble{zeros}").stdout)
+    measured = printout_of("", "{file}\nwobble{zeros}")
     expect measured.text.contains("The rim will be") == (measured.verdict() is :turn(_))
     expect not measured.text.contains("No wobble")
     expect run_command("", input: file).stdout == as_if_unmeasured(measured)

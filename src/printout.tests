@@ -1,5 +1,6 @@
 // Writes a wheel's file and reads the report back, as a mechanic would, with none of the program's
 // code.
+import ./dial { Dial }
 import ./plain { Span }
 import ./wheel { Side, Wheel }
 
@@ -29,6 +30,15 @@ pub fn file_of(wheel: Wheel) -> Text {
     wobble {wheel.readings.map(reading => "{reading.wobble}").join(" ")}
     hop {wheel.readings.map(reading => "{reading.hop}").join(" ")}
     """
+}
+
+// The wheel's file, with what this gauge shows at these tensions in place of its own.
+pub fn file_in_readings(wheel: Wheel, dial: Dial, tensions: [F64]) -> Text {
+  "{without_field(file_of(wheel), "tensions")}\n{dial.lines_for(tensions)}"
+}
+
+pub fn without_field(file: Str, name: Str) -> Text {
+  file.lines().filter(line => not line.starts_with("{name} ")).join("\n")
 }
 
 // A row of the table.
@@ -134,4 +144,10 @@ pub fn Printout.verdict(self) -> Verdict {
   lines = @text.lines().filter(line => line.starts_with("  spoke ")).map(line => line_of(line))
   expect @number_after("Turn") == F64(lines.size)
   :turn(lines)
+}
+
+// Returns the spokes on the list and their quarter turns, or nothing if there's no list.
+pub fn Printout.turns(self) -> List<(Int, Int)> {
+  :turn(lines) = @verdict() else return []
+  lines.map(line => (line.spoke, line.quarters))
 }
