@@ -1,4 +1,5 @@
-// These tests run the real main on a simulated machine.
+// These tests run the real main on a simulated machine, with fixed cases. Those in end_to_end/ take
+// one subject each, and share the `pub` helpers here.
 import random
 import server/scenarios { CommandResult, run_command, start_command, write_file }
 import ./dial { Dial, drawn_dial }
@@ -9,8 +10,7 @@ import ./plain { Frame, Span, balanced_tensions, road_forces, tensions_after, wh
 import ./printout { Line, Printout, Verdict, file_in_readings, file_of, without_field }
 import ./response { Wobble }
 import ./samples {
-  case_file, case_wheel, drawn_wheel, even_tensions, file_with, loosened_wheel, measured_wheel,
-  retensioned,
+  case_file, drawn_wheel, even_tensions, file_with, loosened_wheel, measured_wheel, retensioned,
 }
 import ./wheel { Side, Wheel }
 
@@ -19,7 +19,7 @@ const loose: [u8] = embed "../wheels/loose.wheel"
 const passenger: [u8] = embed "../wheels/passenger.wheel"
 const sound_file: [u8] = embed "../wheels/sound.wheel"
 
-fn with_tool(scene: fn()) {
+pub fn with_tool(scene: fn()) {
   sound = file_with([])
   files = [
     ("sound", sound.bytes),
@@ -32,7 +32,7 @@ fn with_tool(scene: fn()) {
 }
 
 // Runs the command, and expects an answer.
-fn printout_of(arguments: Str, input: Str = "") -> Printout {
+pub fn printout_of(arguments: Str, input: Str = "") -> Printout {
   result = run_command(arguments, input: input)
   expect result.exit_code == 0 and result.stderr == ""
   Printout(result.stdout)
@@ -45,7 +45,7 @@ fn verdict_of(arguments: Str) -> Text {
 
 // Runs a wheel from test/cases, and expects the report that's beside it. The one with
 // --tighten-first has its own file.
-fn expect_case(name: Str, options: Str = "") {
+pub fn expect_case(name: Str, options: Str = "") {
   suffix = if options.contains("--tighten-first") { "tighten_first.out" } else { "out" }
   expect run_command(options, input: case_file("{name}.wheel"))
     == CommandResult { exit_code: 0, stdout: case_file("{name}.{suffix}") }
@@ -84,11 +84,6 @@ test "the figures after a list allow for a bend that grows, if there is one" wit
   with_tool(() => expect_case(name))
 }
 
-test "a list only promises a true rim if a wobble was entered, even one of zeros" with scenarios {
-  name = each("comeback_unmeasured", "comeback_measured_true")
-  with_tool(() => expect_case(name))
-}
-
 test "a wheel in readings is told what to read after each line" with scenarios {
   name = each(
     "read_loosen_first",
@@ -97,37 +92,6 @@ test "a wheel in readings is told what to read after each line" with scenarios {
     "read_on_a_falling_chart",
   )
   with_tool(() => expect_case(name))
-}
-
-test "--tighten-first lists the lines that say tighten ahead of the rest" with scenarios {
-  (name, arguments) = each(
-    ("five_lines_of_both_kinds", "--tighten-first"),
-    ("five_single_quarters", "--most 5 --tighten-first"),
-    ("five_single_quarters", "--tighten-first --most 5"),
-    ("read_three_tighten_one_loosen", "--tighten-first"),
-    ("read_loosened_but_ends_tighter", "--tighten-first"),
-  )
-  with_tool(() => expect_case(name, arguments))
-}
-
-test "--tighten-first says when its order isn't safe, just above the list" with scenarios {
-  name = each("read_loosen_first", "every_caution")
-  with_tool(() => expect_case(name, "--tighten-first"))
-}
-
-test "--tighten-first changes nothing if there's no list, or it's in that order" with scenarios {
-  arguments = each("comeback", "comeback --most 2", "loose", "sound", "passenger")
-  with_tool(() => {
-    result = run_command("--tighten-first {arguments}")
-    expect result.exit_code == 0 and result == run_command(arguments)
-  })
-}
-
-test "--tighten-first takes no value, and --help mentions it" with scenarios {
-  with_tool(() => {
-    expect run_command("sound --tighten-first=yes").exit_code == 2
-    expect run_command("--help").stdout.contains("--tighten-first")
-  })
 }
 
 test "a list has up to 8 lines, and a longer one that's asked for is printed whole" with scenarios {
@@ -283,7 +247,7 @@ test "a reader that goes away ends the tool with 141" with scenarios {
 }
 
 // Draws a wheel and the longest list to ask for, and runs the command on them.
-fn run_drawn(seed: u32, options: Str = "") -> (Wheel, Int, Printout) {
+pub fn run_drawn(seed: u32, options: Str = "") -> (Wheel, Int, Printout) {
   var rng = random.new(seed)
   (wheel, most) = (measured_wheel(edit rng), rng.between(1, 8))
   (wheel, most, printout_of("--most {most} {options}", file_of(wheel)))
@@ -439,10 +403,10 @@ test "the printed table is the plain solver's" (seed: u32) with scenarios {
 }
 
 // `measured` is all that the gauge tells of the `real` wheel.
-data Visit { real: Wheel, measured: Wheel, dial: Dial, printout: Printout }
+pub data Visit { real: Wheel, measured: Wheel, dial: Dial, printout: Printout }
 
 // Draws a wheel and a gauge, and runs the command on the readings.
-fn run_gauged(seed: u32, options: Str = "") -> Visit {
+pub fn run_gauged(seed: u32, options: Str = "") -> Visit {
   var rng = random.new(seed)
   dial = drawn_dial(edit rng)
   real = retensioned(measured_wheel(edit rng), (_, tension) => {
@@ -465,7 +429,7 @@ fn expect_check(dial: Dial, check: (F64, F64)?, low: F64, high: F64) {
   }))
 }
 
-fn expect_gauged_list(visit: Visit) {
+pub fn expect_gauged_list(visit: Visit) {
   (wheel, turns) = (visit.measured, visit.printout.turns())
   [bump, bend] = Wobble.all.map(wobble => expect_harmless_list(wheel, turns, wobble).span)
     else panic("there are two kinds")
@@ -580,139 +544,5 @@ test "drawn gauges get every kind of answer, and their lists suit the real wheel
     if visit.printout.verdict() is :turn(_) {
       _ = expect_harmless_list(visit.real, visit.printout.turns())
     }
-  })
-}
-
-// Returns the report's lines in two parts: those of its list, sorted and without their readings,
-// and all the others.
-fn apart_from_order(report: Str) -> (List<Text>, List<Text>) {
-  lines = report.lines().filter(line => not line.contains(" now ")).map(line => "{line}")
-  (
-    lines.filter(line => line.starts_with("  spoke ")).sorted(),
-    lines.map(line => if line.starts_with("  spoke ") { "" } else { "{line}" }),
-  )
-}
-
-// The order that the option asks for, whether it's safe or not.
-fn all_tightening_first(turns: [(Int, Int)]) -> List<(Int, Int)> {
-  turns.filter(turn => turn.1 > 0).sorted() + turns.filter(turn => turn.1 < 0).sorted()
-}
-
-// Returns the furthest that the plain solver takes a spoke over what it may pull, on the way down
-// this list. It's negative if none goes over.
-fn worst_on_the_way(wheel: Wheel, turns: [(Int, Int)]) -> F64 {
-  var quarters = List.filled(wheel.readings.size, 0), worst = -F64.infinity()
-  for (spoke, turn) in turns {
-    quarters[spoke] = turn
-    for wobble in Wobble.all {
-      for i, tension in tensions_after(wheel, quarters, wobble) else return F64.infinity() {
-        measured = wheel.readings[i]
-        worst = max(worst, tension - max(wheel.limits.tension - measured.doubt, measured.tension))
-      }
-    }
-  }
-
-  worst
-}
-
-// `reordered` is the report with --tighten-first. The solvers may differ by 1 N.
-fn expect_only_reordered(wheel: Wheel, usual: Printout, reordered: Printout) {
-  (turns, wanted) = (reordered.turns(), all_tightening_first(usual.turns()))
-  warning = "The order that you asked for isn't safe. Do these in order, from the top.\n"
-  expect not usual.text.contains(warning)
-  above_the_list = if turns == wanted { "" } else { warning }
-  expect apart_from_order(reordered.text)
-    == apart_from_order(usual.text.replace("\nTurn ", "\n{above_the_list}Turn "))
-  expect worst_on_the_way(wheel, turns) <= 1.0
-  expect turns == wanted or worst_on_the_way(wheel, wanted) > -1.0
-}
-
-test "with --tighten-first, a line still waits until it's safe" with scenarios {
-  set_time_limit(120s)
-  (name, spokes) = each(
-    ("read_loosen_first", "17 11"),
-    ("tight_first_line", "13 14 12"),
-    ("tight_third_line", "2 6 32 12 22 31"),
-    ("over_the_limit", "8 2 11 18 19"),
-    ("stuck_if_tightened_first", "2 14 9 28 22 33 36"),
-  )
-  (file, wheel) = (case_file("{name}.wheel"), case_wheel(name))
-  with_tool(() => {
-    reordered = printout_of("--tighten-first", file)
-    expect reordered.turns().map(turn => "{turn.0 + 1}").join(" ") == spokes
-    expect_only_reordered(wheel, printout_of("", file), reordered)
-  })
-}
-
-test "--tighten-first only reorders a drawn wheel's list, and does no harm" (seed: u32)
-    with scenarios {
-  set_time_limit(120s)
-  with_tool(() => {
-    (wheel, _, usual) = run_drawn(seed)
-    expect_only_reordered(wheel, usual, run_drawn(seed, "--tighten-first").2)
-  })
-}
-
-test "a list that isn't in the order that was asked for always says so" (seed: u32) with scenarios {
-  set_time_limit(120s)
-  with_tool(() => {
-    var rng = random.new(seed)
-    loop {
-      wheel = measured_wheel(edit rng)
-      reordered = printout_of("--tighten-first", file_of(wheel))
-      if reordered.turns() == all_tightening_first(reordered.turns()) { continue }
-
-      usual = printout_of("", file_of(wheel))
-      expect_only_reordered(wheel, usual, reordered)
-      return
-    }
-  })
-}
-
-// Returns whether the option moved any line.
-fn expect_gauged_reordering(seed: u32) -> Bool {
-  (usual, visit) = (run_gauged(seed), run_gauged(seed, "--tighten-first"))
-  expect_only_reordered(visit.measured, usual.printout, visit.printout)
-  if visit.printout.verdict() is not :turn(_) { return false }
-  expect_gauged_list(visit)
-  visit.printout.turns() != usual.printout.turns()
-}
-
-test "with --tighten-first, a drawn wheel's readings are for the printed order" (seed: u32)
-    with scenarios {
-  set_time_limit(120s)
-  with_tool(() => { _ = expect_gauged_reordering(seed) })
-}
-
-test "--tighten-first moves the lines of some drawn wheels in readings" with scenarios {
-  set_time_limit(120s)
-  seed = each(7, 8, 11, 21, 22, 23)
-  with_tool(() => { expect expect_gauged_reordering(u32(seed)) })
-}
-
-// Returns the report that a wheel should get with no wobble, given its report with one of zeros.
-fn as_if_unmeasured(printout: Printout) -> Text {
-  if printout.verdict() is not :turn(_) { return printout.text }
-
-  var parts = printout.text.split_text("\n\n").map(part => "{part}")
-  parts[3] = "No wobble was entered. Measure it first, or the rim may end out of true.\n{parts[3]}"
-  "{parts.join("\n\n").cut_text("The rim will be").0}"
-}
-
-test "a drawn wheel is only promised a rim that was measured, and gets the same advice" (
-  has_hop: Bool,
-  seed: u32,
-) with scenarios {
-  set_time_limit(120s)
-  var rng = random.new(seed)
-  wheel = measured_wheel(edit rng)
-  whole = without_field(file_of(wheel), "wobble")
-  file = if has_hop { whole } else { without_field(whole, "hop") }
-  with_tool(() => {
-    zeros = " 0".repeat(wheel.readings.size)
-    measured = printout_of("", "{file}\nwobble{zeros}")
-    expect measured.text.contains("The rim will be") == (measured.verdict() is :turn(_))
-    expect not measured.text.contains("No wobble")
-    expect run_command("", input: file).stdout == as_if_unmeasured(measured)
   })
 }
