@@ -1,12 +1,14 @@
 // Runs the command with --tighten-first.
 import random
 import server/scenarios { run_command }
-import ../main { expect_case, expect_gauged_list, printout_of, run_drawn, run_gauged, with_tool }
+import ../main { expect_case, printout_of, with_tool }
 import ../plain { tensions_after }
 import ../printout { Printout, file_of }
 import ../response { Wobble }
 import ../samples { case_file, case_wheel, measured_wheel }
 import ../wheel { Wheel }
+import ./drawn { run_drawn }
+import ./readings { expect_gauged_list, run_gauged }
 
 // Returns the report's lines in two parts: those of its list, sorted and without their readings,
 // and all the others.
