@@ -2,12 +2,12 @@
 // word on the way down a list, and `Sound.of` on the finished wheel.
 import ./adjustments { Adjustment, Order, applied, listed, names_no_spoke_twice }
 import ./flex { Flex }
-import ./gauges { Gauges }
 import ./guide { Guide }
 import ./pairs
 import ./promise { Promise }
 import ./rebuild
 import ./response { Response, Wobble, growth }
+import ./scorer { Scorer }
 import ./search
 import ./sound { Sound, keeps_limits }
 import ./stand { Stand }
@@ -127,8 +127,8 @@ fn find_plan(wheel: Wheel, most: Int, minds_the_way: Bool = false) -> Plan? {
   var prestress = wheel.tensions(), wobble = Wobble.fixed
   for margin in margins {
     grown = growth(wheel, try Flex.of(wheel.build, prestress), wobble)
-    gauges = try Gauges.of(wheel, try Response.of(wheel.build, prestress), margin, grown)
-    quarters = try search.shortest(gauges, most, edit guide)
+    scorer = try Scorer.of(wheel, try Response.of(wheel.build, prestress), margin, grown)
+    quarters = try search.shortest(scorer, most, edit guide)
     turns = listed(quarters)
     if quarters.size != wheel.readings.size or turns.size > most {
       panic("the search turns at most `most` of this wheel's spokes")

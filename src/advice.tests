@@ -4,8 +4,8 @@ import ./harm {
 }
 import ./plain { Span, balanced_tensions, pulled_runout, wheel_after }
 import ./samples {
-  Kind, Parts, bend_rim, case_wheel, doubted, drawn_wheel, even_tensions, gauges_of, loosened_wheel,
-  retensioned, surveyed_span, unguided_search, wheel_of, wheel_with,
+  Kind, Parts, bend_rim, case_wheel, doubted, drawn_wheel, even_tensions, loosened_wheel,
+  retensioned, scorer_of, surveyed_span, unguided_search, wheel_of, wheel_with,
 }
 import ./wheel { Limits }
 
@@ -185,7 +185,7 @@ test "a proposal that the check turns down isn't suggested, and a better one is 
   wheel = retensioned(loose, (i, tension) => if i % 5 == 0 { 300.0 } else { tension })
 
   // Its own turns soften the rim, so the first proposal goes past the allowed wobble.
-  proposal = listed(try unguided_search(gauges_of(wheel, margins[0]), 8))
+  proposal = listed(try unguided_search(scorer_of(wheel, margins[0]), 8))
   expect (try applied(wheel, proposal, :fixed)).runout() > 0.92
 
   :adjust(plan) = advise(wheel, 8) else panic("the second try finds a list")
@@ -202,7 +202,7 @@ test "if the first list gets stuck, a longer one is found, but only within the l
   (name, stuck_size) =
     each(("needs_a_third_line", 2), ("needs_steering", 5), ("small_and_stiff", 8))
   wheel = case_wheel(name)
-  stuck = try unguided_search(gauges_of(wheel, margins[0]), stuck_size)
+  stuck = try unguided_search(scorer_of(wheel, margins[0]), stuck_size)
   expect Sound.of(try applied(wheel, listed(stuck), :fixed)) is not none
   expect kind_of(advise(wheel, stuck_size)) == "retension"
 

@@ -2,12 +2,12 @@
 //
 // The beam search takes the stiffness as fixed, which can put a soft rim's swings out by tens of
 // newtons. The stiffness goes by how much tension the turns add to the whole wheel, and working it
-// out for every pair would be slow. So this takes a range of added tension, widens the gauges to
+// out for every pair would be slow. So this takes a range of added tension, widens the windows to
 // fit all of it, and halves the range for as long as any turns in it fit. What it finds are only
 // proposals, which the advice module checks.
 import ./flex { Flex }
-import ./gauges { Gauges, Score, Windows }
 import ./response { Response, growth }
+import ./scorer { Score, Scorer, Windows }
 import ./stand { Stand }
 import ./wheel { Wheel }
 
@@ -17,7 +17,7 @@ const reach = 8
 // The last ranges are at most what a sixteenth of a quarter turn adds.
 const halvings = 9
 
-// How many newtons it stays inside each limit. That's about what the last ranges widen the gauges
+// How many newtons it stays inside each limit. That's about what the last ranges widen the windows
 // by, so few proposals fail their check. It leaves 4 N of README.md's 5 N for the estimate's
 // errors.
 const margin = 1.0
@@ -58,14 +58,14 @@ fn Task.windows_with(self, added: F64) -> Windows? {
 fn Task.proposals_between(self, stiff: End, soft: End, halvings_left: Int) -> List<Proposal> {
   first = stiff.windows else return []
   if halvings_left == 0 {
-    gauges = first.spanning(soft.windows else first, @size * reach).narrowed(margin) else return []
-    return @fitting(gauges, stiff.added, soft.added, Int.max_value())
+    scorer = first.spanning(soft.windows else first, @size * reach).narrowed(margin) else return []
+    return @fitting(scorer, stiff.added, soft.added, Int.max_value())
   }
 
   // If the rim buckles inside the range, then nothing bounds its swings.
   if soft.windows is some(last) {
-    gauges = first.spanning(last, @size * reach).narrowed(margin) else return []
-    if @fitting(gauges, stiff.added, soft.added, 1).is_empty() { return [] }
+    scorer = first.spanning(last, @size * reach).narrowed(margin) else return []
+    if @fitting(scorer, stiff.added, soft.added, 1).is_empty() { return [] }
   }
 
   middle = @end((stiff.added + soft.added) / 2.0)
@@ -73,22 +73,22 @@ fn Task.proposals_between(self, stiff: End, soft: End, halvings_left: Int) -> Li
     + @proposals_between(middle, soft, halvings_left - 1)
 }
 
-// Returns up to `most` of the lists that add from `low` up to `high` newtons, and fit the gauges.
-fn Task.fitting(self, gauges: Gauges, low: F64, high: F64, most: Int) -> List<Proposal> {
+// Returns up to `most` of the lists that add from `low` up to `high` newtons, and fit the windows.
+fn Task.fitting(self, scorer: Scorer, low: F64, high: F64, most: Int) -> List<Proposal> {
   var found = List<Proposal>()
   for (first, first_turn) in @openings() {
-    var needles = copy gauges.measured
-    gauges.turn(edit needles, first, first_turn)
-    for spoke in (if first_turn == 0 { 0 } else { first + 1 })..gauges.spoke_count() {
+    var figures = copy scorer.measured
+    scorer.turn(edit figures, first, first_turn)
+    for spoke in (if first_turn == 0 { 0 } else { first + 1 })..scorer.spoke_count() {
       for turn in -reach..=reach {
         added = F64(first_turn) * @per_quarter[first] + F64(turn) * @per_quarter[spoke]
         if turn == 0 or not (low <= added < high) { continue }
-        if not gauges.fits_after(needles, spoke, turn) { continue }
+        if not scorer.fits_after(figures, spoke, turn) { continue }
 
-        var quarters = List.filled(gauges.spoke_count(), 0)
+        var quarters = List.filled(scorer.spoke_count(), 0)
         quarters[first] += first_turn
         quarters[spoke] += turn
-        found.push(Proposal { quarters, score: gauges.score_after(needles, spoke, turn) })
+        found.push(Proposal { quarters, score: scorer.score_after(figures, spoke, turn) })
         if found.size == most { return found }
       }
     }

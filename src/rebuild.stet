@@ -1,8 +1,8 @@
 // Finds the best that a wheel's parts can do, if they're trued and evenly tensioned from scratch.
 import ./chart { Chart }
 import ./flex { pulled_runout }
-import ./gauges { taut_swings }
 import ./response { Response }
+import ./scorer { taut_swings }
 import ./sound { Sound }
 import ./wheel { Reading, Side, Wheel }
 

@@ -86,7 +86,7 @@ fn along(spoke: Spoke, shape: Shape, hole: Int) -> F64 {
 }
 
 // What the measured wobble does when the whole wheel gets tighter or looser. A bend in the rim is
-// `elastic`, and grows or shrinks. A bump on its wall or an error of the gauge is `fixed`.
+// `elastic`, and grows or shrinks. A bump on its wall or an error in measuring it is `fixed`.
 pub type Wobble = fixed | elastic
 
 // Returns what the measured wobble adds to each reading, once the rim has this stiffness.

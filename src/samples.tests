@@ -1,9 +1,9 @@
 // Wheels that the tests share, and what several of them ask of a wheel.
 import random
-import ./gauges { Gauges }
 import ./guide { Guide }
 import ./plain { Span, balanced_tensions, wheel_after }
 import ./response { Effect, Response }
+import ./scorer { Scorer }
 import ./search
 import ./survey { Survey }
 import ./wheel { Build, Burden, Flange, Limits, Reading, Rim, Wheel }
@@ -204,14 +204,14 @@ pub fn surveyed_span(wheel: Wheel) -> Span? {
   }
 }
 
-// These are for the stiffness that the wheel has as it's measured.
-pub fn gauges_of(wheel: Wheel, margin: F64 = 0.0, growth: Effect? = none) -> Gauges {
+// It scores at the stiffness that the wheel has as it's measured.
+pub fn scorer_of(wheel: Wheel, margin: F64 = 0.0, growth: Effect? = none) -> Scorer {
   response = Response.of(wheel.build, wheel.tensions()) else panic("it buckles")
-  Gauges.of(wheel, response, margin, growth) else panic("it's overloaded")
+  Scorer.of(wheel, response, margin, growth) else panic("it's overloaded")
 }
 
 // Returns the list that's proposed if only the finished wheel counts.
-pub fn unguided_search(gauges: Gauges, most: Int) -> List<Int>? {
+pub fn unguided_search(scorer: Scorer, most: Int) -> List<Int>? {
   var guide: Guide? = none
-  search.shortest(gauges, most, edit guide)
+  search.shortest(scorer, most, edit guide)
 }

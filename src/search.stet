@@ -1,10 +1,10 @@
-// Looks for a few nipples to turn that bring every gauge into its window.
+// Looks for a few nipples to turn that bring every figure into its window.
 //
 // It's a beam search: each round adds one more spoke to the best lists so far, and then fine-tunes
 // their turns. It can miss a list that exists, and what it finds is only a proposal, which the
 // advice module checks.
-import ./gauges { Gauges, Needles, Score }
 import ./guide { Guide }
+import ./scorer { Figures, Score, Scorer }
 
 const beam_width = 48
 
@@ -15,7 +15,7 @@ const pair_reach = 8
 const most_orders = 4
 
 // `chosen` is sorted, and may include a spoke whose turn has been tuned back to 0.
-data Candidate { chosen: List<Int>, quarters: List<Int>, needles: Needles, score: Score }
+data Candidate { chosen: List<Int>, quarters: List<Int>, figures: Figures, score: Score }
 
 // A spoke, and the quarter turns to add to it.
 type Move = (Int, Int)
@@ -28,21 +28,21 @@ data Extension { parent: Int, spoke: Int, quarters: Int, score: Score }
 //
 // With a `guide`, the list also has to have an order of work, and what a candidate would
 // overtighten on the way counts against it. The search then ends early if the guide gives up.
-pub fn shortest(gauges: Gauges, most: Int, edit guide: Guide?) -> List<Int>? {
+pub fn shortest(scorer: Scorer, most: Int, edit guide: Guide?) -> List<Int>? {
   untouched = Candidate {
     chosen: [],
-    quarters: List.filled(gauges.spoke_count(), 0),
-    needles: gauges.measured,
-    score: gauges.score_after(gauges.measured, 0, 0),
+    quarters: List.filled(scorer.spoke_count(), 0),
+    figures: scorer.measured,
+    score: scorer.score_after(scorer.measured, 0, 0),
   }
 
   var beam: List<Candidate> = [untouched]
-  for size in 1..=min(most, gauges.spoke_count()) {
+  for size in 1..=min(most, scorer.spoke_count()) {
     if guide is some(given) and given.gives_up_on(size) { break }
-    beam = next_beam(gauges, edit guide, beam)
+    beam = next_beam(scorer, edit guide, beam)
     if first_solved(edit guide, beam) is some(quarters) { return quarters }
     if size != 2 { continue }
-    pairs = solved_pairs(gauges, edit guide, untouched)
+    pairs = solved_pairs(scorer, edit guide, untouched)
     if first_solved(edit guide, pairs) is some(quarters) { return quarters }
   }
 
@@ -62,22 +62,22 @@ fn first_solved(edit guide: Guide?, candidates: [Candidate]) -> List<Int>? {
   none
 }
 
-// Returns the pairs of spokes that bring every gauge into its window, best first. The beam misses
+// Returns the pairs of spokes that bring every figure into its window, best first. The beam misses
 // a pair whose turns only help together, and there are few enough pairs to try them all.
-fn solved_pairs(gauges: Gauges, edit guide: Guide?, untouched: Candidate) -> List<Candidate> {
+fn solved_pairs(scorer: Scorer, edit guide: Guide?, untouched: Candidate) -> List<Candidate> {
   var pairs = List<Candidate>()
-  for first in 0..gauges.spoke_count() {
+  for first in 0..scorer.spoke_count() {
     for first_turn in -pair_reach..=pair_reach {
       if first_turn == 0 { continue }
 
       var half = copy untouched
-      half.turn(gauges, first, first_turn)
-      for second in first + 1..gauges.spoke_count() {
-        (second_turn, score) = best_turn(gauges, half.needles, second)
+      half.turn(scorer, first, first_turn)
+      for second in first + 1..scorer.spoke_count() {
+        (second_turn, score) = best_turn(scorer, half.figures, second)
         if score.excess != 0.0 { continue }
 
         var pair = Candidate { ..half, chosen: [first, second] }
-        pair.turn(gauges, second, second_turn)
+        pair.turn(scorer, second, second_turn)
         pair.score = pair.with_the_way(edit guide, [], score)
         pairs.push(pair)
       }
@@ -88,12 +88,12 @@ fn solved_pairs(gauges: Gauges, edit guide: Guide?, untouched: Candidate) -> Lis
 }
 
 // Returns the best candidates that have one more spoke, best first.
-fn next_beam(gauges: Gauges, edit guide: Guide?, beam: [Candidate]) -> List<Candidate> {
+fn next_beam(scorer: Scorer, edit guide: Guide?, beam: [Candidate]) -> List<Candidate> {
   var extensions = List<Extension>()
   for parent, candidate in beam {
-    for spoke in 0..gauges.spoke_count() {
+    for spoke in 0..scorer.spoke_count() {
       if candidate.chosen.has(spoke) { continue }
-      (quarters, score) = best_turn(gauges, candidate.needles, spoke)
+      (quarters, score) = best_turn(scorer, candidate.figures, spoke)
       extensions.push(Extension { parent, spoke, quarters, score })
     }
   }
@@ -107,9 +107,9 @@ fn next_beam(gauges: Gauges, edit guide: Guide?, beam: [Candidate]) -> List<Cand
     seen.add(chosen)
 
     var candidate = Candidate { ..beam[extension.parent], chosen, score: extension.score }
-    candidate.turn(gauges, extension.spoke, extension.quarters)
+    candidate.turn(scorer, extension.spoke, extension.quarters)
     candidate.score = candidate.with_the_way(edit guide, [], extension.score)
-    while candidate.tune(gauges, edit guide) {}
+    while candidate.tune(scorer, edit guide) {}
     next.push(candidate)
   }
 
@@ -119,13 +119,13 @@ fn next_beam(gauges: Gauges, edit guide: Guide?, beam: [Candidate]) -> List<Cand
 
 // Returns the best turn other than 0, even if it makes things worse, since a later spoke may make
 // up for it. The score is convex, so this can stop at the first step that doesn't help.
-fn best_turn(gauges: Gauges, needles: Needles, spoke: Int) -> (Int, Score) {
-  tighter = gauges.score_after(needles, spoke, 1)
-  looser = gauges.score_after(needles, spoke, -1)
+fn best_turn(scorer: Scorer, figures: Figures, spoke: Int) -> (Int, Score) {
+  tighter = scorer.score_after(figures, spoke, 1)
+  looser = scorer.score_after(figures, spoke, -1)
   step = if looser < tighter { -1 } else { 1 }
   var quarters = step, score = if looser < tighter { looser } else { tighter }
   loop {
-    further = gauges.score_after(needles, spoke, quarters + step)
+    further = scorer.score_after(figures, spoke, quarters + step)
     if not (further < score) { return (quarters, score) }
     quarters += step
     score = further
@@ -133,28 +133,28 @@ fn best_turn(gauges: Gauges, needles: Needles, spoke: Int) -> (Int, Score) {
 }
 
 // The caller sets the score.
-fn Candidate.turn(edit self, gauges: Gauges, spoke: Int, quarters: Int) {
+fn Candidate.turn(edit self, scorer: Scorer, spoke: Int, quarters: Int) {
   @quarters[spoke] += quarters
-  gauges.turn(edit @needles, spoke, quarters)
+  scorer.turn(edit @figures, spoke, quarters)
 }
 
 // Makes the best change of a quarter turn to one or two of the chosen spokes, and returns false if
 // none helps. It takes two at once to tighten a stretch of the rim without pulling it aside.
-fn Candidate.tune(edit self, gauges: Gauges, edit guide: Guide?) -> Bool {
+fn Candidate.tune(edit self, scorer: Scorer, edit guide: Guide?) -> Bool {
   var best: [Move; 2]? = none
   for at, first in @chosen {
     for first_step in [1, -1] {
-      alone = gauges.score_after(@needles, first, first_step)
+      alone = scorer.score_after(@figures, first, first_step)
       if @improvement(edit guide, [(first, first_step)], alone) is some(score) {
         @score = score
         best = [(first, first_step), (first, 0)]
       }
 
-      var trial = copy @needles
-      gauges.turn(edit trial, first, first_step)
+      var trial = copy @figures
+      scorer.turn(edit trial, first, first_step)
       for second in @chosen[at + 1..] {
         for second_step in [1, -1] {
-          together = gauges.score_after(trial, second, second_step)
+          together = scorer.score_after(trial, second, second_step)
           both = [(first, first_step), (second, second_step)]
           if @improvement(edit guide, both, together) is some(score) {
             @score = score
@@ -166,7 +166,7 @@ fn Candidate.tune(edit self, gauges: Gauges, edit guide: Guide?) -> Bool {
   }
 
   moves = best else return false
-  for (spoke, step) in moves { @turn(gauges, spoke, step) }
+  for (spoke, step) in moves { @turn(scorer, spoke, step) }
 
   true
 }

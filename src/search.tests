@@ -1,30 +1,30 @@
 import random
 import ./adjustments { Adjustment, applied, listed }
 import ./samples {
-  Kind, case_wheel, gauges_of, retensioned, surveyed_span, unguided_search, wheel_of, wheel_with,
+  Kind, case_wheel, retensioned, scorer_of, surveyed_span, unguided_search, wheel_of, wheel_with,
 }
 import ./stand { Stand }
 import ./wheel { Wheel }
 
-fn is_solved(gauges: Gauges, turns: [Adjustment]) -> Bool {
-  var needles = copy gauges.measured
-  for turn in turns { gauges.turn(edit needles, turn.spoke, turn.quarters) }
+fn is_solved(scorer: Scorer, turns: [Adjustment]) -> Bool {
+  var figures = copy scorer.measured
+  for turn in turns { scorer.turn(edit figures, turn.spoke, turn.quarters) }
 
-  gauges.score_after(needles, 0, 0).excess == 0.0
+  scorer.score_after(figures, 0, 0).excess == 0.0
 }
 
 // Tries every list of up to two spokes and eight quarter turns, and returns the shortest size.
-fn exhaustive_size(gauges: Gauges) -> Int? {
+fn exhaustive_size(scorer: Scorer) -> Int? {
   var found: Int? = none
-  for first in 0..gauges.spoke_count() {
+  for first in 0..scorer.spoke_count() {
     for quarters in -8..=8 {
-      var needles = copy gauges.measured
-      gauges.turn(edit needles, first, quarters)
-      if gauges.score_after(needles, 0, 0).excess == 0.0 { return 1 }
+      var figures = copy scorer.measured
+      scorer.turn(edit figures, first, quarters)
+      if scorer.score_after(figures, 0, 0).excess == 0.0 { return 1 }
 
       for second in 0..first {
         for more in -8..=8 {
-          if gauges.score_after(needles, second, more).excess == 0.0 { found = 2 }
+          if scorer.score_after(figures, second, more).excess == 0.0 { found = 2 }
         }
       }
     }
@@ -44,14 +44,14 @@ test "nipples that worked loose are turned back by just as much" {
     :fixed,
   )
 
-  expect listed(try unguided_search(gauges_of(wheel), 8))
+  expect listed(try unguided_search(scorer_of(wheel), 8))
     == [Adjustment { spoke: 5, quarters: 6 }, Adjustment { spoke: 22, quarters: 7 }]
-  expect unguided_search(gauges_of(wheel), 1) is none
+  expect unguided_search(scorer_of(wheel), 1) is none
 }
 
 test "a spoke that's too tight is loosened" {
   wheel = retensioned(wheel_with([]), (i, tension) => if i == 28 { 1450.0 } else { tension })
-  [only] = listed(try unguided_search(gauges_of(wheel), 8)) else panic("one spoke is enough")
+  [only] = listed(try unguided_search(scorer_of(wheel), 8)) else panic("one spoke is enough")
   expect only.spoke == 28 and only.quarters < 0
 }
 
@@ -69,18 +69,18 @@ test "the list is as short as an exhaustive search's" (seed: u32) {
     }
   })
 
-  gauges = gauges_of(wheel)
-  if is_solved(gauges, []) { return }
-  turns = unguided_search(gauges, 2).map(quarters => listed(quarters))
-  expect turns?.size == exhaustive_size(gauges)
-  if turns is some(found) { expect is_solved(gauges, found) }
+  scorer = scorer_of(wheel)
+  if is_solved(scorer, []) { return }
+  turns = unguided_search(scorer, 2).map(quarters => listed(quarters))
+  expect turns?.size == exhaustive_size(scorer)
+  if turns is some(found) { expect is_solved(scorer, found) }
 }
 
 test "a list isn't proposed just because its estimate on the way is safe" {
   var wheel = wheel_with(["wobble_limit 2"])
   wheel.readings[5].tension = 400.0
-  gauges = gauges_of(wheel)
-  quarters = try unguided_search(gauges, 1)
+  scorer = scorer_of(wheel)
+  quarters = try unguided_search(scorer, 1)
 
   // Tightening a spoke softens the rim, so the estimate is a little low for its neighbours.
   reached = try (try Stand.of(wheel)).tensions_after(listed(quarters), :fixed)
@@ -88,7 +88,7 @@ test "a list isn't proposed just because its estimate on the way is safe" {
   stand = try Stand.of(wheel)
   expect stand.excess_on_the_way(quarters).0 == 0.0 and stand.order_of_work(quarters) is none
   var guide = some(Guide(stand))
-  expect stand.order_of_work(try shortest(gauges, 3, edit guide)) is not none
+  expect stand.order_of_work(try shortest(scorer, 3, edit guide)) is not none
 }
 
 test "a pair is found even if neither turn looks good alone" {
@@ -98,7 +98,7 @@ test "a pair is found even if neither turn looks good alone" {
     else => tension
   })
 
-  expect listed(try unguided_search(gauges_of(wheel), 2))
+  expect listed(try unguided_search(scorer_of(wheel), 2))
     == [Adjustment { spoke: 6, quarters: -2 }, Adjustment { spoke: 8, quarters: 1 }]
 }
 
@@ -120,10 +120,10 @@ test "if turning two nipples back mends a wheel, a list as short is found" (seed
     var quarters = List.filled(built.readings.size, 0)
     for _ in 0..2 { quarters[rng.below(quarters.size)] = rng.between(-4, 4) }
 
-    gauges = gauges_of(applied(built, listed(quarters), :fixed) else continue)
-    if not is_solved(gauges, listed(quarters.map(turn => -turn))) { continue }
-    found = unguided_search(gauges, 2) else panic("turning them back would have done")
-    expect is_solved(gauges, listed(found))
+    scorer = scorer_of(applied(built, listed(quarters), :fixed) else continue)
+    if not is_solved(scorer, listed(quarters.map(turn => -turn))) { continue }
+    found = unguided_search(scorer, 2) else panic("turning them back would have done")
+    expect is_solved(scorer, listed(found))
   }
 }
 
@@ -131,7 +131,7 @@ test "if turning two nipples back mends a wheel, a list as short is found" (seed
 fn guided_size(name: Str, work: Int) -> Int? {
   wheel = case_wheel(name)
   var guide = some(Guide(try Stand.of(wheel), work))
-  listed(try shortest(gauges_of(wheel), 24, edit guide)).size
+  listed(try shortest(scorer_of(wheel), 24, edit guide)).size
 }
 
 test "a search that has used up its work gives up, but not on a list of up to 8 lines" {

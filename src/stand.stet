@@ -27,7 +27,7 @@ spec fn Stand.is_safe_with(self, done: [Adjustment], wobble: Wobble) -> Bool {
     }
 }
 
-// A gauge can't tell which kind of wobble it has read.
+// A mechanic can't tell which kind of wobble was measured.
 spec fn Stand.is_safe_after(self, done: [Adjustment]) -> Bool {
   every wobble: Wobble { @is_safe_with(done, wobble) }
 }
@@ -170,7 +170,7 @@ pub fn Stand.excess_on_the_way(self, quarters: [Int]) -> (F64, Int) {
   (total, work)
 }
 
-// Like a gauge's, it's a sum of squares of newtons.
+// Like a score's, it's a sum of squares of newtons.
 simd fn excess_over(ceilings: [F64], take tensions: List<F64>) -> F64 {
   require ceilings.size == tensions.size
 

@@ -1,9 +1,9 @@
-import ./samples { doubted, gauges_of, retensioned, wheel_of, wheel_with }
+import ./samples { doubted, retensioned, scorer_of, wheel_of, wheel_with }
 import ./survey { Survey }
 
 fn measured_score(wheel: Wheel) -> Score {
-  gauges = gauges_of(wheel)
-  gauges.score_after(gauges.measured, 0, 0)
+  scorer = scorer_of(wheel)
+  scorer.score_after(scorer.measured, 0, 0)
 }
 
 test "a tension is outside its window by as much as the survey takes it past a limit" {
@@ -36,21 +36,21 @@ test "a window leaves room for growth at the end that it's toward" {
   (shift, excess) = each((-0.2, 2500.0), (0.2, 0.0))
   flat = List.filled(36, 0.0)
   growth = Effect { tensions: flat, wobbles: flat[1..] + [shift], hops: flat }
-  gauges = gauges_of(wheel, 0.0, growth)
-  expect F64(gauges.score_after(gauges.measured, 0, 0).excess).is_near(excess, 0.01)
+  scorer = scorer_of(wheel, 0.0, growth)
+  expect F64(scorer.score_after(scorer.measured, 0, 0).excess).is_near(excess, 0.01)
 }
 
 test "an even, true wheel scores nothing, and a turn scores the same before it's made as after" {
-  gauges = gauges_of(wheel_of(:folding))
-  expect gauges.score_after(gauges.measured, 0, 0) == Score { excess: 0.0, unevenness: 0.0 }
+  scorer = scorer_of(wheel_of(:folding))
+  expect scorer.score_after(scorer.measured, 0, 0) == Score { excess: 0.0, unevenness: 0.0 }
 
-  var needles = copy gauges.measured
-  gauges.turn(edit needles, 19, 9)
-  expect gauges.score_after(needles, 0, 0) == gauges.score_after(gauges.measured, 19, 9)
-  expect gauges.score_after(needles, 0, 0).excess > 0.0
+  var figures = copy scorer.measured
+  scorer.turn(edit figures, 19, 9)
+  expect scorer.score_after(figures, 0, 0) == scorer.score_after(scorer.measured, 19, 9)
+  expect scorer.score_after(figures, 0, 0).excess > 0.0
 }
 
 test "there's no window if a spoke swings further than the limits allow" {
   wheel = wheel_with(["luggage 150"])
-  expect Gauges.of(wheel, try Response.of(wheel.build, wheel.tensions()), 0.0) is none
+  expect Scorer.of(wheel, try Response.of(wheel.build, wheel.tensions()), 0.0) is none
 }

@@ -1,7 +1,7 @@
 // Scores a set of turns cheaply enough for a search to try thousands of them.
 //
 // In a sound wheel no spoke goes slack, so every effect simply adds up, and each rule becomes a
-// window that some gauge has to stay in. There's a gauge for the tension, the wobble and the hop at
+// window that some figure has to stay in. The figures are the tension, the wobble and the hop at
 // each spoke. A tension's window is what the limits leave after the spoke's swing and its doubt.
 import ./loads { Load }
 import ./response { Effect, Response }
@@ -10,28 +10,30 @@ import ./wheel { Side, Wheel, pattern_size }
 const row_size = 16
 type Row = [F32; row_size]
 
-// Gauges are in newtons. At this rate, a quarter turn moves each kind about as far.
+// Figures are in newtons. At this rate, a quarter turn moves each kind about as far.
 const newtons_per_millimetre = 500.0
 
-// Each gauge's distance from the middle of its window.
-pub type Needles { rows: List<Row> }
+// Each figure, as its distance from the middle of its window.
+pub type Figures { rows: List<Row> }
 
-pub type Gauges {
-  pub readonly measured: Needles,
+pub type Scorer {
+  pub readonly measured: Figures,
   half_widths: List<Row>,
-  ideals: List<Row>,  // Where the needles would be in a true wheel with even tensions.
+  ideals: List<Row>,  // Where the figures would be in a true wheel with even tensions.
   quarter_turns: List<List<Row>>,
 }
 
-// Both are sums of squares. `excess` is 0 once every needle is in its window.
+// Both are sums of squares. `excess` is 0 once every figure is in its window.
 pub data Score { excess: F32, unevenness: F32 }
 
 pub Score is Ordered
 
-data Gauge { value: F64, low: F64, high: F64, ideal: F64 }
+// `value` is the figure as it was measured.
+data Window { value: F64, low: F64, high: F64, ideal: F64 }
 
-// The gauges at one stiffness of the rim, and how far a quarter turn of each nipple moves them.
-pub type Windows { gauges: List<Gauge>, quarter_turns: List<List<F64>> }
+// The windows at one stiffness of the rim, and how far a quarter turn of each nipple moves their
+// figures.
+pub type Windows { all: List<Window>, quarter_turns: List<List<F64>> }
 
 // Returns the most that any load takes from each of the first four spokes, as a negative number,
 // and the most that any adds, if no spoke goes slack.
@@ -48,9 +50,9 @@ pub fn taut_swings(wheel: Wheel, response: Response) -> List<(F64, F64)> {
   })
 }
 
-// Each window is narrowed by `margin` newtons at both ends, and so that its reading fits both with
+// Each window is narrowed by `margin` newtons at both ends, and so that its figure fits both with
 // and without any `growth`. Returns none if that closes one.
-pub fn Gauges.of(wheel: Wheel, response: Response, margin: F64, growth: Effect? = none) -> Gauges? {
+pub fn Scorer.of(wheel: Wheel, response: Response, margin: F64, growth: Effect? = none) -> Scorer? {
   Windows.of(wheel, response, growth).narrowed(margin)
 }
 
@@ -59,10 +61,10 @@ pub fn Windows.of(wheel: Wheel, response: Response, growth: Effect?) -> Windows 
   limits = wheel.limits
   reach = limits.wobble * newtons_per_millimetre
   usual = Side.all.map(side => median_tension(wheel, side))
-  var gauges = List<Gauge>()
+  var all = List<Window>()
   for i, reading in wheel.readings {
     (drop, rise) = swings[i % pattern_size]
-    gauges.push(Gauge {
+    all.push(Window {
       value: reading.tension,
       low: limits.reserve - drop + reading.doubt,
       high: limits.tension - rise - reading.doubt,
@@ -71,23 +73,23 @@ pub fn Windows.of(wheel: Wheel, response: Response, growth: Effect?) -> Windows 
 
     for offset in [reading.wobble, reading.hop] {
       value = offset * newtons_per_millimetre
-      gauges.push(Gauge { value, low: -reach, high: reach, ideal: 0.0 })
+      all.push(Window { value, low: -reach, high: reach, ideal: 0.0 })
     }
   }
 
   if growth is some(effect) {
-    for at, shift in per_gauge(effect) {
-      if shift > 0.0 { gauges[at].high -= shift } else { gauges[at].low -= shift }
+    for at, shift in per_figure(effect) {
+      if shift > 0.0 { all[at].high -= shift } else { all[at].low -= shift }
     }
   }
 
-  Windows { gauges, quarter_turns: response.quarter_turns.map(effect => per_gauge(effect)) }
+  Windows { all, quarter_turns: response.quarter_turns.map(effect => per_figure(effect)) }
 }
 
 // Returns windows that a list fits if it does at any stiffness between these two. It may have up to
 // so many quarter turns in all.
 pub fn Windows.spanning(self, other: Windows, quarters: Int) -> Windows {
-  var wide = copy self, errors = List.filled(@gauges.size, 0.0)
+  var wide = copy self, errors = List.filled(@all.size, 0.0)
   for spoke, edit shifts in wide.quarter_turns {
     for at, others in other.quarter_turns[spoke] {
       errors[at] = max(errors[at], (shifts[at] - others).abs() / 2.0)
@@ -95,28 +97,28 @@ pub fn Windows.spanning(self, other: Windows, quarters: Int) -> Windows {
     }
   }
 
-  for at, edit gauge in wide.gauges {
-    gauge.low = min(gauge.low, other.gauges[at].low) - F64(quarters) * errors[at]
-    gauge.high = max(gauge.high, other.gauges[at].high) + F64(quarters) * errors[at]
+  for at, edit window in wide.all {
+    window.low = min(window.low, other.all[at].low) - F64(quarters) * errors[at]
+    window.high = max(window.high, other.all[at].high) + F64(quarters) * errors[at]
   }
 
   wide
 }
 
 // Returns none if taking `margin` newtons off both ends closes a window.
-pub fn Windows.narrowed(self, margin: F64) -> Gauges? {
-  if @gauges.any(gauge => gauge.half_width() < margin) { return none }
+pub fn Windows.narrowed(self, margin: F64) -> Scorer? {
+  if @all.any(window => window.half_width() < margin) { return none }
 
-  Gauges {
-    measured: Needles { rows: in_rows(@gauges.map(gauge => gauge.value - gauge.middle())) },
-    half_widths: in_rows(@gauges.map(gauge => gauge.half_width() - margin)),
-    ideals: in_rows(@gauges.map(gauge => gauge.ideal - gauge.middle())),
+  Scorer {
+    measured: Figures { rows: in_rows(@all.map(window => window.value - window.middle())) },
+    half_widths: in_rows(@all.map(window => window.half_width() - margin)),
+    ideals: in_rows(@all.map(window => window.ideal - window.middle())),
     quarter_turns: @quarter_turns.map(shifts => in_rows(shifts)),
   }
 }
 
-// Returns how far the effect moves each gauge.
-fn per_gauge(effect: Effect) -> List<F64> {
+// Returns how far the effect moves each figure.
+fn per_figure(effect: Effect) -> List<F64> {
   var shifts = List<F64>()
   for i, tension in effect.tensions {
     shifts.push(tension)
@@ -127,8 +129,8 @@ fn per_gauge(effect: Effect) -> List<F64> {
   shifts
 }
 
-fn Gauge.middle(self) -> F64 { (@low + @high) / 2.0 }
-fn Gauge.half_width(self) -> F64 { (@high - @low) / 2.0 }
+fn Window.middle(self) -> F64 { (@low + @high) / 2.0 }
+fn Window.half_width(self) -> F64 { (@high - @low) / 2.0 }
 
 fn median_tension(wheel: Wheel, side: Side) -> F64 {
   var tensions = List<F64>()
@@ -147,28 +149,28 @@ fn in_rows(values: [F64]) -> List<Row> {
   rows
 }
 
-pub fn Gauges.spoke_count(self) -> Size { @quarter_turns.size }
+pub fn Scorer.spoke_count(self) -> Size { @quarter_turns.size }
 
 // Tightens a spoke by so many quarter turns.
-pub simd fn Gauges.turn(self, edit needles: Needles, spoke: Int, quarters: Int) {
+pub simd fn Scorer.turn(self, edit figures: Figures, spoke: Int, quarters: Int) {
   steps = @quarter_turns[spoke]
-  for r, edit row in needles.rows {
+  for r, edit row in figures.rows {
     step = steps[r]
     for k in 0..row_size { row[k] += F32(quarters) * step[k] }
   }
 }
 
-// Returns the score that the needles would have after such a turn.
-pub simd fn Gauges.score_after(self, needles: Needles, spoke: Int, quarters: Int) -> Score {
+// Returns the score that the figures would have after such a turn.
+pub simd fn Scorer.score_after(self, figures: Figures, spoke: Int, quarters: Int) -> Score {
   steps = @quarter_turns[spoke]
   var excess = [F32(0); row_size], unevenness = [F32(0); row_size]
-  for r, row in needles.rows {
+  for r, row in figures.rows {
     (step, half_width, ideal) = (steps[r], @half_widths[r], @ideals[r])
     for k in 0..row_size {
-      needle = row[k] + F32(quarters) * step[k]
-      outside = needle.abs() - half_width[k]
+      figure = row[k] + F32(quarters) * step[k]
+      outside = figure.abs() - half_width[k]
       excess[k] += if outside > 0.0 { outside * outside } else { 0.0 }
-      unevenness[k] += (needle - ideal[k]) * (needle - ideal[k])
+      unevenness[k] += (figure - ideal[k]) * (figure - ideal[k])
     }
   }
 
@@ -176,9 +178,9 @@ pub simd fn Gauges.score_after(self, needles: Needles, spoke: Int, quarters: Int
 }
 
 // Returns whether that score would have no excess. It's much quicker, if most turns have some.
-pub simd fn Gauges.fits_after(self, needles: Needles, spoke: Int, quarters: Int) -> Bool {
+pub simd fn Scorer.fits_after(self, figures: Figures, spoke: Int, quarters: Int) -> Bool {
   steps = @quarter_turns[spoke]
-  for r, row in needles.rows {
+  for r, row in figures.rows {
     (step, half_width) = (steps[r], @half_widths[r])
     var outside = 0
     for k in 0..row_size {
