@@ -2,7 +2,7 @@
 import ./flex { Flex, add_scaled }
 import ./response { Wobble, growth, turn_effects }
 import ./stand { Stand }
-import ./wheel { Reading, Tension, Wheel }
+import ./wheel { Measurement, Tension, Wheel }
 
 // Whole quarter turns, which tighten if they're positive.
 pub type Quarters = Int where it != 0
@@ -64,8 +64,10 @@ pub fn listed(quarters: [Int]) -> List<Adjustment> {
 // Returns none if the turns would buckle the rim, or leave a nipple loose on the stand.
 pub fn applied(wheel: Wheel, adjustments: [Adjustment], wobble: Wobble) -> Wheel? {
   claim if result is some(after) {
-    identical(after, Wheel { ..wheel, readings: after.readings })
-      and every i, before in wheel.readings { identical(after.readings[i].doubt, before.doubt) }
+    identical(after, Wheel { ..wheel, measurements: after.measurements })
+      and every i, before in wheel.measurements {
+        identical(after.measurements[i].doubt, before.doubt)
+      }
   }
 
   stand = try Stand.of(wheel)
@@ -79,9 +81,9 @@ pub fn applied(wheel: Wheel, adjustments: [Adjustment], wobble: Wobble) -> Wheel
     add_scaled(edit change.hops, effect.hops, quarters)
   }
 
-  var readings = List<Reading>()
-  for i, before in wheel.readings {
-    readings.push(Reading {
+  var measurements = List<Measurement>()
+  for i, before in wheel.measurements {
+    measurements.push(Measurement {
       tension: try Tension.of(before.tension + change.tensions[i]),
       wobble: before.wobble + change.wobbles[i],
       hop: before.hop + change.hops[i],
@@ -89,5 +91,5 @@ pub fn applied(wheel: Wheel, adjustments: [Adjustment], wobble: Wobble) -> Wheel
     })
   }
 
-  Wheel { ..wheel, readings }
+  Wheel { ..wheel, measurements }
 }

@@ -14,10 +14,11 @@ test "the lines that tighten can be sorted ahead of those that loosen" {
   expect Order.tighten_first.sorted(lines).map(line => Int(line.spoke)) == [2, 4, 0, 3]
 }
 
-fn expect_alike(readings: [Reading], plain: [Reading]) {
-  for i, reading in readings {
-    expect F64(reading.tension).is_near(plain[i].tension, 1.0)
-    expect reading.wobble.is_near(plain[i].wobble, 0.01) and reading.hop.is_near(plain[i].hop, 0.01)
+fn expect_alike(measurements: [Measurement], plain: [Measurement]) {
+  for i, measurement in measurements {
+    expect F64(measurement.tension).is_near(plain[i].tension, 1.0)
+    expect measurement.wobble.is_near(plain[i].wobble, 0.01)
+      and measurement.hop.is_near(plain[i].hop, 0.01)
   }
 }
 
@@ -25,12 +26,12 @@ test "an adjusted wheel is the plain solver's" (kind: Kind, seed: u32) {
   set_time_limit(120s)
   var rng = random.new(seed)
   wheel = wheel_of(kind)
-  var quarters = List.filled(wheel.readings.size, 0)
+  var quarters = List.filled(wheel.measurements.size, 0)
   for _ in 0..8 { quarters[rng.below(quarters.size)] = rng.between(-2, 4) }
 
   adjusted = try applied(wheel, listed(quarters), :fixed)
   plain = try Frame.of(wheel.build, adjusted.tensions()).turned(wheel, quarters)
-  expect_alike(adjusted.readings, plain)
+  expect_alike(adjusted.measurements, plain)
 }
 
 // The plain solver makes both sets of turns on the true wheel, so it needs no rule for growth. That
@@ -39,7 +40,7 @@ test "an elastic wobble goes where the plain solver takes it" (kind: Kind, seed:
   set_time_limit(120s)
   var rng = random.new(seed)
   built = wheel_of(kind)
-  count = built.readings.size
+  count = built.measurements.size
   var earlier = List.filled(count, 0), later = List.filled(count, 0)
   for _ in 0..8 {
     earlier[rng.below(count)] = rng.between(-2, 1)
@@ -47,12 +48,12 @@ test "an elastic wobble goes where the plain solver takes it" (kind: Kind, seed:
   }
 
   measured = try wheel_after(built, earlier)
-  plain = (try wheel_after(built, List.filled_by(count, i => earlier[i] + later[i]))).readings
+  plain = (try wheel_after(built, List.filled_by(count, i => earlier[i] + later[i]))).measurements
   on_the_way = try (try Stand.of(measured)).tensions_after(listed(later), :elastic)
   for i, tension in on_the_way { expect tension.is_near(plain[i].tension, 1.0) }
 
-  expect_alike((try applied(measured, listed(later), :elastic)).readings, plain)
-  expect_alike((try wheel_after(measured, later, :elastic)).readings, plain)
+  expect_alike((try applied(measured, listed(later), :elastic)).measurements, plain)
+  expect_alike((try wheel_after(measured, later, :elastic)).measurements, plain)
 }
 
 test "turns that leave a nipple loose or buckle the rim have no result" {

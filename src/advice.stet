@@ -27,11 +27,11 @@ pub type Advice = leave_alone | adjust(Plan) | retension(Sound) | stronger_wheel
 // spoke on the way, and gives a wheel with the same parts and load that keeps its limits.
 spec fn is_safe(plan: Plan, wheel: Wheel, most: Int) -> Bool {
   plan.adjustments.size <= most
-    and names_no_spoke_twice(plan.adjustments, wheel.readings.size)
+    and names_no_spoke_twice(plan.adjustments, wheel.measurements.size)
     and (Stand.of(wheel) is some(stand)
       and stand.is_safe_throughout(plan.adjustments)
       and stand.only_waits_if_unsafe(plan.adjustments, :by_number))
-    and identical(plan.after.wheel, Wheel { ..wheel, readings: plan.after.wheel.readings })
+    and identical(plan.after.wheel, Wheel { ..wheel, measurements: plan.after.wheel.measurements })
     and keeps_limits(wheel.limits, plan.after.wheel, plan.after.survey)
 }
 
@@ -130,7 +130,7 @@ fn find_plan(wheel: Wheel, most: Int, minds_the_way: Bool = false) -> Plan? {
     scorer = try Scorer.of(wheel, try Response.of(wheel.build, prestress), margin, grown)
     quarters = try search.shortest(scorer, most, edit guide)
     turns = listed(quarters)
-    if quarters.size != wheel.readings.size or turns.size > most {
+    if quarters.size != wheel.measurements.size or turns.size > most {
       panic("the search turns at most `most` of this wheel's spokes")
     }
 
@@ -163,7 +163,7 @@ fn find_short_plan(wheel: Wheel, most: Int) -> Plan? {
   for size in 1..=min(most, 2) {
     for quarters in pairs.proposals(stand, size) {
       adjustments = stand.order_of_work(quarters) else continue
-      if quarters.size != wheel.readings.size or adjustments.size != size {
+      if quarters.size != wheel.measurements.size or adjustments.size != size {
         panic("a proposal turns `size` of this wheel's spokes")
       }
 

@@ -56,7 +56,7 @@ test "a wheel whose nipples were turned is mended by as few, and unharmed" (kind
   set_time_limit(120s)
   var rng = random.new(seed)
   built = sound_wheel(kind)
-  var quarters = List.filled(built.readings.size, 0)
+  var quarters = List.filled(built.measurements.size, 0)
   for _ in 0..rng.between(1, 5) { quarters[rng.below(quarters.size)] = rng.between(-5, 3) }
 
   wheel = applied(built, listed(quarters), :fixed) else return
@@ -113,7 +113,7 @@ test "advice on rough measurements does no harm" (kind: Kind, seed: u32) {
 
   wheel.limits.wobble = 0.2 + rng.float()
   bend_rim(edit wheel, rng.float(), rng.between(1, 3))
-  for edit reading in wheel.readings { reading.hop = 0.2 * rng.float() - 0.1 }
+  for edit measurement in wheel.measurements { measurement.hop = 0.2 * rng.float() - 0.1 }
 
   advice = advise(wheel, 4)
   expect advice is not :stronger_wheel
@@ -228,7 +228,7 @@ fn tight_wheel(kind: Kind, seed: u32) -> Wheel {
   wheel.limits.tension = 1220.0 + 100.0 * rng.float()
   for _ in 0..rng.between(0, 3) {
     share = if rng.chance(0.6) { 0.95 + 0.2 * rng.float() } else { 0.5 * rng.float() }
-    wheel.readings[rng.below(built.readings.size)].tension = share * wheel.limits.tension
+    wheel.measurements[rng.below(built.measurements.size)].tension = share * wheel.limits.tension
   }
 
   bend_rim(edit wheel, 0.4 + 0.5 * rng.float(), rng.between(1, 3))
@@ -322,9 +322,9 @@ fn spoilt_wheel(edit rng: random.Rng, turns: [Int]) -> (Wheel, List<Int>)? {
   even = balanced_tensions(drawn.build, 800.0 + 400.0 * rng.float())
   var built = retensioned(drawn, (i, _) => even[i] * (0.9 + 0.2 * rng.float()))
   bend_rim(edit built, 2.0 * rng.float(), rng.between(0, 3), phase: 1.0)
-  for edit reading in built.readings {
-    reading.wobble += 0.1 * rng.float()
-    reading.hop = 0.2 * rng.float()
+  for edit measurement in built.measurements {
+    measurement.wobble += 0.1 * rng.float()
+    measurement.hop = 0.2 * rng.float()
   }
 
   var quarters = List.filled(even.size, 0)

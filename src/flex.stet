@@ -163,9 +163,9 @@ pub fn about_the_mean(values: [F64]) -> List<F64> {
 // Returns how far each spoke hole moves, with no nipple turned, when the measured wheel's rim gets
 // this stiffness. A rim that's now softer no longer bears all of the force that held its wobble.
 pub fn Flex.regrown(self, wheel: Wheel) -> Shape {
-  (rim, count) = (wheel.build.rim, wheel.readings.size)
+  (rim, count) = (wheel.build.rim, wheel.measurements.size)
   measured = Prestress.of(wheel.build, wheel.tensions())
-  wobbles = wheel.readings.map(reading => reading.wobble)
+  wobbles = wheel.measurements.map(measurement => measurement.wobble)
   cosines = cosine_table(count)
   var shape = Shape.flat(count)
   for family in @families {

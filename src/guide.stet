@@ -38,7 +38,7 @@ pub fn Guide.finds_an_order(edit self, quarters: [Int]) -> Bool {
   if @gives_up_on(lines) { return false }
 
   // This takes it that half of the lines that are left are checked at each point.
-  @work_left -= lines * (lines + 1) / 4 * @stand.wheel.readings.size * work_per_check
+  @work_left -= lines * (lines + 1) / 4 * @stand.wheel.measurements.size * work_per_check
   @stand.order_of_work(quarters) is not none
 }
 

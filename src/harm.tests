@@ -2,7 +2,7 @@
 // none of the program's code.
 import ./plain { Frame, Span, pulled_runout, road_forces, tensions_after, wheel_after }
 import ./response { Wobble }
-import ./wheel { Reading, Wheel }
+import ./wheel { Measurement, Wheel }
 
 // README.md promises these, in newtons and millimetres.
 const tension_tolerance = 1.0
@@ -29,8 +29,11 @@ pub fn spans_on_the_road(wheel: Wheel, tensions: [F64]) -> List<Span> {
 // least and the most that any spoke may pull.
 fn expect_sound_on_the_road(wheel: Wheel, tensions: [F64]) -> Span {
   var spans = spans_on_the_road(wheel, tensions)
-  for i, reading in wheel.readings {
-    spans[i] = Span { low: spans[i].low - reading.doubt, high: spans[i].high + reading.doubt }
+  for i, measurement in wheel.measurements {
+    spans[i] = Span {
+      low: spans[i].low - measurement.doubt,
+      high: spans[i].high + measurement.doubt,
+    }
   }
 
   low = spans.map(span => span.low).min() else panic("there are spokes")
@@ -40,35 +43,35 @@ fn expect_sound_on_the_road(wheel: Wheel, tensions: [F64]) -> Span {
   Span { low, high }
 }
 
-// Works down a list of spokes and their quarter turns, and reads every spoke after each line.
+// Works down a list of spokes and their quarter turns, and measures every spoke after each line.
 // Returns what the stand shows at the end.
 fn expect_harmless_on_the_way(
   built: Wheel,
   earlier: [Int],
   lines: [(Int, Int)],
   wobble: Wobble,
-) -> List<Reading> {
+) -> List<Measurement> {
   measured = tensions_after(built, earlier) else panic("it was measured")
   var quarters = copy earlier
   for (spoke, turn) in lines {
     expect quarters[spoke] == earlier[spoke] and turn != 0
     quarters[spoke] += turn
     for i, tension in tensions_after(built, quarters, wobble) else panic("it folds on the way") {
-      for error in [-built.readings[i].doubt, built.readings[i].doubt] {
+      for error in [-built.measurements[i].doubt, built.measurements[i].doubt] {
         expect tension + error <= max(built.limits.tension, measured[i] + error) + tension_tolerance
       }
     }
   }
 
-  (wheel_after(built, quarters, wobble) else panic("it folds on the stand")).readings
+  (wheel_after(built, quarters, wobble) else panic("it folds on the stand")).measurements
 }
 
 // What a finished wheel shows on the stand, how far out its rim is, and its span on the road.
-pub data Outcome { readings: List<Reading>, runout: F64, span: Span }
+pub data Outcome { measurements: List<Measurement>, runout: F64, span: Span }
 
 // Follows the list, and then rides the wheel.
 pub fn expect_harmless_list(wheel: Wheel, lines: [(Int, Int)], wobble: Wobble = :fixed) -> Outcome {
-  earlier = List.filled(wheel.readings.size, 0)
+  earlier = List.filled(wheel.measurements.size, 0)
   expect_sound(wheel, expect_harmless_on_the_way(wheel, earlier, lines, wobble))
 }
 
@@ -78,12 +81,14 @@ pub fn expect_harmless_list_after(wheel: Wheel, earlier: [Int], lines: [(Int, In
   expect_sound(wheel, expect_harmless_on_the_way(wheel, earlier, lines, :fixed))
 }
 
-fn expect_sound(wheel: Wheel, take readings: List<Reading>) -> Outcome {
-  runout = readings.map(reading => max(reading.wobble.abs(), reading.hop.abs())).max()
+fn expect_sound(wheel: Wheel, take measurements: List<Measurement>) -> Outcome {
+  runout = measurements
+      .map(measurement => max(measurement.wobble.abs(), measurement.hop.abs()))
+      .max()
     else panic("there are spokes")
   expect runout <= wheel.limits.wobble + wobble_tolerance
-  span = expect_sound_on_the_road(wheel, readings.map(reading => F64(reading.tension)))
-  Outcome { readings, runout, span }
+  span = expect_sound_on_the_road(wheel, measurements.map(measurement => F64(measurement.tension)))
+  Outcome { measurements, runout, span }
 }
 
 // Laces a perfect rim to these tensions, and expects it to stay within the allowed wobble.

@@ -50,7 +50,7 @@ pub fn proposals(stand: Stand, size: Int) -> List<List<Int>> {
 fn Task.end(self, added: F64) -> End { End { added, windows: @windows_with(added) } }
 
 fn Task.windows_with(self, added: F64) -> Windows? {
-  prestress = @wheel.tensions().map(tension => tension + added / F64(@wheel.readings.size))
+  prestress = @wheel.tensions().map(tension => tension + added / F64(@wheel.measurements.size))
   grown = growth(@wheel, try Flex.of(@wheel.build, prestress), :elastic)
   Windows.of(@wheel, try Response.of(@wheel.build, prestress), grown)
 }

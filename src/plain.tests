@@ -3,7 +3,7 @@
 // movement, and repeats that until the same spokes are slack twice in a row.
 import math { tau }
 import ./response { Wobble }
-import ./wheel { Build, Burden, Reading, Vector, Wheel }
+import ./wheel { Build, Burden, Measurement, Vector, Wheel }
 
 const least_joints = 288
 
@@ -233,10 +233,10 @@ pub fn road_forces(burden: Burden) -> List<Vector> {
 
 // Returns how far to the right each joint lies, on a smooth curve through the measured wobbles.
 fn Frame.bent(self, wheel: Wheel) -> List<F64> {
-  count = F64(wheel.readings.size)
+  count = F64(wheel.measurements.size)
   var offsets = List.filled(freedoms * @joints, 0.0)
   for joint in 0..@joints {
-    for i, reading in wheel.readings {
+    for i, measurement in wheel.measurements {
       half_angle = math.pi * (F64(joint) / F64(@joints) - F64(i) / count)
       share = if half_angle == 0.0 {
         1.0
@@ -244,7 +244,7 @@ fn Frame.bent(self, wheel: Wheel) -> List<F64> {
         (count * half_angle).sin() / half_angle.tan() / count
       }
 
-      offsets[place(joint, @joints) + 2] += share * reading.wobble
+      offsets[place(joint, @joints) + 2] += share * measurement.wobble
     }
   }
 
@@ -254,7 +254,7 @@ fn Frame.bent(self, wheel: Wheel) -> List<F64> {
 // Returns the forces that held the measured wheel's bend, less those with which this frame resists
 // the same bend.
 fn Frame.unresisted(self, wheel: Wheel) -> List<F64> {
-  measured = Frame.of(wheel.build, wheel.readings.map(reading => F64(reading.tension)))
+  measured = Frame.of(wheel.build, wheel.measurements.map(measurement => F64(measurement.tension)))
   offsets = @bent(wheel)
   var forces = List.filled(offsets.size, 0.0)
   for i in 0..forces.size {
@@ -274,9 +274,9 @@ pub fn Frame.turned(
   wheel: Wheel,
   quarters: [Int],
   wobble: Wobble = :fixed,
-) -> List<Reading>? {
-  count = wheel.readings.size
-  before = wheel.readings.map(reading => F64(reading.tension))
+) -> List<Measurement>? {
+  count = wheel.measurements.size
+  before = wheel.measurements.map(measurement => F64(measurement.tension))
   held = List.filled_by(count, i => {
     before[i] + @spokes[i].stiffness * wheel.build.thread_pitch * F64(quarters[i]) / 4.0
   })
@@ -286,21 +286,22 @@ pub fn Frame.turned(
   holes = @spokes.map(spoke => spoke.weights[0].0)
   mean = holes.sum(at => movements[at]) / F64(count)
   List.filled_by(count, i => {
-    Reading {
+    Measurement {
       tension: tensions[i],
-      wobble: wheel.readings[i].wobble + movements[holes[i] + 2],
-      hop: wheel.readings[i].hop + movements[holes[i]] - mean,
+      wobble: wheel.measurements[i].wobble + movements[holes[i] + 2],
+      hop: wheel.measurements[i].hop + movements[holes[i]] - mean,
     }
   })
 }
 
 // Returns the tensions after those turns, in a frame that's as soft as the turns make it.
 pub fn tensions_after(wheel: Wheel, quarters: [Int], wobble: Wobble = :fixed) -> List<F64>? {
-  var tensions = wheel.readings.map(reading => F64(reading.tension))
+  var tensions = wheel.measurements.map(measurement => F64(measurement.tension))
   for _ in 0..100 {
-    readings = try Frame.of(wheel.build, tensions).turned(wheel, quarters, wobble)
-    change = List.filled_by(readings.size, i => (readings[i].tension - tensions[i]).abs()).sum()
-    tensions = readings.map(reading => F64(reading.tension))
+    measurements = try Frame.of(wheel.build, tensions).turned(wheel, quarters, wobble)
+    change =
+      List.filled_by(measurements.size, i => (measurements[i].tension - tensions[i]).abs()).sum()
+    tensions = measurements.map(measurement => F64(measurement.tension))
     if change < 0.1 { return tensions }
   }
 
@@ -310,7 +311,7 @@ pub fn tensions_after(wheel: Wheel, quarters: [Int], wobble: Wobble = :fixed) ->
 // Returns the wheel that a mechanic would measure after those turns.
 pub fn wheel_after(wheel: Wheel, quarters: [Int], wobble: Wobble = :fixed) -> Wheel? {
   frame = Frame.of(wheel.build, try tensions_after(wheel, quarters, wobble))
-  Wheel { ..wheel, readings: try frame.turned(wheel, quarters, wobble) }
+  Wheel { ..wheel, measurements: try frame.turned(wheel, quarters, wobble) }
 }
 
 // Returns the tensions, to the nearest newton, that hold the rim in its plane if the tighter side

@@ -26,9 +26,9 @@ pub fn file_of(wheel: Wheel) -> Text {
     bike 0
     luggage {wheel.burden.weight / 9.81}
     bump {wheel.burden.bump}
-    tensions {wheel.readings.map(reading => "{reading.tension}").join(" ")}
-    wobble {wheel.readings.map(reading => "{reading.wobble}").join(" ")}
-    hop {wheel.readings.map(reading => "{reading.hop}").join(" ")}
+    tensions {wheel.measurements.map(measurement => "{measurement.tension}").join(" ")}
+    wobble {wheel.measurements.map(measurement => "{measurement.wobble}").join(" ")}
+    hop {wheel.measurements.map(measurement => "{measurement.hop}").join(" ")}
     """
 }
 

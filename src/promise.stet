@@ -10,8 +10,10 @@ pub data Promise { low: F64, high: F64, runout: F64 }
 // Each spoke stays in the span, at every angle under every load, and the rim is no further out.
 pub spec fn Promise.is_kept_by(self, wheel: Wheel) -> Bool {
   (every load: Load {
-    every spoke in 0..wheel.readings.size { surely_rolls_between(wheel, load, spoke, @low, @high) }
-  }) and every reading in wheel.readings { reading.is_within(@runout) }
+    every spoke in 0..wheel.measurements.size {
+      surely_rolls_between(wheel, load, spoke, @low, @high)
+    }
+  }) and every measurement in wheel.measurements { measurement.is_within(@runout) }
 }
 
 pub spec fn Promise.is_within(self, limits: Limits) -> Bool {
@@ -26,11 +28,11 @@ pub fn Promise.of(sound: Sound) -> Promise {
     invariant low >= sound.wheel.limits.reserve and (at == 0 or high <= sound.wheel.limits.tension)
     invariant high >= 0.0 and (at > 0 or high == 0.0)
     invariant every i in 0..at {
-      low <= sound.survey.spokes[i].overall.low - sound.wheel.readings[i].doubt
-        and sound.survey.spokes[i].overall.high + sound.wheel.readings[i].doubt <= high
+      low <= sound.survey.spokes[i].overall.low - sound.wheel.measurements[i].doubt
+        and sound.survey.spokes[i].overall.high + sound.wheel.measurements[i].doubt <= high
     }
 
-    doubt = sound.wheel.readings[at].doubt
+    doubt = sound.wheel.measurements[at].doubt
     (low, high) = (min(low, strain.overall.low - doubt), max(high, strain.overall.high + doubt))
   }
 

@@ -4,7 +4,7 @@ import ./flex { pulled_runout }
 import ./response { Response }
 import ./scorer { taut_swings }
 import ./sound { Sound }
-import ./wheel { Reading, Side, Wheel }
+import ./wheel { Measurement, Side, Wheel }
 
 // The tighter side's tension is a multiple of this many newtons, if one of those will do.
 const round_step = 10
@@ -19,12 +19,12 @@ const ripple = 2.0
 // only as far out as those tensions pull it.
 pub spec fn is_rebuilt(even: Wheel, wheel: Wheel) -> Bool {
   pulled = pulled_runout(wheel.build, even.tensions())
-  identical(even, Wheel { ..wheel, readings: even.readings })
-    and every i, reading in even.readings {
-      identical(pulled.wobbles.get(i), some(reading.wobble))
-        and identical(pulled.hops.get(i), some(reading.hop))
-        and reading.tension == even.readings[i % 2].tension
-        and reading.doubt == 0.0
+  identical(even, Wheel { ..wheel, measurements: even.measurements })
+    and every i, measurement in even.measurements {
+      identical(pulled.wobbles.get(i), some(measurement.wobble))
+        and identical(pulled.hops.get(i), some(measurement.hop))
+        and measurement.tension == even.measurements[i % 2].tension
+        and measurement.doubt == 0.0
     }
 }
 
@@ -123,13 +123,14 @@ fn near_the_peak(wheel: Wheel) -> Int {
 fn evenly(wheel: Wheel, tight: Int) -> Wheel {
   leans = [wheel.build.spoke(0), wheel.build.spoke(1)].map(spoke => spoke.direction.lateral.abs())
   least = min(leans[0], leans[1])
-  tensions = List.filled_by(wheel.readings.size, i => (F64(tight) * least / leans[i % 2]).round())
+  tensions =
+    List.filled_by(wheel.measurements.size, i => (F64(tight) * least / leans[i % 2]).round())
   pulled = pulled_runout(wheel.build, tensions)
-  readings = List.filled_by(tensions.size, i => {
-    Reading { tension: tensions[i], wobble: pulled.wobbles[i], hop: pulled.hops[i] }
+  measurements = List.filled_by(tensions.size, i => {
+    Measurement { tension: tensions[i], wobble: pulled.wobbles[i], hop: pulled.hops[i] }
   })
 
-  Wheel { ..wheel, readings }
+  Wheel { ..wheel, measurements }
 }
 
 fn is_pulled_too_far(even: Wheel) -> Bool { even.runout() > even.limits.wobble }
@@ -144,8 +145,8 @@ fn room(even: Wheel) -> F64 {
   // It's only negative if the rim buckles, or it or a spoke is past one of this wheel's own limits.
   claim if result < 0.0 and Response.of(even.build, even.tensions()) is some(response) {
     even.runout() > even.limits.wobble or any i, swing in taut_swings(even, response) {
-      even.readings[i].tension + swing.0 < even.limits.reserve
-        or even.limits.tension - even.readings[i].tension < swing.1
+      even.measurements[i].tension + swing.0 < even.limits.reserve
+        or even.limits.tension - even.measurements[i].tension < swing.1
     }
   }
 
@@ -153,7 +154,7 @@ fn room(even: Wheel) -> F64 {
   response = Response.of(even.build, even.tensions()) else return -F64.infinity()
   var least = F64.infinity()
   for i, (drop, rise) in taut_swings(even, response) {
-    tension = F64(even.readings[i].tension)
+    tension = F64(even.measurements[i].tension)
     least =
       min(least, min(tension + drop - even.limits.reserve, even.limits.tension - tension - rise))
   }
@@ -163,7 +164,7 @@ fn room(even: Wheel) -> F64 {
 
 // Returns the tension of an even wheel's spokes on one side.
 pub fn side_tension(even: Wheel, side: Side) -> F64 {
-  even.readings[if even.build.side(0) == side { 0 } else { 1 }].tension
+  even.measurements[if even.build.side(0) == side { 0 } else { 1 }].tension
 }
 
 // Returns whether setting the spokes to their targets' readings may be unsafe, or gives a wheel
@@ -172,7 +173,7 @@ pub fn is_too_coarse(chart: Chart, even: Sound) -> Bool {
   if may_break_a_limit(chart, even) { return true }
 
   readings = even.wheel.tensions().filter_map(target => chart.reading_of(target))
-  if readings.size < even.wheel.readings.size { return false }
+  if readings.size < even.wheel.measurements.size { return false }
   Sound.of(as_measured(chart, even.wheel, readings) else return true) is none
 }
 
@@ -183,7 +184,7 @@ fn as_measured(chart: Chart, wheel: Wheel, readings: [F64]) -> Wheel? {
   for spoke, reading in readings {
     printed = chart.written(reading).to_float() else panic("it's written as a number")
     (tension, doubt) = (try chart.tension_at(printed), try chart.doubt_at(printed))
-    measured.readings[spoke] = Reading { tension, wobble: 0.0, hop: 0.0, doubt }
+    measured.measurements[spoke] = Measurement { tension, wobble: 0.0, hop: 0.0, doubt }
   }
 
   measured
@@ -194,7 +195,7 @@ fn as_measured(chart: Chart, wheel: Wheel, readings: [F64]) -> Wheel? {
 fn may_break_a_limit(chart: Chart, even: Sound) -> Bool {
   limits = even.wheel.limits
   for spoke, strain in even.survey.spokes {
-    target = even.wheel.readings[spoke].tension
+    target = even.wheel.measurements[spoke].tension
     (loosest, tightest) = chart.tensions_near(chart.reading_of(target) else continue)
     (low, high) =
       (strain.overall.low + (loosest - target), strain.overall.high + (tightest - target))

@@ -6,7 +6,9 @@ import ./sound { Sound }
 test "the two sides of an even wheel pull the rim sideways equally hard" {
   even = best_even(wheel_of(each(Kind.all)))
   var pull = 0.0
-  for i, spoke in even.build.spokes() { pull += even.readings[i].tension * spoke.direction.lateral }
+  for i, spoke in even.build.spokes() {
+    pull += even.measurements[i].tension * spoke.direction.lateral
+  }
 
   expect pull.abs() < 1.0
   expect side_tension(even, :right) > side_tension(even, :left)

@@ -34,7 +34,7 @@ fn spoke_table(wheel: Wheel, survey: Survey) -> Text {
   var rows: List<List<Text>> = [["spoke", "side", "rest", "low", "high", "swing", "rolling", scale]]
 
   for i, strain in survey.spokes {
-    at_rest = wheel.readings[i].tension
+    at_rest = wheel.measurements[i].tension
     rows.push([
       "{i + 1}",
       wheel.build.side(i).name,
@@ -44,7 +44,7 @@ fn spoke_table(wheel: Wheel, survey: Survey) -> Text {
       strain.overall.swing().to_fixed(0),
       strain.rolling.map(range => range.swing().to_fixed(0)) else "-",
       bar(strain, at_rest, limit),
-      remarks(wheel, strain, wheel.readings[i].doubt).join(", "),
+      remarks(wheel, strain, wheel.measurements[i].doubt).join(", "),
     ])
   }
 
@@ -163,8 +163,8 @@ fn instructions(wheel: Wheel, plan: Plan, wanted: Order?) -> Text {
       wheel.build.side(spoke).name,
       if quarters > 0 { "tighten" } else { "loosen" },
       quarters.abs().with_noun("quarter turn", "quarter turns"),
-      "from {newtons(wheel.readings[spoke].tension)}"
-        + " to {newtons(plan.after.wheel.readings[spoke].tension)}",
+      "from {newtons(wheel.measurements[spoke].tension)}"
+        + " to {newtons(plan.after.wheel.measurements[spoke].tension)}",
     ]
 
     row
@@ -188,7 +188,7 @@ fn cautions(wheel: Wheel, plan: Plan, wanted: Order?) -> Text {
   }
 
   // A gauge can't say how far a nipple has unwound past slack, so the turns assume that it hasn't.
-  if wheel.readings.any(reading => reading.tension == 0.0) {
+  if wheel.measurements.any(measurement => measurement.tension == 0.0) {
     lines.add(paragraph("First tighten each spoke that measured 0 N until it only just pulls."))
   }
 

@@ -5,8 +5,8 @@ import ./wheel { Build, Spoke, Wheel, pattern_size }
 // The tyre spreads the road's force over this much of the rim.
 const contact_length = 100.0
 
-// What something, such as tightening one nipple by a quarter turn, adds to the reading at each
-// spoke.
+// What something, such as tightening one nipple by a quarter turn, adds to the measurement at
+// each spoke.
 pub data Effect { tensions: List<F64>, wobbles: List<F64>, hops: List<F64> }
 
 pub data Response {
@@ -89,7 +89,7 @@ fn along(spoke: Spoke, shape: Shape, hole: Int) -> F64 {
 // `elastic`, and grows or shrinks. A bump on its wall or an error in measuring it is `fixed`.
 pub type Wobble = fixed | elastic
 
-// Returns what the measured wobble adds to each reading, once the rim has this stiffness.
+// Returns what the measured wobble adds to each measurement, once the rim has this stiffness.
 pub fn growth(wheel: Wheel, flex: Flex, wobble: Wobble) -> Effect {
   spokes = wheel.build.spokes()
   shape = if wobble is :elastic { flex.regrown(wheel) } else { Shape.flat(spokes.size) }

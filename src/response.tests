@@ -6,12 +6,12 @@ test "a quarter turn does what the plain solver says" {
   wheel = wheel_of(each(Kind.all))
   turned = each(0, 1, 6, 19)
   effect = (try Response.of(wheel.build, wheel.tensions())).quarter_turns[turned]
-  quarters = List.filled_by(wheel.readings.size, i => Int(i == turned))
+  quarters = List.filled_by(wheel.measurements.size, i => Int(i == turned))
   after = try Frame.of(wheel.build, wheel.tensions()).turned(wheel, quarters)
-  for i, reading in after {
-    expect effect.tensions[i].is_near(reading.tension - wheel.readings[i].tension, 0.1)
-    expect effect.wobbles[i].is_near(reading.wobble, 0.001)
-    expect effect.hops[i].is_near(reading.hop, 0.001)
+  for i, measurement in after {
+    expect effect.tensions[i].is_near(measurement.tension - wheel.measurements[i].tension, 0.1)
+    expect effect.wobbles[i].is_near(measurement.wobble, 0.001)
+    expect effect.hops[i].is_near(measurement.hop, 0.001)
   }
 }
 

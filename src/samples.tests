@@ -6,7 +6,7 @@ import ./response { Effect, Response }
 import ./scorer { Scorer }
 import ./search
 import ./survey { Survey }
-import ./wheel { Build, Burden, Flange, Limits, Reading, Rim, Wheel }
+import ./wheel { Build, Burden, Flange, Limits, Measurement, Rim, Wheel }
 import ./wheel_file
 
 const sound_file: [u8] = embed "../wheels/sound.wheel"
@@ -77,8 +77,8 @@ pub fn wheel_of(kind: Kind) -> Wheel {
 
 pub fn retensioned(take wheel: Wheel, tension: fn(Int, F64) -> F64) -> Wheel {
   var changed = wheel
-  for i in 0..changed.readings.size {
-    changed.readings[i].tension = tension(i, changed.readings[i].tension)
+  for i in 0..changed.measurements.size {
+    changed.measurements[i].tension = tension(i, changed.measurements[i].tension)
   }
 
   changed
@@ -86,14 +86,14 @@ pub fn retensioned(take wheel: Wheel, tension: fn(Int, F64) -> F64) -> Wheel {
 
 pub fn doubted(take wheel: Wheel, spoke: Int, doubt: F64) -> Wheel {
   var changed = wheel
-  changed.readings[spoke].doubt = doubt
+  changed.measurements[spoke].doubt = doubt
   changed
 }
 
 // Gives the rim a wobble that goes `bend` millimetres each way, `lobes` times around the wheel.
 pub fn bend_rim(edit wheel: Wheel, bend: F64, lobes: Int, phase: F64 = 0.0) {
   for i, spoke in wheel.build.spokes() {
-    wheel.readings[i].wobble = bend * (F64(lobes) * spoke.angle + phase).sin()
+    wheel.measurements[i].wobble = bend * (F64(lobes) * spoke.angle + phase).sin()
   }
 }
 
@@ -141,7 +141,11 @@ pub fn drawn_wheel(edit rng: random.Rng, parts: Parts) -> Wheel {
   build = drawn_build(edit rng, parts)
   Wheel {
     build,
-    readings: List.filled(build.spoke_count, Reading { tension: 0.0, wobble: 0.0, hop: 0.0 }),
+    measurements: List.filled(build.spoke_count, Measurement {
+      tension: 0.0,
+      wobble: 0.0,
+      hop: 0.0,
+    }),
     limits: Limits {
       tension: parts.draw(edit rng, (1000.0, 1800.0), (600.0, 5000.0)),
       wobble: parts.draw(edit rng, (0.3, 1.5), (0.05, 10.0)),
@@ -165,12 +169,12 @@ pub fn measured_wheel(edit rng: random.Rng) -> Wheel {
   (bend, lobes) = (1.5 * wheel.limits.wobble * rng.float(), rng.between(1, 3))
   bend_rim(edit wheel, bend, lobes)
   for i, tension in even {
-    wheel.readings[i].tension = tension * (0.95 + 0.1 * rng.float())
-    wheel.readings[i].hop = 0.2 * rng.float() - 0.1
+    wheel.measurements[i].tension = tension * (0.95 + 0.1 * rng.float())
+    wheel.measurements[i].hop = 0.2 * rng.float() - 0.1
   }
 
   for _ in 0..rng.between(0, 3) {
-    wheel.readings[rng.below(even.size)].tension = limit * (0.1 + rng.float())
+    wheel.measurements[rng.below(even.size)].tension = limit * (0.1 + rng.float())
   }
 
   wheel

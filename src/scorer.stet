@@ -62,16 +62,16 @@ pub fn Windows.of(wheel: Wheel, response: Response, growth: Effect?) -> Windows 
   reach = limits.wobble * newtons_per_millimetre
   usual = Side.all.map(side => median_tension(wheel, side))
   var all = List<Window>()
-  for i, reading in wheel.readings {
+  for i, measurement in wheel.measurements {
     (drop, rise) = swings[i % pattern_size]
     all.push(Window {
-      value: reading.tension,
-      low: limits.reserve - drop + reading.doubt,
-      high: limits.tension - rise - reading.doubt,
+      value: measurement.tension,
+      low: limits.reserve - drop + measurement.doubt,
+      high: limits.tension - rise - measurement.doubt,
       ideal: usual[Int(wheel.build.side(i))],
     })
 
-    for offset in [reading.wobble, reading.hop] {
+    for offset in [measurement.wobble, measurement.hop] {
       value = offset * newtons_per_millimetre
       all.push(Window { value, low: -reach, high: reach, ideal: 0.0 })
     }
@@ -134,8 +134,8 @@ fn Window.half_width(self) -> F64 { (@high - @low) / 2.0 }
 
 fn median_tension(wheel: Wheel, side: Side) -> F64 {
   var tensions = List<F64>()
-  for i, reading in wheel.readings {
-    if wheel.build.side(i) == side { tensions.push(reading.tension) }
+  for i, measurement in wheel.measurements {
+    if wheel.build.side(i) == side { tensions.push(measurement.tension) }
   }
 
   tensions.sorted_by(tension => tension)[tensions.size / 2]

@@ -78,7 +78,7 @@ test "the list is as short as an exhaustive search's" (seed: u32) {
 
 test "a list isn't proposed just because its estimate on the way is safe" {
   var wheel = wheel_with(["wobble_limit 2"])
-  wheel.readings[5].tension = 400.0
+  wheel.measurements[5].tension = 400.0
   scorer = scorer_of(wheel)
   quarters = try unguided_search(scorer, 1)
 
@@ -117,7 +117,7 @@ test "if turning two nipples back mends a wheel, a list as short is found" (seed
   var rng = random.new(seed)
   built = barely_sound(edit rng, each(Kind.all))
   for _ in 0..10 {
-    var quarters = List.filled(built.readings.size, 0)
+    var quarters = List.filled(built.measurements.size, 0)
     for _ in 0..2 { quarters[rng.below(quarters.size)] = rng.between(-4, 4) }
 
     scorer = scorer_of(applied(built, listed(quarters), :fixed) else continue)

@@ -16,7 +16,7 @@ pub type Sound { pub readonly wheel: Wheel, pub readonly survey: Survey }
 // it's off by its doubt.
 pub spec fn is_sound_on_the_road(wheel: Wheel) -> Bool {
   every load: Load {
-    every spoke in 0..wheel.readings.size {
+    every spoke in 0..wheel.measurements.size {
       surely_rolls_between(wheel, load, spoke, wheel.limits.reserve, wheel.limits.tension)
     }
   }
@@ -24,16 +24,16 @@ pub spec fn is_sound_on_the_road(wheel: Wheel) -> Bool {
 
 pub spec fn keeps_limits(limits: Limits, wheel: Wheel, survey: Survey) -> Bool {
   survey.folds_under.is_empty()
-    and survey.spokes.size == wheel.readings.size
+    and survey.spokes.size == wheel.measurements.size
     and (every spoke, strain in survey.spokes {
-      doubt = wheel.readings[spoke].doubt
+      doubt = wheel.measurements[spoke].doubt
       strain.overall.low - doubt >= limits.reserve and strain.overall.high + doubt <= limits.tension
     })
-    and every reading in wheel.readings {
-      reading.tension - reading.doubt >= limits.reserve
-        and reading.tension + reading.doubt <= limits.tension
-        and reading.wobble.abs() <= limits.wobble
-        and reading.hop.abs() <= limits.wobble
+    and every measurement in wheel.measurements {
+      measurement.tension - measurement.doubt >= limits.reserve
+        and measurement.tension + measurement.doubt <= limits.tension
+        and measurement.wobble.abs() <= limits.wobble
+        and measurement.hop.abs() <= limits.wobble
     }
 }
 
@@ -50,16 +50,16 @@ pub fn Sound.of(wheel: Wheel) -> Sound? {
 
   // The stand comes first, since a very loose wheel is the slowest kind to survey.
   limits = wheel.limits
-  for reading in wheel.readings {
-    is_true = reading.wobble.abs() <= limits.wobble and reading.hop.abs() <= limits.wobble
-    (low, high) = (reading.tension - reading.doubt, reading.tension + reading.doubt)
+  for measurement in wheel.measurements {
+    is_true = measurement.wobble.abs() <= limits.wobble and measurement.hop.abs() <= limits.wobble
+    (low, high) = (measurement.tension - measurement.doubt, measurement.tension + measurement.doubt)
     if not (is_true and low >= limits.reserve and high <= limits.tension) { return none }
   }
 
   survey = try Survey.of(wheel)
   if not survey.folds_under.is_empty() { return none }
   for spoke, strain in survey.spokes {
-    doubt = wheel.readings[spoke].doubt
+    doubt = wheel.measurements[spoke].doubt
     (low, high) = (strain.overall.low - doubt, strain.overall.high + doubt)
     if not (low >= limits.reserve and high <= limits.tension) { return none }
   }

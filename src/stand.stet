@@ -20,9 +20,9 @@ pub type Stand { pub readonly wheel: Wheel, pub readonly quarter_turns: List<Eff
 // measured.
 spec fn Stand.is_safe_with(self, done: [Adjustment], wobble: Wobble) -> Bool {
   @tensions_after(done, wobble) is some(tensions)
-    and tensions.size == @wheel.readings.size
+    and tensions.size == @wheel.measurements.size
     and every i, tension in tensions {
-      measured = @wheel.readings[i]
+      measured = @wheel.measurements[i]
       tension <= @wheel.limits.tension - measured.doubt or tension <= measured.tension
     }
 }
@@ -127,20 +127,20 @@ fn Stand.keeps_ceilings(self, done: [Adjustment], wobble: Wobble) -> Bool {
 // Returns the least and the most that a spoke may pull once these lines are done, with its doubt
 // and either kind of wobble. Returns none if the rim would buckle or not settle.
 pub fn Stand.span_after(self, done: [Adjustment], spoke: Size) -> (F64, F64)? {
-  require spoke < @wheel.readings.size
+  require spoke < @wheel.measurements.size
 
   claim if @is_safe_after(done) { result is not none }
   claim if result is some((low, high)) {
     every wobble: Wobble {
       @tensions_after(done, wobble) is some(tensions)
-        and low <= tensions[spoke] - @wheel.readings[spoke].doubt
-        and tensions[spoke] + @wheel.readings[spoke].doubt <= high
+        and low <= tensions[spoke] - @wheel.measurements[spoke].doubt
+        and tensions[spoke] + @wheel.measurements[spoke].doubt <= high
     }
   }
 
   if_fixed = (try @tensions_after(done, :fixed))[spoke]
   if_elastic = (try @tensions_after(done, :elastic))[spoke]
-  doubt = @wheel.readings[spoke].doubt
+  doubt = @wheel.measurements[spoke].doubt
   (min(if_fixed - doubt, if_elastic - doubt), max(if_fixed + doubt, if_elastic + doubt))
 }
 
@@ -149,7 +149,7 @@ pub fn Stand.span_after(self, done: [Adjustment], spoke: Size) -> (F64, F64)? {
 // line that does least harm. Returns the sum of the lines' excesses, which is 0 if it never sticks,
 // and the work that it took, as a `Guide` counts it.
 pub fn Stand.excess_on_the_way(self, quarters: [Int]) -> (F64, Int) {
-  ceilings = List.filled_by(@wheel.readings.size, spoke => @ceiling(spoke))
+  ceilings = List.filled_by(@wheel.measurements.size, spoke => @ceiling(spoke))
   var if_pushing = @wheel.tensions(), left = listed(quarters), total = 0.0, work = 0
   while not left.is_empty() {
     var next = 0, least = F64.infinity()
@@ -185,8 +185,8 @@ simd fn excess_over(ceilings: [F64], take tensions: List<F64>) -> F64 {
 // A spoke that measured over the limit, or within its doubt of it, may stay there on the way, but
 // mustn't get any tighter.
 fn Stand.ceiling(self, spoke: Int) -> F64 {
-  reading = @wheel.readings[spoke]
-  (measured, limit) = (F64(reading.tension), @wheel.limits.tension - reading.doubt)
+  measurement = @wheel.measurements[spoke]
+  (measured, limit) = (F64(measurement.tension), @wheel.limits.tension - measurement.doubt)
   if measured <= limit { limit } else { measured }
 }
 
@@ -194,7 +194,7 @@ fn Stand.ceiling(self, spoke: Int) -> F64 {
 // settle. A tighter wheel is softer sideways, so each pass bends a rim that's as soft as the last
 // one's tensions make it.
 pub fn Stand.tensions_after(self, done: [Adjustment], wobble: Wobble) -> List<F64>? {
-  claim if result is some(tensions) { tensions.size == @wheel.readings.size }
+  claim if result is some(tensions) { tensions.size == @wheel.measurements.size }
   claim if result is some(tensions) {
     every tension in tensions { tension >= 0.0 }
   }

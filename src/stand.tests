@@ -26,7 +26,7 @@ test "tensions on the way are the plain solver's" (kind: Kind, seed: u32) {
   set_time_limit(120s)
   var rng = random.new(seed)
   wheel = wheel_of(kind)
-  var quarters = List.filled(wheel.readings.size, 0)
+  var quarters = List.filled(wheel.measurements.size, 0)
   for _ in 0..6 { quarters[rng.below(quarters.size)] = rng.between(-12, 8) }
 
   _ = compare_with_plain(wheel, quarters)
@@ -52,7 +52,7 @@ test "the tensions after any turns agree with the stiffness that they give" (
   drawn = drawn_wheel(edit rng, parts)
   even = plain.balanced_tensions(drawn.build, 1000.0)
   wheel = retensioned(drawn, (i, _) => even[i])
-  var quarters = List.filled(wheel.readings.size, 0)
+  var quarters = List.filled(wheel.measurements.size, 0)
   for _ in 0..8 { quarters[rng.below(quarters.size)] = rng.between(-8, 12) }
 
   lines = listed(quarters)
@@ -91,7 +91,7 @@ test "a line isn't safe if it lifts a nipple 5 mm off the rim" {
   wheel.limits.tension = 2000.0
 
   // Once the spoke is slack, each quarter turn lifts its nipple by a quarter of the thread's pitch.
-  measured = F64(wheel.readings[4].tension)
+  measured = F64(wheel.measurements[4].tension)
   per_quarter = measured - (try plain.tensions_after(wheel, quarters_of(wheel, [(4, -1)])))[4]
   to_the_gap = try (measured / per_quarter + 5.0 / (0.454 / 4.0)).round().to_int()
   expect order_for(wheel, [(4, -to_the_gap + 1)]) == [4]
@@ -119,7 +119,7 @@ test "turns that buckle the rim give no tensions" {
 }
 
 fn quarters_of(wheel: Wheel, turns: [(Int, Int)]) -> List<Int> {
-  var quarters = List.filled(wheel.readings.size, 0)
+  var quarters = List.filled(wheel.measurements.size, 0)
   for (spoke, turn) in turns { quarters[spoke] = turn }
 
   quarters
@@ -140,7 +140,7 @@ fn tightening_first_for(wheel: Wheel, turns: [(Int, Int)]) -> List<Int>? {
 fn worst_excess(wheel: Wheel, tensions: List<F64>?) -> F64 {
   var worst = -F64.infinity()
   for i, tension in tensions else panic("it didn't settle") {
-    worst = max(worst, tension - max(wheel.limits.tension, wheel.readings[i].tension))
+    worst = max(worst, tension - max(wheel.limits.tension, wheel.measurements[i].tension))
   }
 
   worst
@@ -180,9 +180,9 @@ test "the order of work is the plain solver's" (kind: Kind, seed: u32) {
   set_time_limit(120s)
   var rng = random.new(seed)
   var wheel = wheel_of(kind)
-  count = wheel.readings.size
+  count = wheel.measurements.size
   wheel.limits.tension = 1100.0 + 300.0 * rng.float()
-  wheel.readings[rng.below(count)].tension = 1500.0 * rng.float()
+  wheel.measurements[rng.below(count)].tension = 1500.0 * rng.float()
   first = rng.below(count)
   turns = List.filled_by(4, _ => ((first + rng.below(8)) % count, rng.between(-5, 3)))
   expect order_for(wheel, turns) == plain_order(wheel, turns)
@@ -239,8 +239,9 @@ test "the excess on the way is 0 for turns that have an order, and grows as they
   expect 0.0 < stand.excess_on_the_way([6, 0, 5]).0 < stand.excess_on_the_way([7, 0, 6]).0
 
   // It's an estimate at the measured stiffness, so that's what the plain solver is given.
-  readings =
+  measurements =
     try plain.Frame.of(wheel.build, wheel.tensions()).turned(wheel, quarters_of(wheel, [(0, 8)]))
-  expected = readings.sum(reading => max(reading.tension - wheel.limits.tension, 0.0).powi(2))
+  expected =
+    measurements.sum(measurement => max(measurement.tension - wheel.limits.tension, 0.0).powi(2))
   expect stand.excess_on_the_way([8]).0.sqrt().is_near(expected.sqrt(), 1.0)
 }

@@ -51,16 +51,16 @@ pub spec fn surely_rolls_between(
   low: F64,
   high: F64,
 ) -> Bool {
-  0 <= spoke < wheel.readings.size and any range: Range {
+  0 <= spoke < wheel.measurements.size and any range: Range {
     rolls_between(wheel, load, spoke, range.low, range.high)
-      and low <= range.low - wheel.readings[spoke].doubt
-      and range.high + wheel.readings[spoke].doubt <= high
+      and low <= range.low - wheel.measurements[spoke].doubt
+      and range.high + wheel.measurements[spoke].doubt <= high
   }
 }
 
 // Returns none if the rim buckles at the wheel's own tensions.
 pub fn Survey.of(wheel: Wheel) -> Survey? {
-  claim if result is some(found) { found.spokes.size == wheel.readings.size }
+  claim if result is some(found) { found.spokes.size == wheel.measurements.size }
   claim (result is none) == (Response.of(wheel.build, wheel.tensions()) is none)
 
   claim if result is some(found) {
@@ -80,8 +80,8 @@ pub fn Survey.of(wheel: Wheel) -> Survey? {
   loads = Load.all
   turns = parallel.map(loads, load => roll(wheel, response, load))
   var survey = Survey {
-    spokes: wheel.readings.map(reading => {
-      overall = Range { low: reading.tension, high: reading.tension }
+    spokes: wheel.measurements.map(measurement => {
+      overall = Range { low: measurement.tension, high: measurement.tension }
       Strain { overall, rolling: none, slack_under: [] }
     }),
     folds_under: [],
@@ -89,7 +89,7 @@ pub fn Survey.of(wheel: Wheel) -> Survey? {
 
   prove every at, load in loads {
     if turns[at] is some(ranges) {
-      ranges.size == wheel.readings.size and every spoke, range in ranges {
+      ranges.size == wheel.measurements.size and every spoke, range in ranges {
         rolls_between(wheel, load, spoke, range.low, range.high)
       }
     }
@@ -129,13 +129,13 @@ pub fn Survey.of(wheel: Wheel) -> Survey? {
 fn roll(wheel: Wheel, response: Response, load: Load) -> List<Range>? {
   claim Lanes(wheel, response, load).angle_count == response.tyre[0].radial.size
   claim if result is some(ranges) {
-    ranges.size == wheel.readings.size and every spoke, range in ranges {
+    ranges.size == wheel.measurements.size and every spoke, range in ranges {
       stays_between(Lanes(wheel, response, load), spoke, range.low, range.high)
     }
   }
 
   lanes = Lanes(wheel, response, load)
-  var ranges = List.filled(wheel.readings.size, Range { low: F64.infinity(), high: 0.0 })
+  var ranges = List.filled(wheel.measurements.size, Range { low: F64.infinity(), high: 0.0 })
 
   // Any lanes past the last angle start the next turn, and so only repeat the first ones.
   for first_angle in 0..lanes.angle_count by lane_count {

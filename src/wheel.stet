@@ -37,11 +37,12 @@ pub data Build {
   thread_pitch: F64,
 }
 
-// What a mechanic measures at one spoke on the stand. `wobble` is how far the rim lies to the right
-// of true, and `hop` is how far it lies outward.
-pub data Reading { tension: Tension, wobble: F64, hop: F64, doubt: Doubt = 0.0 }
+// What a mechanic measures, or would measure, at one spoke on the stand. `wobble` is how far the
+// rim lies to the right of true, and `hop` is how far it lies outward. A "reading" is something
+// else: a number in a tension gauge's own units, which a `Chart` turns into newtons.
+pub data Measurement { tension: Tension, wobble: F64, hop: F64, doubt: Doubt = 0.0 }
 
-pub spec fn Reading.is_within(self, runout: F64) -> Bool {
+pub spec fn Measurement.is_within(self, runout: F64) -> Bool {
   @wobble.abs() <= runout and @hop.abs() <= runout
 }
 
@@ -56,12 +57,12 @@ pub data Burden { weight: F64, bump: F64 }
 // as 0.
 pub data Wheel {
   build: Build,
-  readings: List<Reading>,
+  measurements: List<Measurement>,
   limits: Limits,
   burden: Burden,
   chart: Chart? = none,
   is_wobble_entered: Bool,
-} where readings.size == build.spoke_count
+} where measurements.size == build.spoke_count
 
 // A force or a movement at a point of the rim: outward, along the rim as it rolls, and to the
 // right.
@@ -104,18 +105,21 @@ pub fn Build.spoke(self, index: Int) -> Spoke {
 
 pub fn Build.spokes(self) -> List<Spoke> { List.filled_by(@spoke_count, index => @spoke(index)) }
 
-pub fn Wheel.tensions(self) -> List<F64> { @readings.map(reading => F64(reading.tension)) }
+pub fn Wheel.tensions(self) -> List<F64> {
+  @measurements.map(measurement => F64(measurement.tension))
+}
 
 // Returns how far the rim lies from true at its worst, sideways or up and down.
 pub fn Wheel.runout(self) -> F64 {
-  // It's the least bound that every reading is within.
+  // It's the least bound that every measurement is within.
   claim every bound: F64 {
-    (result <= bound) == (0.0 <= bound and every reading in @readings { reading.is_within(bound) })
+    (result <= bound)
+      == (0.0 <= bound and every measurement in @measurements { measurement.is_within(bound) })
   }
 
   var worst = 0.0
-  for reading in @readings {
-    worst = max(worst, max(reading.wobble.abs(), reading.hop.abs()))
+  for measurement in @measurements {
+    worst = max(worst, max(measurement.wobble.abs(), measurement.hop.abs()))
   }
 
   worst

@@ -1,6 +1,6 @@
 // Reads a wheel file, which has a name and its values on each line. README.md lists the names.
 import ./chart { Chart, is_charted }
-import ./wheel { Build, Burden, Flange, Limits, Reading, Rim, Side, SpokeCount, Wheel }
+import ./wheel { Build, Burden, Flange, Limits, Measurement, Rim, Side, SpokeCount, Wheel }
 
 const gravity = 9.81
 
@@ -57,11 +57,11 @@ type Entry { line: Int, words: List<Word> = [], values: List<F64> = [] }
 // What a file says, with each number in its range but not yet compared with the others.
 type Sheet { entries: Map<Field, Entry> = Map(), first_side: Side? = none }
   claim if @entries.get(:tensions) is some(entry) {
-    every tension in entry.values { is_gauge_reading(tension) }
+    every tension in entry.values { is_measurable(tension) }
   }
 
 // The spoke is slack, or it pulls hard enough to move a gauge.
-spec fn is_gauge_reading(tension: F64) -> Bool { tension == 0.0 or tension >= 10.0 }
+spec fn is_measurable(tension: F64) -> Bool { tension == 0.0 or tension >= 10.0 }
 
 spec fn are_gauge_newtons(newtons: [F64]) -> Bool {
   every tension in newtons { 10.0 <= tension <= 5000.0 }
@@ -69,7 +69,7 @@ spec fn are_gauge_newtons(newtons: [F64]) -> Bool {
 
 pub fn parse(text: Str) -> Wheel {
   claim if succeeds {
-    every reading in result.readings { is_gauge_reading(reading.tension) }
+    every measurement in result.measurements { is_measurable(measurement.tension) }
   }
 
   var sheet = Sheet {}
@@ -83,14 +83,14 @@ pub fn parse(text: Str) -> Wheel {
   tensions = sheet.tensions(chart, build.spoke_count)
   wobbles = sheet.per_spoke(:wobble, build.spoke_count)
   hops = sheet.per_spoke(:hop, build.spoke_count)
-  readings = List.filled_by(build.spoke_count, i => {
+  measurements = List.filled_by(build.spoke_count, i => {
     (tension, doubt) = tensions[i]
-    Reading { tension, wobble: wobbles[i], hop: hops[i], doubt }
+    Measurement { tension, wobble: wobbles[i], hop: hops[i], doubt }
   })
 
   Wheel {
     build,
-    readings,
+    measurements,
     limits: sheet.limits(),
     burden: sheet.burden(),
     chart,
@@ -260,7 +260,7 @@ fn Word.out_of_order(self, rule: Str) -> Mistake {
 // Returns each spoke's tension and its doubt.
 fn Sheet.tensions(self, chart: Chart?, count: SpokeCount) -> List<(F64, F64)> {
   claim if succeeds and (if chart is some(given) { are_gauge_newtons(given.newtons) }) {
-    every spoke in result { is_gauge_reading(spoke.0) }
+    every spoke in result { is_measurable(spoke.0) }
   }
 
   some(given) = chart else return @per_spoke(:tensions, count).map(tension => (tension, 0.0))
@@ -279,7 +279,7 @@ fn parse_reading(chart: Chart, spoke: Int, word: Word) -> (F64, F64) {
   claim succeeds
     == (word.text == "slack"
       or (word.text.to_float() is some(reading) and is_charted(chart.readings, reading)))
-  claim if succeeds and are_gauge_newtons(chart.newtons) { is_gauge_reading(result.0) }
+  claim if succeeds and are_gauge_newtons(chart.newtons) { is_measurable(result.0) }
 
   if word.text == "slack" { return (0.0, 0.0) }
 

@@ -21,7 +21,7 @@ test "a file's numbers arrive in millimetres and newtons" {
   }
 
   expect parsed.limits == Limits { tension: 1400.0, wobble: 0.5, reserve: 50.0 }
-  expect parsed.readings[12] == Reading { tension: 1020.0, wobble: 0.0, hop: 0.0 }
+  expect parsed.measurements[12] == Measurement { tension: 1020.0, wobble: 0.0, hop: 0.0 }
 }
 
 test "the rear wheel carries its share of rider and bike, and all of the luggage" {
@@ -31,7 +31,7 @@ test "the rear wheel carries its share of rider and bike, and all of the luggage
 
 test "wobble and hop are read for each spoke" {
   parsed = wheel_with(["wobble -0.2{" 0".repeat(35)}", "hop{" 0".repeat(35)} 0.3"])
-  expect parsed.readings[0].wobble == -0.2 and parsed.readings[35].hop == 0.3
+  expect parsed.measurements[0].wobble == -0.2 and parsed.measurements[35].hop == 0.3
 }
 
 test "comments, tabs and a file from Windows are accepted" {
@@ -109,11 +109,13 @@ test "a tension is refused just if it's above 0 and under 10, however it's writt
 
 test "readings arrive in newtons, each with its doubt" {
   parsed = parse(gauged_file_with(["readings 24 slack 10\nreadings 22.3 28{" 23".repeat(31)}"]))
-  expect parsed.readings[0] == Reading { tension: 1048.0, wobble: 0.0, hop: 0.0, doubt: 34.0 }
-  expect parsed.readings[1] == Reading { tension: 0.0, wobble: 0.0, hop: 0.0, doubt: 0.0 }
-  expect parsed.readings[2] == Reading { tension: 292.0, wobble: 0.0, hop: 0.0, doubt: 6.0 }
-  expect parsed.readings[3].tension.is_near(871.2, 1e-9)
-  expect parsed.readings[4] == Reading { tension: 1700.0, wobble: 0.0, hop: 0.0, doubt: 47.5 }
+  expect parsed.measurements[0]
+    == Measurement { tension: 1048.0, wobble: 0.0, hop: 0.0, doubt: 34.0 }
+  expect parsed.measurements[1] == Measurement { tension: 0.0, wobble: 0.0, hop: 0.0, doubt: 0.0 }
+  expect parsed.measurements[2] == Measurement { tension: 292.0, wobble: 0.0, hop: 0.0, doubt: 6.0 }
+  expect parsed.measurements[3].tension.is_near(871.2, 1e-9)
+  expect parsed.measurements[4]
+    == Measurement { tension: 1700.0, wobble: 0.0, hop: 0.0, doubt: 47.5 }
 }
 
 test "a chart may come after its readings, and be broken anywhere" {

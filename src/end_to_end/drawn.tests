@@ -23,7 +23,11 @@ pub fn side_of(wheel: Wheel, spoke: Int) -> Side {
 }
 
 pub fn tensions_by_side(wheel: Wheel, left: F64, right: F64) -> List<F64> {
-  List.filled_by(wheel.readings.size, i => if side_of(wheel, i) is :left { left } else { right })
+  List.filled_by(wheel.measurements.size, i => if side_of(wheel, i) is :left {
+    left
+  } else {
+    right
+  })
 }
 
 // Returns what the report should say of the advice that has passed the checks.
@@ -50,7 +54,7 @@ fn expect_checked_verdict(seed: u32) -> Verdict {
   verdict = printout.verdict()
   expect verdict == checked_verdict(wheel_file.parse(file_of(wheel)), most)
 
-  // No reading shows that a rim is straight, and only even tensions take that for granted.
+  // No measurement shows that a rim is straight, and only even tensions take that for granted.
   expect printout.doubts_the_rim() == (verdict is :even(_, _))
   verdict
 }
@@ -111,7 +115,7 @@ test "a mechanic who does what's printed gets the sound wheel that it promises" 
         bump = expect_harmless_list(wheel, printout.turns(), :fixed)
         bend = expect_harmless_list(wheel, printout.turns(), :elastic)
         for line in lines {
-          expect line.after.is_near(bend.readings[line.spoke].tension, printed_tolerance)
+          expect line.after.is_near(bend.measurements[line.spoke].tension, printed_tolerance)
         }
 
         (low, high) = (min(bump.span.low, bend.span.low), max(bump.span.high, bend.span.high))
@@ -145,7 +149,7 @@ test "a wheel whose nipples worked loose ends up as its list says" (seed: u32) w
       :turn(lines) = printout.verdict() else continue
       outcome = expect_harmless_list_after(built, earlier, printout.turns())
       for line in lines {
-        expect line.after.is_near(outcome.readings[line.spoke].tension, printed_tolerance)
+        expect line.after.is_near(outcome.measurements[line.spoke].tension, printed_tolerance)
       }
 
       promised = printout.span()

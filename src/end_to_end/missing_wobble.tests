@@ -29,7 +29,7 @@ test "a drawn wheel is only promised a rim that was measured, and gets the same 
   whole = without_field(file_of(wheel), "wobble")
   file = if has_hop { whole } else { without_field(whole, "hop") }
   with_tool(() => {
-    zeros = " 0".repeat(wheel.readings.size)
+    zeros = " 0".repeat(wheel.measurements.size)
     measured = printout_of("", "{file}\nwobble{zeros}")
     expect measured.text.contains("The rim will be") == (measured.verdict() is :turn(_))
     expect not measured.text.contains("No wobble")

@@ -64,7 +64,9 @@ pub fn run_gauged(seed: u32, options: Str = "") -> Visit {
   })
 
   var measured = copy real
-  for edit spoke in measured.readings { (spoke.tension, spoke.doubt) = dial.measure(spoke.tension) }
+  for edit spoke in measured.measurements {
+    (spoke.tension, spoke.doubt) = dial.measure(spoke.tension)
+  }
 
   printout = printout_of(options, file_in_readings(real, dial, real.tensions()))
   Visit { real, measured, dial, printout }
@@ -89,13 +91,13 @@ pub fn expect_gauged_list(visit: Visit) {
   })
 
   checks = visit.printout.checks()
-  var quarters = List.filled(wheel.readings.size, 0)
+  var quarters = List.filled(wheel.measurements.size, 0)
   for at, (spoke, turn) in turns {
     quarters[spoke] = turn
     reached = Wobble.all.map(
       wobble => (tensions_after(wheel, quarters, wobble) else panic("it stands"))[spoke]
     )
-    doubt = wheel.readings[spoke].doubt
+    doubt = wheel.measurements[spoke].doubt
     (low, high) = (min(reached[0], reached[1]) - doubt, max(reached[0], reached[1]) + doubt)
     expect_check(visit.dial, checks[at], low, high)
   }

@@ -28,12 +28,12 @@ fn all_tightening_first(turns: [(Int, Int)]) -> List<(Int, Int)> {
 // Returns the furthest that the plain solver takes a spoke over what it may pull, on the way down
 // this list. It's negative if none goes over.
 fn worst_on_the_way(wheel: Wheel, turns: [(Int, Int)]) -> F64 {
-  var quarters = List.filled(wheel.readings.size, 0), worst = -F64.infinity()
+  var quarters = List.filled(wheel.measurements.size, 0), worst = -F64.infinity()
   for (spoke, turn) in turns {
     quarters[spoke] = turn
     for wobble in Wobble.all {
       for i, tension in tensions_after(wheel, quarters, wobble) else return F64.infinity() {
-        measured = wheel.readings[i]
+        measured = wheel.measurements[i]
         worst = max(worst, tension - max(wheel.limits.tension - measured.doubt, measured.tension))
       }
     }
