@@ -1,6 +1,7 @@
 // Decides what to tell the mechanic. The searches only propose. `Stand.order_of_work` has the last
 // word on the way down a list, and `Sound.of` on the finished wheel.
 import ./adjustments { Adjustment, Order, applied, listed, names_no_spoke_twice }
+import ./beam
 import ./flex { Flex }
 import ./guide { Guide }
 import ./pairs
@@ -8,7 +9,6 @@ import ./promise { Promise }
 import ./rebuild
 import ./response { Response, Wobble, growth }
 import ./scorer { Scorer }
-import ./search
 import ./sound { Sound, keeps_limits }
 import ./stand { Stand }
 import ./survey { Survey }
@@ -128,7 +128,7 @@ fn find_plan(wheel: Wheel, most: Int, minds_the_way: Bool = false) -> Plan? {
   for margin in margins {
     grown = growth(wheel, try Flex.of(wheel.build, prestress), wobble)
     scorer = try Scorer.of(wheel, try Response.of(wheel.build, prestress), margin, grown)
-    quarters = try search.shortest(scorer, most, edit guide)
+    quarters = try beam.shortest(scorer, most, edit guide)
     turns = listed(quarters)
     if quarters.size != wheel.measurements.size or turns.size > most {
       panic("the search turns at most `most` of this wheel's spokes")
@@ -161,7 +161,7 @@ fn find_short_plan(wheel: Wheel, most: Int) -> Plan? {
 
   stand = try Stand.of(wheel)
   for size in 1..=min(most, 2) {
-    for quarters in pairs.proposals(stand, size) {
+    for quarters in pairs.at_their_own_stiffness(stand, size) {
       adjustments = stand.order_of_work(quarters) else continue
       if quarters.size != wheel.measurements.size or adjustments.size != size {
         panic("a proposal turns `size` of this wheel's spokes")

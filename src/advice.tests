@@ -363,6 +363,8 @@ test "a wheel that one or two nipples mend, with 5 N and 0.05 mm to spare, gets 
 
     // The beam search finds most of these, so the one behind it is tried by itself too.
     size = listed(back).size
-    if size > 0 { expect pairs.proposals(try Stand.of(wheel), size).has(back) }
+    if size > 0 {
+      expect pairs.at_their_own_stiffness(try Stand.of(wheel), size).has(back)
+    }
   }
 }

@@ -1,18 +1,18 @@
 // Looks at every turn of one or two nipples, each with the stiffness that it would give the rim.
 //
-// The beam search takes the stiffness as fixed, which can put a soft rim's swings out by tens of
-// newtons. The stiffness goes by how much tension the turns add to the whole wheel, and working it
-// out for every pair would be slow. So this takes a range of added tension, widens the windows to
-// fit all of it, and halves the range for as long as any turns in it fit. What it finds are only
-// proposals, which the advice module checks.
+// The beam search tries every pair too, but at one stiffness, which can put a soft rim's swings out
+// by tens of newtons. The stiffness goes by how much tension the turns add to the whole wheel, and
+// working it out for every pair would be slow. So this takes a range of added tension, widens the
+// windows to fit all of it, and halves the range for as long as any turns in it fit. What it finds
+// are only proposals, which the advice module checks.
 import ./flex { Flex }
 import ./response { Response, growth }
 import ./scorer { Score, Scorer, Windows }
 import ./stand { Stand }
 import ./wheel { Wheel }
 
-// Each nipple is tried with up to two whole turns, either way.
-const reach = 8
+// A search of every pair tries up to two whole turns on a nipple, either way.
+pub const reach = 8
 
 // The last ranges are at most what a sixteenth of a quarter turn adds.
 const halvings = 9
@@ -32,7 +32,7 @@ data Proposal { quarters: List<Int>, score: Score }
 
 // Returns the quarter turns for every spoke, for each list of this size that may mend the wheel.
 // Those that leave it most even come first.
-pub fn proposals(stand: Stand, size: Int) -> List<List<Int>> {
+pub fn at_their_own_stiffness(stand: Stand, size: Int) -> List<List<Int>> {
   require 1 <= size <= 2
 
   wheel = stand.wheel

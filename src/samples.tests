@@ -1,10 +1,10 @@
 // Wheels that the tests share, and what several of them ask of a wheel.
 import random
+import ./beam
 import ./guide { Guide }
 import ./plain { Span, balanced_tensions, wheel_after }
 import ./response { Effect, Response }
 import ./scorer { Scorer }
-import ./search
 import ./survey { Survey }
 import ./wheel { Build, Burden, Flange, Limits, Measurement, Rim, Wheel }
 import ./wheel_file
@@ -217,5 +217,5 @@ pub fn scorer_of(wheel: Wheel, margin: F64 = 0.0, growth: Effect? = none) -> Sco
 // Returns the list that's proposed if only the finished wheel counts.
 pub fn unguided_search(scorer: Scorer, most: Int) -> List<Int>? {
   var guide: Guide? = none
-  search.shortest(scorer, most, edit guide)
+  beam.shortest(scorer, most, edit guide)
 }

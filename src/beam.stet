@@ -4,12 +4,10 @@
 // their turns. It can miss a list that exists, and what it finds is only a proposal, which the
 // advice module checks.
 import ./guide { Guide }
+import ./pairs { reach }
 import ./scorer { Figures, Score, Scorer }
 
 const beam_width = 48
-
-// Every pair of spokes is tried with up to this many quarter turns on the first.
-const pair_reach = 8
 
 // Finding an order of work is slow, so a round only tries it on this many of its best lists.
 const most_orders = 4
@@ -42,8 +40,8 @@ pub fn shortest(scorer: Scorer, most: Int, edit guide: Guide?) -> List<Int>? {
     beam = next_beam(scorer, edit guide, beam)
     if first_solved(edit guide, beam) is some(quarters) { return quarters }
     if size != 2 { continue }
-    pairs = solved_pairs(scorer, edit guide, untouched)
-    if first_solved(edit guide, pairs) is some(quarters) { return quarters }
+    paired = pairs_at_this_stiffness(scorer, edit guide, untouched)
+    if first_solved(edit guide, paired) is some(quarters) { return quarters }
   }
 
   none
@@ -64,10 +62,17 @@ fn first_solved(edit guide: Guide?, candidates: [Candidate]) -> List<Int>? {
 
 // Returns the pairs of spokes that bring every figure into its window, best first. The beam misses
 // a pair whose turns only help together, and there are few enough pairs to try them all.
-fn solved_pairs(scorer: Scorer, edit guide: Guide?, untouched: Candidate) -> List<Candidate> {
-  var pairs = List<Candidate>()
+//
+// Like the beam, this goes by the scorer's one stiffness, which is why it's quick. It tunes the
+// second turn, so only the first has to be within reach.
+fn pairs_at_this_stiffness(
+  scorer: Scorer,
+  edit guide: Guide?,
+  untouched: Candidate,
+) -> List<Candidate> {
+  var solved = List<Candidate>()
   for first in 0..scorer.spoke_count() {
-    for first_turn in -pair_reach..=pair_reach {
+    for first_turn in -reach..=reach {
       if first_turn == 0 { continue }
 
       var half = copy untouched
@@ -79,12 +84,12 @@ fn solved_pairs(scorer: Scorer, edit guide: Guide?, untouched: Candidate) -> Lis
         var pair = Candidate { ..half, chosen: [first, second] }
         pair.turn(scorer, second, second_turn)
         pair.score = pair.with_the_way(edit guide, [], score)
-        pairs.push(pair)
+        solved.push(pair)
       }
     }
   }
 
-  pairs.sorted_by(pair => pair.score)
+  solved.sorted_by(pair => pair.score)
 }
 
 // Returns the best candidates that have one more spoke, best first.
