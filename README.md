@@ -179,7 +179,7 @@ The rim is a thin ring that bends, twists and stretches, and that the spokes' te
 sideways. The tyre spreads the road's force over 100 mm of it. The wheel is turned a degree or less
 at a time under six loads: rolling, pedalling (25% of the weight, forward), braking at the hub (35%,
 backward), swaying left and right (10%, sideways), and a bump. Each SIMD lane settles one angle
-under one load (src/relax.stet), and a beam search looks for the turns (src/search.stet). If it
+under one load (src/relax.stet), and a beam search looks for the turns (src/beam.stet). If it
 finds none, every turn of one or two nipples is tried, with the stiffness that it would give the rim
 (src/pairs.stet). The turns are put in order by settling the unloaded wheel after each line
 (src/stand.stet).

@@ -1,8 +1,8 @@
 // Looks for a few nipples to turn that bring every figure into its window.
 //
 // It's a beam search: each round adds one more spoke to the best lists so far, and then fine-tunes
-// their turns. It can miss a list that exists, and what it finds is only a proposal, which the
-// advice module checks.
+// their turns. It can miss a list that exists, and what it finds is only a proposal, which
+// src/plan.stet checks.
 import ./guide { Guide }
 import ./pairs { reach }
 import ./scorer { Figures, Score, Scorer }

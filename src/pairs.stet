@@ -4,7 +4,7 @@
 // by tens of newtons. The stiffness goes by how much tension the turns add to the whole wheel, and
 // working it out for every pair would be slow. So this takes a range of added tension, widens the
 // windows to fit all of it, and halves the range for as long as any turns in it fit. What it finds
-// are only proposals, which the advice module checks.
+// are only proposals, which src/plan.stet checks.
 import ./flex { Flex }
 import ./response { Response, growth }
 import ./scorer { Score, Scorer, Windows }

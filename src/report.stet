@@ -1,9 +1,10 @@
 // Puts the findings in a mechanic's words.
 import unicode { Align }
 import ./adjustments { Order }
-import ./advice { Advice, Plan }
+import ./advice { Advice }
 import ./chart { Chart }
 import ./loads { Load }
+import ./plan { Plan }
 import ./promise { Promise }
 import ./rebuild { is_held_back_by_wobble, is_too_coarse, side_tension }
 import ./response { angle_count }
