@@ -86,8 +86,8 @@ test "a list isn't proposed just because its estimate on the way is safe" {
   reached = try (try Stand.of(wheel)).tensions_after(listed(quarters), :fixed)
   wheel.limits.tension = (try reached.max_by(tension => tension)) - 1e-6
   stand = try Stand.of(wheel)
-  expect stand.excess_on_the_way(quarters).0 == 0.0 and stand.order_of_work(quarters) is none
-  var guide = some(Guide(stand))
+  var estimate = Guide(stand), guide = some(Guide(stand))
+  expect estimate.excess_on_the_way(quarters) == 0.0 and stand.order_of_work(quarters) is none
   expect stand.order_of_work(try shortest(scorer, 3, edit guide)) is not none
 }
 

@@ -16,16 +16,13 @@ pub const lane_count = 8
 pub type Row = [F64; lane_count]
 
 // A rim has settled once no visit would change a tension by this many newtons.
-const tolerance = 1e-4
+pub const tolerance = 1e-4
 
 // A rim that lifts a nipple by this many millimetres is folding, and is past what the model covers.
 const widest_gap = 5.0
 
 // Settling slows down without limit as a rim gets close to folding.
-const most_sweeps = 100_000
-
-// Working out one spoke's step takes about as long as passing it on to this many others.
-const work_per_step = 40
+pub const most_sweeps = 100_000
 
 pub spec fn none_pushes(tensions: [Row]) -> Bool {
   every row in tensions {
@@ -90,7 +87,7 @@ pub fn Lanes.new(wheel: Wheel, response: Response, load: Load) -> Lanes {
   }
 }
 
-fn widest_gap_in_quarters(build: Build) -> F64 { widest_gap / (build.thread_pitch / 4.0) }
+pub fn widest_gap_in_quarters(build: Build) -> F64 { widest_gap / (build.thread_pitch / 4.0) }
 
 // Settles the wheel at `first_angle` in lane 0, and at the angles after it in the other lanes.
 // Returns a row of tensions for each spoke, or none if the rim finds no steady shape in some lane.
@@ -126,56 +123,6 @@ pub simd fn settle_unloaded(
 
   rows = if_pushing.map(tension => [tension; lane_count])
   (try relaxed(effects, widest_gap_in_quarters(build), rows)).map(row => row[0])
-}
-
-// The same steps in place and without lanes, for a search's estimates, which need millions of
-// these. Nothing is proved of it. It leaves a slack spoke within the tolerance of zero, and returns
-// false if the rim finds no steady shape. `work` counts each look at a tension, and each change of
-// one.
-pub simd fn settle_quickly(
-  build: Build,
-  effects: [Effect],
-  edit tensions: [F64],
-  edit work: Int,
-) -> Bool {
-  work += tensions.size
-  if tensions.all(tension => tension >= 0.0) { return true }
-
-  gap_limit = widest_gap_in_quarters(build)
-  var gaps = List.filled(tensions.size, 0.0)
-  for _ in 0..most_sweeps {
-    var moves = 0, next = 0
-    while next_not_taut(gaps, tensions, next) is some(j) {
-      next = j + 1
-      added = effects[j].tensions[..tensions.size]
-      (to_slack, to_closed) = (-tensions[j], -(gaps[j] * added[j]))
-      newtons = if to_closed > to_slack { to_closed } else { to_slack }
-      if newtons.abs() <= tolerance { continue }
-
-      step = newtons * (1.0 / added[j])
-      gaps[j] += step
-      if not (gaps[j] <= gap_limit) { return false }
-
-      for i in 0..tensions.size { tensions[i] += added[i] * step }
-      moves += 1
-    }
-
-    work += tensions.size + moves * (work_per_step + tensions.size)
-    if moves == 0 { return true }
-  }
-
-  false
-}
-
-// Returns the first spoke, from `start` on, that pushes or has its nipple off the rim.
-inline fn next_not_taut(gaps: [F64], tensions: [F64], start: Size) -> Size? {
-  require gaps.size == tensions.size
-
-  for j in start..tensions.size {
-    if Int(gaps[j] != 0.0) + Int(not (tensions[j] >= 0.0)) > 0 { return j }
-  }
-
-  none
 }
 
 inline fn relaxed(effects: [Effect], gap_limit: F64, take if_pushing: List<Row>) -> List<Row>? {

@@ -1,5 +1,5 @@
-// A wheel on the truing stand, while a mechanic is part of the way down a list.
-import math
+// A wheel on the truing stand, while a mechanic is part of the way down a list. This is the proved
+// check that each line is safe. The quick estimate that steers a search is in src/guide.stet.
 import ./adjustments { Adjustment, Order, listed, names_no_spoke_twice }
 import ./flex { Flex, add_scaled }
 import ./relax
@@ -144,47 +144,9 @@ pub fn Stand.span_after(self, done: [Adjustment], spoke: Size) -> (F64, F64)? {
   (min(if_fixed - doubt, if_elastic - doubt), max(if_fixed + doubt, if_elastic + doubt))
 }
 
-// Estimates how far these turns are from having an order of work, cheaply enough to guide a search.
-// It follows the same rule at the measured stiffness, but where that's stuck it goes on with the
-// line that does least harm. Returns the sum of the lines' excesses, which is 0 if it never sticks,
-// and the work that it took, as a `Guide` counts it.
-pub fn Stand.excess_on_the_way(self, quarters: [Int]) -> (F64, Int) {
-  ceilings = List.filled_by(@wheel.measurements.size, spoke => @ceiling(spoke))
-  var if_pushing = @wheel.tensions(), left = listed(quarters), total = 0.0, work = 0
-  while not left.is_empty() {
-    var next = 0, least = F64.infinity()
-    for at, line in left {
-      work += 3 * if_pushing.size  // To copy the tensions, turn the nipple and find the excess.
-      var trial = copy if_pushing
-      add_turn(edit trial, @quarter_turns, line)
-      if not relax.settle_quickly(@wheel.build, @quarter_turns, edit trial, edit work) { continue }
-      excess = excess_over(ceilings, trial)
-      if excess < least { (next, least) = (at, excess) }
-      if least == 0.0 { break }
-    }
-
-    add_turn(edit if_pushing, @quarter_turns, left.remove(next))
-    total += least
-  }
-
-  (total, work)
-}
-
-// Like a score's, it's a sum of squares of newtons.
-simd fn excess_over(ceilings: [F64], take tensions: List<F64>) -> F64 {
-  require ceilings.size == tensions.size
-
-  var over = tensions
-  for i in 0..over.size {
-    over[i] = if over[i] > ceilings[i] { over[i] - ceilings[i] } else { 0.0 }
-  }
-
-  math.dot(over, over)
-}
-
 // A spoke that measured over the limit, or within its doubt of it, may stay there on the way, but
 // mustn't get any tighter.
-fn Stand.ceiling(self, spoke: Int) -> F64 {
+pub fn Stand.ceiling(self, spoke: Int) -> F64 {
   measurement = @wheel.measurements[spoke]
   (measured, limit) = (F64(measurement.tension), @wheel.limits.tension - measurement.doubt)
   if measured <= limit { limit } else { measured }
@@ -232,6 +194,6 @@ fn settled(
   relax.settle_unloaded(build, quarter_turns, if_pushing)
 }
 
-fn add_turn(edit tensions: [F64], quarter_turns: [Effect], line: Adjustment) {
+pub fn add_turn(edit tensions: [F64], quarter_turns: [Effect], line: Adjustment) {
   add_scaled(edit tensions, quarter_turns[line.spoke].tensions, F64(line.quarters))
 }

@@ -66,26 +66,6 @@ test "the tensions after any turns agree with the stiffness that they give" (
   }
 }
 
-test "the quick way to settle a wheel agrees with the usual one" (parts: Parts, seed: u32) {
-  set_time_limit(120s)
-  var rng = random.new(seed)
-  drawn = drawn_wheel(edit rng, parts)
-  even = plain.balanced_tensions(drawn.build, 1000.0)
-  stand = Stand.of(retensioned(drawn, (i, _) => even[i])) else return
-  var tensions = copy even, work = 0
-  for _ in 0..8 {
-    line = Adjustment { spoke: rng.below(even.size), quarters: -rng.between(1, 20) }
-    add_turn(edit tensions, stand.quarter_turns, line)
-  }
-
-  usual = relax.settle_unloaded(drawn.build, stand.quarter_turns, tensions)
-  is_settled = relax.settle_quickly(drawn.build, stand.quarter_turns, edit tensions, edit work)
-  expect is_settled == (usual is not none) and work >= even.size
-  for i, expected in usual else return {
-    expect if expected == 0.0 { tensions[i].abs() <= 1e-4 } else { tensions[i] == expected }
-  }
-}
-
 test "a line isn't safe if it lifts a nipple 5 mm off the rim" {
   var wheel = wheel_of(:town)
   wheel.limits.tension = 2000.0
@@ -118,14 +98,14 @@ test "turns that buckle the rim give no tensions" {
   expect (try Stand.of(wheel_of(:town))).tensions_after(listed(List.filled(36, 30)), :fixed) is none
 }
 
-fn quarters_of(wheel: Wheel, turns: [(Int, Int)]) -> List<Int> {
+pub fn quarters_of(wheel: Wheel, turns: [(Int, Int)]) -> List<Int> {
   var quarters = List.filled(wheel.measurements.size, 0)
   for (spoke, turn) in turns { quarters[spoke] = turn }
 
   quarters
 }
 
-fn order_for(wheel: Wheel, turns: [(Int, Int)]) -> List<Int>? {
+pub fn order_for(wheel: Wheel, turns: [(Int, Int)]) -> List<Int>? {
   stand = Stand.of(wheel) else panic("the samples don't buckle")
   (try stand.order_of_work(quarters_of(wheel, turns))).map(line => Int(line.spoke))
 }
@@ -229,19 +209,4 @@ test "a spoke stays under its limit by its doubt, unless it's no tighter than it
   // It measures 1060 N, so with this doubt it may be over the limit already.
   expect order_for(doubted(wheel, 0, 400.0), [(2, 1)]) == [2]
   expect order_for(doubted(wheel, 0, 400.0), [(2, -1)]) is none
-}
-
-test "the excess on the way is 0 for turns that have an order, and grows as they get further off" {
-  wheel = wheel_of(:town)
-  stand = try Stand.of(wheel)
-  expect order_for(wheel, [(0, 6), (2, 5)]) is none and order_for(wheel, [(0, 4), (2, 3)]) == [2, 0]
-  expect stand.excess_on_the_way([4, 0, 3]).0 == 0.0
-  expect 0.0 < stand.excess_on_the_way([6, 0, 5]).0 < stand.excess_on_the_way([7, 0, 6]).0
-
-  // It's an estimate at the measured stiffness, so that's what the plain solver is given.
-  measurements =
-    try plain.Frame.of(wheel.build, wheel.tensions()).turned(wheel, quarters_of(wheel, [(0, 8)]))
-  expected =
-    measurements.sum(measurement => max(measurement.tension - wheel.limits.tension, 0.0).powi(2))
-  expect stand.excess_on_the_way([8]).0.sqrt().is_near(expected.sqrt(), 1.0)
 }
