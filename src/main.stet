@@ -4,8 +4,8 @@
 import cli
 import io
 import system
-import ./adjustments { Order }
-import ./advice
+import ./advice { advise }
+import ./answer { Answer }
 import ./report
 import ./survey { Survey }
 import ./wheel_file
@@ -39,10 +39,8 @@ fn main() -> u8 {
   }
 
   findings = report.findings(wheel, Survey.of(wheel))
-  var advised = advice.advise(wheel, options.most)
-  if options.tighten_first { advised = advice.tightening_first(wheel, advised) }
-  wanted = if options.tighten_first { some(Order.tighten_first) } else { none }
-  verdict = report.verdict(wheel, advised, options.most, wanted)
+  answer = Answer.of(wheel, advise(wheel, options.most), options.tighten_first)
+  verdict = report.verdict(wheel, answer, options.most)
   io.with_stdout(printer => printer("{findings}\n{verdict}")) catch e {
     return report_error(3, "the output is incomplete: {e.text()}")
   }

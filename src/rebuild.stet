@@ -1,9 +1,7 @@
 // Finds the best that a wheel's parts can do, if they're trued and evenly tensioned from scratch.
-import ./chart { Chart }
 import ./flex { pulled_runout }
 import ./response { Response }
 import ./scorer { taut_swings }
-import ./sound { Sound }
 import ./wheel { Measurement, Side, Wheel }
 
 // The tighter side's tension is a multiple of this many newtons, if one of those will do.
@@ -165,42 +163,4 @@ fn room(even: Wheel) -> F64 {
 // Returns the tension of an even wheel's spokes on one side.
 pub fn side_tension(even: Wheel, side: Side) -> F64 {
   even.measurements[if even.build.side(0) == side { 0 } else { 1 }].tension
-}
-
-// Returns whether setting the spokes to their targets' readings may be unsafe, or gives a wheel
-// that wouldn't be called sound. A target that's off the chart has no reading to be set to.
-pub fn is_too_coarse(chart: Chart, even: Sound) -> Bool {
-  if may_break_a_limit(chart, even) { return true }
-
-  readings = even.wheel.tensions().filter_map(target => chart.reading_of(target))
-  if readings.size < even.wheel.measurements.size { return false }
-  Sound.of(as_measured(chart, even.wheel, readings) else return true) is none
-}
-
-// Returns the true wheel of a file that has these readings, as they're printed. Returns none if one
-// was rounded past the end of the chart, since that file is refused.
-fn as_measured(chart: Chart, wheel: Wheel, readings: [F64]) -> Wheel? {
-  var measured = copy wheel
-  for spoke, reading in readings {
-    printed = chart.written(reading).to_float() else panic("it's written as a number")
-    (tension, doubt) = (try chart.tension_at(printed), try chart.doubt_at(printed))
-    measured.measurements[spoke] = Measurement { tension, wobble: 0.0, hop: 0.0, doubt }
-  }
-
-  measured
-}
-
-// Returns whether a tension within half a step of a target's reading would break the reserve or the
-// limit, with the same swings.
-fn may_break_a_limit(chart: Chart, even: Sound) -> Bool {
-  limits = even.wheel.limits
-  for spoke, strain in even.survey.spokes {
-    target = even.wheel.measurements[spoke].tension
-    (loosest, tightest) = chart.tensions_near(chart.reading_of(target) else continue)
-    (low, high) =
-      (strain.overall.low + (loosest - target), strain.overall.high + (tightest - target))
-    if low < limits.reserve or high > limits.tension { return true }
-  }
-
-  false
 }

@@ -1,16 +1,12 @@
-// Puts the findings in a mechanic's words.
+// Puts a survey and an answer in a mechanic's words. It settles and surveys no wheel itself.
 import unicode { Align }
-import ./adjustments { Order }
-import ./advice { Advice }
+import ./answer { Answer, Worklist }
 import ./chart { Chart }
 import ./loads { Load }
-import ./plan { Plan }
 import ./promise { Promise }
-import ./rebuild { is_held_back_by_wobble, is_too_coarse, side_tension }
 import ./response { angle_count }
-import ./sound { Sound }
-import ./stand { Stand }
 import ./survey { Strain, Survey }
+import ./targets { Targets }
 import ./wheel { Side, Wheel }
 
 const bar_width = 22
@@ -106,49 +102,45 @@ fn summary(wheel: Wheel, survey: Survey) -> Text {
   lines.map(line => paragraph(line)).join("")
 }
 
-// `most` is the longest list that was looked for, and `wanted` is any order that was asked for.
-pub fn verdict(wheel: Wheel, advice: Advice, most: Int, wanted: Order? = none) -> Text {
-  match advice {
+// `most` is the longest list that was looked for.
+pub fn verdict(wheel: Wheel, answer: Answer, most: Int) -> Text {
+  match answer {
     :leave_alone => paragraph("The wheel is sound. Leave the nipples alone.")
-    :adjust(plan) => [instructions(wheel, plan, wanted), outcome(wheel, plan.promise)].join("\n")
-    :retension(even) => {
+    :adjust(list) => [instructions(wheel, list), outcome(wheel, list.plan.promise)].join("\n")
+    :retension(targets) => {
       request =
         "No list of up to {most.with_noun("nipple", "nipples")} was found to mend this wheel,"
           + " but it's strong enough. True it, and bring every spoke to:"
-      span = tension_span(Promise.of(even))
+      span = tension_span(targets.promise)
 
       // A gauge's error hides how much of a wobble is in the rim itself, so this is always said.
       if_bent = paragraph("If the rim won't run true at these tensions, straighten or replace it.")
-      "{paragraph(request)}{targets(even)}\n{span}{if_bent}"
+      "{paragraph(request)}{target_lines(wheel, targets)}\n{span}{if_bent}"
     }
-    :stronger_wheel => paragraph(
-      "A stronger wheel is needed. {shortfall(wheel)} Try a stiffer rim, more spokes or less"
-        + " luggage."
+    :stronger_wheel(is_held_back_by_wobble) => paragraph(
+      "A stronger wheel is needed. {shortfall(wheel, is_held_back_by_wobble)} Try a stiffer rim,"
+        + " more spokes or less luggage."
     )
   }
 }
 
-fn targets(even: Sound) -> Text {
-  lines = "  {target(even.wheel, :left)}\n  {target(even.wheel, :right)}\n"
-  if even.wheel.chart is some(chart) and is_too_coarse(chart, even) {
-    return lines + paragraph("This gauge is too coarse to set these safely, so use a finer one.")
-  }
-
-  lines
+fn target_lines(wheel: Wheel, targets: Targets) -> Text {
+  lines = "  {target(wheel, :left, targets.left)}\n  {target(wheel, :right, targets.right)}\n"
+  if not targets.is_gauge_too_coarse { return lines }
+  lines + paragraph("This gauge is too coarse to set these safely, so use a finer one.")
 }
 
-fn target(even: Wheel, side: Side) -> Text {
-  tension = side_tension(even, side)
+fn target(wheel: Wheel, side: Side, tension: F64) -> Text {
   in_newtons = "{newtons(tension)} on the {side.name}"
-  some(chart) = even.chart else return in_newtons
+  some(chart) = wheel.chart else return in_newtons
   reading = chart.reading_of(tension) else return "{in_newtons}, off the chart"
   "{in_newtons}, reading {chart.written(reading)}"
 }
 
-fn shortfall(wheel: Wheel) -> Text {
+fn shortfall(wheel: Wheel, is_held_back_by_wobble: Bool) -> Text {
   limits = wheel.limits
   spokes = "its spokes between {newtons(limits.reserve)} and {newtons(limits.tension)}"
-  if is_held_back_by_wobble(wheel) {
+  if is_held_back_by_wobble {
     "Even if it's evenly tensioned, this one can't keep both its rim within"
       + " {limits.wobble.to_fixed(2)} mm of true and {spokes} under this load."
   } else {
@@ -156,8 +148,8 @@ fn shortfall(wheel: Wheel) -> Text {
   }
 }
 
-fn instructions(wheel: Wheel, plan: Plan, wanted: Order?) -> Text {
-  rows = plan.adjustments.map(adjustment => {
+fn instructions(wheel: Wheel, list: Worklist) -> Text {
+  rows = list.plan.adjustments.map(adjustment => {
     (spoke, quarters) = (adjustment.spoke, adjustment.quarters)
     row: List<Text> = [
       "  spoke {spoke + 1}",
@@ -165,24 +157,24 @@ fn instructions(wheel: Wheel, plan: Plan, wanted: Order?) -> Text {
       if quarters > 0 { "tighten" } else { "loosen" },
       quarters.abs().with_noun("quarter turn", "quarter turns"),
       "from {newtons(wheel.measurements[spoke].tension)}"
-        + " to {newtons(plan.after.wheel.measurements[spoke].tension)}",
+        + " to {newtons(list.plan.after.wheel.measurements[spoke].tension)}",
     ]
 
     row
   })
 
   table = unicode.format_table(rows, [])
-  list = if wheel.chart is some(chart) {
-    with_checks(wheel, chart, plan, table.lines())
+  lines = if wheel.chart is some(chart) {
+    with_checks(chart, table.lines(), list.spans)
   } else {
     table
   }
 
-  "{cautions(wheel, plan, wanted)}Turn {rows.size.with_noun("nipple", "nipples")}:\n{list}"
+  "{cautions(wheel, list)}Turn {rows.size.with_noun("nipple", "nipples")}:\n{lines}"
 }
 
 // Returns the lines that go above a list.
-fn cautions(wheel: Wheel, plan: Plan, wanted: Order?) -> Text {
+fn cautions(wheel: Wheel, list: Worklist) -> Text {
   var lines = ""
   if not wheel.is_wobble_entered {
     lines.add(paragraph("No wobble was entered. Measure it first, or the rim may end out of true."))
@@ -193,7 +185,7 @@ fn cautions(wheel: Wheel, plan: Plan, wanted: Order?) -> Text {
     lines.add(paragraph("First tighten each spoke that measured 0 N until it only just pulls."))
   }
 
-  if wanted is some(order) and plan.adjustments != order.sorted(plan.adjustments) {
+  if list.is_order_refused {
     lines.add(
       paragraph("The order that you asked for isn't safe. Do these in order, from the top.")
     )
@@ -203,14 +195,9 @@ fn cautions(wheel: Wheel, plan: Plan, wanted: Order?) -> Text {
 }
 
 // Puts what each spoke should read, straight after its own turn, under its line.
-fn with_checks(wheel: Wheel, chart: Chart, plan: Plan, lines: [Str]) -> Text {
-  stand = Stand.of(wheel) else panic("a wheel with a list doesn't buckle")
+fn with_checks(chart: Chart, lines: [Str], spans: [(F64, F64)]) -> Text {
   var list = ""
-  for at, adjustment in plan.adjustments {
-    (low, high) = stand.span_after(plan.adjustments[..at + 1], adjustment.spoke)
-      else panic("the rim settles after a safe line")
-    list.add("{lines[at]}\n    {check(chart, low, high)}\n")
-  }
+  for at, (low, high) in spans { list.add("{lines[at]}\n    {check(chart, low, high)}\n") }
 
   list
 }

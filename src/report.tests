@@ -1,7 +1,14 @@
+import ./advice { Advice, advise }
+import ./rebuild
 import ./samples { doubted, gauged_file_with, retensioned, wheel_with }
+import ./sound { Sound }
 import ./wheel_file
 
 fn findings_for(wheel: Wheel) -> Text { findings(wheel, Survey.of(wheel)) }
+
+fn verdict_for(wheel: Wheel, take advice: Advice, most: Int) -> Text {
+  verdict(wheel, Answer.of(wheel, advice), most)
+}
 
 fn row(text: Str, spoke: Int) -> Text {
   line = text.lines().first_where(line => line.trim().starts_with("{spoke}  ")) else panic("no row")
@@ -57,7 +64,7 @@ test "a long sentence is broken between words" {
 test "turns are counted from where a slack spoke begins to pull" {
   measured = wheel_with(["wobble_limit 2", "wobble{" 0".repeat(36)}"])
   wheel = retensioned(measured, (i, tension) => if i == 4 { 0.0 } else { tension })
-  text = verdict(wheel, advice.advise(wheel, 8), 8)
+  text = verdict_for(wheel, advise(wheel, 8), 8)
   expect text.starts_with(
     "First tighten each spoke that measured 0 N until it only just pulls.\nTurn"
   )
@@ -67,7 +74,7 @@ test "the report goes by the wheel's own reserve" {
   wheel = wheel_with(["reserve 400"])
   text = findings_for(wheel)
   expect row(text, 36).ends_with("nearly slack") and not row(text, 1).contains("slack")
-  expect verdict(wheel, :stronger_wheel, 8)
+  expect verdict_for(wheel, :stronger_wheel, 8)
     .words()
     .list()
     .join(" ")
@@ -77,13 +84,13 @@ test "the report goes by the wheel's own reserve" {
 test "a wheel that's only strong enough at a tension that bends its rim is told so" {
   parts: List<Str> = ["spokes 12", "cross 1", "rider 30", "luggage 0", "tensions{" 0".repeat(12)}"]
   wheel = wheel_with(parts + ["wobble_limit 0.05"])
-  expect verdict(wheel, advice.advise(wheel, 1), 1) == """
+  expect verdict_for(wheel, advise(wheel, 1), 1) == """
     A stronger wheel is needed. Even if it's evenly tensioned, this one can't keep
     both its rim within 0.05 mm of true and its spokes between 50 N and 1400 N
     under this load. Try a stiffer rim, more spokes or less luggage.
 
     """
-  expect verdict(wheel_with(parts), :stronger_wheel, 1).contains("Even if it's true and evenly")
+  expect verdict_for(wheel_with(parts), :stronger_wheel, 1).contains("Even if it's true and evenly")
 }
 
 test "a check has the smaller reading first, or says that either end is off the chart" {
@@ -99,7 +106,7 @@ fn targets_with(changes: [Str]) -> Text {
   wheel = wheel_file.parse(gauged_file_with(changes))
   var even = rebuild.best_even(wheel_file.parse(gauged_file_with([])))
   (even.chart, even.limits) = (wheel.chart, wheel.limits)
-  targets(Sound.of(even) else panic("the targets keep these limits"))
+  target_lines(wheel, Targets.of(Sound.of(even) else panic("the targets keep these limits")))
 }
 
 test "a target that's under the chart has no reading, and the other may still be too coarse" {
