@@ -1,4 +1,5 @@
 import random
+import ./printout { without_field }
 import ./samples { even_tensions, file_with, gauged_file_with, wheel_with }
 
 fn refusal(text: Str) -> Text {
@@ -72,6 +73,7 @@ test "a tension of 0 or 10 is accepted, and so is a small number for another nam
 }
 
 test "mistakes that involve more than one line" {
+  expect refusal(without_field(file_with([]), "tensions")) == "0: tensions is missing"
   expect refusal("") == "0: spokes is missing"
   expect refusal_of("first_spoke left\nfirst_spoke left") == "2: first_spoke is given twice"
   expect refusal_of(even_tensions(40, 900, 900)) == "1: tensions has 40 numbers for 36 spokes"
