@@ -1,4 +1,4 @@
-// A tension gauge as README.md describes it. It's slow, and calls none of the program's code.
+// A tension gauge as NOTES.md describes it. It's slow, and calls none of the program's code.
 import random
 
 // `pairs` are readings and their newtons, loosest first. They and the step are whole quarters,
